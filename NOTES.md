@@ -1,0 +1,47 @@
+# Notes
+
+## Open questions for the owner
+
+The brief leaves these open. Each is followed by what the app does today.
+
+- **Is a home "unchanged" when it has only grown older?** Yes. Moving into a dearer age band is capped like any other rise. A home has changed only if its year built or its construction has.
+- **Does a changed home lose the cap?** Not all of it, or a small correction would undo it. What the change itself adds is charged in full, and the rest of the rise is still capped. If the home as it was has no price any more, there's nothing to compare with, so the changed home pays the full price.
+- **What happens to a policy whose home falls outside a new book's tables?** It runs to the end of its year, and can't be renewed. The actuary sees these policies before publishing.
+- **How do policies that are older than the app get in?** An agent enters one with the day that its current year began, and it's priced from the current book. So any policy can be backdated by up to a year. Should that need approval?
+- **Who is in charge?** The actuary, who invites everyone else. There can be more than one.
+- **Does a policy belong to one agent?** No. It's a small office, so any agent can look after any policy.
+
+## Rules that must always hold
+
+| | Visitor | Agent | Actuary |
+|-|-|-|-|
+| See published rate books and policies, and price a home | no | yes | yes |
+| Save, renew, correct or cancel a policy | no | yes | no |
+| See, edit, delete or publish a draft | no | no | yes |
+| Invite people, give roles and disable accounts | no | no | yes |
+
+1. Only the actuary sees drafts. Nobody else can even tell that there is one.
+2. A home outside the tables gets no price, and so no policy and no renewal.
+3. Nobody can save a quote or a renewal from a rate book that has since been replaced.
+4. An unchanged home's renewal never rises beyond the cap, not even by a fraction of a cent.
+5. The steps that explain a premium's change add up to it, to the cent.
+6. Nobody pays more than the rate book's full price, and nobody is insured for nothing.
+7. A published rate book never changes, and nor does a year of cover once it's saved.
+8. A policy is renewed once for each year, and only when it's due, so rises can't be stacked.
+9. The actuary publishes just what they saw. If the draft, the current book or the totals of its effect have changed meanwhile, they're asked to look again.
+
+## Other rules that a user would notice
+
+- A premium is the base price, times the age band's multiplier, times the construction's. Each step is rounded to the nearest cent, and half a cent goes up. Amounts are in US dollars.
+- A home's age is the year in which its cover starts, less the year that it was built.
+- A base price is from $1 to $100,000, a multiplier from 10% to 1,000%, and a cap from 0% to 100%.
+- A book has 1 to 20 age bands. A band includes both of its ends, and may have no upper end. Bands can't overlap, but may leave gaps.
+- There are seven construction types. A book prices at least one, and leaves the rest blank.
+- Publishing takes effect at once. It changes nobody's premium until they renew.
+- The cap that counts is the current book's. It's measured from what the customer paid for the year that's ending, however many books were published meanwhile. Falls aren't limited.
+- Cover lasts a year. A new policy starts at most 60 days ahead, and its first year can't be over already.
+- An agent can renew a policy from 60 days before its renewal date until 30 days after. Then it has lapsed. The new year always starts on the renewal date.
+- A home's year built and construction can only be changed at renewal. The policyholder's name and the address can be corrected at any time.
+- Canceling is final, and refunds are handled elsewhere. Canceled and lapsed policies stay on file, but are left out of totals and of a draft's effect.
+- A draft is tried on each policy's next renewal, with the home unchanged and at the age that it will be then.
+- Deadlines go by the date in UTC.
