@@ -1,0 +1,59 @@
+// The tables in a rate book. A form shows the message that follows each `where`.
+import ./money { Percent, Usd }
+
+pub table Construction | label: Str {
+  wood_frame           | "Wood frame"
+  brick_veneer         | "Brick veneer"
+  masonry              | "Masonry"
+  concrete             | "Concrete"
+  steel_frame          | "Steel frame"
+  log                  | "Log"
+  manufactured         | "Manufactured"
+}
+
+pub type BasePrice = Usd where 1 <= it <= 100_000, "Enter a price from $1 to $100,000."
+
+// The lower limit catches a factor such as 1.15 that's typed in place of 115%.
+pub type Multiplier = Percent where 10 <= it <= 1_000, "Enter a percentage from 10 to 1,000."
+
+pub type Cap = Percent where 0 <= it <= 100, "Enter a percentage from 0 to 100."
+pub type Age = Int where 0 <= it <= 999, "Enter an age from 0 to 999."
+
+// A band includes both of its ends. `id` tells the rows apart while a draft is being edited.
+pub data AgeBand { key id: Int, youngest: Age, oldest: Age?, multiplier: Multiplier }
+  where youngest <= (oldest else youngest), "A band can't end before it begins."
+
+pub fn AgeBand.covers(self, age: Int) -> Bool { @youngest <= age <= (@oldest else age) }
+
+// Homes of a construction that has no multiplier get no price.
+pub data ConstructionRate { key construction: Construction, multiplier: Multiplier? }
+
+pub type AgeBands = List<AgeBand>
+  where 1 <= it.size <= 20 and are_apart(it), "Have 1 to 20 age bands, with no age in two of them."
+
+pub type ConstructionRates = List<ConstructionRate>
+  where are_usable(it), "Give at least one construction type a multiplier, and none two."
+
+// `cap` is the most that an unchanged home's premium may rise at one renewal.
+pub data Rates { base: BasePrice, ages: AgeBands, constructions: ConstructionRates, cap: Cap }
+
+// If two bands overlap, one of them covers the other's youngest age.
+pub fn are_apart(bands: [AgeBand]) -> Bool {
+  bands.all(band => bands.count(other => other.id == band.id or other.covers(band.youngest)) == 1)
+}
+
+pub fn are_usable(rows: [ConstructionRate]) -> Bool {
+  rows.size <= Construction.all.size
+    and rows.any(row => row.multiplier is not none)
+    and rows.all(row => rows.count(other => other.construction == row.construction) == 1)
+}
+
+pub fn ages_label(youngest: Int, oldest: Int?) -> Text {
+  match oldest {
+    none => "{youngest}+ years"
+    some(last) if last == youngest => last.with_noun("year", "years")
+    some(last) => "{youngest}–{last} years"
+  }
+}
+
+pub fn AgeBand.label(self) -> Text { ages_label(@youngest, @oldest) }

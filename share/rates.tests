@@ -1,0 +1,36 @@
+pub fn band(youngest: Age, oldest: Age?, multiplier: Multiplier) -> AgeBand {
+  AgeBand { id: youngest, youngest, oldest, multiplier }
+}
+
+pub fn rate(construction: Construction, multiplier: Multiplier?) -> ConstructionRate {
+  ConstructionRate { construction, multiplier }
+}
+
+// The book that most tests begin with. It has no price for a home over 80, or for most types.
+pub fn spring_rates() -> Rates {
+  Rates {
+    base: 1000,
+    ages: [band(0, 9, 90), band(10, 29, 100), band(30, 80, 125)],
+    constructions: [rate(:wood_frame, 110), rate(:masonry, 95), rate(:log, 140)],
+    cap: 10,
+  }
+}
+
+test "age bands may leave gaps and come in any order, but can't share an age" {
+  expect are_apart([band(30, none, 120), band(0, 9, 90), band(10, 10, 100)])
+  expect not are_apart([band(0, 10, 90), band(10, 20, 100)])
+  expect not are_apart([band(5, 6, 90), band(0, 20, 100)])
+  expect not are_apart([band(0, none, 90), band(500, 600, 100)])
+}
+
+test "a book prices at least one construction type, and none twice" {
+  expect are_usable([rate(:log, 120), rate(:masonry, none)])
+  expect not are_usable([rate(:masonry, none)])
+  expect not are_usable([rate(:log, 120), rate(:log, 130)])
+}
+
+test "a band is named by its ages" {
+  expect band(0, 9, 90).label() == "0–9 years"
+  expect band(1, 1, 90).label() == "1 year"
+  expect band(50, none, 90).label() == "50+ years"
+}
