@@ -5,6 +5,9 @@ pub type Usd = Decimal(2)
 // 112.5 means 112.5%.
 pub type Percent = Decimal(2)
 
+// The number of a Percent's units in 100%.
+pub const whole = 10_000
+
 pub fn dollars(amount: Usd) -> Text {
   cents = amount.units.abs()
   sign = if amount < 0 { "−" } else { "" }

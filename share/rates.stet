@@ -37,6 +37,14 @@ pub type ConstructionRates = List<ConstructionRate>
 // `cap` is the most that an unchanged home's premium may rise at one renewal.
 pub data Rates { base: BasePrice, ages: AgeBands, constructions: ConstructionRates, cap: Cap }
 
+pub fn Rates.band_for(self, age: Int) -> AgeBand? { @ages.first_where(band => band.covers(age)) }
+
+pub fn Rates.multiplier_for(self, construction: Construction) -> Multiplier? {
+  @constructions.first_where(
+    row => row.construction == construction and row.multiplier is not none
+  )?.multiplier
+}
+
 // If two bands overlap, one of them covers the other's youngest age.
 pub fn are_apart(bands: [AgeBand]) -> Bool {
   bands.all(band => bands.count(other => other.id == band.id or other.covers(band.youngest)) == 1)

@@ -2,7 +2,7 @@ pub fn band(youngest: Age, oldest: Age?, multiplier: Multiplier) -> AgeBand {
   AgeBand { id: youngest, youngest, oldest, multiplier }
 }
 
-pub fn rate(construction: Construction, multiplier: Multiplier?) -> ConstructionRate {
+pub fn row(construction: Construction, multiplier: Multiplier?) -> ConstructionRate {
   ConstructionRate { construction, multiplier }
 }
 
@@ -11,7 +11,7 @@ pub fn spring_rates() -> Rates {
   Rates {
     base: 1000,
     ages: [band(0, 9, 90), band(10, 29, 100), band(30, 80, 125)],
-    constructions: [rate(:wood_frame, 110), rate(:masonry, 95), rate(:log, 140)],
+    constructions: [row(:wood_frame, 110), row(:masonry, 95), row(:log, 140)],
     cap: 10,
   }
 }
@@ -24,9 +24,9 @@ test "age bands may leave gaps and come in any order, but can't share an age" {
 }
 
 test "a book prices at least one construction type, and none twice" {
-  expect are_usable([rate(:log, 120), rate(:masonry, none)])
-  expect not are_usable([rate(:masonry, none)])
-  expect not are_usable([rate(:log, 120), rate(:log, 130)])
+  expect are_usable([row(:log, 120), row(:masonry, none)])
+  expect not are_usable([row(:masonry, none)])
+  expect not are_usable([row(:log, 120), row(:log, 130)])
 }
 
 test "a band is named by its ages" {

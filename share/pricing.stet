@@ -1,0 +1,85 @@
+// Works out a home's yearly premium from a rate book. The page uses this to show a quote, and the
+// server works it out again before it saves one.
+import time
+import ./money { Usd, whole }
+import ./rates { AgeBand, BasePrice, Construction, Multiplier, Rates }
+
+pub type YearBuilt = Int where 1000 <= it <= 9999, "Enter a year of four digits."
+
+// All that a price depends on.
+pub data Home { year_built: YearBuilt, construction: Construction }
+
+// From the least to the most that the limits on a book's figures allow.
+pub type Premium = Usd where 0.01 <= it <= 10_000_000
+
+// What a book's tables say about one home in one year.
+pub data Rating {
+  home: Home,
+  age: Int,
+  base: BasePrice,
+  band: AgeBand,
+  construction_multiplier: Multiplier,
+}
+
+pub type NoPrice = not_built_yet | age(Int) | construction(Construction)
+
+pub fn NoPrice.reason(self) -> Text {
+  match self {
+    :not_built_yet => "The home won't have been built when its cover starts."
+    :age(age) => "No age band covers a home that's {age.with_noun("year", "years")} old."
+    :construction(construction) => "{construction.label} homes have no multiplier."
+  }
+}
+
+// Looks up a home whose cover starts in `year`.
+pub fn rate(rates: Rates, home: Home, year: time.Year) -> Rating {
+  spec age_then = year - home.year_built
+
+  // A home gets a price exactly when both tables have it, and only from its own rows.
+  claim succeeds
+    == ((any row in rates.ages { row.youngest <= age_then <= (row.oldest else age_then) })
+      and any row in rates.constructions {
+        row.construction == home.construction and row.multiplier is not none
+      })
+
+  claim if succeeds {
+    result.home == home
+      and result.age == age_then
+      and result.base == rates.base
+      and rates.ages.has(result.band)
+      and result.band.youngest <= age_then <= (result.band.oldest else age_then)
+      and any row in rates.constructions {
+        row.construction == home.construction and row.multiplier == result.construction_multiplier
+      }
+  }
+
+  age = year - home.year_built
+  if age < 0 { fail NoPrice.not_built_yet }
+  band = rates.band_for(age) else fail NoPrice.age(age)
+  construction_multiplier =
+    rates.multiplier_for(home.construction) else fail NoPrice.construction(home.construction)
+
+  Rating { home, age, base: rates.base, band, construction_multiplier }
+}
+
+// The price after the first of the two multipliers.
+pub fn Rating.after_age(self) -> Usd { multiply(@base, @band.multiplier) }
+
+// The price before any cap.
+pub fn Rating.full_price(self) -> Premium {
+  price_of(@base, @band.multiplier, @construction_multiplier)
+}
+
+// Each step is rounded, so that anyone can check a quote's lines with a calculator.
+pub fn price_of(base: BasePrice, for_age: Multiplier, for_construction: Multiplier) -> Premium {
+  multiply(multiply(base, for_age), for_construction)
+}
+
+fn multiply(amount: Usd, multiplier: Multiplier) -> Usd {
+  require 0 <= amount <= 1_000_000
+
+  // The result is the nearest cent, and half a cent goes up.
+  claim -5_000 < result.units * 10_000 - amount.units * multiplier.units <= 5_000
+
+  Usd.units((amount.units * multiplier.units + whole / 2) / whole)
+}

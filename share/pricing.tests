@@ -1,0 +1,38 @@
+import ./rates { band, spring_rates }
+
+pub fn home(year_built: YearBuilt, construction: Construction) -> Home {
+  Home { year_built, construction }
+}
+
+fn price_in_2027(year_built: YearBuilt, construction: Construction) -> Usd {
+  rate(spring_rates(), home(year_built, construction), 2027).full_price()
+}
+
+test "a band includes both of its ends" {
+  expect price_in_2027(each(2027, 2018), :wood_frame) == 990
+  expect price_in_2027(each(2017, 1998), :wood_frame) == 1100
+  expect price_in_2027(each(1997, 1947), :masonry) == 1187.50
+}
+
+test "a home outside the tables gets no price" {
+  expect price_in_2027(1946, :masonry) fails NoPrice.age(81)
+  expect price_in_2027(2028, :masonry) fails NoPrice.not_built_yet
+  expect price_in_2027(2000, :concrete) fails NoPrice.construction(:concrete)
+}
+
+test "a gap between bands has no price, and a band with no end has one for any age" {
+  rates = Rates { ..spring_rates(), ages: [band(50, none, 200), band(0, 9, 90)] }
+  expect rate(rates, home(2000, :log), 2027) fails NoPrice.age(27)
+  expect rate(rates, home(1000, :log), 2027).full_price() == 2800
+}
+
+test "each step is rounded to the nearest cent" {
+  // Half of 100.01 rounds up to 50.01. Rounding only at the end would give 150.02.
+  expect price_of(100.01, 50, 300) == 150.03
+  expect price_of(842.17, 112.5, 93.25) == 883.49
+}
+
+test "the least and the most that a book can charge" {
+  expect price_of(1, 10, 10) == 0.01
+  expect price_of(100_000, 1_000, 1_000) == 10_000_000
+}
