@@ -62,6 +62,10 @@ pub fn rate(rates: Rates, home: Home, year: time.Year) -> Rating {
   Rating { home, age, base: rates.base, band, construction_multiplier }
 }
 
+pub fn try_rate(rates: Rates, home: Home, year: time.Year) -> Rating? {
+  rate(rates, home, year) catch _ { return none }
+}
+
 // The price after the first of the two multipliers.
 pub fn Rating.after_age(self) -> Usd { multiply(@base, @band.multiplier) }
 

@@ -1,0 +1,44 @@
+// Prices another year for a home that's already insured, with any rise held to the book's cap.
+import time
+import ./money { Usd, whole }
+import ./pricing
+import ./pricing { Home, Premium, Rating }
+import ./rates { Cap, Rates }
+
+// What a customer pays for one year, which the cap may have held below the full price.
+pub data Price { rating: Rating, premium: Premium } where premium <= rating.full_price()
+
+// A new policy has no earlier premium, so the cap doesn't apply.
+pub fn Price.full(rating: Rating) -> Price { Price { rating, premium: rating.full_price() } }
+
+pub fn Price.held_back(self) -> Usd { @rating.full_price() - @premium }
+
+// `home` is the home as it is now, and `year` is when the new cover starts.
+pub fn renew(rates: Rates, last: Price, home: Home, year: time.Year) -> Price {
+  spec is_unchanged = home == last.rating.home
+
+  claim succeeds == (pricing.try_rate(rates, home, year) is not none)
+  claim if succeeds { pricing.try_rate(rates, home, year) == result.rating }
+
+  // An unchanged home's renewal never rises beyond the cap.
+  claim if succeeds and is_unchanged {
+    (result.premium - last.premium).units * 10_000 <= last.premium.units * rates.cap.units
+  }
+
+  // Nor does the insurer lose by it. It only charges less than the full price if one more cent
+  // would break the cap.
+  claim if succeeds and result.premium < result.rating.full_price() {
+    (result.premium - last.premium + 0.01).units * 10_000 > last.premium.units * rates.cap.units
+  }
+
+  rating = pricing.rate(rates, home, year)
+  unchanged = pricing.try_rate(rates, last.rating.home, year) else return Price.full(rating)
+
+  // Only what a change to the home adds is outside the cap, so a small correction can't undo it.
+  cost_of_changes = max(0, rating.full_price() - unchanged.full_price())
+  limit = last.premium + largest_rise(last.premium, rates.cap) + cost_of_changes
+  Price { rating, premium: min(rating.full_price(), limit) }
+}
+
+// This rounds down, since the nearest cent could be over the cap.
+fn largest_rise(premium: Premium, cap: Cap) -> Usd { Usd.units(premium.units * cap.units / whole) }

@@ -1,0 +1,47 @@
+import ./pricing { NoPrice, home }
+import ./rates { row, spring_rates }
+
+// A policy that was new in 2027.
+pub fn first_price(home: Home) -> Price { Price.full(pricing.rate(spring_rates(), home, 2027)) }
+
+fn second_premium(rates: Rates, was: Home, now: Home? = none) -> Usd {
+  renew(rates, first_price(was), now else was, 2028).premium
+}
+
+test "a rise is charged up to the cap, and a fall in full" {
+  cottage = home(2010, :wood_frame)  // It paid $1,100.
+  expect second_premium(spring_rates(), cottage) == 1100
+  expect second_premium(Rates { ..spring_rates(), base: 1050 }, cottage) == 1155
+  expect second_premium(Rates { ..spring_rates(), base: 1500 }, cottage) == 1210
+  expect second_premium(Rates { ..spring_rates(), base: 1500, cap: 0 }, cottage) == 1100
+  expect second_premium(Rates { ..spring_rates(), base: 500 }, cottage) == 550
+}
+
+test "a home that ages into a dearer band is capped, and catches up over the years" {
+  villa = home(1998, :masonry)  // It paid $950 at 29, and its full price is $1,187.50 from 30 on.
+  var price = first_price(villa), premiums = List<Usd>()
+  for year in 2028..=2031 {
+    price = renew(spring_rates(), price, villa, year)
+    premiums.push(price.premium)
+  }
+
+  expect premiums == [1045, 1149.50, 1187.50, 1187.50]
+}
+
+test "the cap is rounded down" { expect largest_rise(999.99, 10) == 99.99 }
+
+test "only what a change to the home adds is outside the cap" {
+  dearer = Rates { ..spring_rates(), base: 1500 }
+  cottage = home(2010, :wood_frame)  // Unchanged, it would be held to $1,210 out of $1,650.
+  expect second_premium(dearer, cottage, now: home(2010, :log)) == 1210 + 450
+  expect second_premium(dearer, cottage, now: home(2010, :masonry)) == 1210
+  expect second_premium(dearer, cottage, now: home(2011, :wood_frame)) == 1210
+}
+
+test "a home that has left the tables isn't renewed, unless it has changed to fit them" {
+  expect second_premium(spring_rates(), home(1947, :log)) fails NoPrice.age(81)
+
+  only_masonry = Rates { ..spring_rates(), constructions: [row(:masonry, 200)] }
+  expect second_premium(only_masonry, home(2010, :log)) fails NoPrice.construction(:log)
+  expect second_premium(only_masonry, home(2010, :log), now: home(2010, :masonry)) == 2000
+}
