@@ -9,6 +9,8 @@ pub type YearBuilt = Int where 1000 <= it <= 9999, "Enter a year of four digits.
 // All that a price depends on.
 pub data Home { year_built: YearBuilt, construction: Construction }
 
+pub fn Home.label(self) -> Text { "{@construction.label}, built {@year_built}" }
+
 // From the least to the most that the limits on a book's figures allow.
 pub type Premium = Usd where 0.01 <= it <= 10_000_000
 
