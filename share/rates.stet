@@ -65,3 +65,20 @@ pub fn ages_label(youngest: Int, oldest: Int?) -> Text {
 }
 
 pub fn AgeBand.label(self) -> Text { ages_label(@youngest, @oldest) }
+
+// Something for the very first draft to begin from.
+pub fn suggested_rates() -> Rates {
+  Rates {
+    base: 1_000,
+    ages: [
+      AgeBand { id: 1, youngest: 0, oldest: 9, multiplier: 100 },
+      AgeBand { id: 2, youngest: 10, oldest: 39, multiplier: 100 },
+      AgeBand { id: 3, youngest: 40, oldest: 99, multiplier: 100 },
+    ],
+    constructions: Construction.all.map(construction => ConstructionRate {
+      construction,
+      multiplier: 100,
+    }),
+    cap: 10,
+  }
+}

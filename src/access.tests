@@ -1,6 +1,8 @@
 import server/access_test { Customer }
 import server/scenarios { anonymous }
 import server/two_worlds
+import ../share/rates { spring_rates }
+import ./drafts { drafted }
 import ./main { play }
 import ./people { actuary, agent, invited }
 
@@ -29,6 +31,17 @@ test "only the actuary can tell what someone's email address is" with scenarios 
   })
 }
 
+test "nobody but the actuary can tell that there's a draft" with scenarios {
+  set_time_limit(5m)
+  two_worlds.run(play, worlds => {
+    (ada, ann) = (actuary(), agent("ann"))
+    _ = worlds.secretly(owner: ada, outsiders: [ann, anonymous()], () => {
+      _ = drafted(ada, "Big rise", spring_rates())
+      ada.post_call(Server.drafts.start(none, "Bigger rise"))
+    })
+  })
+}
+
 // This is called for each of two agents, on one server.
 fn set_up_users(name: Str) -> Customer {
   (user, signed_out, ada) = (agent(name), agent("old-{name}"), actuary())
@@ -37,7 +50,7 @@ fn set_up_users(name: Str) -> Customer {
   Customer {
     people: [user],
     staff: [copy ada],
-    staff_only: ["/_calls/people/*"],
+    staff_only: ["/_calls/people/*", "/_calls/drafts/*"],
     refused: [(signed_out, "/_calls/account/me")],
     leavers: [(leaver, ada.new_call(Server.people.set_disabled(leaver_id, true)))],
   }

@@ -7,6 +7,7 @@ import ./state { State }
 pub data Book {
   key number: Int,
   name: Text,
+  note: Text,
   rates: Rates,
   published_by: Text,
   published_at: Moment,
@@ -20,8 +21,9 @@ export query list(_user: User, db: State) -> List<Book> {
 fn shown(db: State, number: Int, saved: state.Book) -> Book {
   Book {
     number,
-    name: saved.name,
-    rates: saved.rates,
+    name: saved.contents.name,
+    note: saved.contents.note,
+    rates: saved.contents.rates,
     published_by: account.name_of(db, saved.actuary_id),
     published_at: saved.published_at,
   }

@@ -1,6 +1,7 @@
 // What the server saves, and the rules that it follows. Rows are held in memory, and each change is
 // synced to a log on disk before the reply is sent.
 import server/members
+import server/private_rows { Private }
 import server/saved_state
 import server/store
 import ../share/rates { Rates }
@@ -13,11 +14,18 @@ pub type UserName = Text
 pub type BookName = Text
   where not it.is_blank() and it.char_count() <= 60, "Enter a name of up to 60 characters."
 
-pub data Book { name: BookName, rates: Rates, actuary_id: Text, published_at: Moment }
+pub type Note = Text where it.char_count() <= 500, "Keep the note to 500 characters."
+
+// All that the actuary writes in a rate book. The note tells agents why the rates have changed.
+pub data Contents { name: BookName, note: Note, rates: Rates }
+
+pub data Draft { contents: Contents, copied_from: Int?, editor_id: Text, edited_at: Moment }
+pub data Book { contents: Contents, actuary_id: Text, published_at: Moment }
 
 pub type State {
   // By user id. Show these to others, and not email addresses.
   pub names: store.Table<Text, UserName> = store.Table(),
+  pub drafts: store.Table<Text, Private<Draft>> = store.Table(),  // by id
 
   // By number, counting from 1. The last is the current one.
   pub books: store.Table<Int, Book> = store.Table(),
@@ -45,13 +53,17 @@ pub State is saved_state.Stored {
   // nothing is saved. To add a rule, copy one of these, and test it in state.tests.
   fn rules(before: State, after: State, edit tx: saved_state.Tx) {
     // A new table won't compile until it's listed here. Give it a rule, or write `name: _`.
-    State { names, books } = after
+    State { names, drafts, books } = after
+    is_actuary = tx.role >= Role.actuary.rank
 
     only_own_name = names.all_changes(before.names, (member_id, _, _) => member_id == tx.user_id)
-    tx.guard_rule(
-      "only an actuary can set someone else's name",
-      only_own_name or tx.role >= Role.actuary.rank,
-    )
+    tx.guard_rule("only an actuary can set someone else's name", only_own_name or is_actuary)
+
+    rates_are_untouched = drafts.all_changes(before.drafts, (_, _, _) => false)
+      and books.all_changes(before.books, (_, _, _) => false)
+    kept_rates =
+      tx.keeps_rule("only an actuary can draft or publish rates", is_actuary or rates_are_untouched)
+    proved require kept_rates
 
     books_are_fixed = books.all_old_rows(before.books, _ => false)
     kept_books = tx.keeps_rule("a published rate book never changes", books_are_fixed)

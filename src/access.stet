@@ -1,0 +1,39 @@
+// Who may see and do what. Queries and mutations get their rows from these functions, and don't
+// test the user themselves. Everyone who is signed in may read published books and policies.
+import calls
+import server/backend { Tx, User }
+import server/private_rows
+import server/private_rows { Private }
+import ./roles { Role }
+import ./state { Draft, State }
+
+pub fn check_actuary(role: Int) {
+  if role < Role.actuary.rank { fail calls.forbidden("Only the actuary can work on drafts.") }
+}
+
+// The role is checked first, so that an agent can't tell which drafts exist.
+pub fn draft(db: State, user: User, id: Str) -> Draft {
+  check_actuary(user.role)
+  stored = db.drafts.get(id) else fail calls.not_found("That draft has been published or deleted.")
+  open_draft(user, stored)
+}
+
+// `State.rules` goes by the transaction's role, so its proof needs that one checked.
+pub fn draft_to_change(db: State, user: User, tx: Tx, id: Str) -> Draft {
+  check_actuary(tx.role)
+  draft(db, user, id)
+}
+
+// Gives the newest first.
+pub fn draft_ids(db: State, user: User) -> List<Text> {
+  check_actuary(user.role)
+  db.drafts.all().reversed().keys()
+}
+
+// This is the only code that can look inside a saved draft, as main.stet claims.
+pub fn open_draft(user: User, stored: Private<Draft>) -> Draft {
+  claim succeeds == (user.role >= Role.actuary.rank)
+
+  check_actuary(user.role)
+  stored.read(private_rows.read_as(stored.owner)) else panic("a row's owner can always read it")
+}
