@@ -1,10 +1,13 @@
+import calls { Edit, Seen }
 import server/access_test { Customer }
-import server/scenarios { anonymous }
+import server/scenarios { TestClient, anonymous }
 import server/two_worlds
 import ../share/rates { spring_rates }
-import ./drafts { drafted }
+import ./drafts { Version, drafted }
 import ./main { play }
 import ./people { actuary, agent, invited }
+import ./publishing { Review, publish_book }
+import ./state { Contents }
 
 // This finds each export by itself, and fails if an agent can use what's only for the actuary, or
 // see what's another's and isn't listed as shared.
@@ -28,6 +31,7 @@ test "only the actuary can tell what someone's email address is" with scenarios 
       () => ada.post_call(Server.people.invite("Ann", "ann@example.com", :agent)),
       () => ada.post_call(Server.people.invite("Ann", "amy@example.com", :agent)),
     )
+    for outsider in [bo, anonymous()] { try_decisions(outsider, "unknown") }
   })
 }
 
@@ -35,11 +39,23 @@ test "nobody but the actuary can tell that there's a draft" with scenarios {
   set_time_limit(5m)
   two_worlds.run(play, worlds => {
     (ada, ann) = (actuary(), agent("ann"))
+    var id = "unknown"
     _ = worlds.secretly(owner: ada, outsiders: [ann, anonymous()], () => {
-      _ = drafted(ada, "Big rise", spring_rates())
+      id = drafted(ada, "Big rise", spring_rates())
       ada.post_call(Server.drafts.start(none, "Bigger rise"))
     })
+
+    for outsider in [ann, anonymous()] { try_decisions(outsider, id) }
   })
+}
+
+// two_worlds can't make up the arguments of these calls, so each outsider sends them in the scene.
+fn try_decisions(outsider: TestClient, id: Str) {
+  contents = Contents { name: "Big rise", note: "", rates: spring_rates() }
+  version = Version { id, contents }
+  _ = outsider.post_call(Server.drafts.save(id, Edit.of(contents, contents)))
+  _ = outsider.post_call(Server.drafts.delete(Seen.of(version)))
+  _ = outsider.post_call(Server.publishing.publish(Seen.of(Review { version, replaces: 0 })))
 }
 
 // This is called for each of two agents, on one server.
@@ -47,10 +63,12 @@ fn set_up_users(name: Str) -> Customer {
   (user, signed_out, ada) = (agent(name), agent("old-{name}"), actuary())
   expect signed_out.post("/_calls/sign_out", "").status() == 204
   (leaver, leaver_id) = invited("left-{name}", :actuary)
+  publish_book(ada, "Spring", spring_rates())
+  _ = ada.send(Server.drafts.start(1, "Summer"))
   Customer {
     people: [user],
     staff: [copy ada],
-    staff_only: ["/_calls/people/*", "/_calls/drafts/*"],
+    staff_only: ["/_calls/people/*", "/_calls/drafts/*", "/_calls/publishing/*"],
     refused: [(signed_out, "/_calls/account/me")],
     leavers: [(leaver, ada.new_call(Server.people.set_disabled(leaver_id, true)))],
   }

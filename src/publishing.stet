@@ -1,0 +1,30 @@
+// Turns a draft into the current rate book.
+import calls { Seen }
+import server/backend { Tx, User }
+import ./access
+import ./drafts { Version }
+import ./state { State }
+
+// All that a decision to publish rests on. `replaces` is the current book's number, or 0.
+pub data Review { version: Version, replaces: Int }
+
+// Returns the new book's number.
+export mutation publish(user: User, edit db: State, edit tx: Tx, seen: Seen<Review>) -> Int {
+  id = seen.value.version.id
+  contents = access.draft_to_change(db, user, tx, id).contents
+  review = Review { version: Version { id, contents }, replaces: db.books.size() }
+  seen.check_unchanged(review, message: what_changed(seen.value, review))
+
+  number = review.replaces + 1
+  db.books.insert(number, state.Book { contents, actuary_id: tx.user_id, published_at: tx.now })
+  db.drafts.remove(id)
+  number
+}
+
+fn what_changed(seen: Review, now: Review) -> Literal {
+  if seen.replaces != now.replaces {
+    "Another rate book has just been published. Check this draft against it, and publish again."
+  } else {
+    "This draft has been edited since you saw it. Check it, and publish again."
+  }
+}
