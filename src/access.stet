@@ -4,8 +4,11 @@ import calls
 import server/backend { Tx, User }
 import server/private_rows
 import server/private_rows { Private }
+import ./policy { Policy }
 import ./roles { Role }
 import ./state { Draft, State }
+
+// ## Drafts
 
 pub fn check_actuary(role: Int) {
   if role < Role.actuary.rank { fail calls.forbidden("Only the actuary can work on drafts.") }
@@ -36,4 +39,17 @@ pub fn open_draft(user: User, stored: Private<Draft>) -> Draft {
 
   check_actuary(user.role)
   stored.read(private_rows.read_as(stored.owner)) else panic("a row's owner can always read it")
+}
+
+// ## Policies
+
+// Whoever sets the rates doesn't sell at them too.
+pub fn check_agent(role: Int) {
+  if role != Role.agent.rank {
+    fail calls.forbidden("Only an agent can save or change a policy.")
+  }
+}
+
+pub fn policy(db: State, number: Int) -> Policy {
+  db.policies.get(number) else fail calls.not_found("There's no policy with that number.")
 }

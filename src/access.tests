@@ -2,11 +2,13 @@ import calls { Edit, Seen }
 import server/access_test { Customer }
 import server/scenarios { TestClient, anonymous }
 import server/two_worlds
+import ../share/pricing { home }
 import ../share/rates { spring_rates }
 import ./drafts { Version, drafted }
 import ./main { play }
 import ./people { actuary, agent, invited }
 import ./publishing { Review, publish_book }
+import ./quotes { application, open_office }
 import ./state { Contents }
 
 // This finds each export by itself, and fails if an agent can use what's only for the actuary, or
@@ -16,6 +18,8 @@ test "each route keeps users apart" with scenarios {
   access_test.run(play, set_up_users, [
     :shared("/_calls/reset/*"),
     :shared("/_calls/books/*"),
+    :shared("/_calls/policies/*"),
+    :shared("/_calls/quotes/*"),
   ])
 }
 
@@ -38,7 +42,7 @@ test "only the actuary can tell what someone's email address is" with scenarios 
 test "nobody but the actuary can tell that there's a draft" with scenarios {
   set_time_limit(5m)
   two_worlds.run(play, worlds => {
-    (ada, ann) = (actuary(), agent("ann"))
+    (ada, ann) = open_office()
     var id = "unknown"
     _ = worlds.secretly(owner: ada, outsiders: [ann, anonymous()], () => {
       id = drafted(ada, "Big rise", spring_rates())
@@ -56,6 +60,7 @@ fn try_decisions(outsider: TestClient, id: Str) {
   _ = outsider.post_call(Server.drafts.save(id, Edit.of(contents, contents)))
   _ = outsider.post_call(Server.drafts.delete(Seen.of(version)))
   _ = outsider.post_call(Server.publishing.publish(Seen.of(Review { version, replaces: 0 })))
+  _ = outsider.post_call(Server.quotes.save(Seen.of(1), application("Iris", home(2000, :log))))
 }
 
 // This is called for each of two agents, on one server.

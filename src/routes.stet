@@ -6,7 +6,9 @@ import ./account_mail
 import ./books
 import ./drafts
 import ./people
+import ./policies
 import ./publishing
+import ./quotes
 import ./reset
 import ./state { database }
 
@@ -23,7 +25,9 @@ pub fn add(edit router: backend.Router) {
   books.add_routes(edit router)
   drafts.add_routes(edit router)
   people.add_routes(edit router)
+  policies.add_routes(edit router)
   publishing.add_routes(edit router)
+  quotes.add_routes(edit router)
   reset.add_routes(edit router)
   backend.add_sign_out(edit router, database)
   router.background(() => account_mail.send_links(database))

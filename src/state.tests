@@ -1,6 +1,10 @@
 // These tests break each rule in `State.rules` on purpose. The mutations never do, so nothing else
 // would notice if a rule were weakened or removed.
+import ../share/cover { day }
+import ../share/pricing { Rating, home }
 import ../share/rates { spring_rates }
+import ../share/renewal { Price }
+import ./policy { Holder }
 
 fn contents(name: BookName) -> Contents { Contents { name, note: "", rates: spring_rates() } }
 
@@ -17,8 +21,17 @@ fn draft(name: BookName) -> Private<Draft> {
   })
 }
 
-// Returns whether the rules let Ann make this edit in this role, starting from one book and a
-// draft.
+// It costs $1,400.
+fn cabin_term(starts: Str) -> Term {
+  price = Price.full(pricing.rate(spring_rates(), home(2000, :log), day(starts).year))
+  Term { starts: day(starts), book: 1, price, agent_id: "ann", saved_at: Moment.epoch() }
+}
+
+fn policy_with(latest: Term) -> Policy {
+  Policy { holder: Holder { name: "Iris", address: "1 Elm St" }, latest }
+}
+
+// Returns whether the rules let Ann make this edit in this role, starting from a book and a draft.
 fn is_allowed(role: Role, make_edit: fn(edit State)) -> Bool {
   var before = State {}
   before.books.insert(1, book("Spring"))
@@ -45,4 +58,22 @@ test "only an actuary can draft or publish rates" {
 test "a published rate book never changes" {
   expect not is_allowed(:actuary, db => db.books.put(1, book("Autumn")))
   expect not is_allowed(:actuary, db => db.books.remove(1))
+}
+
+test "only an agent can save or change a policy" {
+  role = each(Role.agent, Role.actuary)
+  expect is_allowed(role, db => db.policies.put(2, policy_with(cabin_term("2027-03-01"))))
+    == (role is :agent)
+}
+
+test "cover is only priced from the current book's tables" {
+  term = cabin_term("2027-03-01")
+  discounted = Price.full(Rating { ..term.price.rating, base: 900 })
+  outside = Price.full(Rating { ..term.price.rating, home: home(2000, :concrete) })
+  wrong = each(
+    Term { ..term, book: 0 },
+    Term { ..term, price: discounted },
+    Term { ..term, price: outside },
+  )
+  expect not is_allowed(:agent, db => db.policies.put(2, policy_with(wrong)))
 }

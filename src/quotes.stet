@@ -1,0 +1,58 @@
+// Saves what an agent has quoted. The page never sends a price, but only which book it was using.
+import calls { Seen }
+import time { Date }
+import server/backend { Tx }
+import ../share/cover
+import ../share/pricing
+import ../share/pricing { Home, NoPrice }
+import ../share/rates { Rates }
+import ../share/renewal { Price }
+import ./access
+import ./policy { Holder, Policy, Term }
+import ./state { State }
+
+pub data Application { holder: Holder, home: Home, starts: Date }
+
+// Returns the new policy's number.
+export mutation save(
+  edit db: State,
+  edit tx: Tx,
+  book: Seen<Int>,
+  application: Application,
+) -> Int {
+  access.check_agent(tx.role)
+  rates = current_rates(db, book)
+  Application { holder, home, starts } = application
+  if cover.start_problem(starts, time.date(tx.now)) is some(problem) {
+    fail calls.invalid(problem, field: "starts")
+  }
+
+  rating = pricing.rate(rates, home, starts.year) catch no_price { fail refusal(no_price) }
+  number = first_number + db.policies.size()
+  latest = Term {
+    starts,
+    book: book.value,
+    price: Price.full(rating),
+    agent_id: tx.user_id,
+    saved_at: tx.now,
+  }
+
+  db.policies.insert(number, Policy { holder, latest })
+  number
+}
+
+const first_number = 1001
+
+fn current_rates(db: State, quoted_from: Seen<Int>) -> Rates {
+  book = db.current_book() else fail calls.invalid("No rate book has been published yet.")
+  quoted_from.check_unchanged(
+    db.books.size(),
+    message: "The rate book has been replaced since this quote was made. Check the new price, and save again.",
+  )
+
+  book.contents.rates
+}
+
+fn refusal(no_price: NoPrice) -> calls.CallError {
+  calls.invalid("This home has no price. {no_price.reason()}")
+}

@@ -1,0 +1,108 @@
+// A scene starts on 2027-03-01.
+import tasks
+import server/scenarios { TestClient, anonymous }
+import ../share/cover { day }
+import ../share/pricing { home }
+import ../share/rates { spring_rates }
+import ./drafts { drafted }
+import ./main { play }
+import ./people { actuary, agent }
+import ./policies
+import ./policy { HolderName }
+import ./publishing { publish_book, review_of }
+
+// Returns Ada, who has published the spring rates, and Ann, who is an agent.
+pub fn open_office() -> (TestClient, TestClient) {
+  ada = actuary()
+  publish_book(ada, "Spring", spring_rates())
+  (ada, agent("ann"))
+}
+
+pub fn application(name: HolderName, home: Home, starts: Str = "2027-03-01") -> Application {
+  Application { holder: Holder { name, address: "1 Elm St" }, home, starts: day(starts) }
+}
+
+// Saves a policy from the first book, and returns its number.
+pub fn insure(ann: TestClient, name: HolderName, home: Home, starts: Str = "2027-03-01") -> Int {
+  ann.send(Server.quotes.save(Seen.of(1), application(name, home, starts)))
+}
+
+test "a policy is priced by the home's age when its cover starts" with scenarios {
+  play(() => {
+    (ada, ann) = open_office()
+    expect insure(ann, "Iris", home(1997, :masonry)) == 1001
+    expect insure(ann, "Jon", home(1997, :masonry), starts: "2026-12-31") == 1002
+    expect ada.send(Server.policies.one(1001)).latest.price.premium == 1187.50
+    expect ada.send(Server.policies.one(1002)).latest.price.premium == 950
+  })
+}
+
+test "a quote is refused with no book, no price, or a year that's over" with scenarios {
+  play(() => {
+    expect insure(agent("bo"), "Iris", home(2000, :log)) fails e
+      and e.message == "No rate book has been published yet."
+
+    (_, ann) = open_office()
+    expect insure(ann, "Iris", home(1900, :log)) fails e
+      and e.message == "This home has no price. No age band covers a home that's 127 years old."
+    expect insure(ann, "Iris", home(2000, :concrete)) fails e
+      and e.message == "This home has no price. Concrete homes have no multiplier."
+    expect insure(ann, "Iris", home(2000, :log), starts: "2026-03-01") fails e
+      and e.message == "That year of cover is already over."
+    expect ann.send(Server.policies.one(1001)) fails e and e.kind is :not_found
+  })
+}
+
+test "only an agent saves a policy, and a visitor can't read one" with scenarios {
+  play(() => {
+    (ada, ann) = open_office()
+    expect insure(ada, "Iris", home(2000, :log)) fails e and e.kind is :forbidden
+    expect insure(anonymous(), "Iris", home(2000, :log)) fails e and e.kind is :signed_out
+    number = insure(ann, "Iris", home(2000, :log))
+    expect anonymous().send(Server.policies.one(number)) fails e and e.kind is :signed_out
+  })
+}
+
+test "a quote from a replaced book is refused, even if its price would be the same" with scenarios {
+  play(() => {
+    (ada, ann) = open_office()
+    publish_book(ada, "Summer", spring_rates())
+    expect insure(ann, "Iris", home(2000, :log)) fails e and e.message.contains("has been replaced")
+    expect ann.send(Server.quotes.save(Seen.of(2), application("Iris", home(2000, :log)))) == 1001
+  })
+}
+
+test "a quote that races a new book is saved at the quoted price, or not at all" with scenarios {
+  play(() => {
+    (ada, ann) = open_office()
+    review = review_of(ada, drafted(ada, "Summer", Rates { ..spring_rates(), base: 2000 }))
+    saving = Server.quotes.save(Seen.of(1), application("Iris", home(2000, :log)))
+    simulate(only: [], () => {
+      replies = tasks.map_index(2, i => {
+        if i == 0 {
+          ann.post_call(saving)
+        } else {
+          ada.post_call(Server.publishing.publish(review))
+        }
+      })
+
+      if replies[0].status() == 200 {
+        expect ann.send(Server.policies.one(1001)).latest.price.premium == 1400
+      } else {
+        expect replies[0].contains("has been replaced") and replies[1].status() == 200
+        expect ann.send(Server.policies.one(1001)) fails e and e.kind is :not_found
+      }
+    })
+  })
+}
+
+test "a policy is saved once, even if the server crashes or its disk fails" with scenarios {
+  play(() => {
+    (_, ann) = open_office()
+    same_call = ann.with_header("idempotency-key", "iris")
+    saving = Server.quotes.save(Seen.of(1), application("Iris", home(2000, :log)))
+    _ = simulate(() => same_call.post_call(saving))
+    expect same_call.send(saving) == 1001
+    expect insure(ann, "Jon", home(2000, :log)) == 1002
+  })
+}
