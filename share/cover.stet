@@ -1,8 +1,11 @@
-// When a year of cover may start, and when it ends.
+// When a year of cover may start, when it ends, and when it may be renewed.
 import time { Date }
 
 // How far ahead a year of cover can be arranged.
 pub const days_of_notice = 60
+
+// How long after its renewal date a policy can still be renewed.
+pub const days_of_grace = 30
 
 // Cover that starts on February 29 renews on February 28.
 pub fn renewal_date(starts: Date) -> Date {
@@ -19,4 +22,30 @@ pub fn start_problem(starts: Date, today: Date) -> Text? {
   } else {
     none
   }
+}
+
+pub table Status | label: Str {
+  overdue        | "Overdue"
+  due            | "Due to renew"
+  in_force       | "In force"
+  renewed        | "Renewed"
+  upcoming       | "Starts soon"
+  lapsed         | "Lapsed"
+}
+
+// Says where a policy stands, given the start of its latest year of cover.
+pub fn status(starts: Date, is_renewal: Bool, today: Date) -> Status {
+  days_left = time.days_between(today, renewal_date(starts))
+  if days_left < -days_of_grace { return :lapsed }
+  if days_left <= 0 { return :overdue }
+  if days_left <= days_of_notice { return :due }
+  if starts <= today { return :in_force }
+  if is_renewal { :renewed } else { :upcoming }
+}
+
+pub table Status.renewal_problem(self) -> Str? {
+  :due or :overdue       => none
+  :in_force or :upcoming => "This policy isn't due for renewal yet."
+  :renewed               => "This policy has already been renewed."
+  :lapsed                => "This policy has lapsed, so the home needs a new quote."
 }

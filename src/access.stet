@@ -53,3 +53,8 @@ pub fn check_agent(role: Int) {
 pub fn policy(db: State, number: Int) -> Policy {
   db.policies.get(number) else fail calls.not_found("There's no policy with that number.")
 }
+
+pub fn policy_to_change(db: State, tx: Tx, number: Int) -> Policy {
+  check_agent(tx.role)
+  policy(db, number)
+}

@@ -9,6 +9,7 @@ import ./main { play }
 import ./people { actuary, agent, invited }
 import ./publishing { Review, publish_book }
 import ./quotes { application, open_office }
+import ./renewals { renewing }
 import ./state { Contents }
 
 // This finds each export by itself, and fails if an agent can use what's only for the actuary, or
@@ -20,6 +21,7 @@ test "each route keeps users apart" with scenarios {
     :shared("/_calls/books/*"),
     :shared("/_calls/policies/*"),
     :shared("/_calls/quotes/*"),
+    :shared("/_calls/renewals/*"),
   ])
 }
 
@@ -28,12 +30,12 @@ test "each route keeps users apart" with scenarios {
 test "only the actuary can tell what someone's email address is" with scenarios {
   set_time_limit(5m)
   two_worlds.run(play, worlds => {
-    (ada, bo) = (actuary(), agent("bo"))
+    (ada, bo) = (open_office().0, agent("bo"))
     _ = worlds.secretly_either(
       owner: ada,
       outsiders: [bo, anonymous()],
-      () => ada.post_call(Server.people.invite("Ann", "ann@example.com", :agent)),
-      () => ada.post_call(Server.people.invite("Ann", "amy@example.com", :agent)),
+      () => ada.post_call(Server.people.invite("Amy", "ames@example.com", :agent)),
+      () => ada.post_call(Server.people.invite("Amy", "amy@example.com", :agent)),
     )
     for outsider in [bo, anonymous()] { try_decisions(outsider, "unknown") }
   })
@@ -60,7 +62,9 @@ fn try_decisions(outsider: TestClient, id: Str) {
   _ = outsider.post_call(Server.drafts.save(id, Edit.of(contents, contents)))
   _ = outsider.post_call(Server.drafts.delete(Seen.of(version)))
   _ = outsider.post_call(Server.publishing.publish(Seen.of(Review { version, replaces: 0 })))
-  _ = outsider.post_call(Server.quotes.save(Seen.of(1), application("Iris", home(2000, :log))))
+  due_soon = application("Iris", home(2000, :log), starts: "2026-04-01")
+  _ = outsider.post_call(Server.quotes.save(Seen.of(1), due_soon))
+  _ = outsider.post_call(renewing(1, "2027-04-01"))
 }
 
 // This is called for each of two agents, on one server.

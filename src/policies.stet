@@ -1,6 +1,8 @@
 // The policies on file.
 import time { Date }
 import server/backend { User }
+import ../share/explanation { Step, explain }
+import ../share/money { Usd }
 import ../share/renewal { Price }
 import ./access
 import ./account
@@ -10,11 +12,14 @@ import ./state { State }
 
 pub type Holder = policy.Holder
 
+// `steps` lead to its premium from the one before, and are empty for a first year.
 pub data Year {
   key starts: Date,
   book: Int,
   book_name: Text,
   price: Price,
+  premium_before: Usd?,
+  steps: List<Step>,
   agent: Text,
   saved_at: Moment,
 }
@@ -27,18 +32,23 @@ export query one(_user: User, db: State, number: Int) -> PolicyFile {
   PolicyFile {
     number,
     holder: saved.holder,
-    latest: shown_year(db, saved.latest),
-    earlier: saved.earlier.map(term => shown_year(db, term)),
+    latest: shown_year(db, saved.latest, saved.earlier.last()?.price),
+    earlier: List.filled_by(
+      saved.earlier.size,
+      i => shown_year(db, saved.earlier[i], saved.earlier.get(i - 1)?.price),
+    ),
   }
 }
 
-fn shown_year(db: State, term: Term) -> Year {
+fn shown_year(db: State, term: Term, before: Price?) -> Year {
   book = db.books.get(term.book) else panic("a published book is never removed")
   Year {
     starts: term.starts,
     book: term.book,
     book_name: book.contents.name,
     price: term.price,
+    premium_before: before?.premium,
+    steps: if before is some(last) { explain(book.contents.rates, last, term.price) } else { [] },
     agent: account.name_of(db, term.agent_id),
     saved_at: term.saved_at,
   }

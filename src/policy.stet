@@ -1,5 +1,6 @@
 // A policy as it's saved.
 import time { Date }
+import ../share/cover
 import ../share/renewal { Price }
 
 pub type HolderName = Text
@@ -15,3 +16,9 @@ pub data Term { starts: Date, book: Int, price: Price, agent_id: Text, saved_at:
 
 // `earlier` has the terms before the latest, oldest first.
 pub data Policy { holder: Holder, latest: Term, earlier: List<Term> = [] }
+
+pub fn Policy.renews_on(self) -> Date { cover.renewal_date(@latest.starts) }
+
+pub fn Policy.status(self, today: Date) -> cover.Status {
+  cover.status(@latest.starts, is_renewal: not @earlier.is_empty(), today)
+}

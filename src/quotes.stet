@@ -43,7 +43,7 @@ export mutation save(
 
 const first_number = 1001
 
-fn current_rates(db: State, quoted_from: Seen<Int>) -> Rates {
+pub fn current_rates(db: State, quoted_from: Seen<Int>) -> Rates {
   book = db.current_book() else fail calls.invalid("No rate book has been published yet.")
   quoted_from.check_unchanged(
     db.books.size(),
@@ -53,6 +53,6 @@ fn current_rates(db: State, quoted_from: Seen<Int>) -> Rates {
   book.contents.rates
 }
 
-fn refusal(no_price: NoPrice) -> calls.CallError {
+pub fn refusal(no_price: NoPrice) -> calls.CallError {
   calls.invalid("This home has no price. {no_price.reason()}")
 }

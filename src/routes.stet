@@ -9,6 +9,7 @@ import ./people
 import ./policies
 import ./publishing
 import ./quotes
+import ./renewals
 import ./reset
 import ./state { database }
 
@@ -28,6 +29,7 @@ pub fn add(edit router: backend.Router) {
   policies.add_routes(edit router)
   publishing.add_routes(edit router)
   quotes.add_routes(edit router)
+  renewals.add_routes(edit router)
   reset.add_routes(edit router)
   backend.add_sign_out(edit router, database)
   router.background(() => account_mail.send_links(database))

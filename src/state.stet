@@ -4,9 +4,9 @@ import server/members
 import server/private_rows { Private }
 import server/saved_state
 import server/store
-import ../share/pricing
 import ../share/rates { Rates }
-import ./policy { Policy, Term }
+import ./policy { Policy }
+import ./policy_rules
 import ./roles { Role }
 
 // A form shows the message that follows each `where`.
@@ -58,7 +58,7 @@ pub State is saved_state.Stored {
   // nothing is saved. To add a rule, copy one of these, and test it in state.tests.
   fn rules(before: State, after: State, edit tx: saved_state.Tx) {
     // A new table won't compile until it's listed here. Give it a rule, or write `name: _`.
-    State { names, drafts, books, policies } = after
+    State { names, drafts, books, policies: _ } = after
     is_actuary = tx.role >= Role.actuary.rank
 
     only_own_name = names.all_changes(before.names, (member_id, _, _) => member_id == tx.user_id)
@@ -74,21 +74,6 @@ pub State is saved_state.Stored {
     kept_books = tx.keeps_rule("a published rate book never changes", books_are_fixed)
     proved require kept_books
 
-    by_an_agent = policies.all_changes(before.policies, (_, _, _) => tx.role == Role.agent.rank)
-    kept_agents = tx.keeps_rule("only an agent can save or change a policy", by_an_agent)
-    proved require kept_agents
-
-    is_current =
-      policies.all_new_values(before.policies, policy => policy.latest, term => after.prices(term))
-    kept_current = tx.keeps_rule("cover is only priced from the current book's tables", is_current)
-    proved require kept_current
+    policy_rules.keep(before, after, edit tx)
   }
-}
-
-// Whether the term has just what the current book says about its home.
-fn State.prices(self, term: Term) -> Bool {
-  rating = term.price.rating
-  term.book == @books.size()
-    and @current_book() is some(book)
-    and pricing.try_rate(book.contents.rates, rating.home, term.starts.year) == rating
 }

@@ -1,10 +1,11 @@
 // These tests break each rule in `State.rules` on purpose. The mutations never do, so nothing else
 // would notice if a rule were weakened or removed.
 import ../share/cover { day }
-import ../share/pricing { Rating, home }
+import ../share/pricing
+import ../share/pricing { Premium, Rating, home }
 import ../share/rates { spring_rates }
 import ../share/renewal { Price }
-import ./policy { Holder }
+import ./policy { Holder, Term }
 
 fn contents(name: BookName) -> Contents { Contents { name, note: "", rates: spring_rates() } }
 
@@ -21,9 +22,13 @@ fn draft(name: BookName) -> Private<Draft> {
   })
 }
 
-// It costs $1,400.
-fn cabin_term(starts: Str) -> Term {
-  price = Price.full(pricing.rate(spring_rates(), home(2000, :log), day(starts).year))
+// Its full price is $1,400.
+fn cabin_term(starts: Str, premium: Premium = 1400) -> Term {
+  price = Price {
+    rating: pricing.rate(spring_rates(), home(2000, :log), day(starts).year),
+    premium,
+  }
+
   Term { starts: day(starts), book: 1, price, agent_id: "ann", saved_at: Moment.epoch() }
 }
 
@@ -31,12 +36,16 @@ fn policy_with(latest: Term) -> Policy {
   Policy { holder: Holder { name: "Iris", address: "1 Elm St" }, latest }
 }
 
-// Returns whether the rules let Ann make this edit in this role, starting from a book and a draft.
+// Returns whether the rules let Ann make this edit in this role, on 2027-03-01. There's a book, a
+// draft and two policies, of which number 1 is due.
 fn is_allowed(role: Role, make_edit: fn(edit State)) -> Bool {
   var before = State {}
   before.books.insert(1, book("Spring"))
   before.drafts.insert("d1", draft("Summer"))
-  var after = copy before, tx = saved_state.fake_tx("ann", Moment.epoch(), role.rank)
+  before.policies.insert(1, policy_with(cabin_term("2026-04-01", 1000)))
+  before.policies.insert(3, policy_with(cabin_term("2026-09-01", 1000)))
+  var after = copy before
+  var tx = saved_state.fake_tx("ann", day("2027-03-01").start_of_day(), role.rank)
   make_edit(edit after)
   saved_state.run_rules(before, after, edit tx)
   tx.broken_rule is none
@@ -76,4 +85,27 @@ test "cover is only priced from the current book's tables" {
     Term { ..term, price: outside },
   )
   expect not is_allowed(:agent, db => db.policies.put(2, policy_with(wrong)))
+}
+
+// Adds a year to a policy, without any of the mutation's checks.
+fn force_renewal(edit db: State, number: Int, starts: Str, premium: Premium) {
+  _ = db.policies.update(number, policy => {
+    policy.earlier.push(policy.latest)
+    policy.latest = cabin_term(starts, premium)
+  })
+}
+
+test "an unchanged home's premium never rises beyond the cap" {
+  expect is_allowed(:agent, db => force_renewal(edit db, 1, "2027-04-01", 1100))
+  expect not is_allowed(:agent, db => force_renewal(edit db, 1, "2027-04-01", 1100.01))
+}
+
+test "a saved year never changes, and the next is only added when it's due" {
+  expect not is_allowed(:agent, db => db.policies.remove(1))
+  expect not is_allowed(
+    :agent,
+    db => db.policies.put(1, policy_with(cabin_term(each("2026-04-01", "2027-04-01"), 900))),
+  )
+  expect not is_allowed(:agent, db => force_renewal(edit db, 1, "2027-03-31", 1000))
+  expect not is_allowed(:agent, db => force_renewal(edit db, 3, "2027-09-01", 1000))
 }

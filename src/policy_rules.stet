@@ -1,0 +1,62 @@
+// The part of `State.rules` that's about policies. Each rule is proved for every mutation.
+import time
+import server/saved_state { Tx }
+import ../share/pricing
+import ./policy { Policy, Term }
+import ./roles { Role }
+import ./state { State }
+
+pub fn keep(before: State, after: State, edit tx: Tx) {
+  policies = after.policies
+
+  by_an_agent = policies.all_changes(before.policies, (_, _, _) => tx.role == Role.agent.rank)
+  kept_agents = tx.keeps_rule("only an agent can save or change a policy", by_an_agent)
+  proved require kept_agents
+
+  is_current = policies.all_new_values(
+    before.policies,
+    policy => policy.latest,
+    term => is_from_current_book(after, term),
+  )
+  kept_current = tx.keeps_rule("cover is only priced from the current book's tables", is_current)
+  proved require kept_current
+
+  is_capped = policies.all_changes(before.policies, (_, was, now) => {
+    is_within_cap(after, (was else return true).latest, (now else return true).latest)
+  })
+
+  kept_cap = tx.keeps_rule("an unchanged home's premium never rises beyond the cap", is_capped)
+  proved require kept_cap
+
+  is_in_order = policies.all_changes(before.policies, (_, was, now) => {
+    follows(was else return true, now else return false, time.date(tx.now))
+  })
+
+  kept_order = tx.keeps_rule(
+    "a saved year never changes, and the next is only added when it's due",
+    is_in_order,
+  )
+  proved require kept_order
+}
+
+fn is_from_current_book(db: State, term: Term) -> Bool {
+  rating = term.price.rating
+  term.book == db.books.size()
+    and db.current_book() is some(book)
+    and pricing.try_rate(book.contents.rates, rating.home, term.starts.year) == rating
+}
+
+// This multiplies out, so that it shares no rounding with the code that applies the cap.
+fn is_within_cap(db: State, was: Term, now: Term) -> Bool {
+  rise = now.price.premium - was.price.premium
+  if rise <= 0 or now.price.rating.home != was.price.rating.home { return true }
+  db.current_book() is some(book)
+    and rise.units * 10_000 <= was.price.premium.units * book.contents.rates.cap.units
+}
+
+fn follows(was: Policy, now: Policy, today: time.Date) -> Bool {
+  if now.latest == was.latest { return now.earlier == was.earlier }
+  now.earlier == was.earlier + [was.latest]
+    and now.latest.starts == was.renews_on()
+    and was.status(today) is :due | :overdue
+}

@@ -1,0 +1,79 @@
+// A scene starts on 2027-03-01.
+import tasks
+import server/scenarios { wait }
+import ../share/cover { day }
+import ../share/pricing { home }
+import ../share/rates { Rates, spring_rates }
+import ./account { signed_in }
+import ./main { play }
+import ./people { agent }
+import ./policies
+import ./publishing { publish_book }
+import ./quotes { insure, open_office }
+
+// This costs $1,100 from the spring book.
+const cottage = home(2010, :wood_frame)
+
+pub fn renewing(book: Int, starts: Str, now: Home = cottage) -> calls.ExportCall<()> {
+  Server.renewals.renew(1001, Seen.of(book), day(starts), now)
+}
+
+test "two rises between renewals are capped as one, by the current book's cap" with scenarios {
+  play(() => {
+    (ada, ann) = open_office()
+    _ = insure(ann, "Iris", cottage, starts: "2026-04-01")
+    publish_book(ada, "Summer", Rates { ..spring_rates(), base: 1100 })
+    publish_book(ada, "Autumn", Rates { ..spring_rates(), base: 1200, cap: 5 })
+
+    expect ann.send(renewing(2, "2027-04-01")) fails e and e.message.contains("has been replaced")
+    expect ada.send(renewing(3, "2027-04-01")) fails e and e.kind is :forbidden
+    ann.send(renewing(3, "2027-04-01"))
+
+    file = ann.send(Server.policies.one(1001))
+    expect file.earlier.map(year => year.price.premium) == [1100]
+    expect file.latest.price.premium == 1155 and file.latest.book_name == "Autumn"
+    expect file.latest.steps.map(step => step.amount) == [220, -165]
+  })
+}
+
+test "a policy can't be renewed early, or again to stack a second rise" with scenarios {
+  play(() => {
+    (_, ann) = open_office()
+    _ = insure(ann, "Iris", cottage, starts: "2026-05-01")
+    expect ann.send(renewing(1, "2027-05-01")) fails e and e.message.contains("isn't due")
+    wait(24h)
+    ann.send(renewing(1, "2027-05-01"))
+    expect ann.send(renewing(1, "2028-05-01")) fails e
+      and e.message == "This policy has already been renewed."
+  })
+}
+
+test "a policy lapses 30 days after its renewal date" with scenarios {
+  play(() => {
+    _ = insure(open_office().1, "Iris", cottage, starts: "2026-03-02")
+    wait(24h * 32)
+    expect signed_in("ann").send(renewing(1, "2027-03-02")) fails e
+      and e.message.contains("has lapsed")
+  })
+}
+
+test "a home that has aged out of the tables isn't renewed" with scenarios {
+  play(() => {
+    (_, ann) = open_office()
+    _ = insure(ann, "Iris", home(1946, :log), starts: "2026-04-01")
+    expect ann.send(renewing(1, "2027-04-01", now: home(1946, :log))) fails e
+      and e.message == "This home has no price. No age band covers a home that's 81 years old."
+  })
+}
+
+test "of three agents who renew at once, one does and the others are told" with scenarios {
+  play(() => {
+    agents = [open_office().1, agent("bo"), agent("cy")]
+    _ = insure(agents[0], "Iris", cottage, starts: "2026-04-01")
+    simulate(only: [], () => {
+      replies = tasks.map_index(3, i => agents[i].post_call(renewing(1, "2027-04-01")))
+      expect replies.count(reply => reply.contains("already been renewed")) == 2
+      expect agents[0].send(Server.policies.one(1001)).earlier.size == 1
+    })
+  })
+}
