@@ -1,8 +1,31 @@
 @import "stet/look";
 
-/* The build works out the page's colors from this one. `stet doc PAGE-PARTS.look` has the other settings, and the classes. */
-@palette { color: #0f766e }
+@palette { color: #1f4e79; gray: warm }
 
+:root {
+  --font-heading: Charter, "Bitstream Charter", "Sitka Text", Cambria, Georgia, serif;
+  --radius: 6px;
+}
+
+.brand { font-family: var(--font-heading); font-size: 1.15rem }
+.me { display: flex; align-items: center; gap: .5rem; color: inherit; text-decoration: none; line-height: 1.2 }
+.me small { display: block; color: var(--muted-foreground) }
+
+/* A main column, and a narrower one that goes under it on a small screen. */
+.with-aside { display: grid; gap: 2rem; grid-template-columns: minmax(0, 1fr); align-items: start }
+@media (min-width: 60rem) {
+  .with-aside { grid-template-columns: minmax(0, 1fr) 20rem }
+}
+
+/* Signing in */
+.porch { display: grid; min-height: 100dvh; align-content: start }
+.porch > .sign-in { padding: 2rem 1rem; align-self: center }
+.porch-welcome { display: grid; align-content: center; gap: .5rem; padding: clamp(1.5rem, 6vw, 6rem); background: #16385a; color: #dce8f4; font-size: 1.15rem }
+.porch-welcome svg { width: 3rem; height: 3rem; color: #f0c36b }
+.porch-name { margin: 0; font: 600 2.75rem/1.1 var(--font-heading); color: white }
+@media (min-width: 50rem) {
+  .porch { grid-template-columns: 1fr 1fr; align-content: stretch }
+}
 .sign-in { width: 100%; max-width: 24rem; margin-inline: auto }
 .signed-out { visibility: hidden }
 .sign-in-again { width: 26rem; border: 0; background: none; box-shadow: none }

@@ -1,5 +1,6 @@
 // Signing in, and a user's own account. Nobody can join by themselves, since every account can read
 // the customers' names and addresses.
+import calls { Edit }
 import server/backend { Password, Session, User }
 import ./roles
 import ./roles { Role }
@@ -13,6 +14,12 @@ pub fn name_of(db: State, user_id: Str) -> UserName { db.names.get(user_id) else
 
 export query me(user: User, db: State) -> Me {
   Me { name: name_of(db, user.id), role: roles.with_rank(user.role) }
+}
+
+export mutation rename(user: User, edit db: State, change: Edit<UserName>) -> UserName {
+  name = change.over(name_of(db, user.id))
+  db.names.put(user.id, name)
+  name
 }
 
 export mutation sign_in(edit session: Session, email: Text, password: Password) by anyone {

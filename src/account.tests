@@ -38,3 +38,13 @@ test "signing in takes the right password, which its owner can change" with scen
     expect tab.is_visible("Your password has been changed.")
   })
 }
+
+test "someone changes their own name" with scenarios, test_tabs {
+  play(() => {
+    ann = agent("ann")
+    tab = ann.open_tab("/account")
+    tab.type("Your name", "Ann Okafor")
+    tab.click("Change name")
+    expect ann.send(Server.account.me()).name == "Ann Okafor"
+  })
+}

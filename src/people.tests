@@ -36,9 +36,11 @@ test "an actuary invites another, demotes them, and disables them" with scenario
 
     ann = signed_in("ann")
     expect ann.send(Server.people.list()).size == 2
-    office.click("Make ann@example.com an agent")
+    office.click("Change ann@example.com")
+    office.click("Make an agent")
     expect ann.send(Server.people.list()) fails e and e.kind is :forbidden
-    office.click("Disable ann@example.com")
+    office.click("Change ann@example.com")
+    office.click("Disable")
     expect ann.send(Server.people.list()) fails e and e.kind is :signed_out
   })
 }

@@ -3,7 +3,7 @@ import ../../src/account
 import ./layout { Field }
 
 pub view SignInForm() {
-  <div class="card stack sign-in">
+  <div class="stack">
     <hgroup>
       <h1>"Welcome"</h1><p>"If you're new here, ask your actuary for an invitation."</p>
     </hgroup>
