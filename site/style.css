@@ -17,6 +17,17 @@
   .with-aside { grid-template-columns: minmax(0, 1fr) 20rem }
 }
 
+/* Rate books */
+.note { white-space: pre-line; overflow-wrap: anywhere }
+.price-grid th, .price-grid th * { white-space: pre }
+.shaded {
+  display: block;
+  padding: .3rem .5rem;
+  margin-inline: -.5rem;
+  border-radius: 4px;
+  background: color-mix(in oklab, var(--chart-1) calc(var(--shade) * .35), var(--muted));
+}
+
 /* Signing in */
 .porch { display: grid; min-height: 100dvh; align-content: start }
 .porch > .sign-in { padding: 2rem 1rem; align-self: center }

@@ -1,16 +1,89 @@
-// The published rate books.
-import ../../src/books
-import ./layout { Layout }
+// The current rate book, or the earlier one that the address names.
+import locale
+import ../../share/money { dollars, percent }
+import ../../src/books { Book }
+import ./differences { Differences }
+import ./layout { Shell }
+import ./price_grid { PriceGrid }
 
-view BooksScreen() at "/" in Layout {
+view BooksScreen(number: Int? = none) at "/" in Shell {
   live published = await Server.books.list()
+  live shown = number else @published.size
 
+  <title>"Rates"</title>
+  if @published.first_where(book => book.number == @shown) is some(book) {
+    <BookTables book={book} is_current={book.number == @published.size}/>
+    <div class="columns">
+      if @published.first_where(other => other.number == book.number - 1) is some(previous) {
+        <section>
+          <h2>"Changes from {previous.name}"</h2>
+          <Differences was={previous.rates} now={book.rates}/>
+        </section>
+      }
+      <History published={@published} shown={@shown}/>
+    </div>
+  } else if @published.is_empty() {
+    <h1>"Rates"</h1>
+    <NoBookYet/>
+  } else {
+    <p class="empty">"There's no such rate book."</p>
+  }
+}
+
+pub view NoBookYet() {
+  <p class="empty">"No rate book has been published yet."</p>
+}
+
+view BookTables(book: Book, is_current: Bool) {
   <header>
-    <h1>"Rate books"</h1>
-    <button on.click={Server.sign_out("/")}>"Sign out"</button>
+    <hgroup>
+      <h1>{book.name}</h1>
+      <p>
+        "Book {book.number}, published {locale.moment_date(book.published_at)} by {book.published_by}"
+      </p>
+    </hgroup>
   </header>
-  if @published.is_empty() { <p class="empty">"No rate book has been published yet."</p> }
-  <ul class="list">
-    for book in @published { <li>{book.name}</li> }
-  </ul>
+  if not is_current {
+    <p class="alert warning">
+      "This book has been replaced, so nothing more can be priced from it."
+    </p>
+  }
+  if not book.note.is_blank() { <blockquote class="note">{book.note}</blockquote> }
+  <dl class="stats">
+    <div>
+      <dt>"Base price"</dt>
+      <dd>{dollars(book.rates.base)}</dd>
+      <dd>"A year, before the multipliers"</dd>
+    </div>
+    <div>
+      <dt>"Renewal cap"</dt>
+      <dd>{percent(book.rates.cap)}</dd>
+      <dd>"The most that an unchanged home rises"</dd>
+    </div>
+  </dl>
+  <section>
+    <hgroup>
+      <h2>"Full yearly prices"</h2><p>"A home of any other age or construction gets no price."</p>
+    </hgroup>
+    <PriceGrid rates={book.rates} key={book.number}/>
+  </section>
+}
+
+view History(published: [Book], shown: Int) {
+  <section>
+    <h2>"All rate books"</h2>
+    <ul class="list history">
+      for book in published {
+        <li>
+          <div>
+            <a href="/?number={book.number}" aria-current={if book.number == shown { "page" }}>
+              {book.name}
+            </a>
+            <small>{locale.moment_date(book.published_at)}</small>
+          </div>
+          if book.number == published.size { <span class="badge success">"Current"</span> }
+        </li>
+      }
+    </ul>
+  </section>
 }
