@@ -21,5 +21,18 @@ pub fn percent(rate: Percent) -> Text {
   "{sign}{digits.strip_suffix(".00") else digits.strip_suffix("0") else digits}%"
 }
 
+pub fn signed_dollars(amount: Usd) -> Text {
+  "{if amount > 0 { "+" } else { "" }}{dollars(amount)}"
+}
+
+pub fn signed_percent(rate: Percent) -> Text { "{if rate > 0 { "+" } else { "" }}{percent(rate)}" }
+
+// To the nearest hundredth of a percent. A total of no policies counts as not changing.
+pub fn percent_change(before: Usd, after: Usd) -> Percent {
+  Percent.from_ratio((after - before).units * 100, before.units, :half_up) else 0
+}
+
+expect percent_change(300, 500) == 66.67 and percent_change(200, 150) == -25
+expect percent_change(0, 0) == 0
 expect dollars(1234.5) == "$1,234.50" and dollars(-0.07) == "−$0.07"
 expect percent(100) == "100%" and percent(112.5) == "112.5%" and percent(-0.25) == "−0.25%"

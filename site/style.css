@@ -11,10 +11,15 @@
 .me { display: flex; align-items: center; gap: .5rem; color: inherit; text-decoration: none; line-height: 1.2 }
 .me small { display: block; color: var(--muted-foreground) }
 
-/* A main column, and a narrower one that goes under it on a small screen. */
-.with-aside { display: grid; gap: 2rem; grid-template-columns: minmax(0, 1fr); align-items: start }
+/* Orange and blue can be told apart with any kind of color blindness. */
+.rise { color: var(--warning) }
+.fall { color: var(--primary-text) }
+
+/* Two columns, of which the second goes under the first on a small screen. */
+.with-aside, .halves { display: grid; gap: 2rem; grid-template-columns: minmax(0, 1fr); align-items: start }
 @media (min-width: 60rem) {
   .with-aside { grid-template-columns: minmax(0, 1fr) 20rem }
+  .halves { grid-template-columns: repeat(2, minmax(0, 1fr)) }
 }
 
 /* Rate books */

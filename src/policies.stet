@@ -1,6 +1,7 @@
 // The policies on file.
 import time { Date }
-import server/backend { User }
+import server/backend { Now, User }
+import ../share/cover { Status }
 import ../share/explanation { Step, explain }
 import ../share/money { Usd }
 import ../share/renewal { Price }
@@ -25,13 +26,20 @@ pub data Year {
 }
 
 // `earlier` has the years before the latest, oldest first.
-pub data PolicyFile { number: Int, holder: Holder, latest: Year, earlier: List<Year> }
+pub data PolicyFile {
+  number: Int,
+  holder: Holder,
+  status: Status,
+  latest: Year,
+  earlier: List<Year>,
+}
 
-export query one(_user: User, db: State, number: Int) -> PolicyFile {
+export query one(_user: User, db: State, now: Now, number: Int) -> PolicyFile {
   saved = access.policy(db, number)
   PolicyFile {
     number,
     holder: saved.holder,
+    status: saved.status(time.date(now)),
     latest: shown_year(db, saved.latest, saved.earlier.last()?.price),
     earlier: List.filled_by(
       saved.earlier.size,

@@ -6,6 +6,7 @@ import ./layout { Layout, Porch }
 import ./account_screen
 import ./books_screen
 import ./people_screen
+import ./policy_screen
 import ./reset_screens
 import ./sign_in { SignInForm }
 

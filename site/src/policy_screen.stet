@@ -1,0 +1,63 @@
+// One policy, with how each year's premium was worked out.
+import locale
+import ../../share/cover { Status, renewal_date }
+import ../../share/money { dollars }
+import ../../src/policies { PolicyFile, Year }
+import ./layout { Shell }
+import ./ledgers { Waterfall, Worksheet }
+
+view PolicyScreen(number: Int) at "/policies/{number}" in Shell {
+  live file = await Server.policies.one(number)
+
+  <title>"Policy {number}"</title>
+  <header>
+    <hgroup>
+      <h1>{@file.holder.name}</h1>
+      <p>"Policy {number} · {@file.holder.address} " <StatusBadge status={@file.status}/></p>
+    </hgroup>
+  </header>
+  <Facts file={@file}/>
+  <YearOfCover year={@file.latest}/>
+  for year in @file.earlier.reversed() { <YearOfCover year={year}/> }
+}
+
+pub view StatusBadge(status: Status) { <span class="badge {tone(status)}">{status.label}</span> }
+
+table tone(status: Status) -> Literal {
+  :overdue              => "danger"
+  :due                  => "warning"
+  :in_force             => "success"
+  :renewed or :upcoming => "primary"
+  :lapsed               => "muted"
+}
+
+view Facts(file: PolicyFile) {
+  live home = file.latest.price.rating.home
+
+  <dl class="stats">
+    <div><dt>"Latest premium"</dt><dd>{dollars(file.latest.price.premium)}</dd></div>
+    <div><dt>"Construction"</dt><dd>{@home.construction.label}</dd></div>
+    <div><dt>"Year built"</dt><dd>"{@home.year_built}"</dd></div>
+  </dl>
+}
+
+view YearOfCover(year: Year) {
+  <section class="year">
+    <hgroup>
+      <h2>"{locale.date(year.starts)} to {locale.date(renewal_date(year.starts))}"</h2>
+      <p>
+        "Priced from " <a href="/rates?number={year.book}">{year.book_name}</a>
+        ", and saved by {year.agent} on {locale.moment_date(year.saved_at)}"
+      </p>
+    </hgroup>
+    <div class="halves">
+      <div class="card"><h3>"How it's priced"</h3><Worksheet price={year.price}/></div>
+      if year.premium_before is some(before) {
+        <div class="card">
+          <h3>"Why it changed"</h3>
+          <Waterfall before={before} steps={year.steps} after={year.price.premium}/>
+        </div>
+      }
+    </div>
+  </section>
+}

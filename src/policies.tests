@@ -1,0 +1,45 @@
+import test_tabs { css }
+import server/scenarios
+import ../share/pricing { home }
+import ../share/rates { Rates, spring_rates }
+import ./main { play }
+import ./publishing { publish_book }
+import ./quotes { insure, open_office }
+import ./renewals { renewing }
+
+test "a policy shows how each year was priced, and why it changed" with scenarios, test_tabs {
+  play(() => {
+    (ada, ann) = open_office()
+    _ = insure(ann, "Iris", home(1997, :wood_frame), starts: "2026-04-01")
+    publish_book(ada, "Summer", Rates { ..spring_rates(), base: 1200 })
+    ann.send(renewing(2, "2027-04-01", now: home(1997, :wood_frame)))
+    publish_book(ada, "Autumn", Rates { ..spring_rates(), base: 5000, cap: 50 })
+
+    tab = ann.open_tab("/policies/1001")
+    expect tab.texts(css(".stats dd")) == ["$1,210.00", "Wood frame", "1997"]
+    expect tab.texts(css(".year h2"))
+      == ["Apr 1, 2027 to Apr 1, 2028", "Apr 1, 2026 to Apr 1, 2027"]
+    expect tab.texts(css(".year a")) == ["Summer", "Spring"]
+    expect tab.texts(css(".worksheet li")) == [
+      "Base price $1,200.00",
+      "Age 30 In the band 30–80 years × 125% $1,500.00",
+      "Wood frame × 110% $1,650.00",
+      "Held back by the cap −$440.00 $1,210.00",
+      "Yearly premium $1,210.00",
+      "Base price $1,000.00",
+      "Age 29 In the band 10–29 years × 100% $1,000.00",
+      "Wood frame × 110% $1,100.00",
+      "Yearly premium $1,100.00",
+    ]
+    expect tab.texts(css(".waterfall li")) == [
+      "The year before $1,100.00",
+      "New base price $1,000.00 → $1,200.00 +$220.00",
+      "The home is a year older A new band at age 30: 100% → 125% +$330.00",
+      "Held back by the cap A rise is limited to 10% −$440.00",
+      "New premium +$110.00 (+10%) $1,210.00",
+    ]
+    expect [2, 3, 4].map(
+      line => tab.attribute(css(".waterfall li:nth-child({line}) .bar"), "style") else ""
+    ) == ["left: 0%; width: 40%;", "left: 40%; width: 60%;", "left: 20%; width: 80%;"]
+  })
+}
