@@ -49,3 +49,5 @@ pub table Status.renewal_problem(self) -> Str? {
   :renewed               => "This policy has already been renewed."
   :lapsed                => "This policy has lapsed, so the home needs a new quote."
 }
+
+pub fn Status.is_active(self) -> Bool { self is not :lapsed }

@@ -10,6 +10,7 @@
 .brand { font-family: var(--font-heading); font-size: 1.15rem }
 .me { display: flex; align-items: center; gap: .5rem; color: inherit; text-decoration: none; line-height: 1.2 }
 .me small { display: block; color: var(--muted-foreground) }
+.second-line { display: block; color: var(--muted-foreground); font-weight: 400 }
 
 /* Orange and blue can be told apart with any kind of color blindness. */
 .rise { color: var(--warning) }

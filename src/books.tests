@@ -9,7 +9,7 @@ import ./quotes { open_office }
 
 test "a new server has no rate book, and a visitor can't ask" with scenarios, test_tabs {
   play(() => {
-    expect agent("ann").open_tab("/").is_visible("No rate book has been published yet.")
+    expect agent("ann").open_tab("/rates").is_visible("No rate book has been published yet.")
     expect anonymous().send(Server.books.list()) fails e and e.kind is :signed_out
   })
 }
@@ -24,7 +24,7 @@ test "a book shows each price, and how it differs from the one before" with scen
       cap: 7.5,
     })
 
-    tab = ann.open_tab("/")
+    tab = ann.open_tab("/rates")
     expect tab.texts(css(".stats dt + dd")) == ["$1,200.00", "7.5%"]
     expect tab.texts(css(".price-grid thead th")) == ["Age", "Wood frame × 110%", "Concrete × 80%"]
     expect tab.texts(css(".price-grid tbody tr"))

@@ -3,6 +3,7 @@ import time { Date }
 import server/backend { Now, User }
 import ../share/cover { Status }
 import ../share/explanation { Step, explain }
+import ../share/insured { Insured }
 import ../share/money { Usd }
 import ../share/renewal { Price }
 import ./access
@@ -32,6 +33,22 @@ pub data PolicyFile {
   status: Status,
   latest: Year,
   earlier: List<Year>,
+}
+
+export query list(_user: User, db: State, now: Now) -> List<Insured> { all(db, time.date(now)) }
+
+pub fn all(db: State, today: Date) -> List<Insured> {
+  db.policies.all().map(row => {
+    saved = row.value()
+    Insured {
+      number: row.key(),
+      name: saved.holder.name,
+      address: saved.holder.address,
+      status: saved.status(today),
+      renews_on: saved.renews_on(),
+      price: saved.latest.price,
+    }
+  })
 }
 
 export query one(_user: User, db: State, now: Now, number: Int) -> PolicyFile {

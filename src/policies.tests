@@ -1,7 +1,8 @@
 import test_tabs { css }
-import server/scenarios
+import server/scenarios { wait }
 import ../share/pricing { home }
 import ../share/rates { Rates, spring_rates }
+import ./account { signed_in }
 import ./main { play }
 import ./publishing { publish_book }
 import ./quotes { insure, open_office }
@@ -41,5 +42,41 @@ test "a policy shows how each year was priced, and why it changed" with scenario
     expect [2, 3, 4].map(
       line => tab.attribute(css(".waterfall li:nth-child({line}) .bar"), "style") else ""
     ) == ["left: 0%; width: 40%;", "left: 40%; width: 60%;", "left: 20%; width: 80%;"]
+  })
+}
+
+test "the list has urgent policies first, and its totals leave out lapsed ones"
+    with scenarios, test_tabs {
+  play(() => {
+    (_, ann) = open_office()
+    _ = insure(ann, "Iris", home(1997, :wood_frame), starts: "2026-04-20")
+    ann.send(renewing(1, "2027-04-20", now: home(1997, :wood_frame)))
+    _ = insure(ann, "Jon", home(2010, :log), starts: "2026-03-02")
+    _ = insure(ann, "Kim", home(2010, :masonry), starts: "2026-12-01")
+    _ = insure(ann, "Lee", home(2020, :log), starts: "2026-05-01")
+    _ = insure(ann, "Max", home(2010, :wood_frame), starts: "2026-03-20")
+    wait(24h * 32)
+
+    tab = signed_in("ann").open_tab("/")
+    expect tab.texts(css(".stats dd"))
+      == ["4", "$4,520.00", "2", "1 overdue", "$165.00", "On 1 policy"]
+    expect tab.texts(css("tbody tr")) == [
+      "Max 1005 · 1 Elm St Wood frame 2010 Overdue Mar 20, 2027 $1,100.00",
+      "Lee 1004 · 1 Elm St Log 2020 Due to renew May 1, 2027 $1,260.00",
+      "Kim 1003 · 1 Elm St Masonry 2010 In force Dec 1, 2027 $950.00",
+      "Iris 1001 · 1 Elm St Wood frame 1997 Renewed Apr 20, 2028 $1,210.00",
+      "Jon 1002 · 1 Elm St Log 2010 Lapsed $1,400.00",
+    ]
+
+    tab.visit("/?search=1003")
+    expect tab.texts(css(".row-link")) == ["Kim"]
+    tab.click("Kim")
+    expect tab.address() == "/policies/1003"
+  })
+}
+
+test "the list says so if there are no policies" with scenarios, test_tabs {
+  play(() => {
+    expect open_office().1.open_tab("/").has_text(css(".empty"), "No policies yet.")
   })
 }

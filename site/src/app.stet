@@ -6,6 +6,7 @@ import ./layout { Layout, Porch }
 import ./account_screen
 import ./books_screen
 import ./people_screen
+import ./policies_screen
 import ./policy_screen
 import ./reset_screens
 import ./sign_in { SignInForm }
@@ -22,7 +23,7 @@ view ErrorPage(error: CallError) at else in Layout {
   } else {
     <div class="empty">
       <h1>{error.message}</h1>
-      <a href="/">"Go to the first page"</a>
+      <a href="/">"Go to the policies"</a>
     </div>
   }
 }

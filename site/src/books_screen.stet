@@ -6,7 +6,7 @@ import ./differences { Differences }
 import ./layout { Shell }
 import ./price_grid { PriceGrid }
 
-view BooksScreen(number: Int? = none) at "/" in Shell {
+view BooksScreen(number: Int? = none) at "/rates" in Shell {
   live published = await Server.books.list()
   live shown = number else @published.size
 
@@ -76,7 +76,7 @@ view History(published: [Book], shown: Int) {
       for book in published {
         <li>
           <div>
-            <a href="/?number={book.number}" aria-current={if book.number == shown { "page" }}>
+            <a href="/rates?number={book.number}" aria-current={if book.number == shown { "page" }}>
               {book.name}
             </a>
             <small>{locale.moment_date(book.published_at)}</small>

@@ -22,7 +22,6 @@ pub view Layout(children: view()) {
 // Goes around the screens that need an account.
 pub view Shell(children: view()) in Layout {
   live me = await Server.account.me()
-  live section = router.segments().first() else "policies"
 
   task live { await Server.follow_changes() }
 
@@ -30,11 +29,10 @@ pub view Shell(children: view()) in Layout {
     <header>
       <a class="brand" href="/"><Icon name={icons.house}/>"Rate Book"</a>
       <nav>
-        <a href="/"><Icon name={icons.book_open}/>"Rates"</a>
+        <NavLink href="/" section="policies"><Icon name={icons.files}/>"Policies"</NavLink>
+        <NavLink href="/rates" section="rates"><Icon name={icons.book_open}/>"Rates"</NavLink>
         if @me.role is :actuary {
-          <a href="/people" aria-current={if @section == "people" { "page" }}>
-            <Icon name={icons.users}/>"People"
-          </a>
+          <NavLink href="/people" section="people"><Icon name={icons.users}/>"People"</NavLink>
         }
       </nav>
       <div class="row">
@@ -49,6 +47,15 @@ pub view Shell(children: view()) in Layout {
   </div>
   <dialog.ConfirmDialog/>
   <toasts.ToastList/>
+}
+
+// `section` is how the addresses of the link's screens begin.
+view NavLink(section: Str, children: view(), ...a) {
+  live is_current = (router.segments().first() else "policies") == section
+
+  <a aria-current={if @is_current { "page" }} ...>
+    children()
+  </a>
 }
 
 // Goes around what a visitor sees.
