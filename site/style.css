@@ -22,6 +22,7 @@
   .with-aside { grid-template-columns: minmax(0, 1fr) 20rem }
   .halves { grid-template-columns: repeat(2, minmax(0, 1fr)) }
 }
+.pair { display: grid; gap: 1rem; grid-template-columns: repeat(2, minmax(0, 1fr)) }
 
 /* Rate books */
 .note { white-space: pre-line; overflow-wrap: anywhere }

@@ -18,6 +18,10 @@ export query list(_user: User, db: State) -> List<Book> {
   db.books.all().reversed().map(row => shown(db, row.key(), row.value()))
 }
 
+export query current(_user: User, db: State) -> Book? {
+  shown(db, db.books.size(), try db.current_book())
+}
+
 fn shown(db: State, number: Int, saved: state.Book) -> Book {
   Book {
     number,

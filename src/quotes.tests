@@ -1,6 +1,7 @@
 // A scene starts on 2027-03-01.
 import tasks
-import server/scenarios { TestClient, anonymous }
+import test_tabs { BrowserTab, css }
+import server/scenarios { TestClient, anonymous, wait }
 import ../share/cover { day }
 import ../share/pricing { home }
 import ../share/rates { spring_rates }
@@ -104,5 +105,94 @@ test "a policy is saved once, even if the server crashes or its disk fails" with
     _ = simulate(() => same_call.post_call(saving))
     expect same_call.send(saving) == 1001
     expect insure(ann, "Jon", home(2000, :log)) == 1002
+  })
+}
+
+// ## Through the page
+
+fn filled_quote(ann: TestClient) -> BrowserTab {
+  tab = ann.open_tab("/quote")
+  tab.type("Year built", "1985")
+  tab.type("Construction", "Masonry")
+  tab.type("Name", "Iris")
+  tab.type("Address", "1 Elm St")
+  tab
+}
+
+test "an agent sees a premium step by step, and saves it once whatever the network does"
+    with scenarios, test_tabs {
+  play(() => {
+    (_, ann) = open_office()
+    tab = filled_quote(ann)
+    expect tab.texts(css(".worksheet li")) == [
+      "Base price $1,000.00",
+      "Age 42 In the band 30–80 years × 125% $1,250.00",
+      "Masonry × 95% $1,187.50",
+      "Yearly premium $1,187.50",
+    ]
+
+    tab.set_network(each(:ok, :lost_request(1), :lost_reply(1)))
+    tab.click("Save as a policy")
+    wait(45s)
+    expect tab.address() == "/policies/1001"
+    expect ann.send(Server.policies.list()).map(saved => (saved.name, saved.price.premium))
+      == [("Iris", 1187.50)]
+  })
+}
+
+test "a quote follows its start date, and says why it can't be saved" with scenarios, test_tabs {
+  play(() => {
+    tab = filled_quote(open_office().1)
+    tab.type("Year built", "1946")
+    expect tab.texts(css(".no-price"))
+      == ["No price No age band covers a home that's 81 years old."]
+    tab.click("Save as a policy")
+    expect tab.has_text(css(".form-error"), "This home has no price.")
+
+    tab.type("Cover starts", "2026-01-01")
+    expect tab.texts(css(".total")) == ["Yearly premium $1,187.50"]
+    tab.click("Save as a policy")
+    expect tab.texts(css(".field-error")) == ["That year of cover is already over."]
+  })
+}
+
+test "an open quote follows a new book, and the agent has to look before saving"
+    with scenarios, test_tabs {
+  play(() => {
+    (ada, ann) = open_office()
+    tab = filled_quote(ann)
+    publish_book(ada, "Summer", Rates { ..spring_rates(), base: 2000 })
+    wait(2s)
+    expect tab.has_text(css(".alert"), "The rate book was replaced")
+    expect tab.texts(css(".total")) == ["Yearly premium $2,375.00"]
+
+    tab.click("Save as a policy")
+    expect ann.send(Server.policies.list()).is_empty()
+    tab.click("Save as a policy")
+    expect ann.send(Server.policies.one(1001)).latest.price.premium == 2375
+  })
+}
+
+test "a slow save that a new book overtakes is refused, and its typing stays"
+    with scenarios, test_tabs {
+  play(() => {
+    (ada, ann) = open_office()
+    tab = filled_quote(ann)
+    tab.set_network(:late_request(5s))
+    tab.click("Save as a policy")
+    publish_book(ada, "Summer", Rates { ..spring_rates(), base: 2000 })
+    wait(20s)
+    expect tab.has_text(css("body"), "has been replaced since this quote was made")
+    expect tab.value("Name") == "Iris" and ann.send(Server.policies.list()).is_empty()
+  })
+}
+
+test "the actuary can price a home, but isn't offered a save" with scenarios, test_tabs {
+  play(() => {
+    tab = open_office().0.open_tab("/quote")
+    tab.type("Year built", "2020")
+    tab.type("Construction", "Log")
+    expect tab.texts(css(".total")) == ["Yearly premium $1,260.00"]
+    expect not tab.is_visible("Save as a policy")
   })
 }

@@ -8,6 +8,7 @@ import ./books_screen
 import ./people_screen
 import ./policies_screen
 import ./policy_screen
+import ./quote_screen
 import ./reset_screens
 import ./sign_in { SignInForm }
 

@@ -30,6 +30,7 @@ pub view Shell(children: view()) in Layout {
       <a class="brand" href="/"><Icon name={icons.house}/>"Rate Book"</a>
       <nav>
         <NavLink href="/" section="policies"><Icon name={icons.files}/>"Policies"</NavLink>
+        <NavLink href="/quote" section="quote"><Icon name={icons.calculator}/>"Quote"</NavLink>
         <NavLink href="/rates" section="rates"><Icon name={icons.book_open}/>"Rates"</NavLink>
         if @me.role is :actuary {
           <NavLink href="/people" section="people"><Icon name={icons.users}/>"People"</NavLink>

@@ -84,6 +84,7 @@ view PoliciesScreen(
   <title>"Policies"</title>
   <header>
     <h1>"Policies"</h1>
+    <a class="button primary" href="/quote">"New quote"</a>
   </header>
   if @all.is_empty() {
     <p class="empty">"No policies yet. Each quote that an agent saves will be listed here."</p>

@@ -1,0 +1,43 @@
+// What a new quote and a renewal share.
+import editing { Draft }
+import icons { Icon }
+import ../../share/pricing { Home }
+import ../../share/rates { Construction }
+import ../../src/books { Book }
+import ./layout { Field }
+
+pub view HomeFields(edit home: Draft<Home>) {
+  <div class="pair">
+    <Field label="Year built" inputmode="numeric" value={edit @home.year_built} required/>
+    <div>
+      <label>
+        "Construction"
+        <select value={edit @home.construction} required>
+          <option value="">"Choose…"</option>
+          for kind in Construction.all key kind { <option value={kind}>{kind.label}</option> }
+        </select>
+      </label>
+    </div>
+  </div>
+}
+
+// Names the book that a price is from. The price follows a newly published book at once, so this
+// also warns an agent who may have just read out the old one.
+pub view PricedFrom(book: Book) {
+  var first_number = book.number
+
+  <p class="muted">"Priced from " <a href="/rates">{book.name}</a></p>
+  if book.number != @first_number {
+    <p class="alert warning" role="alert">
+      "The rate book was replaced while you were working, so check the price again."
+    </p>
+  }
+}
+
+pub view NoPriceNotice(reason: Str) {
+  <div class="empty no-price" role="status">
+    <Icon name={icons.ban}/>
+    <strong>"No price"</strong>
+    <p>{reason}</p>
+  </div>
+}

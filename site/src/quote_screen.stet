@@ -1,0 +1,75 @@
+// Prices a home as it's typed in, and saves it as a policy.
+import calls
+import editing { Draft }
+import locale
+import router
+import time
+import widgets/toasts
+import ../../share/pricing
+import ../../share/renewal { Price }
+import ../../src/account
+import ../../src/books { Book }
+import ../../src/quotes { Application }
+import ./books_screen { NoBookYet }
+import ./layout { Field, Shell }
+import ./ledgers { Worksheet }
+import ./quote_parts { HomeFields, NoPriceNotice, PricedFrom }
+
+view QuoteScreen() at "/quote" in Shell {
+  live me = await Server.account.me()
+  live current = await Server.books.current()
+
+  <title>"New quote"</title>
+  <h1>"New quote"</h1>
+  if @current is some(book) {
+    <QuoteForm book={book} may_save={@me.role is :agent}/>
+  } else {
+    <NoBookYet/>
+  }
+}
+
+view QuoteForm(book: Book, may_save: Bool) {
+  var today = locale.local_date(Clock.now()) else time.date(Clock.now())
+  var draft = Draft<Application>.blank().preset((edit new) => new.starts.set(@today))
+  live decision = calls.deciding_on(book.number)
+
+  <form
+    class="halves"
+    edits={edit @draft}
+    key={1}
+    on.submit={
+      number = await Server.quotes.save(@decision.seen, form)
+      toasts.show("Policy {number} has been saved.", kind: :success)
+      router.push("/policies/{number}")
+    }
+  >
+    <div class="stack">
+      <h2>"The home"</h2>
+      <HomeFields home={edit @draft.home}/>
+      <div class="pair">
+        <Field label="Cover starts" type="date" value={edit @draft.starts} required/>
+      </div>
+      if may_save {
+        <h2>"The policyholder"</h2>
+        <Field label="Name" value={edit @draft.holder.name} required autocomplete="off"/>
+        <Field label="Address" value={edit @draft.holder.address} required autocomplete="off"/>
+      }
+    </div>
+    <div class="card stack">
+      <div><h2>"The premium"</h2><PricedFrom book={book}/></div>
+      if @draft.home.value() is some(home) and @draft.starts.value() is some(starts) {
+        match pricing.look_up(book.rates, home, starts.year) {
+          :priced(rating) => <Worksheet price={Price.full(rating)}/>
+          :unpriced(no_price) => <NoPriceNotice reason={no_price.reason()}/>
+        }
+      } else {
+        <p class="empty">"Describe the home, and its premium is worked out here."</p>
+      }
+      if may_save {
+        <button class="primary">"Save as a policy"</button>
+      } else {
+        <p class="muted">"You can price any home here, but only an agent can save a policy."</p>
+      }
+    </div>
+  </form>
+}
