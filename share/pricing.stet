@@ -64,13 +64,6 @@ pub fn rate(rates: Rates, home: Home, year: time.Year) -> Rating {
   Rating { home, age, base: rates.base, band, construction_multiplier }
 }
 
-pub type Lookup = priced(Rating) | unpriced(NoPrice)
-
-// For a screen, where a home with no price is an answer to show and not a failure.
-pub fn look_up(rates: Rates, home: Home, year: time.Year) -> Lookup {
-  :priced(rate(rates, home, year) catch no_price { return :unpriced(no_price) })
-}
-
 pub fn try_rate(rates: Rates, home: Home, year: time.Year) -> Rating? {
   rate(rates, home, year) catch _ { return none }
 }

@@ -2,7 +2,7 @@
 import time
 import ./money { Usd, whole }
 import ./pricing
-import ./pricing { Home, Premium, Rating }
+import ./pricing { Home, NoPrice, Premium, Rating }
 import ./rates { Cap, Rates }
 
 // What a customer pays for one year, which the cap may have held below the full price.
@@ -42,3 +42,14 @@ pub fn renew(rates: Rates, last: Price, home: Home, year: time.Year) -> Price {
 
 // This rounds down, since the nearest cent could be over the cap.
 fn largest_rise(premium: Premium, cap: Cap) -> Usd { Usd.units(premium.units * cap.units / whole) }
+
+// To a screen, a home with no price is an answer to show, and not a failure.
+pub type Offer = priced(Price) | unpriced(NoPrice)
+
+pub fn first_offer(rates: Rates, home: Home, year: time.Year) -> Offer {
+  :priced(Price.full(pricing.rate(rates, home, year) catch no_price { return :unpriced(no_price) }))
+}
+
+pub fn offer(rates: Rates, last: Price, home: Home, year: time.Year) -> Offer {
+  :priced(renew(rates, last, home, year) catch no_price { return :unpriced(no_price) })
+}

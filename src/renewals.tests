@@ -1,5 +1,6 @@
 // A scene starts on 2027-03-01.
 import tasks
+import test_tabs { css }
 import server/scenarios { wait }
 import ../share/cover { day }
 import ../share/pricing { home }
@@ -75,5 +76,56 @@ test "of three agents who renew at once, one does and the others are told" with 
       expect replies.count(reply => reply.contains("already been renewed")) == 2
       expect agents[0].send(Server.policies.one(1001)).earlier.size == 1
     })
+  })
+}
+
+// ## Through the page
+
+test "an agent sees why a renewal costs more, changes the home and renews"
+    with scenarios, test_tabs {
+  play(() => {
+    (ada, ann) = open_office()
+    _ = insure(ann, "Iris", cottage, starts: "2026-04-01")
+    publish_book(ada, "Summer", Rates { ..spring_rates(), base: 1500 })
+    tab = ann.open_tab("/policies/1001")
+    tab.click("Renew…")
+    expect tab.texts(css(".waterfall li > span"))
+      == ["$1,100.00", "+$550.00", "−$440.00", "$1,210.00"]
+
+    tab.type("Construction", "Concrete")
+    expect tab.texts(css(".no-price")) == ["No price Concrete homes have no multiplier."]
+
+    tab.type("Construction", "Log")
+    offered = tab.texts(css(".waterfall li > span"))
+    expect offered == ["$1,100.00", "+$550.00", "+$450.00", "−$440.00", "$1,660.00"]
+    tab.click("Renew for a year")
+    expect tab.address() == "/policies/1001" and tab.texts(css(".waterfall li > span")) == offered
+    expect tab.is_visible("Renewed") and not tab.is_visible("Renew…")
+  })
+}
+
+test "a policy that isn't due has a preview, at the age that the home will be"
+    with scenarios, test_tabs {
+  play(() => {
+    (_, ann) = open_office()
+    tab = ann.open_tab("/policies/{insure(ann, "Iris", home(2018, :masonry))}")
+    tab.click("Preview next renewal")
+    expect tab.texts(css(".waterfall li > span")) == ["$855.00", "+$95.00", "−$9.50", "$940.50"]
+    expect not tab.is_visible("Renew for a year")
+  })
+}
+
+test "an open renewal isn't saved unseen from a new book" with scenarios, test_tabs {
+  play(() => {
+    (ada, ann) = open_office()
+    _ = insure(ann, "Iris", cottage, starts: "2026-04-01")
+    tab = ann.open_tab("/policies/1001/renewal")
+    publish_book(ada, "Summer", Rates { ..spring_rates(), base: 1050 })
+    wait(2s)
+    tab.click("Renew for a year")
+    expect tab.has_text(css(".alert"), "was replaced")
+      and ann.send(Server.policies.one(1001)).earlier.is_empty()
+    tab.click("Renew for a year")
+    expect ann.send(Server.policies.one(1001)).latest.price.premium == 1155
   })
 }

@@ -9,6 +9,7 @@ import ./people_screen
 import ./policies_screen
 import ./policy_screen
 import ./quote_screen
+import ./renewal_screen
 import ./reset_screens
 import ./sign_in { SignInForm }
 

@@ -2,11 +2,13 @@
 import locale
 import ../../share/cover { Status, renewal_date }
 import ../../share/money { dollars }
+import ../../src/account
 import ../../src/policies { PolicyFile, Year }
 import ./layout { Shell }
 import ./ledgers { Waterfall, Worksheet }
 
 view PolicyScreen(number: Int) at "/policies/{number}" in Shell {
+  live me = await Server.account.me()
   live file = await Server.policies.one(number)
 
   <title>"Policy {number}"</title>
@@ -15,6 +17,11 @@ view PolicyScreen(number: Int) at "/policies/{number}" in Shell {
       <h1>{@file.holder.name}</h1>
       <p>"Policy {number} · {@file.holder.address} " <StatusBadge status={@file.status}/></p>
     </hgroup>
+    if @me.role is :agent and @file.status.renewal_problem() is none {
+      <a class="button primary" href="/policies/{number}/renewal">"Renew…"</a>
+    } else if @file.status.is_active() {
+      <a class="button" href="/policies/{number}/renewal">"Preview next renewal"</a>
+    }
   </header>
   <Facts file={@file}/>
   <YearOfCover year={@file.latest}/>

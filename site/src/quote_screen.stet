@@ -5,8 +5,7 @@ import locale
 import router
 import time
 import widgets/toasts
-import ../../share/pricing
-import ../../share/renewal { Price }
+import ../../share/renewal { first_offer }
 import ../../src/account
 import ../../src/books { Book }
 import ../../src/quotes { Application }
@@ -58,8 +57,8 @@ view QuoteForm(book: Book, may_save: Bool) {
     <div class="card stack">
       <div><h2>"The premium"</h2><PricedFrom book={book}/></div>
       if @draft.home.value() is some(home) and @draft.starts.value() is some(starts) {
-        match pricing.look_up(book.rates, home, starts.year) {
-          :priced(rating) => <Worksheet price={Price.full(rating)}/>
+        match first_offer(book.rates, home, starts.year) {
+          :priced(price) => <Worksheet price={price}/>
           :unpriced(no_price) => <NoPriceNotice reason={no_price.reason()}/>
         }
       } else {

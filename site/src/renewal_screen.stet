@@ -1,0 +1,83 @@
+// Offers a policy's next year, with any changes to the home.
+import calls
+import editing { Draft }
+import locale
+import router
+import widgets/toasts
+import ../../share/cover { renewal_date }
+import ../../share/explanation { explain }
+import ../../share/renewal
+import ../../src/account
+import ../../src/books { Book }
+import ../../src/policies { PolicyFile }
+import ../../src/renewals
+import ./layout { Shell }
+import ./ledgers { Waterfall, Worksheet }
+import ./quote_parts { HomeFields, NoPriceNotice, PricedFrom }
+
+view RenewalScreen(number: Int) at "/policies/{number}/renewal" in Shell {
+  live me = await Server.account.me()
+  live file = await Server.policies.one(number)
+  live current = await Server.books.current()
+
+  <title>"Renewal of policy {number}"</title>
+  <hgroup>
+    <h1>"Renewal for {@file.holder.name}"</h1>
+    <p>
+      <a href="/policies/{number}">"Policy {number}"</a>
+      " · {@file.holder.address} · From {locale.date(renewal_date(@file.latest.starts))}"
+    </p>
+  </hgroup>
+  if @current is some(book) {
+    <RenewalForm file={@file} book={book} may_save={@me.role is :agent}/>
+  }
+}
+
+// Before a policy is due, this shows what it would cost at today's rates.
+view RenewalForm(file: PolicyFile, book: Book, may_save: Bool) {
+  live last = file.latest.price
+  live starts = renewal_date(file.latest.starts)
+  live decision = calls.deciding_on(book.number)
+  var draft = Draft.of(file.latest.price.rating.home)
+  live offer = @draft.value().map(home => renewal.offer(book.rates, @last, home, @starts.year))
+
+  <form
+    class="halves"
+    edits={edit @draft}
+    key={@starts}
+    on.submit={
+      await Server.renewals.renew(file.number, @decision.seen, @starts, form)
+      toasts.show("Policy {file.number} has been renewed.", kind: :success)
+      router.push("/policies/{file.number}")
+    }
+  >
+    <div class="stack">
+      <hgroup>
+        <h2>"Has the home changed?"</h2>
+        <p>"What a change adds to the price isn't capped. The rest of a rise still is."</p>
+      </hgroup>
+      <HomeFields home={edit @draft}/>
+      if @offer is some(:priced(price)) {
+        <h2>"How it's priced"</h2>
+        <Worksheet price={price}/>
+      }
+    </div>
+    <div class="card stack">
+      <div><h2>"The new premium"</h2><PricedFrom book={book}/></div>
+      match @offer {
+        some(:priced(price)) => <Waterfall
+          before={@last.premium}
+          steps={explain(book.rates, @last, price)}
+          after={price.premium}
+        />
+        some(:unpriced(no_price)) => <NoPriceNotice reason={no_price.reason()}/>
+        none => <p class="empty">"Describe the home, and its premium is worked out here."</p>
+      }
+      if file.status.renewal_problem() is some(problem) {
+        <p class="alert">"{problem} These figures are only a preview, at today's rates."</p>
+      } else if may_save {
+        <button class="primary">"Renew for a year"</button>
+      }
+    </div>
+  </form>
+}
