@@ -31,9 +31,10 @@ pub table Status | label: Str {
   renewed        | "Renewed"
   upcoming       | "Starts soon"
   lapsed         | "Lapsed"
+  canceled       | "Canceled"
 }
 
-// Says where a policy stands, given the start of its latest year of cover.
+// Says where a policy that isn't canceled stands, given the start of its latest year of cover.
 pub fn status(starts: Date, is_renewal: Bool, today: Date) -> Status {
   days_left = time.days_between(today, renewal_date(starts))
   if days_left < -days_of_grace { return :lapsed }
@@ -48,6 +49,7 @@ pub table Status.renewal_problem(self) -> Str? {
   :in_force or :upcoming => "This policy isn't due for renewal yet."
   :renewed               => "This policy has already been renewed."
   :lapsed                => "This policy has lapsed, so the home needs a new quote."
+  :canceled              => "This policy has been canceled."
 }
 
-pub fn Status.is_active(self) -> Bool { self is not :lapsed }
+pub fn Status.is_active(self) -> Bool { self is not :lapsed | :canceled }

@@ -7,6 +7,7 @@ import ../share/rates { spring_rates }
 import ./drafts { Version, drafted }
 import ./main { play }
 import ./people { actuary, agent, invited }
+import ./policies { canceling }
 import ./publishing { Review, publish_book }
 import ./quotes { application, open_office }
 import ./renewals { renewing }
@@ -65,6 +66,7 @@ fn try_decisions(outsider: TestClient, id: Str) {
   due_soon = application("Iris", home(2000, :log), starts: "2026-04-01")
   _ = outsider.post_call(Server.quotes.save(Seen.of(1), due_soon))
   _ = outsider.post_call(renewing(1, "2027-04-01"))
+  _ = outsider.post_call(canceling(1001, "Iris", "2027-04-01"))
 }
 
 // This is called for each of two agents, on one server.

@@ -1,6 +1,7 @@
 // The policies on file.
+import calls { Edit, Seen }
 import time { Date }
-import server/backend { Now, User }
+import server/backend { Now, Tx, User }
 import ../share/cover { Status }
 import ../share/explanation { Step, explain }
 import ../share/insured { Insured }
@@ -9,7 +10,7 @@ import ../share/renewal { Price }
 import ./access
 import ./account
 import ./policy
-import ./policy { Term }
+import ./policy { Cancellation, Term }
 import ./state { State }
 
 pub type Holder = policy.Holder
@@ -33,7 +34,13 @@ pub data PolicyFile {
   status: Status,
   latest: Year,
   earlier: List<Year>,
+  canceled: Canceled?,
 }
+
+pub data Canceled { agent: Text, at: Moment }
+
+// A policy as an agent saw it when they chose to cancel it. `starts` is its latest year's.
+pub data Standing { number: Int, holder: Holder, starts: Date }
 
 export query list(_user: User, db: State, now: Now) -> List<Insured> { all(db, time.date(now)) }
 
@@ -62,6 +69,10 @@ export query one(_user: User, db: State, now: Now, number: Int) -> PolicyFile {
       saved.earlier.size,
       i => shown_year(db, saved.earlier[i], saved.earlier.get(i - 1)?.price),
     ),
+    canceled: saved.cancellation.map(it => Canceled {
+      agent: account.name_of(db, it.agent_id),
+      at: it.at,
+    }),
   }
 }
 
@@ -77,4 +88,27 @@ fn shown_year(db: State, term: Term, before: Price?) -> Year {
     agent: account.name_of(db, term.agent_id),
     saved_at: term.saved_at,
   }
+}
+
+export mutation correct(edit db: State, edit tx: Tx, number: Int, change: Edit<Holder>) -> Holder {
+  saved = access.policy_to_change(db, tx, number)
+  holder = change.over(saved.holder)
+  db.policies.put(number, policy.Policy { ..saved, holder })
+  holder
+}
+
+export mutation cancel(edit db: State, edit tx: Tx, seen: Seen<Standing>) {
+  number = seen.value.number
+  var saved = access.policy_to_change(db, tx, number)
+  if not saved.status(time.date(tx.now)).is_active() {
+    fail calls.invalid("This policy has already ended.")
+  }
+
+  seen.check_unchanged(
+    Standing { number, holder: saved.holder, starts: saved.latest.starts },
+    message: "Someone has just renewed or corrected this policy. Check it before you cancel it.",
+  )
+
+  saved.cancellation = Cancellation { agent_id: tx.user_id, at: tx.now }
+  db.policies.put(number, saved)
 }

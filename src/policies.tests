@@ -1,5 +1,6 @@
 import test_tabs { css }
 import server/scenarios { wait }
+import ../share/cover { day }
 import ../share/pricing { home }
 import ../share/rates { Rates, spring_rates }
 import ./account { signed_in }
@@ -78,5 +79,62 @@ test "the list has urgent policies first, and its totals leave out lapsed ones"
 test "the list says so if there are no policies" with scenarios, test_tabs {
   play(() => {
     expect open_office().1.open_tab("/").has_text(css(".empty"), "No policies yet.")
+  })
+}
+
+test "an agent corrects a policy and cancels it, which takes it out of the totals"
+    with scenarios, test_tabs {
+  play(() => {
+    (_, ann) = open_office()
+    tab = ann.open_tab("/policies/{insure(ann, "Iris", home(2010, :log), starts: "2026-04-01")}")
+    tab.click("Correct details")
+    tab.type("Name", "Iris Vale")
+    tab.click("Save")
+    expect tab.texts(css("h1")) == ["Iris Vale"]
+
+    tab.click("Cancel policy")
+    tab.click("Keep it")
+    expect tab.is_visible("Due to renew")
+    tab.click("Cancel policy")
+    tab.click("Cancel it")
+    expect tab.is_visible("ann canceled this policy on Mar 1, 2027.")
+    expect ann.send(renewing(1, "2027-04-01")) fails e
+      and e.message == "This policy has been canceled."
+    tab.click("Policies")
+    expect tab.texts(css(".stats dt + dd")) == ["0", "$0.00", "0", "$0.00"]
+  })
+}
+
+pub fn canceling(number: Int, name: policy.HolderName, starts: Str) -> calls.ExportCall<()> {
+  Server.policies.cancel(Seen.of(Standing {
+    number,
+    holder: Holder { name, address: "1 Elm St" },
+    starts: day(starts),
+  }))
+}
+
+test "a policy isn't canceled from a page that's behind, or twice" with scenarios {
+  play(() => {
+    (_, ann) = open_office()
+    _ = insure(ann, "Iris", home(2010, :log), starts: "2026-04-01")
+    ann.send(renewing(1, "2027-04-01"))
+    expect ann.send(canceling(1001, "Iris", "2026-04-01")) fails e
+      and e.message.contains("just renewed")
+    ann.send(canceling(1001, "Iris", "2027-04-01"))
+    expect ann.send(canceling(1001, "Iris", "2027-04-01")) fails e
+      and e.message.contains("already ended")
+  })
+}
+
+test "the actuary can read a policy, but not change it" with scenarios, test_tabs {
+  play(() => {
+    (ada, ann) = open_office()
+    tab = ada.open_tab("/policies/{insure(ann, "Iris", home(2010, :log), starts: "2026-04-01")}")
+    expect tab.is_visible("Preview next renewal") and tab.count(css("main button")) == 0
+
+    holder = ada.send(Server.policies.one(1001)).holder
+    expect ada.send(Server.policies.correct(1001, Edit.of(holder, holder))) fails e
+      and e.kind is :forbidden
+    expect ada.send(canceling(1001, "Iris", "2026-04-01")) fails e and e.kind is :forbidden
   })
 }

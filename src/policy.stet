@@ -14,11 +14,19 @@ pub data Holder { name: HolderName, address: Address }
 // One year of cover. `book` is the number of the rate book that priced it.
 pub data Term { starts: Date, book: Int, price: Price, agent_id: Text, saved_at: Moment }
 
+pub data Cancellation { agent_id: Text, at: Moment }
+
 // `earlier` has the terms before the latest, oldest first.
-pub data Policy { holder: Holder, latest: Term, earlier: List<Term> = [] }
+pub data Policy {
+  holder: Holder,
+  latest: Term,
+  earlier: List<Term> = [],
+  cancellation: Cancellation? = none,
+}
 
 pub fn Policy.renews_on(self) -> Date { cover.renewal_date(@latest.starts) }
 
 pub fn Policy.status(self, today: Date) -> cover.Status {
+  if @cancellation is not none { return :canceled }
   cover.status(@latest.starts, is_renewal: not @earlier.is_empty(), today)
 }

@@ -37,6 +37,13 @@ pub fn keep(before: State, after: State, edit tx: Tx) {
     is_in_order,
   )
   proved require kept_order
+
+  stays_canceled = policies.all_changes(before.policies, (_, was, now) => {
+    was?.cancellation is none or now?.cancellation == was?.cancellation
+  })
+
+  kept_canceled = tx.keeps_rule("canceling is final", stays_canceled)
+  proved require kept_canceled
 }
 
 fn is_from_current_book(db: State, term: Term) -> Bool {

@@ -5,7 +5,7 @@ import ../share/pricing
 import ../share/pricing { Premium, Rating, home }
 import ../share/rates { spring_rates }
 import ../share/renewal { Price }
-import ./policy { Holder, Term }
+import ./policy { Cancellation, Holder, Term }
 
 fn contents(name: BookName) -> Contents { Contents { name, note: "", rates: spring_rates() } }
 
@@ -37,13 +37,15 @@ fn policy_with(latest: Term) -> Policy {
 }
 
 // Returns whether the rules let Ann make this edit in this role, on 2027-03-01. There's a book, a
-// draft and two policies, of which number 1 is due.
+// draft and three policies, of which number 1 is due and number 4 is canceled.
 fn is_allowed(role: Role, make_edit: fn(edit State)) -> Bool {
   var before = State {}
   before.books.insert(1, book("Spring"))
   before.drafts.insert("d1", draft("Summer"))
   before.policies.insert(1, policy_with(cabin_term("2026-04-01", 1000)))
   before.policies.insert(3, policy_with(cabin_term("2026-09-01", 1000)))
+  cancellation = Cancellation { agent_id: "ann", at: Moment.epoch() }
+  before.policies.insert(4, Policy { ..policy_with(cabin_term("2026-04-01")), cancellation })
   var after = copy before
   var tx = saved_state.fake_tx("ann", day("2027-03-01").start_of_day(), role.rank)
   make_edit(edit after)
@@ -108,4 +110,9 @@ test "a saved year never changes, and the next is only added when it's due" {
   )
   expect not is_allowed(:agent, db => force_renewal(edit db, 1, "2027-03-31", 1000))
   expect not is_allowed(:agent, db => force_renewal(edit db, 3, "2027-09-01", 1000))
+}
+
+test "canceling is final" {
+  expect not is_allowed(:agent, db => db.policies.put(4, policy_with(cabin_term("2026-04-01"))))
+  expect not is_allowed(:agent, db => force_renewal(edit db, 4, "2027-04-01", 1400))
 }

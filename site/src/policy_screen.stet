@@ -6,6 +6,7 @@ import ../../src/account
 import ../../src/policies { PolicyFile, Year }
 import ./layout { Shell }
 import ./ledgers { Waterfall, Worksheet }
+import ./policy_actions { PolicyActions }
 
 view PolicyScreen(number: Int) at "/policies/{number}" in Shell {
   live me = await Server.account.me()
@@ -17,12 +18,18 @@ view PolicyScreen(number: Int) at "/policies/{number}" in Shell {
       <h1>{@file.holder.name}</h1>
       <p>"Policy {number} · {@file.holder.address} " <StatusBadge status={@file.status}/></p>
     </hgroup>
+    if @me.role is :agent { <PolicyActions file={@file}/> }
     if @me.role is :agent and @file.status.renewal_problem() is none {
       <a class="button primary" href="/policies/{number}/renewal">"Renew…"</a>
     } else if @file.status.is_active() {
       <a class="button" href="/policies/{number}/renewal">"Preview next renewal"</a>
     }
   </header>
+  if @file.canceled is some(canceled) {
+    <p class="alert">
+      "{canceled.agent} canceled this policy on {locale.moment_date(canceled.at)}."
+    </p>
+  }
   <Facts file={@file}/>
   <YearOfCover year={@file.latest}/>
   for year in @file.earlier.reversed() { <YearOfCover year={year}/> }
@@ -35,7 +42,7 @@ table tone(status: Status) -> Literal {
   :due                  => "warning"
   :in_force             => "success"
   :renewed or :upcoming => "primary"
-  :lapsed               => "muted"
+  :lapsed or :canceled  => "muted"
 }
 
 view Facts(file: PolicyFile) {

@@ -1,0 +1,67 @@
+// What an agent can do to a policy, besides renewing it.
+import calls
+import editing { Draft }
+import widgets/dialog
+import ../../src/policies { PolicyFile, Standing }
+import ./layout { Field }
+
+pub view PolicyActions(file: PolicyFile) {
+  live decision = calls.deciding_on(Standing {
+    number: file.number,
+    holder: file.holder,
+    starts: file.latest.starts,
+  })
+
+  var is_correcting = false
+
+  <button class="ghost" on.click={@is_correcting = true}>"Correct details"</button>
+  if file.status.is_active() {
+    <button
+      class="ghost"
+      on.click={
+        if await confirm_canceling(file.holder.name) {
+          await Server.policies.cancel(@decision.seen)
+        }
+      }
+    >
+      "Cancel policy"
+    </button>
+  }
+  if @is_correcting {
+    <HolderEditor file={file} on.close={@is_correcting = false}/>
+  }
+}
+
+fn confirm_canceling(name: Str) -> Bool {
+  await dialog.confirm(
+    "Cancel {name}'s policy?",
+    detail: "It stays on file, but can never be renewed. This can't be undone.",
+    accept: "Cancel it",
+    decline: "Keep it",
+    is_destructive: true,
+  )
+}
+
+view HolderEditor(file: PolicyFile, on.close) {
+  var draft = Draft.of(file.holder)
+
+  <dialog.Dialog aria-label="Correct the details" on.close={on.close()}>
+    <form
+      edits={edit @draft}
+      key={file.number}
+      on.submit={
+        await Server.policies.correct(file.number, form)
+        on.close()
+      }
+    >
+      <h2>"Correct the details"</h2>
+      <Field label="Name" value={edit @draft.name} required autocomplete="off"/>
+      <Field label="Address" value={edit @draft.address} required autocomplete="off"/>
+      <p class="muted">"This doesn't change the premium. A different home needs a new quote."</p>
+      <footer>
+        <button type="button" on.click={on.close()}>"Close"</button>
+        <button class="primary">"Save"</button>
+      </footer>
+    </form>
+  </dialog.Dialog>
+}
