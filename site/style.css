@@ -17,9 +17,10 @@
 .fall { color: var(--primary-text) }
 
 /* Two columns, of which the second goes under the first on a small screen. */
-.with-aside, .halves { display: grid; gap: 2rem; grid-template-columns: minmax(0, 1fr); align-items: start }
+.with-aside, .halves, .workbench { display: grid; gap: 2rem; grid-template-columns: minmax(0, 1fr); align-items: start }
 @media (min-width: 60rem) {
   .with-aside { grid-template-columns: minmax(0, 1fr) 20rem }
+  .workbench { grid-template-columns: 21rem minmax(0, 1fr) }
   .halves { grid-template-columns: repeat(2, minmax(0, 1fr)) }
 }
 .pair { display: grid; gap: 1rem; grid-template-columns: repeat(2, minmax(0, 1fr)) }

@@ -1,3 +1,4 @@
+import test_tabs { css }
 import server/scenarios { TestClient, anonymous }
 import ../share/rates { Rates, spring_rates }
 import ./main { play }
@@ -64,5 +65,56 @@ test "one actuary can't overwrite or delete another's edit unseen" with scenario
       and e.code == "changed_elsewhere"
     expect bo.send(Server.drafts.delete(Seen.of(seen))) fails e and e.code == "changed_elsewhere"
     expect version_of(ada, seen.id).contents.rates.base == 1200
+  })
+}
+
+// ## Through the page
+
+test "a new actuary is led to a first draft, and edits its tables" with scenarios, test_tabs {
+  play(() => {
+    ada = actuary()
+    tab = ada.open_tab("/")
+    tab.click("Draft the first one")
+    tab.type("Name", "Spring")
+    tab.click("Start")
+    tab.type("Base price", "850.50")
+    tab.type("Renewal cap", "7.5")
+    tab.click("Remove Band 1")
+    tab.click("Add a band")
+    tab.type("Band 3 multiplier", "160")
+    tab.type("Log", "")
+    tab.click("Save draft")
+
+    rates = ada.send(Server.drafts.list())[0].version.contents.rates
+    expect rates.base == 850.50 and rates.cap == 7.5 and rates.multiplier_for(:log) is none
+    expect rates.ages.map(band => "{band.label()} {band.multiplier}")
+      == ["10–39 years 100.00", "40–99 years 100.00", "100+ years 160.00"]
+  })
+}
+
+test "a mistake in the tables is explained, and isn't saved" with scenarios, test_tabs {
+  play(() => {
+    ada = actuary()
+    id = drafted(ada, "Spring", spring_rates())
+    tab = ada.open_tab("/drafts/{id}")
+    (field, typed, message) = each(
+      ("Masonry", "0.95", "Enter a percentage from 10 to 1,000."),
+      ("Base price", "0", "Enter a price from $1 to $100,000."),
+      ("Band 2 to age", "5", "A band can't end before it begins."),
+      ("Band 1 to age", "10", "with no age in two of them."),
+    )
+    tab.type(field, typed)
+    tab.click("Save draft")
+    expect tab.has_text(css("form"), message)
+    expect version_of(ada, id).contents.rates == spring_rates()
+  })
+}
+
+test "an agent has no link to the drafts, and is refused at their address"
+    with scenarios, test_tabs {
+  play(() => {
+    tab = agent("ann").open_tab("/drafts/{drafted(actuary(), "Big rise", spring_rates())}")
+    expect tab.is_visible("Only the actuary can work on drafts.") and not tab.is_visible("Drafts")
+    expect not tab.received_text().contains("Big rise")
   })
 }

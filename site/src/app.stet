@@ -5,6 +5,8 @@ import site
 import ./layout { Layout, Porch }
 import ./account_screen
 import ./books_screen
+import ./draft_screen
+import ./drafts_screen
 import ./people_screen
 import ./policies_screen
 import ./policy_screen

@@ -1,6 +1,7 @@
 // The current rate book, or the earlier one that the address names.
 import locale
 import ../../share/money { dollars, percent }
+import ../../src/account
 import ../../src/books { Book }
 import ./differences { Differences }
 import ./layout { Shell }
@@ -31,7 +32,14 @@ view BooksScreen(number: Int? = none) at "/rates" in Shell {
 }
 
 pub view NoBookYet() {
-  <p class="empty">"No rate book has been published yet."</p>
+  live me = Server.account.me()
+
+  <div class="empty">
+    <p>"No rate book has been published yet."</p>
+    if @me?.role == :actuary {
+      <a class="button primary" href="/drafts">"Draft the first one"</a>
+    }
+  </div>
 }
 
 view BookTables(book: Book, is_current: Bool) {

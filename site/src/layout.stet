@@ -33,6 +33,9 @@ pub view Shell(children: view()) in Layout {
         <NavLink href="/quote" section="quote"><Icon name={icons.calculator}/>"Quote"</NavLink>
         <NavLink href="/rates" section="rates"><Icon name={icons.book_open}/>"Rates"</NavLink>
         if @me.role is :actuary {
+          <NavLink href="/drafts" section="drafts">
+            <Icon name={icons.pencil_ruler}/>"Drafts"
+          </NavLink>
           <NavLink href="/people" section="people"><Icon name={icons.users}/>"People"</NavLink>
         }
       </nav>

@@ -7,7 +7,9 @@ import ../../share/cover { Status }
 import ../../share/insured { Insured }
 import ../../share/money { Usd, dollars }
 import ../../share/rates { Construction }
+import ../../src/books
 import ../../src/policies
+import ./books_screen { NoBookYet }
 import ./layout { Shell }
 import ./policy_screen { StatusBadge }
 
@@ -63,6 +65,7 @@ view PoliciesScreen(
   edit page_size: Int = 25,
 ) at "/" in Shell {
   live all = await Server.policies.list()
+  live current = await Server.books.current()
   live rows = @all.map(policy => PolicyRow(policy))
   live query = Query {
     search: @search,
@@ -84,9 +87,11 @@ view PoliciesScreen(
   <title>"Policies"</title>
   <header>
     <h1>"Policies"</h1>
-    <a class="button primary" href="/quote">"New quote"</a>
+    if @current is not none { <a class="button primary" href="/quote">"New quote"</a> }
   </header>
-  if @all.is_empty() {
+  if @current is none {
+    <NoBookYet/>
+  } else if @all.is_empty() {
     <p class="empty">"No policies yet. Each quote that an agent saves will be listed here."</p>
   } else {
     <Totals active={@all.filter(policy => policy.status.is_active())}/>

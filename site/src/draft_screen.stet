@@ -1,0 +1,63 @@
+// Where the actuary edits one draft, beside the prices that it gives.
+import calls
+import editing { Draft }
+import form_state
+import router
+import widgets/relative_time { RelativeTime }
+import ../../src/drafts
+import ./layout { Field, Shell }
+import ./price_grid { PriceGrid }
+import ./rate_fields { RateFields }
+
+view DraftScreen(id: Text) at "/drafts/{id}" in Shell {
+  live saved = await Server.drafts.one(id)
+  var draft = Draft.of(@saved.version.contents)
+  live is_edited = form_state.is_dirty("draft")
+
+  // While a figure is half typed, the preview stays with the last rates that were valid.
+  live typed = calls.keep_previous(@draft.rates.value())
+
+  task guard_edits {
+    run while @is_edited
+
+    await router.ask_before_leaving("Leave without saving this draft?")
+  }
+
+  <title>"Draft: {@saved.version.contents.name}"</title>
+  <header>
+    <hgroup>
+      <h1>{@saved.version.contents.name}</h1>
+      <p>
+        <span class="badge">"Draft"</span>
+        if @is_edited {
+          " Your changes aren't saved yet"
+        } else {
+          " Saved by {@saved.edited_by} " <RelativeTime at={@saved.edited_at} is_past={true}/>
+        }
+      </p>
+    </hgroup>
+    <button form="draft" class.primary={@is_edited}>"Save draft"</button>
+  </header>
+  <div class="workbench">
+    <form
+      id="draft"
+      class="card"
+      edits={edit @draft}
+      key={id}
+      data-validate-on-blur=""
+      on.submit={await Server.drafts.save(id, form)}
+    >
+      <RateFields rates={edit @draft.rates}/>
+      <Field label="Name" value={edit @draft.name} required autocomplete="off"/>
+      <div><label>"Note for agents" <textarea value={edit @draft.note}></textarea></label></div>
+    </form>
+    <div class="stack">
+      if @typed.is_stale {
+        <p class="alert warning">
+          "A figure is missing or out of range, or two bands overlap. This shows the last rates that were valid."
+        </p>
+      }
+      if @typed.value is some(rates) { <PriceGrid rates={rates}/> }
+    </div>
+  </div>
+}
