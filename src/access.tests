@@ -2,6 +2,7 @@ import calls { Edit, Seen }
 import server/access_test { Customer }
 import server/scenarios { TestClient, anonymous }
 import server/two_worlds
+import ../share/impact { Summary }
 import ../share/pricing { home }
 import ../share/rates { spring_rates }
 import ./drafts { Version, drafted }
@@ -62,7 +63,12 @@ fn try_decisions(outsider: TestClient, id: Str) {
   version = Version { id, contents }
   _ = outsider.post_call(Server.drafts.save(id, Edit.of(contents, contents)))
   _ = outsider.post_call(Server.drafts.delete(Seen.of(version)))
-  _ = outsider.post_call(Server.publishing.publish(Seen.of(Review { version, replaces: 0 })))
+  _ = outsider.post_call(Server.publishing.publish(Seen.of(Review {
+    version,
+    replaces: 0,
+    summary: Summary {},
+  })))
+
   due_soon = application("Iris", home(2000, :log), starts: "2026-04-01")
   _ = outsider.post_call(Server.quotes.save(Seen.of(1), due_soon))
   _ = outsider.post_call(renewing(1, "2027-04-01"))

@@ -1,18 +1,28 @@
 // Turns a draft into the current rate book.
 import calls { Seen }
+import time
 import server/backend { Tx, User }
+import ../share/impact
+import ../share/impact { Summary }
 import ./access
 import ./drafts { Version }
+import ./policies
 import ./state { State }
 
 // All that a decision to publish rests on. `replaces` is the current book's number, or 0.
-pub data Review { version: Version, replaces: Int }
+pub data Review { version: Version, replaces: Int, summary: Summary }
 
 // Returns the new book's number.
 export mutation publish(user: User, edit db: State, edit tx: Tx, seen: Seen<Review>) -> Int {
   id = seen.value.version.id
   contents = access.draft_to_change(db, user, tx, id).contents
-  review = Review { version: Version { id, contents }, replaces: db.books.size() }
+  effects = impact.try_rates(contents.rates, policies.all(db, time.date(tx.now)))
+  review = Review {
+    version: Version { id, contents },
+    replaces: db.books.size(),
+    summary: impact.summarize(effects),
+  }
+
   seen.check_unchanged(review, message: what_changed(seen.value, review))
 
   number = review.replaces + 1
@@ -24,6 +34,8 @@ export mutation publish(user: User, edit db: State, edit tx: Tx, seen: Seen<Revi
 fn what_changed(seen: Review, now: Review) -> Literal {
   if seen.replaces != now.replaces {
     "Another rate book has just been published. Check this draft against it, and publish again."
+  } else if seen.version == now.version {
+    "The policies have changed since you looked. Check what this draft does to them, and publish again."
   } else {
     "This draft has been edited since you saw it. Check it, and publish again."
   }

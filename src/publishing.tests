@@ -1,14 +1,20 @@
 import tasks
-import server/scenarios { TestClient, kill, start }
+import test_tabs { css }
+import server/scenarios { TestClient, kill, start, wait }
+import ../share/pricing { home }
 import ../share/rates { Rates, spring_rates }
 import ./books
 import ./drafts { drafted, set_rates, version_of }
 import ./main { play }
 import ./people { actuary, agent }
+import ./quotes { insure, open_office }
 import ./state { BookName }
 
 pub fn review_of(ada: TestClient, id: Str) -> Seen<Review> {
-  Seen.of(Review { version: version_of(ada, id), replaces: ada.send(Server.books.list()).size })
+  version = version_of(ada, id)
+  effects = impact.try_rates(version.contents.rates, ada.send(Server.policies.list()))
+  replaces = ada.send(Server.books.list()).size
+  Seen.of(Review { version, replaces, summary: impact.summarize(effects) })
 }
 
 pub fn publish_book(ada: TestClient, name: BookName, rates: Rates) {
@@ -64,5 +70,62 @@ test "a book is published once, even if the call is sent again after a restart" 
     start([])
     expect same_call.send(publishing) == 1
     expect ada.send(Server.books.list()).map(book => book.rates) == [spring_rates()]
+  })
+}
+
+test "a draft isn't published if a policy has been saved since it was reviewed" with scenarios {
+  play(() => {
+    (ada, ann) = open_office()
+    seen = review_of(ada, drafted(ada, "Summer", spring_rates()))
+    _ = insure(ann, "Iris", home(2010, :log))
+    expect ada.send(Server.publishing.publish(seen)) fails e
+      and e.message.contains("policies have changed")
+  })
+}
+
+// ## Through the page
+
+test "the actuary copies the current book, reviews a change and publishes it"
+    with scenarios, test_tabs {
+  play(() => {
+    (ada, ann) = open_office()
+    _ = (insure(ann, "Iris", home(2010, :log)), insure(ann, "Jon", home(1947, :log)))
+    tab = ada.open_tab("/drafts")
+    tab.type("Name", "Summer")
+    tab.click("Start")
+    tab.type("Base price", "1050")
+    expect tab.is_disabled("Publish…")
+    tab.click("Save draft")
+    tab.click("Publish…")
+    expect tab.texts(css("dialog li")) == ["Base price $1,000.00 → $1,050.00"]
+    expect tab.texts(css(".verdict"))
+      == ["At renewal, 1 would pay more, 0 less and 0 the same. In all: +$70.00 (+5%)"]
+    expect tab.has_text(
+      css("dialog .alert"),
+      "1 policy, paying $1,750.00 a year, would get no price",
+    )
+
+    tab.click("Publish")
+    expect tab.address() == "/rates" and tab.texts(css("h1")) == ["Summer"]
+    expect ann.send(Server.policies.one(1001)).latest.price.premium == 1400
+  })
+}
+
+test "an open review is stopped if another book is published meanwhile" with scenarios, test_tabs {
+  play(() => {
+    (ada, _) = open_office()
+    tab = ada.open_tab("/drafts/{ada.send(Server.drafts.start(1, "Summer"))}")
+    tab.click("Publish…")
+    publish_book(ada, "Hotfix", Rates { ..spring_rates(), base: 1100 })
+    wait(2s)
+    expect tab.has_text(css("body"), "didn't begin from the current book, Hotfix")
+    tab.click("Publish")
+    expect ada.send(Server.books.current())?.name == "Hotfix"
+    expect tab.texts(css("dialog li")) == ["Base price $1,100.00 → $1,000.00"]
+
+    tab.click("Not yet")
+    tab.click("Delete")
+    tab.click("Delete it")
+    expect tab.address() == "/drafts" and tab.has_text(css(".empty"), "There are no drafts.")
   })
 }

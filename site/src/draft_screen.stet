@@ -4,13 +4,26 @@ import editing { Draft }
 import form_state
 import router
 import widgets/relative_time { RelativeTime }
+import ../../share/impact
+import ../../src/books
 import ../../src/drafts
+import ../../src/policies
+import ../../src/publishing { Review }
+import ./draft_actions { DeleteButton, PublishButton }
 import ./layout { Field, Shell }
 import ./price_grid { PriceGrid }
 import ./rate_fields { RateFields }
 
 view DraftScreen(id: Text) at "/drafts/{id}" in Shell {
   live saved = await Server.drafts.one(id)
+  live current = await Server.books.current()
+  live insured = await Server.policies.list()
+  live review = Review {
+    version: @saved.version,
+    replaces: @current?.number else 0,
+    summary: impact.summarize(impact.try_rates(@saved.version.contents.rates, @insured)),
+  }
+
   var draft = Draft.of(@saved.version.contents)
   live is_edited = form_state.is_dirty("draft")
 
@@ -36,8 +49,15 @@ view DraftScreen(id: Text) at "/drafts/{id}" in Shell {
         }
       </p>
     </hgroup>
+    <DeleteButton version={@saved.version}/>
     <button form="draft" class.primary={@is_edited}>"Save draft"</button>
+    <PublishButton review={@review} current={@current} is_edited={@is_edited}/>
   </header>
+  if @current is some(book) and @saved.copied_from != book.number {
+    <p class="alert">
+      "This draft didn't begin from the current book, {book.name}, so it may undo that book's changes."
+    </p>
+  }
   <div class="workbench">
     <form
       id="draft"

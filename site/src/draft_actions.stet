@@ -1,0 +1,88 @@
+// The buttons that delete or publish a draft.
+import calls
+import router
+import widgets/dialog
+import widgets/toasts
+import ../../share/impact { Summary }
+import ../../share/money { dollars }
+import ../../src/books { Book }
+import ../../src/drafts { Version }
+import ../../src/publishing { Review }
+import ./differences { Differences }
+import ./ledgers { Change }
+
+pub view DeleteButton(version: Version) {
+  live decision = calls.deciding_on(version)
+
+  <button
+    class="ghost"
+    on.click={
+      if await dialog.confirm(
+        "Delete {version.contents.name}?",
+        accept: "Delete it",
+        is_destructive: true,
+      ) {
+        await Server.drafts.delete(@decision.seen)
+        router.push("/drafts")
+      }
+    }
+  >
+    "Delete"
+  </button>
+}
+
+// Only what has been saved can be published, so this is off while there are edits.
+pub view PublishButton(review: Review, current: Book?, is_edited: Bool) {
+  var is_reviewing = false
+
+  <button class.primary={not is_edited} disabled={is_edited} on.click={@is_reviewing = true}>
+    "Publish…"
+  </button>
+  if @is_reviewing {
+    <PublishDialog review={review} current={current} on.close={@is_reviewing = false}/>
+  }
+}
+
+view PublishDialog(review: Review, current: Book?, on.close) {
+  live decision = calls.deciding_on(review)
+  live name = review.version.contents.name
+  live summary = review.summary
+
+  <dialog.Dialog aria-label="Publish {@name}" class="review" on.close={on.close()}>
+    <form
+      on.submit={
+        _ = await Server.publishing.publish(@decision.seen)
+        toasts.show("{@name} is now the current rate book.", kind: :success)
+        router.push("/rates")
+      }
+    >
+      <h2>"Publish {@name}?"</h2>
+      <p>
+        "Agents will quote from it at once, and it can never be edited. No premium changes until its policy renews."
+      </p>
+      if current is some(book) {
+        <div>
+          <h3>"Changes from {book.name}"</h3>
+          <Differences was={book.rates} now={review.version.contents.rates}/>
+        </div>
+        <p class="verdict">
+          "At renewal, {@summary.rising} would pay more, {@summary.falling} less and {@summary.staying} the same. In all: "
+          <Change before={@summary.before} after={@summary.after}/>
+        </p>
+      }
+      <UnpricedWarning summary={@summary}/>
+      <footer>
+        <button type="button" on.click={on.close()}>"Not yet"</button>
+        <button class="primary">"Publish"</button>
+      </footer>
+    </form>
+  </dialog.Dialog>
+}
+
+pub view UnpricedWarning(summary: Summary) {
+  if summary.unpriced > 0 {
+    <p class="alert danger">
+      "{summary.unpriced.with_noun("policy", "policies")}, paying {dollars(summary.lost)} a year, would get no price and couldn't be renewed."
+    </p>
+  }
+}
