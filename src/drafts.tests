@@ -1,8 +1,11 @@
-import test_tabs { css }
+import test_tabs { BrowserTab, css }
 import server/scenarios { TestClient, anonymous }
+import ../share/pricing { home }
 import ../share/rates { Rates, spring_rates }
 import ./main { play }
 import ./people { actuary, agent, invited }
+import ./policies { canceling }
+import ./quotes { insure, open_office }
 
 // Saves a draft with these rates, and returns its id.
 pub fn drafted(ada: TestClient, name: BookName, rates: Rates) -> Text {
@@ -116,5 +119,75 @@ test "an agent has no link to the drafts, and is refused at their address"
     tab = agent("ann").open_tab("/drafts/{drafted(actuary(), "Big rise", spring_rates())}")
     expect tab.is_visible("Only the actuary can work on drafts.") and not tab.is_visible("Drafts")
     expect not tab.received_text().contains("Big rise")
+  })
+}
+
+// Opens a draft whose edits aren't saved, with five active policies to try it on.
+fn edited_draft() -> BrowserTab {
+  (ada, ann) = open_office()
+  _ = insure(ann, "Iris", home(2010, :wood_frame))
+  _ = insure(ann, "Jon", home(1998, :masonry))
+  _ = insure(ann, "Kim", home(2010, :masonry))
+  _ = insure(ann, "Lee", home(2010, :log))
+  _ = insure(ann, "Max", home(1947, :log))
+  ann.send(canceling(insure(ann, "Ned", home(2010, :log)), "Ned", "2027-03-01"))
+
+  tab = ada.open_tab("/drafts/{ada.send(Server.drafts.start(1, "Summer"))}")
+  tab.type("Wood frame", "115")
+  tab.type("Log", "100")
+  tab
+}
+
+test "the actuary sees who would pay more or less as they type" with scenarios, test_tabs {
+  play(() => {
+    tab = edited_draft()
+    expect tab.texts(css(".stats dd"))
+      == ["2", "1 less, 1 the same", "$4,145.00", "−$255.00 (−5.8%)", "$142.50", "On 1 policy"]
+    expect tab.texts(css(".anyway span")) == ["+$95.00 (+2.16%)"]
+    expect tab.has_text(css(".alert"), "1 policy, paying $1,750.00 a year, would get no price")
+    expect tab.texts(css("tbody tr")) == [
+      "Jon Masonry, turning 30 Pays more Capped $950.00 $1,045.00 +$95.00 (+10%)",
+      "Iris Wood frame, turning 18 Pays more $1,100.00 $1,150.00 +$50.00 (+4.55%)",
+      "Kim Masonry, turning 18 Pays the same $950.00 $950.00 No change",
+      "Lee Log, turning 18 Pays less $1,400.00 $1,000.00 −$400.00 (−28.57%)",
+      "Max Log, turning 81 No price $1,750.00",
+    ]
+
+    tab.type("Renewal cap", "2")
+    tab.click("Iris")
+    expect tab.texts(css(".waterfall li > span"))
+      == ["$1,100.00", "+$50.00", "−$28.00", "$1,122.00"]
+  })
+}
+
+test "the chart counts each priced policy in the bar for its change" with scenarios, test_tabs {
+  play(() => {
+    tab = edited_draft()
+    expect tab.texts(css(".spread li")) == [
+      "1 Down >15%", "0 Down 10–15%", "0 Down 5–10%", "0 Down 0–5%", "1 No change",
+      "1 Up 0–5%", "1 Up 5–10%", "0 Up 10–15%", "0 Up >15%",
+    ]
+
+    // Jon's capped rise now shares a bar with Iris's.
+    tab.type("Renewal cap", "5")
+    expect tab.attribute(css(".spread li:nth-child(5) .bar"), "style") == "height: 40%;"
+    expect tab.attribute(css(".spread li:nth-child(6) .bar"), "style") == "height: 80%;"
+    expect tab.attribute(css(".spread li:nth-child(6) .hatched"), "style") == "height: 50%;"
+  })
+}
+
+test "a draft's prices and changes follow its edits, and wait while one is invalid"
+    with scenarios, test_tabs {
+  play(() => {
+    tab = edited_draft()
+    tab.click("Prices")
+    tab.type("Masonry", "")
+    expect tab.texts(css("tbody tr"))[0] == "0–9 years × 90% $1,035.00 $900.00"
+
+    tab.click("Changes")
+    tab.type("Log", "1")
+    expect tab.has_text(css(".alert"), "This shows the last rates that were valid.")
+    expect tab.texts(css(".differences li"))
+      == ["Wood frame 110% → 115%", "Masonry 95% → no price", "Log 140% → 100%"]
   })
 }

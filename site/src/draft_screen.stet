@@ -1,4 +1,4 @@
-// Where the actuary edits one draft, beside the prices that it gives.
+// Where the actuary edits one draft, beside what it would do.
 import calls
 import editing { Draft }
 import form_state
@@ -10,8 +10,8 @@ import ../../src/drafts
 import ../../src/policies
 import ../../src/publishing { Review }
 import ./draft_actions { DeleteButton, PublishButton }
+import ./draft_preview { DraftPreview }
 import ./layout { Field, Shell }
-import ./price_grid { PriceGrid }
 import ./rate_fields { RateFields }
 
 view DraftScreen(id: Text) at "/drafts/{id}" in Shell {
@@ -77,7 +77,9 @@ view DraftScreen(id: Text) at "/drafts/{id}" in Shell {
           "A figure is missing or out of range, or two bands overlap. This shows the last rates that were valid."
         </p>
       }
-      if @typed.value is some(rates) { <PriceGrid rates={rates}/> }
+      if @typed.value is some(rates) {
+        <DraftPreview rates={rates} current={@current} insured={@insured}/>
+      }
     </div>
   </div>
 }
