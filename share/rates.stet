@@ -29,7 +29,7 @@ pub fn AgeBand.covers(self, age: Int) -> Bool { @youngest <= age <= (@oldest els
 pub data ConstructionRate { key construction: Construction, multiplier: Multiplier? }
 
 pub type AgeBands = List<AgeBand>
-  where 1 <= it.size <= 20 and are_apart(it), "Have 1 to 20 age bands, with no age in two of them."
+  where 1 <= it.size <= 20 and are_apart(it), "Age bands can't overlap, and there must be 1 to 20."
 
 pub type ConstructionRates = List<ConstructionRate>
   where are_usable(it), "Give at least one construction type a multiplier, and none two."
@@ -66,8 +66,8 @@ pub fn ages_label(youngest: Int, oldest: Int?) -> Text {
 
 pub fn AgeBand.label(self) -> Text { ages_label(@youngest, @oldest) }
 
-// Something for the very first draft to begin from.
-pub fn suggested_rates() -> Rates {
+// What a draft begins with if it isn't a copy of a book.
+pub fn flat_rates() -> Rates {
   Rates {
     base: 1_000,
     ages: [

@@ -5,6 +5,13 @@
 :root {
   --font-heading: Charter, "Bitstream Charter", "Sitka Text", Cambria, Georgia, serif;
   --radius: 6px;
+
+  /* Orange and blue can be told apart with the common kinds of color blindness. */
+  --rise: #b8480a;
+  --fall: #1c66ad;
+}
+@media screen and (prefers-color-scheme: dark) {
+  :root { --rise: #f8a262; --fall: #7db8f2 }
 }
 
 .brand { font-family: var(--font-heading); font-size: 1.15rem }
@@ -12,29 +19,41 @@
 .me small { display: block; color: var(--muted-foreground) }
 .second-line { display: block; color: var(--muted-foreground); font-weight: 400 }
 
-/* Orange and blue can be told apart with any kind of color blindness. */
-.rise { color: var(--warning) }
-.fall { color: var(--primary-text) }
+.rise { color: var(--rise) }
+.fall { color: var(--fall) }
+
+.alert { max-width: none }
+main > :is(.stats, .alert, hgroup) { margin-bottom: 1.75rem }
+hgroup { overflow-wrap: anywhere }
+dialog.review { width: 36rem }
 
 /* Two columns, of which the second goes under the first on a small screen. */
-.with-aside, .halves, .workbench { display: grid; gap: 2rem; grid-template-columns: minmax(0, 1fr); align-items: start }
+.with-aside, .halves, .workbench { display: grid; max-width: none; gap: 2rem; grid-template-columns: minmax(0, 1fr); align-items: start }
 @media (min-width: 60rem) {
   .with-aside { grid-template-columns: minmax(0, 1fr) 20rem }
   .workbench { grid-template-columns: 21rem minmax(0, 1fr) }
   .halves { grid-template-columns: repeat(2, minmax(0, 1fr)) }
+  .halves > .form-error { grid-column: 2; margin-top: -1rem }
 }
 .pair { display: grid; gap: 1rem; grid-template-columns: repeat(2, minmax(0, 1fr)) }
 
 /* Rate books */
 .note { white-space: pre-line; overflow-wrap: anywhere }
 .price-grid th, .price-grid th * { white-space: pre }
+.price-grid th { padding-block: .4rem }
+.price-grid :is(th, td):last-child { padding-inline-end: .5rem }
 .shaded {
   display: block;
   padding: .3rem .5rem;
   margin-inline: -.5rem;
   border-radius: 4px;
-  background: color-mix(in oklab, var(--chart-1) calc(var(--shade) * .35), var(--muted));
+  background: color-mix(in oklab, var(--fall) calc(var(--shade) * .35), var(--muted));
 }
+
+/* The notice lies over a draft's preview, so that nothing jumps while a figure is half typed. */
+.preview { position: relative }
+.preview.stale > :not(.alert) { opacity: .45; transition: opacity .2s .4s }
+.preview > .alert { position: absolute; inset: 0 0 auto; z-index: 2 }
 
 /* Signing in */
 .porch { display: grid; min-height: 100dvh; align-content: start }

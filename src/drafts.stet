@@ -2,7 +2,7 @@
 import calls { Edit, Seen }
 import server/backend { Tx, User }
 import server/private_rows { Private }
-import ../share/rates { suggested_rates }
+import ../share/rates { flat_rates }
 import ./access
 import ./account
 import ./state { State }
@@ -33,13 +33,13 @@ fn shown(db: State, id: Str, saved: state.Draft) -> ShownDraft {
   }
 }
 
-// Begins with a published book's rates, or else with suggested ones, and returns the draft's id.
+// Begins with a published book's rates, or else with flat ones, and returns the draft's id.
 export mutation start(edit db: State, edit tx: Tx, copied_from: Int?, name: BookName) -> Text {
   access.check_actuary(tx.role)
   rates = match copied_from {
     some(number) =>
       db.books.get(number)?.contents.rates else fail calls.not_found("There's no such rate book.")
-    none => suggested_rates()
+    none => flat_rates()
   }
 
   id = tx.new_id()

@@ -28,7 +28,7 @@ test "the actuary starts, edits and deletes drafts" with scenarios {
       (drafted(ada, "Spring", spring_rates()), ada.send(Server.drafts.start(none, "Autumn")))
     expect ada.send(Server.drafts.list()).map(draft => draft.version.id) == [autumn, spring]
     expect version_of(ada, spring).contents.rates == spring_rates()
-    expect version_of(ada, autumn).contents.rates == suggested_rates()
+    expect version_of(ada, autumn).contents.rates == flat_rates()
 
     ada.send(Server.drafts.delete(Seen.of(version_of(ada, autumn))))
     expect version_of(ada, autumn) fails e
@@ -104,7 +104,7 @@ test "a mistake in the tables is explained, and isn't saved" with scenarios, tes
       ("Masonry", "0.95", "Enter a percentage from 10 to 1,000."),
       ("Base price", "0", "Enter a price from $1 to $100,000."),
       ("Band 2 to age", "5", "A band can't end before it begins."),
-      ("Band 1 to age", "10", "with no age in two of them."),
+      ("Band 1 to age", "10", "Age bands can't overlap"),
     )
     tab.type(field, typed)
     tab.click("Save draft")

@@ -71,7 +71,7 @@ view DraftScreen(id: Text) at "/drafts/{id}" in Shell {
       <Field label="Name" value={edit @draft.name} required autocomplete="off"/>
       <div><label>"Note for agents" <textarea value={edit @draft.note}></textarea></label></div>
     </form>
-    <div class="stack">
+    <div class="stack preview" class.stale={@typed.is_stale}>
       if @typed.is_stale {
         <p class="alert warning">
           "A figure is missing or out of range, or two bands overlap. This shows the last rates that were valid."

@@ -59,18 +59,17 @@ view NewDraftForm(published: [Book]) {
       autocomplete="off"
       placeholder="Such as “Summer rates”"
     />
-    if not published.is_empty() {
-      <label>
-        "Copy the rates from"
-        <select name="copied_from" value="{published.size}">
-          for book in published {
-            <option value="{book.number}">
-              "{book.name}{if book.number == published.size { " (current)" } else { "" }}"
-            </option>
-          }
-        </select>
-      </label>
-    }
+    <label>
+      "Begin from"
+      <select name="copied_from">
+        for book in published {
+          <option value="{book.number}">
+            "{book.name}{if book.number == published.size { " (current)" } else { "" }}"
+          </option>
+        }
+        <option value="">"Flat rates"</option>
+      </select>
+    </label>
     <button class="primary">"Start"</button>
   </form>
 }

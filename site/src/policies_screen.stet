@@ -80,7 +80,7 @@ view PoliciesScreen(
     row => row.number,
     columns(),
     @query,
-    default_sort: "status,renews_on",
+    default_sort: "renews_on",
     on.query: (@search, @filter, @sort, @page, @page_size) = value.parts(),
   )
 

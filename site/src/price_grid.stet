@@ -27,7 +27,7 @@ pub view PriceGrid(rates: Rates) {
         price = price_of(rates.base, row.multiplier, multiplier)
         <span class="shaded" style.--shade="{shade(price, @prices)}%">{dollars(price)}</span>
       } else {
-        "{row.ages} " <span class="muted">"× {percent(row.multiplier)}"</span>
+        "{row.ages}" <small class="second-line">"× {percent(row.multiplier)}"</small>
       }
     }
   </data_table.Table>

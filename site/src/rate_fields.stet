@@ -9,7 +9,8 @@ pub view RateFields(edit rates: Draft<Rates>) {
       <label>
         "Base price"
         <span class="input">
-          "$" <input aria-label="Base price" inputmode="decimal" value={edit @rates.base} required/>
+          <span>"$"</span>
+          <input aria-label="Base price" inputmode="decimal" value={edit @rates.base} required/>
         </span>
       </label>
     </div>
@@ -82,4 +83,6 @@ view ConstructionFields(edit rows: Draft<ConstructionRates>) {
   </div>
 }
 
-view PercentInput(...input) {<span class="input"><input inputmode="decimal" .../>"%"</span>}
+view PercentInput(...input) {
+  <span class="input"><input inputmode="decimal" .../><span>"%"</span></span>
+}

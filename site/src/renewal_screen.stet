@@ -6,6 +6,7 @@ import router
 import widgets/toasts
 import ../../share/cover { renewal_date }
 import ../../share/explanation { explain }
+import ../../share/pricing { Home }
 import ../../share/renewal
 import ../../src/account
 import ../../src/books { Book }
@@ -38,7 +39,7 @@ view RenewalForm(file: PolicyFile, book: Book, may_save: Bool) {
   live last = file.latest.price
   live starts = renewal_date(file.latest.starts)
   live decision = calls.deciding_on(book.number)
-  var draft = Draft.of(file.latest.price.rating.home)
+  var draft = Draft<Home>.blank().preset((edit new) => new.set(file.latest.price.rating.home))
   live offer = @draft.value().map(home => renewal.offer(book.rates, @last, home, @starts.year))
 
   <form

@@ -1,0 +1,112 @@
+// An office with realistic data, for checking the layout and for taking screenshots.
+import calls { Seen }
+import random
+import test_tabs { css }
+import server/scenarios { TestClient }
+import ../share/cover { day, renewal_date }
+import ../share/pricing { home }
+import ../share/rates { Construction, Rates, band, row }
+import ./drafts { set_rates }
+import ./main { play }
+import ./people { actuary, agent }
+import ./policy { Holder }
+import ./publishing { publish_book }
+import ./quotes { Application }
+import ./renewals
+
+const first_names: List<Text> = [
+  "Marisol", "Theodore", "Priya", "Owen", "Grace", "Hassan", "Lucille", "Kenji", "Nora",
+]
+
+const last_names: List<Text> = [
+  "Alvarez", "Whitcombe", "Nair", "Brennan", "Oyelaran", "Fitzgerald-Moss", "Tanaka",
+]
+
+const streets: List<Text> = [
+  "Maple Street, Dover",
+  "Old Mill Road, Rochester",
+  "Harbor View Lane, Portsmouth",
+]
+
+fn last_years_rates() -> Rates {
+  Rates {
+    base: 1180,
+    ages: [
+      band(0, 9, 85), band(10, 24, 100), band(25, 49, 112.5), band(50, 79, 130), band(80, 120, 155),
+    ],
+    constructions: [
+      row(:wood_frame, 110), row(:brick_veneer, 100), row(:masonry, 92), row(:concrete, 85),
+      row(:steel_frame, 88), row(:log, 135), row(:manufactured, 150),
+    ],
+    cap: 10,
+  }
+}
+
+fn next_rates() -> Rates {
+  Rates {
+    base: 1225,
+    ages: [
+      band(0, 9, 78), band(10, 24, 96), band(25, 49, 112.5), band(50, 79, 138), band(80, 100, 175),
+    ],
+    constructions: [
+      row(:wood_frame, 116), row(:brick_veneer, 100), row(:masonry, 88), row(:concrete, 80),
+      row(:steel_frame, 88), row(:log, 150), row(:manufactured, 150),
+    ],
+    cap: 12,
+  }
+}
+
+fn customer(i: Int, edit rng: random.Rng) -> Application {
+  Application {
+    holder: Holder {
+      name: "{first_names[i % 9]} {last_names[i % 7]}",
+      address: "{rng.below(300) + 1} {streets[i % 3]}",
+    },
+    home: home(2026 - rng.below(105), Construction.all[rng.below(10) % 7]),
+    starts: day("2026-03-02").plus_days(i * 6) else panic("that's a date"),
+  }
+}
+
+// Returns the actuary, an agent and a draft's id. Policies 1001 to 1005 have been renewed.
+pub fn busy_office() -> (TestClient, TestClient, Text) {
+  (ada, ann) = (actuary(), agent("ann"))
+  var rng = random.new(7)
+  customers = List.filled_by(60, i => customer(i, edit rng))
+  publish_book(ada, "2026 rates", last_years_rates())
+  for application in customers { _ = ann.send(Server.quotes.save(Seen.of(1), application)) }
+
+  publish_book(ada, "Spring 2027", Rates {
+    ..last_years_rates(),
+    base: 1260,
+    constructions: next_rates().constructions,
+    cap: 8,
+  })
+
+  for i, it in customers[..5] {
+    ann.send(Server.renewals.renew(1001 + i, Seen.of(2), renewal_date(it.starts), it.home))
+  }
+
+  id = ada.send(Server.drafts.start(2, "Older homes review"))
+  set_rates(ada, id, next_rates())
+  (ada, ann, id)
+}
+
+test "every screen fits a phone" with scenarios, test_tabs {
+  set_time_limit(2m)
+  play(() => {
+    (ada, ann, id) = busy_office()
+    screens: List<(TestClient, List<Text>)> = [
+      (ann, ["/", "/quote", "/rates", "/policies/1004", "/policies/1008/renewal", "/account"]),
+      (ada, ["/drafts", "/drafts/{id}", "/people"]),
+    ]
+
+    for (person, addresses) in screens {
+      tab = person.open_tab("/")
+      tab.resize(390, 800)
+      for address in addresses {
+        tab.visit(address)
+        expect not tab.overflows_horizontally(css("main"))
+      }
+    }
+  })
+}
