@@ -191,3 +191,15 @@ test "a draft's prices and changes follow its edits, and wait while one is inval
       == ["Wood frame 110% → 115%", "Masonry 95% → no price", "Log 140% → 100%"]
   })
 }
+
+test "the actuary downloads a draft's effect as a spreadsheet" with scenarios, test_tabs {
+  play(() => {
+    tab = edited_draft()
+    tab.click("Download every row")
+    lines = tab.downloads()[0].text().lines()
+    expect lines.size == 6
+      and lines[0].ends_with("outcome,premium_now,full_price,premium_at_renewal")
+    expect lines[2] == "1002,Jon,1 Elm St,Masonry,1998,2028-03-01,Pays more,950.00,1187.50,1045.00"
+    expect lines[5] == "1005,Max,1 Elm St,Log,1947,2028-03-01,No price,1750.00,,"
+  })
+}

@@ -1,5 +1,7 @@
 // What each policy would pay at renewal. A row opens the steps that explain it.
+import browser
 import fields
+import icons { Icon }
 import locale
 import extra/data_table { DataTable, FilterOption }
 import widgets/dialog
@@ -7,6 +9,7 @@ import ../../share/explanation { explain }
 import ../../share/impact { Effect, Outcome }
 import ../../share/money { Usd, dollars }
 import ../../share/rates { Construction, Rates }
+import ./impact_sheet { sheet }
 import ./ledgers { Change, Waterfall }
 import ./policies_screen { construction_options }
 import ./quote_parts { NoPriceNotice }
@@ -65,6 +68,16 @@ pub view ImpactTable(rates: Rates, effects: [Effect]) {
   <DataTable table={@table} label="Premiums at renewal">
     view cell(row, field) {
       <EffectCell row={row} field={field} on.open={@opened = row.number}/>
+    }
+    view buttons() {
+      <button
+        class="icon"
+        aria-label="Download every row"
+        title="Download every row"
+        on.click={Files.download(File([sheet(effects)], "renewals.csv"))}
+      >
+        <Icon name={icons.download}/>
+      </button>
     }
   </DataTable>
   if effects.first_where(it => it.policy.number == @opened) is some(effect) {
