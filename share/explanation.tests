@@ -1,5 +1,5 @@
 import ./pricing { home }
-import ./rates { band, row, spring_rates }
+import ./rates { BasePrice, band, row, spring_rates }
 import ./renewal { first_price, renew }
 
 fn lines(rates: Rates, last: Price, next: Price) -> List<Text> {
@@ -38,4 +38,37 @@ test "if the new book has no band for last year's age, the difference is put dow
   rates = Rates { ..spring_rates(), ages: [band(10, none, 96)] }
   expect lines(rates, last, renew(rates, last, last.rating.home, 2028))
     == ["aging 57.00 (A new band at age 10: 90% → 96%)"]
+}
+
+data Figures { base: BasePrice, young: Multiplier, aged: Multiplier, log: Multiplier, cap: Cap }
+
+test "over any run of books, each step has the sign of the figure that it blames" (
+  years: List<Figures>,
+) {
+  var last = first_price(home(2000, :log))
+  for i, it in years {
+    rates = Rates {
+      base: it.base,
+      ages: [band(0, 29, it.young), band(30, none, it.aged)],
+      constructions: [row(:log, it.log)],
+      cap: it.cap,
+    }
+
+    (was, next) = (last.rating, renew(rates, last, last.rating.home, 2028 + i))
+    for step in explain(rates, last, next) {
+      moved = match step.cause {
+        :earlier_cap => 1
+        :base_price => (it.base - was.base).units
+        :age_rate => ((if was.age < 30 { it.young } else { it.aged }) - was.band.multiplier).units
+        :construction_rate => (it.log - was.construction_multiplier).units
+        :aging => if was.age == 29 { (it.aged - it.young).units } else { 0 }
+        :home_changed => 0
+        :cap => -1
+      }
+
+      expect moved * step.amount.units > 0
+    }
+
+    last = next
+  }
 }

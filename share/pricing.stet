@@ -1,5 +1,7 @@
 // Works out a home's yearly premium from a rate book. The page uses this to show a quote, and the
 // server works it out again before it saves one.
+must only panic explicitly
+
 import time
 import ./money { Usd, whole }
 import ./rates { AgeBand, BasePrice, Construction, Multiplier, Rates }

@@ -1,4 +1,6 @@
 // Prices another year for a home that's already insured, with any rise held to the book's cap.
+must only panic explicitly
+
 import time
 import ./money { Usd, whole }
 import ./pricing

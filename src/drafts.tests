@@ -1,5 +1,5 @@
 import test_tabs { BrowserTab, css }
-import server/scenarios { TestClient, anonymous }
+import server/scenarios { TestClient, anonymous, wait }
 import ../share/pricing { home }
 import ../share/rates { Rates, spring_rates }
 import ./main { play }
@@ -71,6 +71,25 @@ test "one actuary can't overwrite or delete another's edit unseen" with scenario
   })
 }
 
+test "the server refuses tables that the form wouldn't send" with scenarios {
+  play(() => {
+    ada = actuary()
+    id = drafted(ada, "Spring", spring_rates())
+    (ages, reason) = each(
+      (`{"id":1,"youngest":0,"multiplier":90},{"id":2,"youngest":5,"multiplier":90}`, "overlap"),
+      (`{"id":1,"youngest":0,"multiplier":-90}`, "from 10 to 1,000"),
+    )
+    contents = `{"name":"Odd","note":"","rates":{"base":900,"cap":5,"ages":[`
+      + ages
+      + `],"constructions":[{"construction":"log","multiplier":100}]}}`
+    reply = ada.with_header("idempotency-key", "odd").post(
+      "/_calls/drafts/save",
+      "\{\"id\":\"{id}\",\"change\":\{\"was\":{contents},\"now\":{contents}}}",
+    )
+    expect reply.status() == 400 and reply.contains(reason)
+  })
+}
+
 // ## Through the page
 
 test "a new actuary is led to a first draft, and edits its tables" with scenarios, test_tabs {
@@ -110,6 +129,22 @@ test "a mistake in the tables is explained, and isn't saved" with scenarios, tes
     tab.click("Save draft")
     expect tab.has_text(css("form"), message)
     expect version_of(ada, id).contents.rates == spring_rates()
+  })
+}
+
+test "two actuaries who edit different figures at once keep both" with scenarios, test_tabs {
+  play(() => {
+    (ada, (bo, _)) = (actuary(), invited("bo", :actuary))
+    id = drafted(ada, "Spring", spring_rates())
+    (first, second) = (ada.open_tab("/drafts/{id}"), bo.open_tab("/drafts/{id}"))
+    first.type("Base price", "1100")
+    second.type("Band 3 multiplier", "130")
+    first.click("Save draft")
+    wait(2s)
+    second.click("Save draft")  // This press only shows Ada's change.
+    second.click("Save draft")
+    rates = version_of(ada, id).contents.rates
+    expect rates.base == 1100 and rates.band_for(50)?.multiplier == 130
   })
 }
 

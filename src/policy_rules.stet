@@ -13,6 +13,13 @@ pub fn keep(before: State, after: State, edit tx: Tx) {
   kept_agents = tx.keeps_rule("only an agent can save or change a policy", by_an_agent)
   proved require kept_agents
 
+  keep_prices(before, after, edit tx)
+  keep_history(before, after, edit tx)
+}
+
+fn keep_prices(before: State, after: State, edit tx: Tx) {
+  policies = after.policies
+
   is_current = policies.all_new_values(
     before.policies,
     policy => policy.latest,
@@ -21,12 +28,23 @@ pub fn keep(before: State, after: State, edit tx: Tx) {
   kept_current = tx.keeps_rule("cover is only priced from the current book's tables", is_current)
   proved require kept_current
 
+  is_full_price = policies.all_changes(before.policies, (_, was, now) => {
+    was is not none or now?.latest.price.held_back() == 0
+  })
+
+  kept_full_price = tx.keeps_rule("a new policy pays the full price", is_full_price)
+  proved require kept_full_price
+
   is_capped = policies.all_changes(before.policies, (_, was, now) => {
     is_within_cap(after, (was else return true).latest, (now else return true).latest)
   })
 
   kept_cap = tx.keeps_rule("an unchanged home's premium never rises beyond the cap", is_capped)
   proved require kept_cap
+}
+
+fn keep_history(before: State, after: State, edit tx: Tx) {
+  policies = after.policies
 
   is_in_order = policies.all_changes(before.policies, (_, was, now) => {
     follows(was else return true, now else return false, time.date(tx.now))

@@ -20,6 +20,9 @@ export mutation save(
   book: Seen<Int>,
   application: Application,
 ) -> Int {
+  // A quote from a book that has been replaced is never saved.
+  claim if succeeds { book.value == old db.books.size() }
+
   access.check_agent(tx.role)
   rates = current_rates(db, book)
   Application { holder, home, starts } = application

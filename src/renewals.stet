@@ -18,6 +18,9 @@ export mutation renew(
   starts: Date,
   home: Home,
 ) {
+  // An offer from a book that has been replaced is never saved.
+  claim if succeeds { book.value == old db.books.size() }
+
   var policy = access.policy_to_change(db, tx, number)
   if starts != policy.renews_on() { fail calls.invalid("This policy has already been renewed.") }
   if policy.status(time.date(tx.now)).renewal_problem() is some(problem) {

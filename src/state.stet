@@ -74,6 +74,10 @@ pub State is saved_state.Stored {
     kept_books = tx.keeps_rule("a published rate book never changes", books_are_fixed)
     proved require kept_books
 
+    is_next = books.all_changes(before.books, (number, _, _) => number == books.size())
+    kept_newest = tx.keeps_rule("the newest rate book is the current one", is_next)
+    proved require kept_newest
+
     policy_rules.keep(before, after, edit tx)
   }
 }

@@ -71,6 +71,17 @@ test "a published rate book never changes" {
   expect not is_allowed(:actuary, db => db.books.remove(1))
 }
 
+test "the newest rate book is the current one" {
+  expect not is_allowed(:actuary, db => db.books.put(each(0, 3), book("Autumn")))
+}
+
+test "a new policy pays the full price" {
+  expect not is_allowed(
+    :agent,
+    db => db.policies.put(2, policy_with(cabin_term("2027-03-01", 1399.99))),
+  )
+}
+
 test "only an agent can save or change a policy" {
   role = each(Role.agent, Role.actuary)
   expect is_allowed(role, db => db.policies.put(2, policy_with(cabin_term("2027-03-01"))))
