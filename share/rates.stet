@@ -32,7 +32,7 @@ pub type AgeBands = List<AgeBand>
   where 1 <= it.size <= 20 and are_apart(it), "Age bands can't overlap, and there must be 1 to 20."
 
 pub type ConstructionRates = List<ConstructionRate>
-  where are_usable(it), "Give at least one construction type a multiplier, and none two."
+  where are_usable(it), "Price at least one construction type, with one multiplier for each."
 
 // `cap` is the most that an unchanged home's premium may rise at one renewal.
 pub data Rates { base: BasePrice, ages: AgeBands, constructions: ConstructionRates, cap: Cap }

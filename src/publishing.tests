@@ -105,7 +105,10 @@ test "the actuary copies the current book, reviews a change and publishes it"
       "1 policy, paying $1,750.00 a year, would get no price",
     )
 
+    tab.set_network(each(:ok, :lost_reply(1)))
     tab.click("Publish")
+    wait(45s)
+    expect ann.send(Server.books.list()).size == 2
     expect tab.address() == "/rates" and tab.texts(css("h1")) == ["Summer"]
     expect ann.send(Server.policies.one(1001)).latest.price.premium == 1400
   })

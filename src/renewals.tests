@@ -49,6 +49,23 @@ test "a policy can't be renewed early, or again to stack a second rise" with sce
   })
 }
 
+test "each year is capped and explained from the one just before it" with scenarios {
+  play(() => {
+    (ada, ann) = open_office()
+    _ = insure(ann, "Iris", cottage, starts: "2026-03-02")
+    publish_book(ada, "Summer", Rates { ..spring_rates(), base: 1500 })
+    ann.send(renewing(2, "2027-03-02"))
+    wait(24h * 310)
+    later = signed_in("ann")
+    later.send(renewing(2, "2028-03-02"))
+
+    file = later.send(Server.policies.one(1001))
+    expect file.earlier.map(year => year.premium_before) == [none, 1100]
+    expect file.latest.premium_before == 1210 and file.latest.price.premium == 1331
+    expect file.latest.steps.map(step => step.amount) == [440, -319]
+  })
+}
+
 test "a policy lapses 30 days after its renewal date" with scenarios {
   play(() => {
     _ = insure(open_office().1, "Iris", cottage, starts: "2026-03-02")

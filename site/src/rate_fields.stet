@@ -49,18 +49,16 @@ view AgeFields(edit bands: Draft<AgeBands>) {
 
 view BandFields(edit band: Draft<AgeBand>, name: Str, on.remove) {
   <div class="band">
-    <div>
-      <input aria-label="{name} from age" inputmode="numeric" value={edit @band.youngest} required/>
-    </div>
-    <div>
-      <input
-        aria-label="{name} to age"
-        inputmode="numeric"
-        placeholder="and up"
-        value={edit @band.oldest}
-      />
-    </div>
-    <div><PercentInput aria-label="{name} multiplier" value={edit @band.multiplier} required/></div>
+    <input aria-label="{name} from age" inputmode="numeric" value={edit @band.youngest} required/>
+    <input
+      aria-label="{name} to age"
+      inputmode="numeric"
+      placeholder="and up"
+      value={edit @band.oldest}
+    />
+    <label>
+      <PercentInput aria-label="{name} multiplier" value={edit @band.multiplier} required/>
+    </label>
     <button type="button" class="ghost icon" aria-label="Remove {name}" on.click={on.remove()}>
       <Icon name={icons.x}/>
     </button>
@@ -69,7 +67,7 @@ view BandFields(edit band: Draft<AgeBand>, name: Str, on.remove) {
 
 view ConstructionFields(edit rows: Draft<ConstructionRates>) {
   <div class="rows">
-    <h3>"Construction"</h3>
+    <h3 tabindex="-1" form-part={edit @rows}>"Construction"</h3>
     <small class="muted">"Leave a type blank to give it no price."</small>
     for i, row in @rows {
       label = row.construction.value()?.label else continue
