@@ -157,6 +157,19 @@ test "an agent has no link to the drafts, and is refused at their address"
   })
 }
 
+test "the list compares what each draft would do" with scenarios, test_tabs {
+  play(() => {
+    (ada, ann) = open_office()
+    _ = insure(ann, "Iris", home(2010, :log))
+    _ = drafted(ada, "Steep", Rates { ..spring_rates(), base: 1500 })
+    _ = drafted(ada, "Gentle", Rates { ..spring_rates(), base: 900, cap: 5 })
+    tab = ada.open_tab("/drafts")
+    expect tab.has_text(css("article:first-child p"), "Base $900.00 · Cap 5%")
+    expect tab.texts(css("article h2, .stats dt + dd"))
+      == ["Gentle", "0", "$1,260.00", "$0.00", "Steep", "1", "$1,540.00", "$560.00"]
+  })
+}
+
 // Opens a draft whose edits aren't saved, with five active policies to try it on.
 fn edited_draft() -> BrowserTab {
   (ada, ann) = open_office()

@@ -3,12 +3,11 @@ import calls
 import router
 import widgets/dialog
 import widgets/toasts
-import ../../share/impact { Summary }
-import ../../share/money { dollars }
 import ../../src/books { Book }
 import ../../src/drafts { Version }
 import ../../src/publishing { Review }
 import ./differences { Differences }
+import ./impact_totals { UnpricedWarning }
 import ./ledgers { Change }
 
 pub view DeleteButton(version: Version) {
@@ -77,12 +76,4 @@ view PublishDialog(review: Review, current: Book?, on.close) {
       </footer>
     </form>
   </dialog.Dialog>
-}
-
-pub view UnpricedWarning(summary: Summary) {
-  if summary.unpriced > 0 {
-    <p class="alert danger">
-      "{summary.unpriced.with_noun("policy", "policies")}, paying {dollars(summary.lost)} a year, would get no price and couldn't be renewed."
-    </p>
-  }
 }

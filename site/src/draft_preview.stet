@@ -1,14 +1,12 @@
 // What a draft's rates would do. It's all worked out in the page, so it follows each keystroke.
 import widgets/tabs
 import ../../share/impact
-import ../../share/impact { Summary }
 import ../../share/insured { Insured }
-import ../../share/money { dollars }
 import ../../share/rates { Rates }
 import ../../src/books { Book }
 import ./differences { Differences }
-import ./draft_actions { UnpricedWarning }
 import ./impact_table { ImpactTable }
+import ./impact_totals { Totals, UnpricedWarning }
 import ./ledgers { Change }
 import ./price_grid { PriceGrid }
 import ./spread_chart { SpreadChart }
@@ -65,24 +63,4 @@ view Impact(rates: Rates, current: Book, insured: [Insured]) {
     <SpreadChart effects={@effects}/>
     <ImpactTable rates={rates} effects={@effects}/>
   }
-}
-
-view Totals(summary: Summary) {
-  <dl class="stats">
-    <div>
-      <dt>"Pay more"</dt>
-      <dd class="rise">{summary.rising.with_commas()}</dd>
-      <dd>"{summary.falling} less, {summary.staying} the same"</dd>
-    </div>
-    <div>
-      <dt>"Premiums at renewal"</dt>
-      <dd>{dollars(summary.after)}</dd>
-      <dd><Change before={summary.before} after={summary.after}/></dd>
-    </div>
-    <div>
-      <dt>"Held back by the cap"</dt>
-      <dd>{dollars(summary.held_back)}</dd>
-      <dd>"On {summary.capped.with_noun("policy", "policies")}"</dd>
-    </div>
-  </dl>
 }

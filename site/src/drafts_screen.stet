@@ -1,14 +1,19 @@
 // The actuary's drafts, and the form that starts another.
 import router
 import widgets/relative_time { RelativeTime }
+import ../../share/impact
+import ../../share/insured { Insured }
 import ../../share/money { dollars, percent }
 import ../../src/books { Book }
 import ../../src/drafts { ShownDraft }
+import ../../src/policies
+import ./impact_totals { Totals, UnpricedWarning }
 import ./layout { Field, Shell }
 
 view DraftsScreen() at "/drafts" in Shell {
   live all = await Server.drafts.list()
   live published = await Server.books.list()
+  live insured = await Server.policies.list()
 
   <title>"Drafts"</title>
   <hgroup>
@@ -19,28 +24,31 @@ view DraftsScreen() at "/drafts" in Shell {
     if @all.is_empty() {
       <p class="empty">"There are no drafts. Start one to set new rates."</p>
     } else {
-      <ul class="list drafts">
-        for draft in @all key draft.version.id { <DraftRow draft={draft}/> }
-      </ul>
+      <div class="stack">
+        for draft in @all key draft.version.id { <DraftCard draft={draft} insured={@insured}/> }
+      </div>
     }
     <NewDraftForm published={@published}/>
   </div>
 }
 
-view DraftRow(draft: ShownDraft) {
+// Each card has the draft's totals, so that alternatives can be compared.
+view DraftCard(draft: ShownDraft, insured: [Insured]) {
   live contents = draft.version.contents
+  live effects = impact.try_rates(@contents.rates, insured)
+  live summary = impact.summarize(@effects)
 
-  <li>
-    <div>
-      <a href="/drafts/{draft.version.id}">{@contents.name}</a>
-      <small>
+  <article class="card stack">
+    <hgroup>
+      <h2><a href="/drafts/{draft.version.id}">{@contents.name}</a></h2>
+      <p>
+        "Base {dollars(@contents.rates.base)} · Cap {percent(@contents.rates.cap)} · "
         "Saved by {draft.edited_by} " <RelativeTime at={draft.edited_at} is_past={true}/>
-      </small>
-    </div>
-    <span class="muted">
-      "Base {dollars(@contents.rates.base)}, cap {percent(@contents.rates.cap)}"
-    </span>
-  </li>
+      </p>
+    </hgroup>
+    if not @effects.is_empty() { <Totals summary={@summary}/> }
+    <UnpricedWarning summary={@summary}/>
+  </article>
 }
 
 view NewDraftForm(published: [Book]) {
