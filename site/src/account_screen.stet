@@ -9,7 +9,7 @@ view AccountScreen() at "/account" in Shell {
 
   <title>"Your account"</title>
   <h1>"Your account"</h1>
-  <div class="columns">
+  <div class="halves">
     <NameForm name={@me.name}/>
     <PasswordForm/>
   </div>

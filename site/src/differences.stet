@@ -45,9 +45,7 @@ fn compare(subject: Str, was: Multiplier?, now: Multiplier?) -> Difference {
   Difference { subject, was: multiplier_text(was), now: multiplier_text(now) }
 }
 
-pub fn multiplier_text(multiplier: Multiplier?) -> Text {
-  percent(multiplier else return "no price")
-}
+fn multiplier_text(multiplier: Multiplier?) -> Text { percent(multiplier else return "no price") }
 
 // Cuts the ages wherever a band of either book begins or ends, since the two may not line up.
 fn age_spans(was: Rates, now: Rates) -> List<(Int, Int?)> {

@@ -73,7 +73,7 @@ pub view ImpactTable(rates: Rates, effects: [Effect]) {
       <button
         class="icon"
         aria-label="Download every row"
-        title="Download every row"
+        data-tip="Download every row"
         on.click={Files.download(File([sheet(effects)], "renewals.csv"))}
       >
         <Icon name={icons.download}/>
