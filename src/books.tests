@@ -40,6 +40,9 @@ test "a book shows each price, and how it differs from the one before" with scen
       "Log 140% → no price",
     ]
 
+    dearest = css(".price-grid tr:nth-child(2) > :nth-child(2) .shaded")
+    expect tab.attribute(dearest, "style") == "--shade: 100%;"
+
     tab.click("Spring")
     expect tab.texts(css(".stats dt + dd")) == ["$1,000.00", "10%"]
     expect tab.has_text(css(".alert"), "This book has been replaced")

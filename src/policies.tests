@@ -5,6 +5,7 @@ import ../share/pricing { home }
 import ../share/rates { Rates, spring_rates }
 import ./account { signed_in }
 import ./main { play }
+import ./people { agent }
 import ./publishing { publish_book }
 import ./quotes { insure, open_office }
 import ./renewals { renewing }
@@ -126,11 +127,23 @@ test "a policy isn't canceled from a page that's behind, or twice" with scenario
   })
 }
 
+test "a correction doesn't overwrite another agent's unseen" with scenarios {
+  play(() => {
+    (_, ann) = open_office()
+    seen = ann.send(Server.policies.one(insure(ann, "Iris", home(2010, :log)))).holder
+    _ = ann.send(Server.policies.correct(1001, Edit.of(seen, Holder { ..seen, name: "Iris Vale" })))
+    late = Server.policies.correct(1001, Edit.of(seen, Holder { ..seen, name: "Iris Dale" }))
+    expect agent("bo").send(late) fails e and e.code == "changed_elsewhere"
+  })
+}
+
 test "the actuary can read a policy, but not change it" with scenarios, test_tabs {
   play(() => {
     (ada, ann) = open_office()
     tab = ada.open_tab("/policies/{insure(ann, "Iris", home(2010, :log), starts: "2026-04-01")}")
     expect tab.is_visible("Preview next renewal") and tab.count(css("main button")) == 0
+    tab.click("Preview next renewal")
+    expect tab.is_visible("The new premium") and tab.count(css("main button")) == 0
 
     holder = ada.send(Server.policies.one(1001)).holder
     expect ada.send(Server.policies.correct(1001, Edit.of(holder, holder))) fails e

@@ -94,6 +94,7 @@ test "the actuary copies the current book, reviews a change and publishes it"
     tab.type("Name", "Summer")
     tab.click("Start")
     tab.type("Base price", "1050")
+    tab.type("Note for agents", "Lumber costs more.")
     expect tab.is_disabled("Publish…")
     tab.click("Save draft")
     tab.click("Publish…")
@@ -110,6 +111,7 @@ test "the actuary copies the current book, reviews a change and publishes it"
     wait(45s)
     expect ann.send(Server.books.list()).size == 2
     expect tab.address() == "/rates" and tab.texts(css("h1")) == ["Summer"]
+    expect ann.open_tab("/rates").is_visible("Lumber costs more.")
     expect ann.send(Server.policies.one(1001)).latest.price.premium == 1400
   })
 }

@@ -49,7 +49,7 @@ test "a policy can't be renewed early, or again to stack a second rise" with sce
   })
 }
 
-test "each year is capped and explained from the one just before it" with scenarios {
+test "each year is capped and explained from the one just before it" with scenarios, test_tabs {
   play(() => {
     (ada, ann) = open_office()
     _ = insure(ann, "Iris", cottage, starts: "2026-03-02")
@@ -63,6 +63,8 @@ test "each year is capped and explained from the one just before it" with scenar
     expect file.earlier.map(year => year.premium_before) == [none, 1100]
     expect file.latest.premium_before == 1210 and file.latest.price.premium == 1331
     expect file.latest.steps.map(step => step.amount) == [440, -319]
+    expect later.open_tab("/policies/1001").texts(css(".worksheet .total > span"))
+      == ["$1,331.00", "$1,210.00", "$1,100.00"]
   })
 }
 
