@@ -41,7 +41,7 @@ The brief leaves these open. Each is followed by what the app does today.
 - The cap that counts is the current book's. It's measured from what the customer paid for the year that's ending, however many books were published meanwhile. Falls aren't limited.
 - Cover lasts a year. A new policy starts at most 60 days ahead, and its first year can't be over already.
 - An agent can renew a policy from 60 days before its renewal date until 30 days after. Then it has lapsed. The new year always starts on the renewal date.
-- A home's year built and construction can only be changed at renewal. The policyholder's name and the address can be corrected at any time.
+- A home's year built and construction can only be changed at renewal, so a policy that was saved with a wrong one has to be canceled and entered again. The policyholder's name and the address can be corrected at any time.
 - Canceling is final, and refunds are handled elsewhere. Canceled and lapsed policies stay on file, but are left out of totals and of a draft's effect.
 - A draft is tried on each policy's next renewal, with the home unchanged and at the age that it will be then.
 - Deadlines go by the date in UTC.
