@@ -67,14 +67,23 @@ pub fn rate(rates: Rates, home: Home, year: time.Year) -> Rating {
 }
 
 pub fn try_rate(rates: Rates, home: Home, year: time.Year) -> Rating? {
+  claim if rate(rates, home, year) returns rating { result == rating } else { result is none }
+
   rate(rates, home, year) catch _ { return none }
 }
 
 // The price after the first of the two multipliers.
-pub fn Rating.after_age(self) -> Usd { multiply(@base, @band.multiplier) }
+pub fn Rating.after_age(self) -> Usd {
+  claim is_product(result, @base, @band.multiplier)
+
+  multiply(@base, @band.multiplier)
+}
 
 // The price before any cap.
 pub fn Rating.full_price(self) -> Premium {
+  // It's the base price times the age's multiplier, and then times the construction's.
+  claim is_product(result, @after_age(), @construction_multiplier)
+
   price_of(@base, @band.multiplier, @construction_multiplier)
 }
 
@@ -85,9 +94,33 @@ pub fn price_of(base: BasePrice, for_age: Multiplier, for_construction: Multipli
 
 fn multiply(amount: Usd, multiplier: Multiplier) -> Usd {
   require 0 <= amount <= 1_000_000
-
-  // The result is the nearest cent, and half a cent goes up.
-  claim -5_000 < result.units * 10_000 - amount.units * multiplier.units <= 5_000
+  claim is_product(result, amount, multiplier)
 
   Usd.units((amount.units * multiplier.units + whole / 2) / whole)
+}
+
+// Just one amount meets this. It's the nearest cent, and half a cent goes up.
+spec fn is_product(product: Usd, amount: Usd, multiplier: Multiplier) -> Bool {
+  -5_000 < product.units * 10_000 - amount.units * multiplier.units <= 5_000
+}
+
+// A book never has two multipliers for one home, so a price can't depend on the order of its rows.
+pub proof fn no_other_row_fits(rates: Rates, home: Home, year: time.Year, rating: Rating) {
+  require try_rate(rates, home, year) == rating
+
+  claim every row in rates.ages {
+    if row.youngest <= rating.age <= (row.oldest else rating.age) { row == rating.band }
+  }
+
+  claim every row in rates.constructions {
+    if row.construction == home.construction { row.multiplier == rating.construction_multiplier }
+  }
+}
+
+// Rounding never makes a home dearer than one whose figures are all at least as high.
+pub proof fn lower_figures_never_cost_more(low: Rating, high: Rating) {
+  require low.base <= high.base and low.band.multiplier <= high.band.multiplier
+  require low.construction_multiplier <= high.construction_multiplier
+
+  claim low.full_price() <= high.full_price()
 }

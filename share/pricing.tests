@@ -1,4 +1,4 @@
-import ./rates { band, spring_rates }
+import ./rates { band, row, spring_rates }
 
 pub fn home(year_built: YearBuilt, construction: Construction) -> Home {
   Home { year_built, construction }
@@ -30,6 +30,20 @@ test "each step is rounded to the nearest cent" {
   // Half of 100.01 rounds up to 50.01. Rounding only at the end would give 150.02.
   expect price_of(100.01, 50, 300) == 150.03
   expect price_of(842.17, 112.5, 93.25) == 883.49
+}
+
+test "the age's multiplier is applied before the construction's" {
+  rates = Rates {
+    base: 100.01,
+    ages: [band(0, none, 50)],
+    constructions: [row(:log, 300)],
+    cap: 10,
+  }
+
+  rating = rate(rates, home(2000, :log), 2027)
+
+  // The other order would give 300.03, and then 150.02.
+  expect rating.after_age() == 50.01 and rating.full_price() == 150.03
 }
 
 test "the least and the most that a book can charge" {
