@@ -13,7 +13,11 @@ pub data Price { rating: Rating, premium: Premium } where premium <= rating.full
 // A new policy has no earlier premium, so the cap doesn't apply.
 pub fn Price.full(rating: Rating) -> Price { Price { rating, premium: rating.full_price() } }
 
-pub fn Price.held_back(self) -> Usd { @rating.full_price() - @premium }
+pub fn Price.held_back(self) -> Usd {
+  claim result >= 0 and @premium + result == @rating.full_price()
+
+  @rating.full_price() - @premium
+}
 
 // `home` is the home as it is now, and `year` is when the new cover starts.
 pub fn renew(rates: Rates, last: Price, home: Home, year: time.Year) -> Price {
@@ -33,6 +37,21 @@ pub fn renew(rates: Rates, last: Price, home: Home, year: time.Year) -> Price {
     (result.premium - last.premium + 0.01).units * 10_000 > last.premium.units * rates.cap.units
   }
 
+  // A change to the home costs just what it adds to the full price. The rest of the rise is still
+  // capped, and only as far as it has to be. With nothing to compare, the full price is charged.
+  claim if succeeds {
+    match pricing.try_rate(rates, last.rating.home, year) {
+      some(as_it_was) => {
+        added = max(0, (result.rating.full_price() - as_it_was.full_price()).units)
+        rest = (result.premium - last.premium).units - added
+        allowed = last.premium.units * rates.cap.units
+        rest * 10_000 <= allowed
+          and (result.premium == result.rating.full_price() or (rest + 1) * 10_000 > allowed)
+      }
+      none => result.premium == result.rating.full_price()
+    }
+  }
+
   rating = pricing.rate(rates, home, year)
   unchanged = pricing.try_rate(rates, last.rating.home, year) else return Price.full(rating)
 
@@ -44,6 +63,21 @@ pub fn renew(rates: Rates, last: Price, home: Home, year: time.Year) -> Price {
 
 // This rounds down, since the nearest cent could be over the cap.
 fn largest_rise(premium: Premium, cap: Cap) -> Usd { Usd.units(premium.units * cap.units / whole) }
+
+// Someone who reports a change to their home, beside someone with the same home who doesn't.
+pub proof fn a_change_costs_only_what_it_adds(
+  rates: Rates,
+  last: Price,
+  home: Home,
+  year: time.Year,
+) {
+  claim if renew(rates, last, home, year) returns changed
+      and renew(rates, last, last.rating.home, year) returns unchanged {
+    added = changed.rating.full_price() - unchanged.rating.full_price()
+    extra = changed.premium - unchanged.premium
+    if added >= 0 { extra == added } else { added <= extra <= 0 }
+  }
+}
 
 // To a screen, a home with no price is an answer to show, and not a failure.
 pub type Offer = priced(Price) | unpriced(NoPrice)

@@ -1,3 +1,4 @@
+import ./drawn { DrawnHome, DrawnYears }
 import ./pricing { NoPrice, home }
 import ./rates { row, spring_rates }
 
@@ -44,4 +45,23 @@ test "a home that has left the tables isn't renewed, unless it has changed to fi
   only_masonry = Rates { ..spring_rates(), constructions: [row(:masonry, 200)] }
   expect second_premium(only_masonry, home(2010, :log)) fails NoPrice.construction(:log)
   expect second_premium(only_masonry, home(2010, :log), now: home(2010, :masonry)) == 2000
+}
+
+test "over any run of books and changes to a home, renewals agree with the plain model" (
+  first: DrawnHome,
+  years: DrawnYears,
+) {
+  var last = first_price(first.home())
+  for i, it in years {
+    (was, year) = (last.rating.home, 2028 + i)
+    now = it.changed_to?.home() else was
+    expected = it.book.renewal_cents(last.premium.units, was, now, year)
+    :priced(next) = offer(it.book.rates(), last, now, year) else {
+      expect expected is none
+      return
+    }
+
+    expect next.premium.units == expected and next.rating.home == now
+    last = next
+  }
 }
