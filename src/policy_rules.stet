@@ -14,6 +14,7 @@ pub fn keep(before: State, after: State, edit tx: Tx) {
   proved require kept_agents
 
   keep_prices(before, after, edit tx)
+  keep_renewal_prices(before, after, edit tx)
   keep_history(before, after, edit tx)
 }
 
@@ -34,6 +35,11 @@ fn keep_prices(before: State, after: State, edit tx: Tx) {
 
   kept_full_price = tx.keeps_rule("a new policy pays the full price", is_full_price)
   proved require kept_full_price
+}
+
+// Between them, these allow a renewal just one premium.
+fn keep_renewal_prices(before: State, after: State, edit tx: Tx) {
+  policies = after.policies
 
   is_capped = policies.all_changes(before.policies, (_, was, now) => {
     is_within_cap(after, (was else return true).latest, (now else return true).latest)
@@ -41,6 +47,21 @@ fn keep_prices(before: State, after: State, edit tx: Tx) {
 
   kept_cap = tx.keeps_rule("an unchanged home's premium never rises beyond the cap", is_capped)
   proved require kept_cap
+
+  keeps_its_cap = policies.all_changes(before.policies, (_, was, now) => {
+    rises_no_further(after, (was else return true).latest, (now else return true).latest)
+  })
+
+  kept_ceiling =
+    tx.keeps_rule("only what a change to a home adds is outside the cap", keeps_its_cap)
+  proved require kept_ceiling
+
+  is_paid_for = policies.all_changes(before.policies, (_, was, now) => {
+    pays_enough(after, (was else return true).latest, (now else return true).latest)
+  })
+
+  kept_floor = tx.keeps_rule("only the cap takes anything off a renewal's full price", is_paid_for)
+  proved require kept_floor
 }
 
 fn keep_history(before: State, after: State, edit tx: Tx) {
@@ -77,6 +98,25 @@ fn is_within_cap(db: State, was: Term, now: Term) -> Bool {
   if rise <= 0 or now.price.rating.home != was.price.rating.home { return true }
   db.current_book() is some(book)
     and rise.units * 10_000 <= was.price.premium.units * book.contents.rates.cap.units
+}
+
+fn rises_no_further(db: State, was: Term, now: Term) -> Bool {
+  now == was or (room_under_cap(db, was, now) else return true) >= 0
+}
+
+fn pays_enough(db: State, was: Term, now: Term) -> Bool {
+  if now == was or now.price.premium == now.price.rating.full_price() { return true }
+  (room_under_cap(db, was, now) else return false) < 10_000
+}
+
+// How much further a premium could have risen, in 10,000ths of a cent. There's no limit if the home
+// as it was has no price any more.
+fn room_under_cap(db: State, was: Term, now: Term) -> Int? {
+  rates = (try db.current_book()).contents.rates
+  as_it_was = try pricing.try_rate(rates, was.price.rating.home, now.starts.year)
+  added = max(0, now.price.rating.full_price() - as_it_was.full_price())
+  rest_of_rise = now.price.premium - was.price.premium - added
+  was.price.premium.units * rates.cap.units - rest_of_rise.units * 10_000
 }
 
 fn follows(was: Policy, now: Policy, today: time.Date) -> Bool {

@@ -2,7 +2,7 @@
 // would notice if a rule were weakened or removed.
 import ../share/cover { day }
 import ../share/pricing
-import ../share/pricing { Premium, Rating, home }
+import ../share/pricing { Home, Premium, Rating, home }
 import ../share/rates { spring_rates }
 import ../share/renewal { Price }
 import ./policy { Cancellation, Holder, Term }
@@ -23,12 +23,10 @@ fn draft(name: BookName) -> Private<Draft> {
 }
 
 // Its full price is $1,400.
-fn cabin_term(starts: Str, premium: Premium = 1400) -> Term {
-  price = Price {
-    rating: pricing.rate(spring_rates(), home(2000, :log), day(starts).year),
-    premium,
-  }
+const cabin = home(2000, :log)
 
+fn cabin_term(starts: Str, premium: Premium = 1400, now: Home = cabin) -> Term {
+  price = Price { rating: pricing.rate(spring_rates(), now, day(starts).year), premium }
   Term { starts: day(starts), book: 1, price, agent_id: "ann", saved_at: Moment.epoch() }
 }
 
@@ -36,9 +34,10 @@ fn policy_with(latest: Term) -> Policy {
   Policy { holder: Holder { name: "Iris", address: "1 Elm St" }, latest }
 }
 
-// Returns whether the rules let Ann make this edit in this role, on 2027-03-01. There's a book, a
-// draft and three policies, of which number 1 is due and number 4 is canceled.
-fn is_allowed(role: Role, make_edit: fn(edit State)) -> Bool {
+// Returns the first rule that stops Ann from making this edit in this role, on 2027-03-01. There's
+// a book, a draft and four policies. Number 1 is due, 3 isn't, 4 is canceled, and 5 is due but its
+// home is about to be too old for the tables.
+fn broken_rule(role: Role, make_edit: fn(edit State)) -> Text? {
   var before = State {}
   before.books.insert(1, book("Spring"))
   before.drafts.insert("d1", draft("Summer"))
@@ -46,11 +45,16 @@ fn is_allowed(role: Role, make_edit: fn(edit State)) -> Bool {
   before.policies.insert(3, policy_with(cabin_term("2026-09-01", 1000)))
   cancellation = Cancellation { agent_id: "ann", at: Moment.epoch() }
   before.policies.insert(4, Policy { ..policy_with(cabin_term("2026-04-01")), cancellation })
+  before.policies.insert(5, policy_with(cabin_term("2026-04-01", 1000, now: home(1946, :log))))
   var after = copy before
   var tx = saved_state.fake_tx("ann", day("2027-03-01").start_of_day(), role.rank)
   make_edit(edit after)
   saved_state.run_rules(before, after, edit tx)
-  tx.broken_rule is none
+  "{try tx.broken_rule}"
+}
+
+fn is_allowed(role: Role, make_edit: fn(edit State)) -> Bool {
+  broken_rule(role, make_edit) is none
 }
 
 test "only an actuary can set someone else's name" {
@@ -101,16 +105,47 @@ test "cover is only priced from the current book's tables" {
 }
 
 // Adds a year to a policy, without any of the mutation's checks.
-fn force_renewal(edit db: State, number: Int, starts: Str, premium: Premium) {
+fn force_renewal(edit db: State, number: Int, starts: Str, premium: Premium, now: Home = cabin) {
   _ = db.policies.update(number, policy => {
     policy.earlier.push(policy.latest)
-    policy.latest = cabin_term(starts, premium)
+    policy.latest = cabin_term(starts, premium, now)
   })
 }
 
 test "an unchanged home's premium never rises beyond the cap" {
   expect is_allowed(:agent, db => force_renewal(edit db, 1, "2027-04-01", 1100))
-  expect not is_allowed(:agent, db => force_renewal(edit db, 1, "2027-04-01", 1100.01))
+  expect broken_rule(:agent, db => force_renewal(edit db, 1, "2027-04-01", 1100.01))
+    == "an unchanged home's premium never rises beyond the cap"
+}
+
+fn may_renew(number: Int, premium: Premium, now: Home = cabin) -> Bool {
+  is_allowed(:agent, db => force_renewal(edit db, number, "2027-04-01", premium, now))
+}
+
+// It costs $1,750 in full, which is $350 more than the cabin.
+const older_cabin = home(1990, :log)
+
+// It costs $1,260 in full.
+const newer_cabin = home(2020, :log)
+
+test "only what a change to a home adds is outside the cap" {
+  expect may_renew(1, 1450, now: older_cabin) and not may_renew(1, 1450.01, now: older_cabin)
+
+  no_dearer = each(newer_cabin, home(2001, :log))
+  expect may_renew(1, 1100, now: no_dearer) and not may_renew(1, 1100.01, now: no_dearer)
+}
+
+test "only the cap takes anything off a renewal's full price" {
+  expect not may_renew(1, each(0.01, 1000, 1099.99), now: each(cabin, newer_cabin))
+  expect not may_renew(1, 1449.99, now: older_cabin)
+
+  // This falls to its full price.
+  expect may_renew(1, 950, now: home(2000, :masonry))
+  expect not may_renew(1, 949.99, now: home(2000, :masonry))
+}
+
+test "a home that has changed to fit the tables pays the full price" {
+  expect may_renew(5, 1400) and not may_renew(5, each(1100, 1399.99))
 }
 
 test "a saved year never changes, and the next is only added when it's due" {
