@@ -1,5 +1,5 @@
 // The part of `State.rules` that's about policies. Each rule is proved for every mutation.
-import time
+import time { Date }
 import server/saved_state { Tx }
 import ../share/pricing
 import ./policy { Policy, Term }
@@ -67,6 +67,14 @@ fn keep_renewal_prices(before: State, after: State, edit tx: Tx) {
 fn keep_history(before: State, after: State, edit tx: Tx) {
   policies = after.policies
 
+  starts_afresh = policies.all_changes(before.policies, (_, was, now) => {
+    was is not none or is_first_year(now else return true, time.date(tx.now))
+  })
+
+  kept_start =
+    tx.keeps_rule("a new policy has one year, which starts soon and isn't over", starts_afresh)
+  proved require kept_start
+
   is_in_order = policies.all_changes(before.policies, (_, was, now) => {
     follows(was else return true, now else return false, time.date(tx.now))
   })
@@ -119,9 +127,23 @@ fn room_under_cap(db: State, was: Term, now: Term) -> Int? {
   was.price.premium.units * rates.cap.units - rest_of_rise.units * 10_000
 }
 
-fn follows(was: Policy, now: Policy, today: time.Date) -> Bool {
+fn follows(was: Policy, now: Policy, today: Date) -> Bool {
   if now.latest == was.latest { return now.earlier == was.earlier }
   now.earlier == was.earlier + [was.latest]
-    and now.latest.starts == was.renews_on()
-    and was.status(today) is :due | :overdue
+    and was.cancellation is none
+    and parts_of(now.latest.starts) == anniversary(was.latest.starts)
+    and -30 <= time.days_between(today, now.latest.starts) <= 60
 }
+
+fn is_first_year(policy: Policy, today: Date) -> Bool {
+  policy.earlier.is_empty()
+    and time.days_between(today, policy.latest.starts) <= 60
+    and parts_of(today) < anniversary(policy.latest.starts)
+}
+
+// These rules work out their own dates, so that a slip in share/cover.stet can't change them too.
+fn anniversary(day: Date) -> (Int, Int, Int) {
+  (day.year + 1, day.month, if day.month == 2 { min(day.day, 28) } else { day.day })
+}
+
+fn parts_of(day: Date) -> (Int, Int, Int) { (day.year, day.month, day.day) }

@@ -34,18 +34,22 @@ fn policy_with(latest: Term) -> Policy {
   Policy { holder: Holder { name: "Iris", address: "1 Elm St" }, latest }
 }
 
-// Returns the first rule that stops Ann from making this edit in this role, on 2027-03-01. There's
-// a book, a draft and four policies. Number 1 is due, 3 isn't, 4 is canceled, and 5 is due but its
-// home is about to be too old for the tables.
-fn broken_rule(role: Role, make_edit: fn(edit State)) -> Text? {
-  var before = State {}
-  before.books.insert(1, book("Spring"))
-  before.drafts.insert("d1", draft("Summer"))
-  before.policies.insert(1, policy_with(cabin_term("2026-04-01", 1000)))
-  before.policies.insert(3, policy_with(cabin_term("2026-09-01", 1000)))
+// A book, a draft and four policies. On 2027-03-01, number 1 is due, 3 isn't, 4 is canceled, and 5
+// is due but its home is about to be too old for the tables.
+fn office() -> State {
+  var db = State {}
+  db.books.insert(1, book("Spring"))
+  db.drafts.insert("d1", draft("Summer"))
+  db.policies.insert(1, policy_with(cabin_term("2026-04-01", 1000)))
+  db.policies.insert(3, policy_with(cabin_term("2026-09-01", 1000)))
   cancellation = Cancellation { agent_id: "ann", at: Moment.epoch() }
-  before.policies.insert(4, Policy { ..policy_with(cabin_term("2026-04-01")), cancellation })
-  before.policies.insert(5, policy_with(cabin_term("2026-04-01", 1000, now: home(1946, :log))))
+  db.policies.insert(4, Policy { ..policy_with(cabin_term("2026-04-01")), cancellation })
+  db.policies.insert(5, policy_with(cabin_term("2026-04-01", 1000, now: home(1946, :log))))
+  db
+}
+
+// Returns the first rule that stops Ann from making this edit in this role, on 2027-03-01.
+fn broken_rule(before: State, role: Role, make_edit: fn(edit State)) -> Text? {
   var after = copy before
   var tx = saved_state.fake_tx("ann", day("2027-03-01").start_of_day(), role.rank)
   make_edit(edit after)
@@ -54,7 +58,7 @@ fn broken_rule(role: Role, make_edit: fn(edit State)) -> Text? {
 }
 
 fn is_allowed(role: Role, make_edit: fn(edit State)) -> Bool {
-  broken_rule(role, make_edit) is none
+  broken_rule(office(), role, make_edit) is none
 }
 
 test "only an actuary can set someone else's name" {
@@ -114,7 +118,7 @@ fn force_renewal(edit db: State, number: Int, starts: Str, premium: Premium, now
 
 test "an unchanged home's premium never rises beyond the cap" {
   expect is_allowed(:agent, db => force_renewal(edit db, 1, "2027-04-01", 1100))
-  expect broken_rule(:agent, db => force_renewal(edit db, 1, "2027-04-01", 1100.01))
+  expect broken_rule(office(), :agent, db => force_renewal(edit db, 1, "2027-04-01", 1100.01))
     == "an unchanged home's premium never rises beyond the cap"
 }
 
@@ -156,6 +160,34 @@ test "a saved year never changes, and the next is only added when it's due" {
   )
   expect not is_allowed(:agent, db => force_renewal(edit db, 1, "2027-03-31", 1000))
   expect not is_allowed(:agent, db => force_renewal(edit db, 3, "2027-09-01", 1000))
+}
+
+test "a year can be added from 60 days before its renewal date until 30 days after" {
+  (starts, renews_on, is_due) = each(
+    ("2026-01-29", "2027-01-29", false),
+    ("2026-01-30", "2027-01-30", true),
+    ("2026-04-30", "2027-04-30", true),
+    ("2026-05-01", "2027-05-01", false),
+    ("2025-04-01", "2027-04-01", false),  // This would skip a year.
+    ("2027-03-01", "2027-04-01", false),  // This would stack a rise on last month's.
+  )
+
+  var before = office()
+  before.policies.put(1, policy_with(cabin_term(starts, 1000)))
+  broken = broken_rule(before, :agent, db => force_renewal(edit db, 1, renews_on, 1100))
+  expect (broken is none) == is_due
+}
+
+test "a new policy has one year, which starts soon and isn't over" {
+  in_time = policy_with(cabin_term(each("2026-03-02", "2027-04-30")))
+  expect is_allowed(:agent, db => db.policies.put(2, in_time))
+
+  wrong = each(
+    policy_with(cabin_term("2026-03-01")),
+    policy_with(cabin_term("2027-05-01")),
+    Policy { ..in_time, earlier: [cabin_term("2025-03-02")] },
+  )
+  expect not is_allowed(:agent, db => db.policies.put(2, wrong))
 }
 
 test "canceling is final" {
