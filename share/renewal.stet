@@ -83,9 +83,21 @@ pub proof fn a_change_costs_only_what_it_adds(
 pub type Offer = priced(Price) | unpriced(NoPrice)
 
 pub fn first_offer(rates: Rates, home: Home, year: time.Year) -> Offer {
+  claim match result {
+    :priced(price) => pricing.try_rate(rates, home, year) == price.rating
+      and price.premium == price.rating.full_price()
+    :unpriced(_) => pricing.try_rate(rates, home, year) is none
+  }
+
   :priced(Price.full(pricing.rate(rates, home, year) catch no_price { return :unpriced(no_price) }))
 }
 
 pub fn offer(rates: Rates, last: Price, home: Home, year: time.Year) -> Offer {
+  claim if renew(rates, last, home, year) returns price {
+    result == :priced(price)
+  } else {
+    result is :unpriced(_)
+  }
+
   :priced(renew(rates, last, home, year) catch no_price { return :unpriced(no_price) })
 }

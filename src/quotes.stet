@@ -6,9 +6,10 @@ import ../share/cover
 import ../share/pricing
 import ../share/pricing { Home, NoPrice }
 import ../share/rates { Rates }
-import ../share/renewal { Price }
+import ../share/renewal { Price, first_offer }
 import ./access
 import ./policy { Holder, Policy, Term }
+import ./roles { Role }
 import ./state { State }
 
 pub data Application { holder: Holder, home: Home, starts: Date }
@@ -20,8 +21,34 @@ export mutation save(
   book: Seen<Int>,
   application: Application,
 ) -> Int {
+  // This is the call that the quote screen shows.
+  spec shown = (old db.books.row(book.value)).map(
+    it => first_offer(it.contents.rates, application.home, application.starts.year)
+  )
+
   // A quote from a book that has been replaced is never saved.
   claim if succeeds { book.value == old db.books.size() }
+
+  // What's saved is what the agent sent, at the price that they were shown.
+  claim if succeeds {
+    db.policies.row(result) is some(saved)
+      and saved.holder == application.holder
+      and saved.latest.starts == application.starts
+      and saved.latest.price.rating.home == application.home
+      and shown == :priced(saved.latest.price)
+      and saved.cancellation is none
+  }
+
+  claim if succeeds {
+    (old db.policies).row(result) is none and db.policies.differs_only_at(old db.policies, result)
+  }
+
+  // No valid quote is refused.
+  claim succeeds
+    == (tx.role == Role.agent.rank
+      and book.value == old db.books.size()
+      and cover.start_problem(application.starts, time.date(tx.now)) is none
+      and shown is some(:priced(_)))
 
   access.check_agent(tx.role)
   rates = current_rates(db, book)
