@@ -2,7 +2,9 @@
 //
 // It goes from last year's price to this year's by swapping one figure at a time, and each step is
 // the difference between two whole prices. So no cent is left over for a "rounding" line.
+import time
 import ./money { Usd, dollars, percent }
+import ./pricing
 import ./pricing { Rating, price_of }
 import ./rates { Cap, Multiplier, Rates }
 import ./renewal { Price }
@@ -25,13 +27,39 @@ pub fn explain(rates: Rates, last: Price, next: Price) -> List<Step> {
   // The steps add up to the change, to the cent.
   claim result.sum(step => step.amount) == next.premium - last.premium
 
+  // Each cause gets just its own share, and they come once each, in order.
+  claim every step in result {
+    step.amount != 0 and step.amount.units == share(rates, last, next, step.cause)
+  }
+
+  claim every cause: Cause {
+    share(rates, last, next, cause) == 0 or any step in result { step.cause == cause }
+  }
+
+  claim every i in 1..result.size { Int(result[i - 1].cause) < Int(result[i].cause) }
+
   change = Change(rates, last, next)
   var steps = List<Step>(), so_far: Usd = last.premium
   for done, cause in Cause.all {
     invariant steps.sum(step => step.amount) == so_far - last.premium
-    invariant if done == Cause.all.size { so_far == next.premium }
+    invariant so_far
+      == if done == 0 { last.premium } else { change.price_after(Cause.all[done - 1]) }
+    invariant every step in steps {
+      Int(step.cause) < done
+        and step.amount != 0
+        and step.amount.units == share(rates, last, next, step.cause)
+    }
+
+    invariant every earlier: Cause {
+      Int(earlier) >= done
+        or share(rates, last, next, earlier) == 0
+        or any step in steps { step.cause == earlier }
+    }
+
+    invariant every i in 1..steps.size { Int(steps[i - 1].cause) < Int(steps[i].cause) }
 
     price = change.price_after(cause)
+    prove (price - so_far).units == share(rates, last, next, cause) by { cases cause }
     if price != so_far {
       steps.push(Step { cause, detail: change.detail(cause), amount: price - so_far })
     }
@@ -40,6 +68,75 @@ pub fn explain(rates: Rates, last: Price, next: Price) -> List<Step> {
   }
 
   steps
+}
+
+// What a cause adds, in cents, once those before it have been applied. This mustn't use `Change`,
+// which it checks.
+spec fn share(rates: Rates, last: Price, next: Price, cause: Cause) -> Int {
+  was = last.rating
+  rebased = Rating { ..was, base: next.rating.base }
+  rebanded = Rating { ..rebased, band: rates.band_for(was.age) else was.band }
+  construction_multiplier =
+    rates.multiplier_for(was.home.construction) else was.construction_multiplier
+  rerated = Rating { ..rebanded, construction_multiplier }
+  older = Rating { ..rerated, band: rates.band_for(was.age + 1) else rerated.band }
+  (from, to) = match cause {
+    :earlier_cap => (last.premium, was.full_price())
+    :base_price => (was.full_price(), rebased.full_price())
+    :age_rate => (rebased.full_price(), rebanded.full_price())
+    :construction_rate => (rebanded.full_price(), rerated.full_price())
+    :aging => (rerated.full_price(), older.full_price())
+    :home_changed => (older.full_price(), next.rating.full_price())
+    :cap => (next.rating.full_price(), next.premium)
+  }
+
+  to.units - from.units
+}
+
+// A customer is never given a reason that didn't happen, or that pushed their price the other way.
+pub proof fn no_false_blame(rates: Rates, last: Price, next: Price, year: time.Year, step: Step) {
+  spec (was, now) = (last.rating, next.rating)
+
+  require year == was.home.year_built + was.age + 1
+  require pricing.try_rate(rates, now.home, year) == now
+  require explain(rates, last, next).has(step)
+
+  claim match step.cause {
+    :earlier_cap => step.amount > 0 and step.amount == last.held_back()
+    :base_price => goes_with(step, (now.base - was.base).units)
+    :age_rate => any row in rates.ages {
+      row.covers(was.age) and goes_with(step, (row.multiplier - was.band.multiplier).units)
+    }
+    :construction_rate => any row in rates.constructions {
+      row.construction == was.home.construction
+        and row.multiplier is some(new)
+        and goes_with(step, (new - was.construction_multiplier).units)
+    }
+    :aging => any row in rates.ages {
+      row.youngest == was.age + 1
+        and goes_with(
+          step,
+          (row.multiplier - (rates.band_for(was.age) else was.band).multiplier).units,
+        )
+    }
+    :home_changed => now.home != was.home
+    :cap => step.amount < 0 and step.amount == -next.held_back()
+  }
+
+  // The step for a change to the home is the amount that `renew` leaves outside the cap.
+  claim if step.cause is :home_changed
+      and pricing.try_rate(rates, was.home, year) is some(as_it_was) {
+    step.amount == now.full_price() - as_it_was.full_price()
+  }
+
+  prove step.amount != 0 and step.amount.units == share(rates, last, next, step.cause)
+  prove every row in rates.ages {
+    if row.covers(was.age) { rates.band_for(was.age) == row }
+  }
+}
+
+spec fn goes_with(step: Step, moved_by: Int) -> Bool {
+  if step.amount > 0 { moved_by > 0 } else { moved_by < 0 }
 }
 
 // The multipliers are the new book's, for the home as it was.

@@ -1,3 +1,4 @@
+import ./drawn { DrawnHome, DrawnYears, times }
 import ./pricing { home }
 import ./rates { BasePrice, band, row, spring_rates }
 import ./renewal { first_price, renew }
@@ -40,6 +41,22 @@ test "if the new book has no band for last year's age, the difference is put dow
     == ["aging 57.00 (A new band at age 10: 90% → 96%)"]
 }
 
+test "moving a band's end past a home is put down to the new book, and not to aging" {
+  last = first_price(home(2002, :masonry))
+  rates = Rates { ..spring_rates(), ages: [band(0, 19, 100), band(20, 80, 125)], cap: 50 }
+  expect lines(rates, last, renew(rates, last, last.rating.home, 2028))
+    == ["age_rate 237.50 (At age 25: 100% → 125%)"]
+}
+
+test "if the home as it was has left the tables, the difference is put down to its change" {
+  rates = Rates { ..spring_rates(), base: 1100, constructions: [row(:masonry, 200)] }
+  last = first_price(home(1947, :log))
+  expect lines(rates, last, renew(rates, last, home(2010, :masonry), 2028)) == [
+    "base_price 175.00 ($1,000.00 → $1,100.00)",
+    "home_changed 275.00 (Log, built 1947 → Masonry, built 2010)",
+  ]
+}
+
 data Figures { base: BasePrice, young: Multiplier, aged: Multiplier, log: Multiplier, cap: Cap }
 
 test "over any run of books, each step has the sign of the figure that it blames" (
@@ -67,6 +84,39 @@ test "over any run of books, each step has the sign of the figure that it blames
       }
 
       expect moved * step.amount.units > 0
+    }
+
+    last = next
+  }
+}
+
+test "as homes change, bands move and rows go, each step leads to the plain model's price" (
+  first: DrawnHome,
+  years: DrawnYears,
+) {
+  var last = first_price(first.home())
+  for i, it in years {
+    (book, was, year) = (it.book, last.rating, 2028 + i)
+    now = it.changed_to?.home() else was.home
+    next = renew(book.rates(), last, now, year) catch _ { return }
+
+    same_age = book.for_age(was.age) else was.band.multiplier
+    year_older = book.for_age(was.age + 1) else same_age
+    built = book.for_construction(was.home.construction) else was.construction_multiplier
+    prices = [
+      times(times(was.base.units, was.band.multiplier), was.construction_multiplier),
+      times(times(book.base.units, was.band.multiplier), was.construction_multiplier),
+      times(times(book.base.units, same_age), was.construction_multiplier),
+      times(times(book.base.units, same_age), built),
+      times(times(book.base.units, year_older), built),
+      book.full_cents(now, year) else panic("it was renewed"),
+      next.premium.units,
+    ]
+
+    steps = explain(book.rates(), last, next)
+    for cause in Cause.all {
+      so_far = steps.filter(step => Int(step.cause) <= Int(cause)).sum(step => step.amount)
+      expect (last.premium + so_far).units == prices[Int(cause)]
     }
 
     last = next
