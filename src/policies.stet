@@ -2,6 +2,7 @@
 import calls { Edit, Seen }
 import time { Date }
 import server/backend { Now, Tx, User }
+import ../share/cover
 import ../share/cover { Status }
 import ../share/explanation { Step, explain }
 import ../share/insured { Insured }
@@ -45,16 +46,26 @@ pub data Standing { number: Int, holder: Holder, starts: Date }
 export query list(_user: User, db: State, now: Now) -> List<Insured> { all(db, time.date(now)) }
 
 pub fn all(db: State, today: Date) -> List<Insured> {
-  db.policies.all().map(row => {
-    saved = row.value()
-    Insured {
-      number: row.key(),
-      name: saved.holder.name,
-      address: saved.holder.address,
-      status: saved.status(today),
-      renews_on: saved.renews_on(),
-      price: saved.latest.price,
-    }
+  // Each saved policy is listed once, as it stands today.
+  claim result.size == db.policies.size()
+  claim every i, listed in result {
+    (number, saved) = db.policies.entries()[i]
+    listed.number == number
+      and listed.name == saved.holder.name
+      and listed.address == saved.holder.address
+      and listed.price == saved.latest.price
+      and listed.renews_on == cover.renewal_date(saved.latest.starts)
+      and listed.status.is_active()
+        == (saved.cancellation is none and time.days_between(listed.renews_on, today) <= 30)
+  }
+
+  db.policies.all().to_list().map(((number, saved)) => Insured {
+    number,
+    name: saved.holder.name,
+    address: saved.holder.address,
+    status: saved.status(today),
+    renews_on: saved.renews_on(),
+    price: saved.latest.price,
   })
 }
 

@@ -7,6 +7,7 @@ import ../share/impact { Summary }
 import ./access
 import ./drafts { Version }
 import ./policies
+import ./roles { Role }
 import ./state { State }
 
 // All that a decision to publish rests on. `replaces` is the current book's number, or 0.
@@ -14,6 +15,29 @@ pub data Review { version: Version, replaces: Int, summary: Summary }
 
 // Returns the new book's number.
 export mutation publish(user: User, edit db: State, edit tx: Tx, seen: Seen<Review>) -> Int {
+  spec reviewed = seen.value
+  spec insured = policies.all(old db, time.date(old tx.now))
+
+  // It's published exactly when the draft, the current book and the totals are still as reviewed.
+  claim succeeds
+    == (tx.role >= Role.actuary.rank
+      and access.draft(old db, user, reviewed.version.id) returns draft
+      and draft.contents == reviewed.version.contents
+      and old db.books.size() == reviewed.replaces
+      and impact.summarize(impact.try_rates(draft.contents.rates, insured)) == reviewed.summary)
+
+  // What was reviewed becomes the current book, and stops being a draft.
+  claim if succeeds {
+    result == reviewed.replaces + 1
+      and result == db.books.size()
+      and db.books.row(result)?.contents == reviewed.version.contents
+      and db.drafts.row(reviewed.version.id) is none
+  }
+
+  // No premium changes until its policy renews, and no other draft is lost.
+  claim identical(db.policies, old db.policies)
+  claim db.drafts.differs_only_at(old db.drafts, reviewed.version.id)
+
   id = seen.value.version.id
   contents = access.draft_to_change(db, user, tx, id).contents
   effects = impact.try_rates(contents.rates, policies.all(db, time.date(tx.now)))
