@@ -15,6 +15,7 @@ import server/saved_state
 import ./access
 import ./people
 import ./preview_proof
+import ./privacy_proof
 import ./routes
 import ./state { database }
 
