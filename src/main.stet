@@ -22,6 +22,9 @@ import ./state { database }
 // Only access.open_draft can look inside a saved draft.
 claim never uses private_rows.read_as except [access.open_draft]
 
+// No mutation is let off the proofs of `State.rules`.
+claim never uses saved_state.Tx.skip_proof
+
 fn main() {
   system.private_file_modes()  // so that this machine's other users can't read what it saves
   host = settings.host("HOST") else "127.0.0.1"

@@ -70,6 +70,16 @@ pub fn all(db: State, today: Date) -> List<Insured> {
 }
 
 export query one(_user: User, db: State, now: Now, number: Int) -> PolicyFile {
+  // Each year is explained from the one just before it, by the book that priced it.
+  claim if succeeds {
+    db.policies.row(number) is some(saved)
+      and shows(db, result.latest, saved.latest, saved.earlier.last())
+      and result.earlier.size == saved.earlier.size
+      and every i, year in result.earlier {
+        shows(db, year, saved.earlier[i], saved.earlier[..i].last())
+      }
+  }
+
   saved = access.policy(db, number)
   PolicyFile {
     number,
@@ -87,6 +97,14 @@ export query one(_user: User, db: State, now: Now, number: Int) -> PolicyFile {
   }
 }
 
+spec fn shows(db: State, year: Year, term: Term, before: Term?) -> Bool {
+  if year.starts != term.starts or year.price != term.price { return false }
+  last = before?.price else return year.premium_before is none and year.steps.is_empty()
+  year.premium_before == last.premium
+    and db.books.row(term.book) is some(book)
+    and year.steps == explain(book.contents.rates, last, term.price)
+}
+
 fn shown_year(db: State, term: Term, before: Price?) -> Year {
   book = db.books.get(term.book) else panic("a published book is never removed")
   Year {
@@ -102,6 +120,13 @@ fn shown_year(db: State, term: Term, before: Price?) -> Year {
 }
 
 export mutation correct(edit db: State, edit tx: Tx, number: Int, change: Edit<Holder>) -> Holder {
+  // Only this policy's name and address change.
+  claim db.policies.differs_only_at(old db.policies, number)
+  claim if succeeds {
+    old db.policies.row(number) is some(was)
+      and db.policies.row(number) == policy.Policy { ..was, holder: result }
+  }
+
   saved = access.policy_to_change(db, tx, number)
   holder = change.over(saved.holder)
   db.policies.put(number, policy.Policy { ..saved, holder })
@@ -109,6 +134,16 @@ export mutation correct(edit db: State, edit tx: Tx, number: Int, change: Edit<H
 }
 
 export mutation cancel(edit db: State, edit tx: Tx, seen: Seen<Standing>) {
+  // Only this policy is canceled, and not if it has been renewed or corrected since it was seen.
+  claim db.policies.differs_only_at(old db.policies, seen.value.number)
+  claim if succeeds {
+    old db.policies.row(seen.value.number) is some(was)
+      and was.holder == seen.value.holder
+      and was.latest.starts == seen.value.starts
+      and db.policies.row(seen.value.number)
+        == policy.Policy { ..was, cancellation: Cancellation { agent_id: tx.user_id, at: tx.now } }
+  }
+
   number = seen.value.number
   var saved = access.policy_to_change(db, tx, number)
   if not saved.status(time.date(tx.now)).is_active() {
