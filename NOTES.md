@@ -22,13 +22,14 @@ The brief leaves these open. Each is followed by what the app does today.
 
 1. Only the actuary sees drafts. Nobody else can even tell that there is one.
 2. A home outside the tables gets no price, and so no policy and no renewal.
-3. Nobody can save a quote or a renewal from a rate book that has since been replaced.
-4. An unchanged home's renewal never rises beyond the cap, not even by a fraction of a cent.
-5. The steps that explain a premium's change add up to it, to the cent.
-6. Nobody pays more than the rate book's full price, and nobody is insured for nothing.
+3. Nobody can save a quote or a renewal from a rate book that has since been replaced. What's saved is the home that the agent sent, at the price that they were shown.
+4. An unchanged home's renewal never rises beyond the cap, not even by a fraction of a cent. A changed home's goes beyond it only by what the change adds, as long as the home as it was still has a price.
+5. The steps that explain a premium's change add up to it, to the cent, and none blames something that didn't happen.
+6. Nobody pays more than the rate book's full price, and only the cap takes anything off it. Nobody is insured for nothing.
 7. A published rate book never changes, and nor does a year of cover once it's saved.
 8. A policy is renewed once for each year, and only when it's due, so rises can't be stacked.
 9. The actuary publishes just what they saw. If the draft, the current book or the totals of its effect have changed meanwhile, they're asked to look again.
+10. What a draft shows for a policy is what it pays, if it's renewed unchanged from that book.
 
 ## Other rules that a user would notice
 
@@ -39,7 +40,8 @@ The brief leaves these open. Each is followed by what the app does today.
 - There are seven construction types. A book prices at least one, and leaves the rest blank.
 - Publishing takes effect at once. It changes nobody's premium until they renew.
 - The cap that counts is the current book's. It's measured from what the customer paid for the year that's ending, however many books were published meanwhile. Falls aren't limited.
-- Cover lasts a year. A new policy starts at most 60 days ahead, and its first year can't be over already.
+- A change is explained in this order: last year's cap, the base price, the age's multiplier, the construction's, aging, a change to the home, and the cap. If the new book has no row for last year's age or construction, that difference is put down to aging or to the change to the home.
+- Cover lasts a year, and if it starts on February 29, it renews on February 28. A new policy starts at most 60 days ahead, and its first year can't be over already.
 - An agent can renew a policy from 60 days before its renewal date until 30 days after. Then it has lapsed. The new year always starts on the renewal date.
 - A home's year built and construction can only be changed at renewal, so a policy that was saved with a wrong one has to be canceled and entered again. The policyholder's name and the address can be corrected at any time.
 - Canceling is final, and refunds are handled elsewhere. Canceled and lapsed policies stay on file, but are left out of totals and of a draft's effect.

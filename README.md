@@ -8,26 +8,45 @@ A web app for a small home insurer. Agents price homes step by step, save them a
 Open http://127.0.0.1:8080 and sign in with those, as the actuary. Publish a first book under Drafts, and invite agents under People. With `SMTP=log`, their links are printed and not mailed. Any actuary can demote or disable another.
 
 ## What's proved
-`stet prove` shows these for every input, and those about saved data for every mutation. It takes Stet's store and sign-in on trust.
+`stet prove` shows these for every input.
 
-- A home gets a price exactly when both tables have it, and no cover is saved for one that they don't. Each multiplication is right to the nearest cent. That a price is made of the right two is only tested.
-- A quote or a renewal is saved only if it names the current rate book, and its base price and multipliers are that book's.
-- An unchanged home's premium never rises beyond the current book's cap. A renewal is priced below the full price only if one more cent would break the cap. How much a changed home may rise is only tested.
-- The steps that explain a change add up to it, to the cent. Which cause gets which share is only tested.
-- Only an actuary can read what's in a saved draft, change one or publish. That others can't even tell that a draft exists is only tested.
-- Only an agent can save or change a policy.
-- A published book and a saved year of cover never change, and canceling is final. A year is added only to a policy that's due. Working out when it's due is only tested.
+**Prices**
+- A home gets a price exactly when both tables have it, and only one row of each can fit it. Its full price is the base price times its age's multiplier, and then times its construction's, each to the nearest cent.
+- An unchanged home's premium never rises beyond the cap. A changed home's goes beyond it only by what the change adds to the full price. If the home as it was has no price any more, the changed one pays the full price.
+- A renewal never costs more than the full price, and costs less only if one more cent would break those limits.
+- The steps that explain a change add up to it, to the cent, and each cause gets just its own share. No step blames something that didn't happen, or a figure that moved the other way. A policy's file explains each year from the one before, by the book that priced it. A step's wording is only tested.
+
+**Saved data,** for every mutation, including any that's added later
+- Cover is only saved from the current book's tables. A new policy pays the full price, and a renewal the one premium that the limits above leave.
+- A published book and a saved year of cover never change, and canceling is final.
+- A new policy starts at most 60 days ahead, and its year isn't over. Each later year starts a year after the last, and is added only from 60 days before that until 30 days after. So a policy's renewals are at least 275 days apart.
+- Only an agent can save or change a policy, and only an actuary can change a draft or publish.
+
+**Quotes and renewals**
+- One is saved only if it names the current book. What's saved is the home and the start date that the agent sent, at the price from the function that their screen calls. That the screen shows that price, and sends what was typed, is only tested.
+- An agent's quote or renewal is never refused if it's from the current book, is in time and has a price, unless the policy is canceled.
+- Saving, renewing, correcting or canceling a policy touches no other.
+
+**Drafts**
+- A draft is tried once on each saved policy that hasn't ended, and its counts and totals are those of these policies.
+- If the draft is then published, and a policy is renewed unchanged while it's due, it pays just what the draft gave it. If that was no price, it's refused. The proof has no other change in between, and stops at the page's table, chart and spreadsheet.
+- An actuary can publish exactly when the draft, the current book and the totals are the ones that they sent as reviewed, and that draft becomes the current book. That the dialog shows what it sends is only tested.
+- Only an actuary can read what's in a saved draft. Anyone else gets the same replies and refusals, and saves the same rows, whatever drafts there are. That covers the calls listed in src/privacy_proof.stet, which today are all that an agent can make, apart from those for signing in and out and for passwords. Those are only tested, and nothing checks how long a reply takes.
+
+The proofs take Stet's store, calendar and sign-in on trust, and say nothing of a call that panics. The rules for saved data are about changes, so they don't vouch for rows that another release saved.
 
 ## What's only tested
-Everything else is, including all that the page shows, a draft's totals, and publishing only what was reviewed. `stet test` plays several people against the real page and server, with stale screens, races, lost replies and crashes. It needs Node 22.15 or later, and Chromium. `stet test --scripts` also runs 5,000 policies through the built server, which needs Python 3.
+Everything else is, including accounts and all that the page shows. That only an actuary can set someone else's name is checked at run time, on every change.
+
+`stet test` plays several people against the real page and server, with stale screens, races, lost replies and crashes. It also draws books, homes and small offices, and compares their renewals, steps and previews with the plain model in share/drawn.tests. It needs Node 22.15 or later, and Chromium. `stet test --scripts` also runs 5,000 policies through the built server, which needs Python 3.
 
 The page loads every policy, so that a draft's preview needn't wait for the server. With 5,000, a screen opened in about a third of a second and a keystroke took under 80 ms. A much larger insurer would need paging on the server.
 
 ## Where things are
 - share/ has the arithmetic, which the page and the server both use. Read rates, pricing, renewal, explanation and impact, in that order.
-- src/ is the server. state.stet and policy_rules.stet have the rules for saved data, and access.stet says who may do what.
+- src/ is the server. state.stet and policy_rules.stet have the rules for saved data, and access.stet says who may do what. preview_proof.stet and privacy_proof.stet are proofs about several calls, and never run.
 - site/ is the page, which starts in site/src/app.stet.
-- After changing a saved type, run `stet accept` and commit saved/.
+- After changing a saved type, run `stet accept` and commit saved/. Commit proofs/ too, when `stet prove` changes it.
 
 The page uses Stet's look, data tables, dialogs, menus, tabs, toasts, tooltips and icons. It leaves out these parts:
 - data_table's `grid`, for a draft's tables. It checks each row as it's edited, but bands have to be checked against each other and saved together, which a form does.
