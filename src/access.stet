@@ -16,6 +16,11 @@ pub fn check_actuary(role: Int) {
 
 // The role is checked first, so that an agent can't tell which drafts exist.
 pub fn draft(db: State, user: User, id: Str) -> Draft {
+  claim succeeds == (user.role >= Role.actuary.rank and db.drafts.row(id) is not none)
+  claim if succeeds {
+    db.drafts.row(id) is some(row) and result == open_draft(user, row)
+  }
+
   check_actuary(user.role)
   stored = db.drafts.get(id) else fail calls.not_found("That draft has been published or deleted.")
   open_draft(user, stored)
@@ -36,6 +41,7 @@ pub fn draft_ids(db: State, user: User) -> List<Text> {
 // This is the only code that can look inside a saved draft, as main.stet claims.
 pub fn open_draft(user: User, stored: Private<Draft>) -> Draft {
   claim succeeds == (user.role >= Role.actuary.rank)
+  claim if succeeds { stored.read(private_rows.read_as(stored.owner)) == result }
 
   check_actuary(user.role)
   stored.read(private_rows.read_as(stored.owner)) else panic("a row's owner can always read it")

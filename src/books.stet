@@ -19,6 +19,10 @@ export query list(_user: User, db: State) -> List<Book> {
 }
 
 export query current(_user: User, db: State) -> Book? {
+  // A screen prices from these rates, and names this number when it saves.
+  claim succeeds and result?.rates == db.books.row(db.books.size())?.contents.rates
+  claim if succeeds and result is some(book) { book.number == db.books.size() }
+
   shown(db, db.books.size(), try db.current_book())
 }
 

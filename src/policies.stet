@@ -43,7 +43,11 @@ pub data Canceled { agent: Text, at: Moment }
 // A policy as an agent saw it when they chose to cancel it. `starts` is its latest year's.
 pub data Standing { number: Int, holder: Holder, starts: Date }
 
-export query list(_user: User, db: State, now: Now) -> List<Insured> { all(db, time.date(now)) }
+export query list(_user: User, db: State, now: Now) -> List<Insured> {
+  claim succeeds and result == all(db, time.date(now))
+
+  all(db, time.date(now))
+}
 
 pub fn all(db: State, today: Date) -> List<Insured> {
   // Each saved policy is listed once, as it stands today.
