@@ -123,6 +123,21 @@ test "an agent sees why a renewal costs more, changes the home and renews"
   })
 }
 
+test "correcting a home that has aged out of the tables doesn't undo its cap"
+    with scenarios, test_tabs {
+  play(() => {
+    (ada, ann) = open_office()
+    _ = insure(ann, "Iris", home(1946, :log), starts: "2026-04-01")
+    publish_book(ada, "Summer", Rates { ..spring_rates(), base: 2000 })
+    tab = ann.open_tab("/policies/1001/renewal")
+    tab.type("Year built", "1947")
+    expect tab.texts(css(".waterfall li > span"))
+      == ["$1,750.00", "+$1,750.00", "−$1,575.00", "$1,925.00"]
+    tab.click("Renew for a year")
+    expect ann.send(Server.policies.one(1001)).latest.price.premium == 1925
+  })
+}
+
 test "a policy that isn't due has a preview, at the age that the home will be"
     with scenarios, test_tabs {
   play(() => {
