@@ -5,7 +5,7 @@
 import time
 import ./money { Usd, dollars, percent }
 import ./pricing
-import ./pricing { Rating, price_of }
+import ./pricing { Home, Rating, price_of }
 import ./rates { Cap, Multiplier, Rates }
 import ./renewal { Price }
 
@@ -137,6 +137,18 @@ pub proof fn no_false_blame(rates: Rates, last: Price, next: Price, year: time.Y
 
 spec fn goes_with(step: Step, moved_by: Int) -> Bool {
   if step.amount > 0 { moved_by > 0 } else { moved_by < 0 }
+}
+
+// A customer never pays beyond the cap for any reason but the step for a change to their home,
+// even if the home as it was has left the tables. The cap holds back no more than that takes.
+pub proof fn every_other_step_is_capped(rates: Rates, last: Price, home: Home, year: time.Year) {
+  require year == last.rating.home.year_built + last.rating.age + 1
+
+  claim if renewal.renew(rates, last, home, year) returns next {
+    rest = (next.premium - last.premium).units - max(0, share(rates, last, next, :home_changed))
+    allowed = last.premium.units * rates.cap.units
+    rest * 10_000 <= allowed and (next.held_back() == 0 or (rest + 1) * 10_000 > allowed)
+  }
 }
 
 // The multipliers are the new book's, for the home as it was.
