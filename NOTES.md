@@ -5,7 +5,7 @@
 The brief leaves these open. Each is followed by what the app does today.
 
 - **Is a home "unchanged" when it has only grown older?** Yes. Moving into a dearer age band is capped like any other rise. A home has changed only if its year built or its construction has.
-- **Does a changed home lose the cap?** Not all of it, or a small correction would undo it. What the change itself adds is charged in full, and the rest of the rise is still capped. If the home as it was has no price any more, there's nothing to compare with, so the changed home pays the full price.
+- **Does a changed home lose the cap?** Not all of it, or a small correction would undo it. What the change itself adds is charged in full, and the rest of the rise is still capped. If the home as it was has left the tables, the change is measured from the multiplier that it last had. The alternative is to charge such a home the full price, as if it were new.
 - **What happens to a policy whose home falls outside a new book's tables?** It runs to the end of its year, and can't be renewed. The actuary sees these policies before publishing.
 - **How do policies that are older than the app get in?** An agent enters one with the day that its current year began, and it's priced from the current book. So any policy can be backdated by up to a year. Should that need approval?
 - **Who is in charge?** The actuary, who invites everyone else. There can be more than one.
@@ -23,7 +23,7 @@ The brief leaves these open. Each is followed by what the app does today.
 1. Only the actuary sees drafts. Nobody else can even tell that there is one.
 2. A home outside the tables gets no price, and so no policy and no renewal.
 3. Nobody can save a quote or a renewal from a rate book that has since been replaced. What's saved is the home that the agent sent, at the price that they were shown.
-4. An unchanged home's renewal never rises beyond the cap, not even by a fraction of a cent. A changed home's goes beyond it only by what the change adds, as long as the home as it was still has a price.
+4. An unchanged home's renewal never rises beyond the cap, not even by a fraction of a cent. A changed home's goes beyond it only by what the change adds.
 5. The steps that explain a premium's change add up to it, to the cent, and none blames something that didn't happen.
 6. Nobody pays more than the rate book's full price, and only the cap takes anything off it. Nobody is insured for nothing.
 7. A published rate book never changes, and nor does a year of cover once it's saved.

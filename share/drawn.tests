@@ -2,7 +2,7 @@
 // constructions, so that a home often meets a band's end, a gap or a row that has been dropped.
 //
 // The model is written from NOTES.md, in whole cents. It mustn't call the code that it checks.
-import ./pricing { Home }
+import ./pricing { Home, Rating }
 import ./rates { AgeBand, BasePrice, Cap, Construction, Multiplier, Rates, band, row }
 
 type RecentYear = Int where 2024 <= it <= 2027
@@ -72,11 +72,18 @@ pub fn DrawnBook.full_cents(self, home: Home, year: Int) -> Int? {
   times(after_age, try @for_construction(home.construction))
 }
 
-// What a home that was `was`, and paid `paid`, is charged for `year`.
-pub fn DrawnBook.renewal_cents(self, paid: Int, was: Home, now: Home, year: Int) -> Int? {
+pub fn DrawnBook.capped_cents(self, paid: Int, full: Int) -> Int {
+  min(full, paid * (10_000 + @cap.units) / 10_000)
+}
+
+// What a home that paid `paid` the year before, when it was rated `was`, is charged for `year`.
+pub fn DrawnBook.renewal_cents(self, paid: Int, was: Rating, now: Home, year: Int) -> Int? {
   full = try @full_cents(now, year)
-  full_as_it_was = @full_cents(was, year) else return full
-  as_it_was = min(full_as_it_was, paid * (10_000 + @cap.units) / 10_000)
+  age = year - was.home.year_built
+  for_age = @for_age(age) else @for_age(age - 1) else was.band.multiplier
+  for_construction = @for_construction(was.home.construction) else was.construction_multiplier
+  full_as_it_was = times(times(@base.units, for_age), for_construction)
+  as_it_was = @capped_cents(paid, full_as_it_was)
   if full > full_as_it_was { as_it_was + full - full_as_it_was } else { min(full, as_it_was) }
 }
 

@@ -72,6 +72,16 @@ pub fn try_rate(rates: Rates, home: Home, year: time.Year) -> Rating? {
   rate(rates, home, year) catch _ { return none }
 }
 
+// The full price that a change to a home is measured from, which nobody is offered. Where the book
+// has no row for the home as it was, the multiplier that it last had stands in.
+pub fn price_as_it_was(rates: Rates, was: Rating, year: time.Year) -> Premium {
+  claim if try_rate(rates, was.home, year) is some(rating) { result == rating.full_price() }
+
+  band = rates.band_for(year - was.home.year_built) else rates.band_for(was.age) else was.band
+  for_construction = rates.multiplier_for(was.home.construction) else was.construction_multiplier
+  price_of(rates.base, band.multiplier, for_construction)
+}
+
 // The price after the first of the two multipliers.
 pub fn Rating.after_age(self) -> Usd {
   claim is_product(result, @base, @band.multiplier)

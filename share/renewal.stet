@@ -38,25 +38,20 @@ pub fn renew(rates: Rates, last: Price, home: Home, year: time.Year) -> Price {
   }
 
   // A change to the home costs just what it adds to the full price. The rest of the rise is still
-  // capped, and only as far as it has to be. With nothing to compare, the full price is charged.
+  // capped, and only as far as it has to be.
   claim if succeeds {
-    match pricing.try_rate(rates, last.rating.home, year) {
-      some(as_it_was) => {
-        added = max(0, (result.rating.full_price() - as_it_was.full_price()).units)
-        rest = (result.premium - last.premium).units - added
-        allowed = last.premium.units * rates.cap.units
-        rest * 10_000 <= allowed
-          and (result.premium == result.rating.full_price() or (rest + 1) * 10_000 > allowed)
-      }
-      none => result.premium == result.rating.full_price()
-    }
+    as_it_was = pricing.price_as_it_was(rates, last.rating, year)
+    added = max(0, (result.rating.full_price() - as_it_was).units)
+    rest = (result.premium - last.premium).units - added
+    allowed = last.premium.units * rates.cap.units
+    rest * 10_000 <= allowed
+      and (result.premium == result.rating.full_price() or (rest + 1) * 10_000 > allowed)
   }
 
   rating = pricing.rate(rates, home, year)
-  unchanged = pricing.try_rate(rates, last.rating.home, year) else return Price.full(rating)
 
   // Only what a change to the home adds is outside the cap, so a small correction can't undo it.
-  cost_of_changes = max(0, rating.full_price() - unchanged.full_price())
+  cost_of_changes = max(0, rating.full_price() - pricing.price_as_it_was(rates, last.rating, year))
   limit = last.premium + largest_rise(last.premium, rates.cap) + cost_of_changes
   Price { rating, premium: min(rating.full_price(), limit) }
 }

@@ -47,14 +47,20 @@ test "a home that has left the tables isn't renewed, unless it has changed to fi
   expect second_premium(only_masonry, home(2010, :log), now: home(2010, :masonry)) == 2000
 }
 
+test "a change from a construction that has been dropped is measured from its last multiplier" {
+  // It paid $1,400. At 140% it would now cost $2,800, so 150% adds $200.
+  rates = Rates { ..spring_rates(), base: 2000, constructions: [row(:masonry, 150)] }
+  expect second_premium(rates, home(2010, :log), now: home(2010, :masonry)) == 1540 + 200
+}
+
 test "over any run of books and changes to a home, renewals agree with the plain model" (
   first: DrawnHome,
   years: DrawnYears,
 ) {
   var last = first_price(first.home())
   for i, it in years {
-    (was, year) = (last.rating.home, 2028 + i)
-    now = it.changed_to?.home() else was
+    (was, year) = (last.rating, 2028 + i)
+    now = it.changed_to?.home() else was.home
     expected = it.book.renewal_cents(last.premium.units, was, now, year)
     :priced(next) = offer(it.book.rates(), last, now, year) else {
       expect expected is none

@@ -109,7 +109,7 @@ fn is_within_cap(db: State, was: Term, now: Term) -> Bool {
 }
 
 fn rises_no_further(db: State, was: Term, now: Term) -> Bool {
-  now == was or (room_under_cap(db, was, now) else return true) >= 0
+  now == was or (room_under_cap(db, was, now) else return false) >= 0
 }
 
 fn pays_enough(db: State, was: Term, now: Term) -> Bool {
@@ -117,12 +117,11 @@ fn pays_enough(db: State, was: Term, now: Term) -> Bool {
   (room_under_cap(db, was, now) else return false) < 10_000
 }
 
-// How much further a premium could have risen, in 10,000ths of a cent. There's no limit if the home
-// as it was has no price any more.
+// How much further a premium could have risen, in 10,000ths of a cent.
 fn room_under_cap(db: State, was: Term, now: Term) -> Int? {
   rates = (try db.current_book()).contents.rates
-  as_it_was = try pricing.try_rate(rates, was.price.rating.home, now.starts.year)
-  added = max(0, now.price.rating.full_price() - as_it_was.full_price())
+  as_it_was = pricing.price_as_it_was(rates, was.price.rating, now.starts.year)
+  added = max(0, now.price.rating.full_price() - as_it_was)
   rest_of_rise = now.price.premium - was.price.premium - added
   was.price.premium.units * rates.cap.units - rest_of_rise.units * 10_000
 }

@@ -23,7 +23,7 @@ type DrawnBooks = List<DrawnBook> where 1 <= it.size <= 2
 data Customer { number: Int, home: Home, paid: Int, renews_on: Date }
 
 fn Customer.next_premium(self, book: DrawnBook) -> Int? {
-  book.renewal_cents(@paid, @home, @home, @renews_on.year)
+  book.capped_cents(@paid, try book.full_cents(@home, @renews_on.year))
 }
 
 test "each policy pays what the draft showed, once it's published and the home is renewed unchanged" (

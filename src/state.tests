@@ -148,8 +148,8 @@ test "only the cap takes anything off a renewal's full price" {
   expect not may_renew(1, 949.99, now: home(2000, :masonry))
 }
 
-test "a home that has changed to fit the tables pays the full price" {
-  expect may_renew(5, 1400) and not may_renew(5, each(1100, 1399.99))
+test "a home that has changed to fit the tables keeps its cap" {
+  expect may_renew(5, 1100) and not may_renew(5, each(1099.99, 1100.01, 1399.99, 1400))
 }
 
 test "a saved year never changes, and the next is only added when it's due" {
