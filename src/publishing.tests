@@ -7,6 +7,7 @@ import ./books
 import ./drafts { drafted, set_rates, version_of }
 import ./main { play }
 import ./people { actuary, agent }
+import ./policies { canceling }
 import ./quotes { insure, open_office }
 import ./state { BookName }
 
@@ -78,6 +79,19 @@ test "a draft isn't published if a policy has been saved since it was reviewed" 
     (ada, ann) = open_office()
     seen = review_of(ada, drafted(ada, "Summer", spring_rates()))
     _ = insure(ann, "Iris", home(2010, :log))
+    expect ada.send(Server.publishing.publish(seen)) fails e
+      and e.message.contains("policies have changed")
+  })
+}
+
+test "a draft isn't published if it would now raise someone else's premium by the same amount"
+    with scenarios {
+  play(() => {
+    (ada, ann) = open_office()
+    _ = insure(ann, "Iris", home(2010, :log))
+    seen = review_of(ada, drafted(ada, "Summer", Rates { ..spring_rates(), base: 2000 }))
+    ann.send(canceling(1001, "Iris", "2027-03-01"))
+    _ = insure(ann, "Jon", home(2005, :log))
     expect ada.send(Server.publishing.publish(seen)) fails e
       and e.message.contains("policies have changed")
   })
