@@ -48,3 +48,32 @@ pub fn preview_comes_true(
 
   db.policies.get(number) is some(saved) and shown.price() == saved.latest.price
 }
+
+// Whatever happens between a review and its publication, the same customers are then due the same
+// changes on the same dates, or else it's refused.
+pub fn nobody_goes_unreviewed(
+  edit at_review: State,
+  edit at_publication: State,
+  actuary: User,
+  review: Seen<Review>,
+  line: Int,
+  edit earlier: Tx,
+  edit later: Tx,
+) -> Bool fails nothing {
+  claim result
+
+  rates = review.value.version.contents.rates
+  preview = impact.try_rates(rates, policies.all(at_review, time.date(earlier.now)))
+  effects = impact.try_rates(rates, policies.all(at_publication, time.date(later.now)))
+
+  // The review was up to date when it was made, and it's still accepted later.
+  _ = publishing.publish(actuary, edit at_review, edit earlier, review) catch _ { return true }
+  _ = publishing.publish(actuary, edit at_publication, edit later, review) catch _ { return true }
+
+  if preview.size != effects.size { return false }
+  (shown, actual) = (preview.get(line) else return true, effects[line])
+  shown.policy.number == actual.policy.number
+    and shown.policy.renews_on == actual.policy.renews_on
+    and shown.policy.price.premium == actual.policy.price.premium
+    and shown.price()?.premium == actual.price()?.premium
+}
