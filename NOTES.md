@@ -28,7 +28,7 @@ The brief leaves these open. Each is followed by what the app does today.
 6. Nobody pays more than the rate book's full price, and only the cap takes anything off it. Nobody is insured for nothing.
 7. A published rate book never changes, and nor does a year of cover once it's saved.
 8. A policy is renewed once for each year, and only when it's due, so rises can't be stacked.
-9. The actuary publishes just what they saw. If the draft, the current book or the totals of its effect have changed meanwhile, they're asked to look again.
+9. The actuary publishes just what they saw. If the draft, the current book or what it would do to any policy has changed meanwhile, they're asked to look again.
 10. What a draft shows for a policy is what it pays, if it's renewed unchanged from that book.
 
 ## Other rules that a user would notice

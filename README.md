@@ -30,7 +30,7 @@ Open http://127.0.0.1:8080 and sign in with those, as the actuary. Publish a fir
 **Drafts**
 - A draft is tried once on each saved policy that hasn't ended, and its counts and totals are those of these policies.
 - If the draft is then published, and a policy is renewed unchanged while it's due, it pays just what the draft gave it. If that was no price, it's refused. The proof has no other change in between, and stops at the page's table, chart and spreadsheet.
-- An actuary can publish exactly when the draft, the current book and the totals are the ones that they sent as reviewed, and that draft becomes the current book. That the dialog shows what it sends is only tested.
+- An actuary can publish exactly when the draft, the current book, the totals and each policy's change are the ones that they sent as reviewed, and that draft becomes the current book. That the page shows what it sends is only tested.
 - Only an actuary can read what's in a saved draft. Anyone else gets the same replies and refusals, and saves the same rows, whatever drafts there are. That covers the calls listed in src/privacy_proof.stet, which today are all that an agent can make, apart from those for signing in and out and for passwords. Those are only tested, and nothing checks how long a reply takes.
 
 The proofs take Stet's store, calendar and sign-in on trust, and say nothing of a call that panics. The rules for saved data are about changes, so they don't vouch for rows that another release saved.
@@ -40,7 +40,7 @@ Everything else is, including accounts and all that the page shows. That only an
 
 `stet test` plays several people against the real page and server, with stale screens, races, lost replies and crashes. It also draws books, homes and small offices, and compares their renewals, steps and previews with the plain model in share/drawn.tests. It needs Node 22.15 or later, and Chromium. `stet test --scripts` also runs 5,000 policies through the built server, which needs Python 3.
 
-The page loads every policy, so that a draft's preview needn't wait for the server. With 5,000, a screen opened in about a third of a second and a keystroke took under 80 ms. A much larger insurer would need paging on the server.
+The page loads every policy, so that a draft's preview needn't wait for the server. With 5,000, a screen opened in about a third of a second and a keystroke took under 80 ms. A much larger insurer would need paging on the server. Publishing sends a line for each active policy, so beyond about 50,000 it needs a larger `max_body` in src/routes.stet.
 
 ## Where things are
 - share/ has the arithmetic, which the page and the server both use. Read rates, pricing, renewal, explanation and impact, in that order.

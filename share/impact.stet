@@ -1,4 +1,5 @@
 // Tries a set of rates on the policies that are on file.
+import time { Date }
 import ./insured { Insured }
 import ./money { Usd }
 import ./rates { Rates }
@@ -49,6 +50,14 @@ pub fn try_rates(rates: Rates, policies: [Insured]) -> List<Effect> {
     policy,
     offer: renewal.offer(rates, policy.price, policy.price.rating.home, policy.renews_on.year),
   })
+}
+
+// A policy's number, its renewal date, its premium now and its premium then. Publishing sends one
+// for every policy, so it's a tuple, which takes half as many bytes as a record.
+pub type Line = (Int, Date, Usd, Usd?)
+
+pub fn Effect.line(self) -> Line {
+  (@policy.number, @policy.renews_on, @policy.price.premium, @price()?.premium)
 }
 
 // `before` and `after` total the same policies, which are those that get a price. `lost` is what

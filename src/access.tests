@@ -67,6 +67,7 @@ fn try_decisions(outsider: TestClient, id: Str) {
     version,
     replaces: 0,
     summary: Summary {},
+    lines: [],
   })))
 
   due_soon = application("Iris", home(2000, :log), starts: "2026-04-01")

@@ -3,7 +3,7 @@ import calls { Seen }
 import time
 import server/backend { Tx, User }
 import ../share/impact
-import ../share/impact { Summary }
+import ../share/impact { Line, Summary }
 import ./access
 import ./drafts { Version }
 import ./policies
@@ -11,20 +11,22 @@ import ./roles { Role }
 import ./state { State }
 
 // All that a decision to publish rests on. `replaces` is the current book's number, or 0.
-pub data Review { version: Version, replaces: Int, summary: Summary }
+pub data Review { version: Version, replaces: Int, summary: Summary, lines: List<Line> }
 
 // Returns the new book's number.
 export mutation publish(user: User, edit db: State, edit tx: Tx, seen: Seen<Review>) -> Int {
   spec reviewed = seen.value
   spec insured = policies.all(old db, time.date(old tx.now))
+  spec preview = impact.try_rates(reviewed.version.contents.rates, insured)
 
-  // It's published exactly when the draft, the current book and the totals are still as reviewed.
+  // It's published exactly when the draft, the current book and its effect are still as reviewed.
   claim succeeds
     == (tx.role >= Role.actuary.rank
       and access.draft(old db, user, reviewed.version.id) returns draft
       and draft.contents == reviewed.version.contents
       and old db.books.size() == reviewed.replaces
-      and impact.summarize(impact.try_rates(draft.contents.rates, insured)) == reviewed.summary)
+      and impact.summarize(preview) == reviewed.summary
+      and preview.map(effect => effect.line()) == reviewed.lines)
 
   // What was reviewed becomes the current book, and stops being a draft.
   claim if succeeds {
@@ -45,6 +47,7 @@ export mutation publish(user: User, edit db: State, edit tx: Tx, seen: Seen<Revi
     version: Version { id, contents },
     replaces: db.books.size(),
     summary: impact.summarize(effects),
+    lines: effects.map(effect => effect.line()),
   }
 
   seen.check_unchanged(review, message: what_changed(seen.value, review))

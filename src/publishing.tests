@@ -15,7 +15,8 @@ pub fn review_of(ada: TestClient, id: Str) -> Seen<Review> {
   version = version_of(ada, id)
   effects = impact.try_rates(version.contents.rates, ada.send(Server.policies.list()))
   replaces = ada.send(Server.books.list()).size
-  Seen.of(Review { version, replaces, summary: impact.summarize(effects) })
+  lines = effects.map(effect => effect.line())
+  Seen.of(Review { version, replaces, summary: impact.summarize(effects), lines })
 }
 
 pub fn publish_book(ada: TestClient, name: BookName, rates: Rates) {

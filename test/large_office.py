@@ -51,13 +51,14 @@ def client():
     return call
 
 
-def publish(ada, replaces, base, summary):
+def publish(ada, replaces, base, summary, lines):
     draft = ada("drafts/start", name=f"Base {base}")
     was = ada("drafts/one", id=draft)["version"]["contents"]
     now = {**was, "rates": {**was["rates"], "base": base}}
     ada("drafts/save", id=draft, change={"was": was, "now": now})
     version = {"id": draft, "contents": now}
-    ada("publishing/publish", seen={"version": version, "replaces": replaces, "summary": summary})
+    review = {"version": version, "replaces": replaces, "summary": summary, "lines": lines}
+    ada("publishing/publish", seen=review)
 
 
 def insure(ann, i):
@@ -76,13 +77,16 @@ with server():
     code = eventually(lambda: re.findall(r"/reset#([\w.-]+)", open("server.log").read())[0])
     ann("reset/set_password", code=code, password=PASSWORD)
     ann("account/sign_in", email="ann@example.com", password=PASSWORD)
-    publish(ada, replaces=0, base=1000, summary={})
+    publish(ada, replaces=0, base=1000, summary={}, lines=[])
     with ThreadPoolExecutor(8) as agents:
         assert len(set(agents.map(lambda i: insure(ann, i), range(POLICIES)))) == POLICIES
 
 with server():
-    assert len(ada("policies/list")) == POLICIES
+    policies = ada("policies/list")
+    assert len(policies) == POLICIES
 
-    # The server refuses to publish unless its own totals are these. The flat rates' cap is 10%.
+    # The server refuses to publish unless its own figures are these. The flat rates' cap is 10%.
     each = {"rising": 1, "capped": 1, "before": 1000, "after": 1100, "held_back": 400}
-    publish(ada, replaces=1, base=1500, summary={name: n * POLICIES for name, n in each.items()})
+    summary = {name: n * POLICIES for name, n in each.items()}
+    lines = [(policy["number"], policy["renews_on"], 1000, 1100) for policy in policies]
+    publish(ada, replaces=1, base=1500, summary=summary, lines=lines)

@@ -18,10 +18,12 @@ view DraftScreen(id: Text) at "/drafts/{id}" in Shell {
   live saved = await Server.drafts.one(id)
   live current = await Server.books.current()
   live insured = await Server.policies.list()
+  live effects = impact.try_rates(@saved.version.contents.rates, @insured)
   live review = Review {
     version: @saved.version,
     replaces: @current?.number else 0,
-    summary: impact.summarize(impact.try_rates(@saved.version.contents.rates, @insured)),
+    summary: impact.summarize(@effects),
+    lines: @effects.map(effect => effect.line()),
   }
 
   var draft = Draft.of(@saved.version.contents)
