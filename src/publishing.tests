@@ -6,7 +6,7 @@ import ../share/rates { Rates, spring_rates }
 import ./books
 import ./drafts { drafted, set_rates, version_of }
 import ./main { play }
-import ./people { actuary, agent }
+import ./people { actuary, agent, invited }
 import ./policies { canceling }
 import ./quotes { insure, open_office }
 import ./state { BookName }
@@ -147,5 +147,19 @@ test "an open review is stopped if another book is published meanwhile" with sce
     tab.click("Delete")
     tab.click("Delete it")
     expect tab.address() == "/drafts" and tab.has_text(css(".empty"), "There are no drafts.")
+  })
+}
+
+test "an edit that lands just before Publish… is pressed isn't published unseen"
+    with scenarios, test_tabs {
+  play(() => {
+    (ada, (bo, _)) = (actuary(), invited("bo", :actuary))
+    id = drafted(ada, "Spring", spring_rates())
+    tab = ada.open_tab("/drafts/{id}")
+    set_rates(bo, id, Rates { ..spring_rates(), base: 9000 })
+    wait(1s)
+    tab.click("Publish…")
+    tab.click("Publish")
+    expect ada.send(Server.books.current())?.rates.base == none
   })
 }
