@@ -1,3 +1,4 @@
+import calls { Edit }
 import tasks
 import test_tabs { css }
 import server/scenarios { TestClient, kill, start, wait }
@@ -9,7 +10,8 @@ import ./main { play }
 import ./people { actuary, agent, invited }
 import ./policies { canceling }
 import ./quotes { insure, open_office }
-import ./state { BookName }
+import ./renewals { renewing }
+import ./state { BookName, Contents }
 
 pub fn review_of(ada: TestClient, id: Str) -> Seen<Review> {
   version = version_of(ada, id)
@@ -161,5 +163,45 @@ test "an edit that lands just before Publish… is pressed isn't published unsee
     tab.click("Publish…")
     tab.click("Publish")
     expect ada.send(Server.books.current())?.rates.base == none
+  })
+}
+
+type Interruption = rates | note | book | new_policy | renewal | cancellation | swapped_policy
+
+fn interrupt(how: Interruption, ada: TestClient, ann: TestClient, id: Str) {
+  match how {
+    :rates => set_rates(ada, id, Rates { ..spring_rates(), cap: 90 })
+    :note => {
+      seen = version_of(ada, id).contents
+      _ = ada.send(Server.drafts.save(id, Edit.of(seen, Contents { ..seen, note: "Not yet!" })))
+    }
+    :book => publish_book(ada, "Hotfix", spring_rates())
+    :new_policy => _ = insure(ann, "Jon", home(2010, :log), starts: "2026-04-01")
+    :renewal => ann.send(renewing(1, "2027-04-01", now: home(2010, :log)))
+    :cancellation => ann.send(canceling(1001, "Iris", "2026-04-01"))
+    :swapped_policy => {
+      interrupt(:cancellation, ada, ann, id)
+      interrupt(:new_policy, ada, ann, id)
+    }
+  }
+}
+
+test "whatever changes a review, before its dialog opens or after, stops one press of Publish"
+    with scenarios, test_tabs {
+  play(() => {
+    (ada, ann) = open_office()
+    _ = insure(ann, "Iris", home(2010, :log), starts: "2026-04-01")
+    id = drafted(ada, "Summer", spring_rates())
+    (tab, is_open) = (ada.open_tab("/drafts/{id}"), each(true, false))
+    if is_open { tab.click("Publish…") }
+    interrupt(Interruption.all[each(0..Interruption.all.size)], ada, ann, id)
+    wait(2s)
+    if not is_open { tab.click("Publish…") }
+
+    tab.click("Publish")
+    expect ada.send(Server.books.current())?.name != "Summer"
+    wait(2s)
+    tab.click("Publish")
+    expect ada.send(Server.books.current())?.name == "Summer"
   })
 }
