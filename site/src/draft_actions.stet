@@ -1,5 +1,5 @@
 // The buttons that delete or publish a draft.
-import calls
+import calls { Seen }
 import router
 import widgets/dialog
 import widgets/toasts
@@ -34,23 +34,25 @@ pub view DeleteButton(version: Version) {
 pub view PublishButton(review: Review, current: Book?, is_edited: Bool) {
   var is_reviewing = false
 
+  // In the dialog, this would miss a change from just before that opened.
+  live decision = calls.deciding_on(review)
+
   <button class.primary={not is_edited} disabled={is_edited} on.click={@is_reviewing = true}>
     "Publish…"
   </button>
   if @is_reviewing {
-    <PublishDialog review={review} current={current} on.close={@is_reviewing = false}/>
+    <PublishDialog seen={@decision.seen} current={current} on.close={@is_reviewing = false}/>
   }
 }
 
-view PublishDialog(review: Review, current: Book?, on.close) {
-  live decision = calls.deciding_on(review)
-  live name = review.version.contents.name
-  live summary = review.summary
+view PublishDialog(seen: Seen<Review>, current: Book?, on.close) {
+  live name = seen.value.version.contents.name
+  live summary = seen.value.summary
 
   <dialog.Dialog aria-label="Publish {@name}" class="review" on.close={on.close()}>
     <form
       on.submit={
-        _ = await Server.publishing.publish(@decision.seen)
+        _ = await Server.publishing.publish(seen)
         toasts.show("{@name} is now the current rate book.", kind: :success)
         router.push("/rates")
       }
@@ -62,7 +64,7 @@ view PublishDialog(review: Review, current: Book?, on.close) {
       if current is some(book) {
         <div>
           <h3>"Changes from {book.name}"</h3>
-          <Differences was={book.rates} now={review.version.contents.rates}/>
+          <Differences was={book.rates} now={seen.value.version.contents.rates}/>
         </div>
         <p class="verdict">
           "At renewal, {@summary.rising} would pay more, {@summary.falling} less and {@summary.staying} the same. In all: "
