@@ -132,6 +132,25 @@ test "a mistake in the tables is explained, and isn't saved" with scenarios, tes
   })
 }
 
+test "unsaved edits survive a reload, with the bands that were added or removed"
+    with scenarios, test_tabs {
+  play(() => {
+    ada = actuary()
+    id = drafted(ada, "Spring", spring_rates())
+    tab = ada.open_tab("/drafts/{id}")
+    tab.type("Base price", "1500")
+    tab.click("Remove Band 1")
+    tab.click("Add a band")
+    tab.type("Band 3 multiplier", "177")
+    tab.reload()
+    expect tab.value("Base price") == "1500" and tab.is_disabled("Publish…")
+
+    tab.click("Save draft")
+    expect version_of(ada, id).contents.rates.ages.map(band => "{band.label()} {band.multiplier}")
+      == ["10–29 years 100.00", "30–80 years 125.00", "81+ years 177.00"]
+  })
+}
+
 test "two actuaries who edit different figures at once keep both" with scenarios, test_tabs {
   play(() => {
     (ada, (bo, _)) = (actuary(), invited("bo", :actuary))
