@@ -38,6 +38,7 @@ The brief leaves these open. Each is followed by what the app does today.
 - A base price is from $1 to $100,000, a multiplier from 10% to 1,000%, and a cap from 0% to 100%.
 - A book has 1 to 20 age bands. A band includes both of its ends, and may have no upper end. Bands can't overlap, but may leave gaps.
 - There are seven construction types. A book prices at least one, and leaves the rest blank.
+- A draft's unsaved edits stay on the actuary's device, and come back when they reopen it. Signing out erases them.
 - Publishing takes effect at once. It changes nobody's premium until they renew.
 - The cap that counts is the current book's. It's measured from what the customer paid for the year that's ending, however many books were published meanwhile. Falls aren't limited.
 - A change is explained in this order: last year's cap, the base price, the age's multiplier, the construction's, aging, a change to the home, and the cap. If the new book has no row for last year's age or construction, that difference is put down to aging or to the change to the home.

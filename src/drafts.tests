@@ -2,6 +2,7 @@ import test_tabs { BrowserTab, css }
 import server/scenarios { TestClient, anonymous, wait }
 import ../share/pricing { home }
 import ../share/rates { Rates, spring_rates }
+import ./account { sign_in_by_form }
 import ./main { play }
 import ./people { actuary, agent, invited }
 import ./policies { canceling }
@@ -148,6 +149,26 @@ test "unsaved edits survive a reload, with the bands that were added or removed"
     tab.click("Save draft")
     expect version_of(ada, id).contents.rates.ages.map(band => "{band.label()} {band.multiplier}")
       == ["10–29 years 100.00", "30–80 years 125.00", "81+ years 177.00"]
+  })
+}
+
+test "unsaved edits can be read after their draft has gone, until the actuary signs out"
+    with scenarios, test_tabs {
+  play(() => {
+    (ada, (bo, _)) = (actuary(), invited("bo", :actuary))
+    id = drafted(ada, "Spring", spring_rates())
+    tab = ada.open_tab("/drafts/{id}")
+    tab.type("Base price", "1537")
+    bo.send(Server.drafts.delete(Seen.of(version_of(bo, id))))
+    wait(3s)
+    expect tab.is_visible("That draft has been published or deleted.") and tab.is_visible("1537")
+
+    tab.set_allowed(:dialogs, true)
+    tab.click("Sign out")
+    sign_in_by_form(tab, "ada", "a-password")
+    tab.visit("/drafts/{id}")
+    expect tab.is_visible("That draft has been published or deleted.")
+    expect not tab.is_visible("1537")
   })
 }
 

@@ -1,5 +1,6 @@
 // Where the actuary edits one draft, beside what it would do.
 import calls
+import drafts as unsaved
 import editing { Draft }
 import form_state
 import router
@@ -69,6 +70,7 @@ view DraftScreen(id: Text) at "/drafts/{id}" in Shell {
       data-validate-on-blur=""
       on.submit={await Server.drafts.save(id, form)}
     >
+      <unsaved.Autosave name="rates"/>
       <RateFields rates={edit @draft.rates}/>
       <Field label="Name" value={edit @draft.name} required autocomplete="off"/>
       <div><label>"Note for agents" <textarea value={edit @draft.note}></textarea></label></div>
