@@ -31,7 +31,7 @@ Open http://127.0.0.1:8080 and sign in with those, as the actuary. Publish a fir
 - A draft is tried once on each saved policy that hasn't ended, and its counts and totals are those of these policies.
 - If the draft is then published, and a policy is renewed unchanged while it's due, it pays just what the draft gave it. If that was no price, it's refused. The proof has no other change in between, and stops at the page's table, chart and spreadsheet.
 - An actuary can publish exactly when the draft, the current book, the totals and each policy's change are the ones that they sent as reviewed, and that draft becomes the current book. That the page shows what it sends is only tested.
-- Only an actuary can read what's in a saved draft. Anyone else gets the same replies and refusals, and saves the same rows, whatever drafts there are. That covers the calls listed in src/privacy_proof.stet, which today are all that an agent can make, apart from those for signing in and out and for passwords. Those are only tested, and nothing checks how long a reply takes.
+- Only an actuary can read what's in a saved draft. Anyone else gets the same replies and refusals, and saves the same rows, whatever drafts there are. That covers the calls listed in src/privacy_proof.stet, and a script checks that those are all that an agent can make, apart from those for signing in and out and for passwords. Those are only tested, and nothing checks how long a reply takes.
 
 The proofs take Stet's store, calendar and sign-in on trust, and say nothing of a call that panics. The rules for saved data are about changes, so they don't vouch for rows that another release saved.
 

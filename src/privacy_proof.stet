@@ -1,6 +1,6 @@
 // Proves that nobody but an actuary can tell from a reply that there's a draft. Nothing calls this
 // code. Add a case for each new export that takes `db` and isn't just for `Staff`. Until then,
-// access.tests finds it and tests it.
+// test/exports_are_listed.py fails.
 import calls { Edit, Seen }
 import time { Date }
 import server/backend { Now, Tx, User }
