@@ -1,3 +1,4 @@
+import tasks
 import test_tabs { open_tab }
 import server/scenarios { TestClient, anonymous, checkpoint }
 import ./account { mailed_code, signed_in }
@@ -61,5 +62,24 @@ test "an actuary can disable another, even the first, but not themselves" with s
     ann.send(Server.people.set_disabled(id_of(ann, "ada"), true))
     expect first.send(Server.people.list()) fails e and e.kind is :signed_out
     expect ann.send(Server.people.set_disabled(ann_id, true)) fails e and e.kind is :forbidden
+  })
+}
+
+test "if two actuaries demote or disable each other at once, one is left" with scenarios {
+  play(() => {
+    (ada, (ann, ann_id)) = (actuary(), invited("ann", :actuary))
+    (rivals, is_disabling) = ([ann_id, id_of(ann, "ada")], each(true, false))
+    actuaries = [ada, ann]
+    simulate(only: [], () => {
+      _ = tasks.map_index(2, i => {
+        if is_disabling {
+          actuaries[i].post_call(Server.people.set_disabled(rivals[i], true))
+        } else {
+          actuaries[i].post_call(Server.people.set_role(rivals[i], :agent))
+        }
+      })
+
+      expect actuaries.count(it => it.post_call(Server.people.list()).status() == 200) == 1
+    })
   })
 }
