@@ -7,7 +7,11 @@ The brief leaves these open. Each is followed by what the app does today.
 - **Is a home "unchanged" when it has only grown older?** Yes. Moving into a dearer age band is capped like any other rise. A home has changed only if its year built or its construction has.
 - **Does a changed home lose the cap?** Not all of it, or a small correction would undo it. What the change itself adds is charged in full, and the rest of the rise is still capped. If the home as it was has left the tables, the change is measured from the multiplier that it last had. The alternative is to charge such a home the full price, as if it were new.
 - **What happens to a policy whose home falls outside a new book's tables?** It runs to the end of its year, and can't be renewed. The actuary sees these policies before publishing.
-- **How do policies that are older than the app get in?** An agent enters one with the day that its current year began, and it's priced from the current book. So any policy can be backdated by up to a year. Should that need approval?
+- **How do policies that are older than the app get in?** An agent enters one with the day that its current year began, and it's priced from the current book. So any policy can be backdated by up to a year, which can put its home in a cheaper band, or price one that's now too old for the tables. Should that need approval?
+- **Should a new quote for a home that's already insured be stopped?** It isn't, since nothing matches addresses. So an agent who quotes again in place of renewing charges the full price, with no cap and no warning.
+- **Should a correction be recorded?** It isn't. An agent can replace both the name and the address, and so hand a capped policy to someone else without a trace.
+- **Which book prices an overdue renewal?** The current one, with its cap, even if it was published after the new year began. The alternative is the book that was current on the renewal date.
+- **Should an actuary's invitations end when they're disabled?** They don't, so one who has invited a second address of their own can come back within a week. Until that's decided, look under People for invitations to withdraw.
 - **Who is in charge?** The actuary, who invites everyone else. There can be more than one.
 - **Does a policy belong to one agent?** No. It's a small office, so any agent can look after any policy.
 

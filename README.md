@@ -12,7 +12,7 @@ Open http://127.0.0.1:8080 and sign in with those, as the actuary. Publish a fir
 
 **Prices**
 - A home gets a price exactly when both tables have it, and only one row of each can fit it. Its full price is the base price times its age's multiplier, and then times its construction's, each to the nearest cent.
-- An unchanged home's premium never rises beyond the cap. A changed home's goes beyond it only by what the change adds to the full price, which is the amount of that change's step, even if the home as it was has left the tables.
+- When a policy is renewed, an unchanged home's premium never rises beyond the cap. A changed home's goes beyond it only by what the change adds to the full price, which is the amount of that change's step, even if the home as it was has left the tables.
 - A renewal never costs more than the full price, and costs less only if one more cent would break those limits.
 - The steps that explain a change add up to it, to the cent, and each cause gets just its own share. No step blames something that didn't happen, or a figure that moved the other way. A policy's file explains each year from the one before, by the book that priced it. A step's wording is only tested.
 
