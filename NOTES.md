@@ -4,16 +4,9 @@
 
 The brief leaves these open. Each is followed by what the app does today.
 
-- **Is a home "unchanged" when it has only grown older?** Yes. Moving into a dearer age band is capped like any other rise. A home has changed only if its year built or its construction has.
-- **Does a changed home lose the cap?** Not all of it, or a small correction would undo it. What the change itself adds is charged in full, and the rest of the rise is still capped. If the home as it was has left the tables, the change is measured from the multiplier that it last had. The alternative is to charge such a home the full price, as if it were new.
-- **What happens to a policy whose home falls outside a new book's tables?** It runs to the end of its year, and can't be renewed. The actuary sees these policies before publishing.
-- **How do policies that are older than the app get in?** An agent enters one with the day that its current year began, and it's priced from the current book. So any policy can be backdated by up to a year, which can put its home in a cheaper band, or price one that's now too old for the tables. Should that need approval?
 - **Should a new quote for a home that's already insured be stopped?** It isn't, since nothing matches addresses. So an agent who quotes again in place of renewing charges the full price, with no cap and no warning.
 - **Should a correction be recorded?** It isn't. An agent can replace both the name and the address, and so hand a capped policy to someone else without a trace.
-- **Which book prices an overdue renewal?** The current one, with its cap, even if it was published after the new year began. The alternative is the book that was current on the renewal date.
 - **Should an actuary's invitations end when they're disabled?** They don't, so one who has invited a second address of their own can come back within a week. Until that's decided, look under People for invitations to withdraw.
-- **Who is in charge?** The actuary, who invites everyone else. There can be more than one.
-- **Does a policy belong to one agent?** No. It's a small office, so any agent can look after any policy.
 
 ## Rules that must always hold
 
@@ -37,6 +30,7 @@ The brief leaves these open. Each is followed by what the app does today.
 
 ## Other rules that a user would notice
 
+- The actuary is in charge, and invites everyone else. There can be more than one. Any agent looks after any policy.
 - A premium is the base price, times the age band's multiplier, times the construction's. Each step is rounded to the nearest cent, and half a cent goes up. Amounts are in US dollars.
 - A home's age is the year in which its cover starts, less the year that it was built.
 - A base price is from $1 to $100,000, a multiplier from 10% to 1,000%, and a cap from 0% to 100%.
@@ -45,9 +39,14 @@ The brief leaves these open. Each is followed by what the app does today.
 - A draft's unsaved edits stay on the actuary's device, and come back when they reopen it. Signing out erases them.
 - Publishing takes effect at once. It changes nobody's premium until they renew.
 - The cap that counts is the current book's. It's measured from what the customer paid for the year that's ending, however many books were published meanwhile. Falls aren't limited.
+- Aging is no change to a home, so moving into a dearer age band is capped like any other rise. A home has changed only if its year built or its construction has.
+- A changed home keeps the cap, apart from what the change adds, which is charged in full. If the home as it was has left the tables, the change is measured from the multiplier that it last had.
+- There's no renewal outside the tables. Such a policy runs to the end of its year, and the actuary sees it before publishing.
 - A change is explained in this order: last year's cap, the base price, the age's multiplier, the construction's, aging, a change to the home, and the cap. If the new book has no row for last year's age or construction, that difference is put down to aging or to the change to the home.
 - Cover lasts a year, and if it starts on February 29, it renews on February 28. A new policy starts at most 60 days ahead, and its first year can't be over already.
+- Backdating needs no approval. An agent enters a policy with the day that its current year began, and it's priced from the current book, at the home's age then.
 - An agent can renew a policy from 60 days before its renewal date until 30 days after. Then it has lapsed. The new year always starts on the renewal date.
+- The current book prices an overdue renewal, with its cap, even if it was published after the new year began.
 - A home's year built and construction can only be changed at renewal, so a policy that was saved with a wrong one has to be canceled and entered again. The policyholder's name and the address can be corrected at any time.
 - Canceling is final, and refunds are handled elsewhere. Canceled and lapsed policies stay on file, but are left out of totals and of a draft's effect.
 - A draft is tried on each policy's next renewal, with the home unchanged and at the age that it will be then.
