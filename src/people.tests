@@ -14,13 +14,21 @@ pub fn agent(name: Str) -> TestClient { invited(name, :agent).0 }
 
 // Returns someone whom Ada has invited, and their account's id.
 pub fn invited(name: Str, role: Role) -> (TestClient, Text) {
-  (ada, since) = (actuary(), checkpoint())
-  ada.send(Server.people.invite(name, "{name}@example.com", role))
-  anonymous().send(Server.reset.set_password(mailed_code(name, since), "a-password"))
+  ada = actuary()
+  accept(send_invitation(ada, name, role))
   (signed_in(name), id_of(ada, name))
 }
 
-fn id_of(staff: TestClient, name: Str) -> Text {
+// Returns the code in the link that's mailed.
+pub fn send_invitation(sender: TestClient, name: Str, role: Role) -> Text {
+  since = checkpoint()
+  sender.send(Server.people.invite(name, "{name}@example.com", role))
+  mailed_code(name, since)
+}
+
+pub fn accept(code: Str) { anonymous().send(Server.reset.set_password(code, "a-password")) }
+
+pub fn id_of(staff: TestClient, name: Str) -> Text {
   everyone = staff.send(Server.people.list())
   copy (everyone.first_where(it => it.email == "{name}@example.com") else panic("not listed")).id
 }
