@@ -1,9 +1,11 @@
 import calls
 import test_tabs
-import server/scenarios { anonymous, checkpoint, consistently, wait }
+import server/scenarios { anonymous, checkpoint, consistently, kill, start, wait }
+import ./account { signed_in }
 import ./main { play }
-import ./people { accept, actuary, invited, send_invitation }
+import ./people { accept, actuary, id_of, invited, send_invitation }
 import ./reset
+import ./roles { Role }
 
 type Ousting = disabled | demoted
 
@@ -55,5 +57,66 @@ test "an actuary who is disabled or demoted loses the invitations that they sent
     ada.send(ousting.undone(bo_id))
     expect not lets_in(to_x)
     expect lets_in(send_invitation(ada, "x", :actuary))
+  })
+}
+
+// ## Against a plain model
+
+type Sender = bo | cy
+type Guest = x | y | z
+
+type Step =
+  | invite(Sender, Guest, Role)
+  | use_link(Guest)
+  | oust(Sender, Ousting)
+  | restore(Sender, Ousting)
+  | restart
+
+type Steps = List<Step> where 8 <= it.size <= 16
+type Standing = outside | invited_by(Sender) | joined
+
+test "a link works, and its guest is listed, just until its sender is disabled or demoted" (
+  steps: Steps,
+) with scenarios {
+  set_time_limit(5m)
+  play(() => {
+    (ada, ids) = (actuary(), Sender.all.map(sender => invited(sender.name, :actuary).1))
+    var standings = Guest.all.map(_ => Standing.outside), codes = Guest.all.map(_ => Text("none"))
+    var oustings = List<(Sender, Ousting)>()
+    for step in steps {
+      match step {
+        :invite(sender, guest, role) => {
+          if oustings.any(it => it.0 == sender) or standings[Int(guest)] is :joined { continue }
+          codes[Int(guest)] = send_invitation(signed_in(sender.name), guest.name, role)
+          standings[Int(guest)] = :invited_by(sender)
+        }
+        :use_link(guest) => {
+          is_invited = standings[Int(guest)] is :invited_by(_)
+          expect lets_in(codes[Int(guest)]) == is_invited
+          if is_invited { standings[Int(guest)] = :joined }
+        }
+        :oust(sender, how) => {
+          ada.send(how.of(ids[Int(sender)]))
+          oustings.push((sender, how))
+          for edit standing in standings {
+            if standing == :invited_by(sender) { standing = :outside }
+          }
+        }
+        :restore(sender, how) => {
+          ada.send(how.undone(ids[Int(sender)]))
+          oustings.retain(it => it != (sender, how))
+        }
+        :restart => {
+          kill()
+          start([])
+        }
+      }
+
+      listed = ada.send(Server.people.list()).map(person => person.email)
+      expect Guest.all.map(guest => listed.has("{guest.name}@example.com"))
+        == standings.map(standing => standing is not :outside)
+    }
+
+    expect codes.map(code => lets_in(code)) == standings.map(it => it is :invited_by(_))
   })
 }
