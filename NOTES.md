@@ -6,7 +6,7 @@ The brief leaves these open. Each is followed by what the app does today.
 
 - **Should a new quote for a home that's already insured be stopped?** It isn't, since nothing matches addresses. So an agent who quotes again in place of renewing charges the full price, with no cap and no warning.
 - **Should a correction be recorded?** It isn't. An agent can replace both the name and the address, and so hand a capped policy to someone else without a trace.
-- **Should an actuary's invitations end when they're disabled?** They don't, so one who has invited a second address of their own can come back within a week. Until that's decided, look under People for invitations to withdraw.
+- **Should upgrading withdraw the invitations that are open then?** It doesn't, and their senders aren't known. So one from an actuary who was disabled or demoted before the upgrade works for the rest of its week, unless another actuary is. Look under People after upgrading, and withdraw any that you don't expect.
 
 ## Rules that must always hold
 
@@ -27,10 +27,13 @@ The brief leaves these open. Each is followed by what the app does today.
 8. A policy is renewed once for each year, and only when it's due, so rises can't be stacked.
 9. The actuary publishes just what they saw. If the draft, the current book or what it would do to any policy has changed meanwhile, they're asked to look again.
 10. What a draft shows for a policy is what it pays, if it's renewed unchanged from that book.
+11. Nobody joins on an invitation whose sender has since been disabled or demoted.
 
 ## Other rules that a user would notice
 
 - The actuary is in charge, and invites everyone else. There can be more than one. Any agent looks after any policy.
+- When an actuary is disabled or made an agent, each unaccepted invitation that they were the last to send is withdrawn, and so is each whose sender isn't known. Its link stops working, a password reset doesn't replace it, and it leaves People. Restoring the sender doesn't restore it, but any actuary can invite the address again.
+- Someone who has only been invited isn't an actuary yet, so disabling them or making them an agent withdraws nothing.
 - A premium is the base price, times the age band's multiplier, times the construction's. Each step is rounded to the nearest cent, and half a cent goes up. Amounts are in US dollars.
 - A home's age is the year in which its cover starts, less the year that it was built.
 - A base price is from $1 to $100,000, a multiplier from 10% to 1,000%, and a cap from 0% to 100%.

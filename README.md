@@ -36,7 +36,7 @@ Open http://127.0.0.1:8080 and sign in with those, as the actuary. Publish a fir
 The proofs take Stet's store, calendar and sign-in on trust, and say nothing of a call that panics. The rules for saved data are about changes, so they don't vouch for rows that another release saved.
 
 ## What's only tested
-Everything else is, including accounts and all that the page shows. That only an actuary can set someone else's name is checked at run time, on every change.
+Everything else is, including accounts and all that the page shows. Two rules are checked at run time, on every change: only an actuary can set someone else's name, and an open invitation's sender, if that's known, is an actuary who isn't disabled.
 
 `stet test` plays several people against the real page and server, with stale screens, races, lost replies and crashes. It also draws books, homes and small offices, and compares their renewals, steps and previews with the plain model in share/drawn.tests. It needs Node 22.15 or later, and Chromium. `stet test --scripts` also runs 5,000 policies through the built server, which needs Python 3.
 
@@ -46,6 +46,7 @@ The page loads every policy, so that a draft's preview needn't wait for the serv
 - share/ has the arithmetic, which the page and the server both use. Read rates, pricing, renewal, explanation and impact, in that order.
 - src/ is the server. state.stet and policy_rules.stet have the rules for saved data, and access.stet says who may do what. preview_proof.stet and privacy_proof.stet are proofs about several calls, and never run.
 - site/ is the page, which starts in site/src/app.stet.
+- src/old_office.tests starts a scene on data that the first release saved.
 - After changing a saved type, run `stet accept` and commit saved/. Commit proofs/ too, when `stet prove` changes it.
 
 The page uses Stet's look, data tables, dialogs, menus, tabs, toasts, tooltips and icons. It leaves out these parts:

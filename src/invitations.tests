@@ -1,8 +1,10 @@
 import calls
+import tasks
 import test_tabs
 import server/scenarios { anonymous, checkpoint, consistently, kill, start, wait }
-import ./account { signed_in }
+import ./account { mailed_code, signed_in }
 import ./main { play }
+import ./old_office { code_for_x, code_for_y, old_office }
 import ./people { accept, actuary, id_of, invited, send_invitation }
 import ./reset
 import ./roles { Role }
@@ -57,6 +59,56 @@ test "an actuary who is disabled or demoted loses the invitations that they sent
     ada.send(ousting.undone(bo_id))
     expect not lets_in(to_x)
     expect lets_in(send_invitation(ada, "x", :actuary))
+  })
+}
+
+test "an invitation whose sender isn't known ends with any actuary, and with nobody else"
+    with scenarios {
+  play(() => {
+    (ada, ousting) = (old_office().0, each(Ousting.disabled, Ousting.demoted))
+    ada.send(ousting.of(id_of(ada, "ann")))
+    _ = send_invitation(ada, "w", :actuary)
+    ada.send(ousting.of(id_of(ada, "w")))
+    expect lets_in(code_for_y)
+
+    to_z = send_invitation(ada, "z", :agent)
+    ada.send(ousting.of(invited("cy", :actuary).1))
+    expect not lets_in(code_for_x) and gets_no_reset_link("x") and lets_in(to_z)
+    expect ada.send(Server.people.list()).map(person => person.name)
+      == ["The actuary", "ann", "bo", "y", "w", "z", "cy"]
+  })
+}
+
+test "a reset link that a guest already has ends with their invitation" with scenarios {
+  play(() => {
+    (ada, (bo, bo_id)) = (actuary(), invited("bo", :actuary))
+    _ = send_invitation(bo, "x", :actuary)
+    wait(11m)
+    since = checkpoint()
+    anonymous().send(Server.reset.send_link("x@example.com"))
+    code = mailed_code("x", since)
+    ada.send(each(Ousting.disabled, Ousting.demoted).of(bo_id))
+    expect not lets_in(code)
+  })
+}
+
+test "an invitation that's sent or accepted just as its sender goes isn't left open"
+    with scenarios {
+  play(() => {
+    (ada, (bo, bo_id)) = (actuary(), invited("bo", :actuary))
+    rivals = [
+      ada.new_call(each(Ousting.disabled, Ousting.demoted).of(bo_id)),
+      anonymous()
+        .new_call(Server.reset.set_password(send_invitation(bo, "x", :agent), "a-password")),
+      bo.new_call(Server.people.invite("y", "y@example.com", :actuary)),
+    ]
+
+    simulate(only: [], () => {
+      replies = tasks.map_index(3, i => rivals[i].send())
+      everyone = ada.send(Server.people.list())
+      expect replies[0].status() == 200 and not everyone.any(person => person.is_invited)
+      expect everyone.any(person => person.name == "x") == (replies[1].status() == 200)
+    })
   })
 }
 

@@ -8,11 +8,15 @@ import ./policies
 // That release wrote this in a scene, as data/state.1. No later one can write it again.
 const journal: [u8] = embed "old_office.journal"
 
+// These were in the links that it mailed.
+pub const code_for_x = "1679e640285d5b7bd5b9285be510f31n"
+pub const code_for_y = "242e5311857c0f913690d5751183aa1n"
+
 // Restarts the server on that data, and returns Ada and Ann. The test below says what's in it.
 pub fn old_office() -> (TestClient, TestClient) {
   kill()
   write_file("data/state.1", journal)
-  move_clock(1h)
+  move_clock(72h)  // Every scene uses the same idempotency keys, so that one's have to expire.
   start_build(1, [])
   (actuary(), signed_in("ann"))
 }

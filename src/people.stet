@@ -65,6 +65,7 @@ Invitation is backend.Change {
     member = password_reset.invite(edit tx, @email, members.as_staff(staff), database)
     members.set_role(edit tx, member.id, @role.rank, members.as_staff(staff), database)
     db.names.put(member.id, @name)
+    db.inviters.put(member.id, tx.user_id)
   }
 }
 
@@ -72,23 +73,38 @@ Invitation is backend.Change {
 export mutation withdraw(staff: Staff, edit db: State, edit tx: Tx, id: Text) {
   members.withdraw_invitation(edit tx, id, members.as_staff(staff), database)
   db.names.remove(id)
+  db.inviters.remove(id)
 }
 
-export mutation set_role(staff: Staff, edit _db: State, edit tx: Tx, id: Text, role: Role) {
+export mutation set_role(staff: Staff, edit db: State, edit tx: Tx, id: Text, role: Role) {
+  if role is not :actuary { withdraw_invitations_from(staff, edit db, edit tx, id) }
   members.set_role(edit tx, id, role.rank, members.as_staff(staff), database)
 }
 
 // For someone who has left. They're signed out and can't sign in, and their rows stay.
 export mutation set_disabled(
   staff: Staff,
-  edit _db: State,
+  edit db: State,
   edit tx: Tx,
   id: Text,
   is_disabled: Bool,
 ) {
   if is_disabled {
+    withdraw_invitations_from(staff, edit db, edit tx, id)
     members.disable(edit tx, id, members.as_staff(staff), database)
   } else {
     members.enable(edit tx, id, members.as_staff(staff), database)
+  }
+}
+
+// Keeps an actuary from coming back under another address. An invitation whose sender isn't known
+// may be from any actuary who has joined, so that goes too.
+fn withdraw_invitations_from(staff: Staff, edit db: State, edit tx: Tx, sender_id: Str) {
+  sender = tx.members.get(sender_id) else return
+  if sender.role < Role.actuary.rank or sender.invited { return }
+
+  for guest in tx.members.list().items.filter(member => member.invited) {
+    if db.inviters.get(guest.id) is some(inviter_id) and inviter_id != sender_id { continue }
+    withdraw(staff, edit db, edit tx, guest.id)
   }
 }

@@ -26,7 +26,9 @@ pub fn send_invitation(sender: TestClient, name: Str, role: Role) -> Text {
   mailed_code(name, since)
 }
 
-pub fn accept(code: Str) { anonymous().send(Server.reset.set_password(code, "a-password")) }
+pub fn accept(code: Str) {
+  anonymous().send(Server.reset.set_password(code, "a-password"))
+}
 
 pub fn id_of(staff: TestClient, name: Str) -> Text {
   everyone = staff.send(Server.people.list())

@@ -27,6 +27,11 @@ pub data Book { contents: Contents, actuary_id: Text, published_at: Moment }
 pub type State {
   // By user id. Show these to others, and not email addresses.
   pub names: store.Table<Text, UserName> = store.Table(),
+
+  // Who last sent each invitation that hasn't been accepted, by the id of whoever it's for. The
+  // first release didn't record this, so its invitations have no row.
+  pub inviters: store.Table<Text, Text> = store.Table(),
+
   pub drafts: store.Table<Text, Private<Draft>> = store.Table(),  // by id
 
   // By number, counting from 1. The last is the current one.
@@ -58,11 +63,14 @@ pub State is saved_state.Stored {
   // nothing is saved. To add a rule, copy one of these, and test it in state.tests.
   fn rules(before: State, after: State, edit tx: saved_state.Tx) {
     // A new table won't compile until it's listed here. Give it a rule, or write `name: _`.
-    State { names, drafts, books, policies: _ } = after
+    State { names, inviters, drafts, books, policies: _ } = after
     is_actuary = tx.role >= Role.actuary.rank
 
     only_own_name = names.all_changes(before.names, (member_id, _, _) => member_id == tx.user_id)
     tx.guard_rule("only an actuary can set someone else's name", only_own_name or is_actuary)
+
+    from_actuaries = inviters.all().values().all(id => is_in_charge(tx.members.get(id)))
+    tx.guard_rule("an open invitation's sender is an actuary who isn't disabled", from_actuaries)
 
     rates_are_untouched = drafts.all_changes(before.drafts, (_, _, _) => false)
       and books.all_changes(before.books, (_, _, _) => false)
@@ -80,4 +88,8 @@ pub State is saved_state.Stored {
 
     policy_rules.keep(before, after, edit tx)
   }
+}
+
+fn is_in_charge(account: members.Member?) -> Bool {
+  account is some(member) and member.role >= Role.actuary.rank and not member.disabled
 }

@@ -67,6 +67,10 @@ test "only an actuary can set someone else's name" {
   expect is_allowed(:actuary, db => db.names.put("bo", "Bo"))
 }
 
+test "an invitation isn't open unless its sender is an actuary" {
+  expect not is_allowed(:actuary, db => db.inviters.put("x", "nobody"))
+}
+
 test "only an actuary can draft or publish rates" {
   role = each(Role.agent, Role.actuary)
   expect is_allowed(role, db => db.drafts.put("d2", draft("Autumn"))) == (role is :actuary)
