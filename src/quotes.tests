@@ -4,12 +4,12 @@ import test_tabs { BrowserTab, css }
 import server/scenarios { TestClient, anonymous, wait }
 import ../share/cover { day }
 import ../share/pricing { home }
-import ../share/rates { spring_rates }
+import ../share/rates { plain_rates, spring_rates }
 import ./drafts { drafted }
 import ./main { play }
 import ./people { actuary, agent }
 import ./policies
-import ./policy { HolderName }
+import ./policy { Address, HolderName }
 import ./publishing { publish_book, review_of }
 
 // Returns Ada, who has published the spring rates, and Ann, who is an agent.
@@ -17,6 +17,26 @@ pub fn open_office() -> (TestClient, TestClient) {
   ada = actuary()
   publish_book(ada, "Spring", spring_rates())
   (ada, agent("ann"))
+}
+
+// The same, with the plain rates.
+pub fn plain_office() -> (TestClient, TestClient) {
+  ada = actuary()
+  publish_book(ada, "Book 1", plain_rates())
+  (ada, agent("ann"))
+}
+
+// Saves a masonry home from the first book. By default, it renews in 15 days.
+pub fn quoting(
+  name: HolderName,
+  address: Address,
+  starts: Str = "2026-03-16",
+) -> calls.ExportCall<Int> {
+  Server.quotes.save(Seen.of(1), Application {
+    holder: Holder { name, address },
+    home: home(2000, :masonry),
+    starts: day(starts),
+  })
 }
 
 pub fn application(name: HolderName, home: Home, starts: Str = "2027-03-01") -> Application {
