@@ -1,5 +1,7 @@
 // A policy as it's saved.
 import time { Date }
+import unicode
+import server/store
 import ../share/cover
 import ../share/renewal { Price }
 
@@ -10,6 +12,19 @@ pub type Address = Text
   where not it.is_blank() and it.char_count() <= 200, "Enter an address of up to 200 characters."
 
 pub data Holder { name: HolderName, address: Address }
+
+// Two names, or two addresses, match if they have the same key.
+pub fn match_key(text: Str) -> Text {
+  var kept = ""
+  for character in text.chars {
+    if not character.is_space() and character is not ',' | '.' { kept.push_char(character) }
+  }
+
+  unicode.name_key(kept)
+}
+
+// Two holders with the same key are one customer at one address.
+pub fn Holder.key(self) -> (Text, Text) { (match_key(@name), match_key(@address)) }
 
 // One year of cover. `book` is the number of the rate book that priced it.
 pub data Term { starts: Date, book: Int, price: Price, agent_id: Text, saved_at: Moment }
@@ -29,4 +44,12 @@ pub fn Policy.renews_on(self) -> Date { cover.renewal_date(@latest.starts) }
 pub fn Policy.status(self, today: Date) -> cover.Status {
   if @cancellation is not none { return :canceled }
   cover.status(@latest.starts, is_renewal: not @earlier.is_empty(), today)
+}
+
+// These aren't unique, since ended policies stay on file, and so do any that matched before that
+// was refused.
+pub data PolicyIndexes { holder: store.Index<(Text, Text)> }
+
+pub PolicyIndexes is store.Indexes<Int, Policy> {
+  fn add_keys(edit self, _number: Int, policy: Policy) { @holder.add(policy.holder.key()) }
 }

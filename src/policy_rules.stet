@@ -16,6 +16,7 @@ pub fn keep(before: State, after: State, edit tx: Tx) {
   keep_prices(before, after, edit tx)
   keep_renewal_prices(before, after, edit tx)
   keep_history(before, after, edit tx)
+  keep_holders(before, after, edit tx)
 }
 
 fn keep_prices(before: State, after: State, edit tx: Tx) {
@@ -91,6 +92,27 @@ fn keep_history(before: State, after: State, edit tx: Tx) {
 
   kept_canceled = tx.keeps_rule("canceling is final", stays_canceled)
   proved require kept_canceled
+}
+
+fn keep_holders(before: State, after: State, edit tx: Tx) {
+  policies = after.policies
+
+  is_insured_once = policies.all_changes(before.policies, (number, was, now) => {
+    was?.holder.key() == now?.holder.key()
+      or has_no_double(after, number, now else return true, time.date(tx.now))
+  })
+
+  kept_single =
+    tx.keeps_rule("no customer gets a second active policy at one address", is_insured_once)
+  proved require kept_single
+}
+
+fn has_no_double(db: State, number: Int, policy: Policy, today: Date) -> Bool {
+  if not policy.status(today).is_active() { return true }
+  matches = db.policies.all_with_key(it => it.holder, policy.holder.key()).to_list()
+  matches.all(
+    ((other_number, other)) => other_number == number or not other.status(today).is_active()
+  )
 }
 
 fn is_from_current_book(db: State, term: Term) -> Bool {

@@ -47,11 +47,11 @@ test "each policy pays what the draft showed, once it's published and the home i
 // This also saves a canceled policy, which no preview may show.
 fn insure_all(ann: TestClient, drawn: [DrawnPolicy]) -> List<Customer> {
   ann.send(canceling(insure(ann, "Ned", drawn[0].home.home()), "Ned", "2027-03-01"))
-  drawn.map(it => {
-    home = it.home.home()
-    entered = day("2027-03-01").plus_days(-it.started) else panic("that's a date")
+  List.filled_by(drawn.size, i => {
+    home = drawn[i].home.home()
+    entered = day("2027-03-01").plus_days(-drawn[i].started) else panic("that's a date")
     starts = max(entered, day("{home.year_built}-01-01"))
-    number = insure(ann, "Iris", home, "{starts}")
+    number = insure(ann, "Customer {i}", home, "{starts}")
     paid = ann.send(Server.policies.one(number)).latest.price.premium.units
     Customer { number, home, paid, renews_on: a_year_after(starts) }
   })

@@ -5,7 +5,7 @@ import server/private_rows { Private }
 import server/saved_state
 import server/store
 import ../share/rates { Rates }
-import ./policy { Policy }
+import ./policy { Policy, PolicyIndexes }
 import ./policy_rules
 import ./roles { Role }
 
@@ -36,7 +36,9 @@ pub type State {
 
   // By number, counting from 1. The last is the current one.
   pub books: store.Table<Int, Book> = store.Table(),
-  pub policies: store.Table<Int, Policy> = store.Table(),  // by number
+
+  // By number.
+  pub policies: store.Table<Int, Policy, store.InMemory, PolicyIndexes> = store.Table(),
 }
 
 pub State is store.Tables

@@ -5,7 +5,7 @@ import ../share/pricing
 import ../share/pricing { Home, Premium, Rating, home }
 import ../share/rates { spring_rates }
 import ../share/renewal { Price }
-import ./policy { Cancellation, Holder, Term }
+import ./policy { Cancellation, Holder, HolderName, Term }
 
 fn contents(name: BookName) -> Contents { Contents { name, note: "", rates: spring_rates() } }
 
@@ -30,8 +30,8 @@ fn cabin_term(starts: Str, premium: Premium = 1400, now: Home = cabin) -> Term {
   Term { starts: day(starts), book: 1, price, agent_id: "ann", saved_at: Moment.epoch() }
 }
 
-fn policy_with(latest: Term) -> Policy {
-  Policy { holder: Holder { name: "Iris", address: "1 Elm St" }, latest }
+fn policy_with(latest: Term, name: HolderName = "Jon") -> Policy {
+  Policy { holder: Holder { name, address: "1 Elm St" }, latest }
 }
 
 // A book, a draft and four policies. On 2027-03-01, number 1 is due, 3 isn't, 4 is canceled, and 5
@@ -40,11 +40,11 @@ fn office() -> State {
   var db = State {}
   db.books.insert(1, book("Spring"))
   db.drafts.insert("d1", draft("Summer"))
-  db.policies.insert(1, policy_with(cabin_term("2026-04-01", 1000)))
-  db.policies.insert(3, policy_with(cabin_term("2026-09-01", 1000)))
+  db.policies.insert(1, policy_with(cabin_term("2026-04-01", 1000), "Iris"))
+  db.policies.insert(3, policy_with(cabin_term("2026-09-01", 1000), "Kim"))
   cancellation = Cancellation { agent_id: "ann", at: Moment.epoch() }
-  db.policies.insert(4, Policy { ..policy_with(cabin_term("2026-04-01")), cancellation })
-  db.policies.insert(5, policy_with(cabin_term("2026-04-01", 1000, now: home(1946, :log))))
+  db.policies.insert(4, Policy { ..policy_with(cabin_term("2026-04-01"), "Lee"), cancellation })
+  db.policies.insert(5, policy_with(cabin_term("2026-04-01", 1000, now: home(1946, :log)), "Max"))
   db
 }
 
@@ -160,7 +160,10 @@ test "a saved year never changes, and the next is only added when it's due" {
   expect not is_allowed(:agent, db => db.policies.remove(1))
   expect not is_allowed(
     :agent,
-    db => db.policies.put(1, policy_with(cabin_term(each("2026-04-01", "2027-04-01"), 900))),
+    db => db.policies.put(
+      1,
+      policy_with(cabin_term(each("2026-04-01", "2027-04-01"), 900), "Iris"),
+    ),
   )
   expect not is_allowed(:agent, db => force_renewal(edit db, 1, "2027-03-31", 1000))
   expect not is_allowed(:agent, db => force_renewal(edit db, 3, "2027-09-01", 1000))
@@ -177,7 +180,7 @@ test "a year can be added from 60 days before its renewal date until 30 days aft
   )
 
   var before = office()
-  before.policies.put(1, policy_with(cabin_term(starts, 1000)))
+  before.policies.put(1, policy_with(cabin_term(starts, 1000), "Iris"))
   broken = broken_rule(before, :agent, db => force_renewal(edit db, 1, renews_on, 1100))
   expect (broken is none) == is_due
 }
@@ -195,6 +198,26 @@ test "a new policy has one year, which starts soon and isn't over" {
 }
 
 test "canceling is final" {
-  expect not is_allowed(:agent, db => db.policies.put(4, policy_with(cabin_term("2026-04-01"))))
+  expect not is_allowed(
+    :agent,
+    db => db.policies.put(4, policy_with(cabin_term("2026-04-01"), "Lee")),
+  )
   expect not is_allowed(:agent, db => force_renewal(edit db, 4, "2027-04-01", 1400))
+}
+
+fn force_name(edit db: State, number: Int, name: HolderName) {
+  _ = db.policies.update(number, policy => { policy.holder.name = name })
+}
+
+test "no customer gets a second active policy at one address" {
+  term = cabin_term("2027-03-01")
+  expect not is_allowed(:agent, db => db.policies.put(2, policy_with(term, "IRIS.")))
+  expect not is_allowed(:agent, db => force_name(edit db, 3, "Iris"))
+  expect not is_allowed(:agent, db => {
+    for number in [2, 6] { db.policies.put(number, policy_with(term, "Jon")) }
+  })
+
+  // Lee's is canceled.
+  expect is_allowed(:agent, db => db.policies.put(2, policy_with(term, "Lee")))
+  expect is_allowed(:agent, db => force_name(edit db, 4, "Iris"))
 }
