@@ -4,7 +4,6 @@
 
 The brief leaves these open. Each is followed by what the app does today.
 
-- **Should a new quote for a home that's already insured be stopped?** It isn't, since nothing matches addresses. So an agent who quotes again in place of renewing charges the full price, with no cap and no warning.
 - **Should a correction be recorded?** It isn't. An agent can replace both the name and the address, and so hand a capped policy to someone else without a trace.
 - **Should upgrading withdraw the invitations that are open then?** It doesn't, and their senders aren't known. So one from an actuary who was disabled or demoted before the upgrade works for the rest of its week, unless another actuary is. Look under People after upgrading, and withdraw any that you don't expect.
 
@@ -28,6 +27,7 @@ The brief leaves these open. Each is followed by what the app does today.
 9. The actuary publishes just what they saw. If the draft, the current book or what it would do to any policy has changed meanwhile, they're asked to look again.
 10. What a draft shows for a policy is what it pays, if it's renewed unchanged from that book.
 11. Nobody joins on an invitation whose sender has since been disabled or demoted.
+12. No quote or correction gives a customer a second active policy at one address.
 
 ## Other rules that a user would notice
 
@@ -51,6 +51,9 @@ The brief leaves these open. Each is followed by what the app does today.
 - An agent can renew a policy from 60 days before its renewal date until 30 days after. Then it has lapsed. The new year always starts on the renewal date.
 - The current book prices an overdue renewal, with its cap, even if it was published after the new year began.
 - A home's year built and construction can only be changed at renewal, so a policy that was saved with a wrong one has to be canceled and entered again. The policyholder's name and the address can be corrected at any time.
+- Two names, or two addresses, match if they're equal once letter case, white space, commas and periods are ignored, in any alphabet. Accents count, however they were typed. Only active policies count, which are those that are neither canceled nor lapsed.
+- A quote that matches a policy's name and address is refused. One that matches just its address can be saved. Either way, the screen first names that policy and links to it, and keeps what was typed.
+- A correction is refused if it would make two active policies match on both that didn't before. Any that already match can still be renewed, corrected and canceled.
 - Canceling is final, and refunds are handled elsewhere. Canceled and lapsed policies stay on file, but are left out of totals and of a draft's effect.
 - A draft is tried on each policy's next renewal, with the home unchanged and at the age that it will be then.
 - Deadlines go by the date in UTC.

@@ -7,6 +7,8 @@ A web app for a small home insurer. Agents price homes step by step, save them a
 
 Open http://127.0.0.1:8080 and sign in with those, as the actuary. Publish a first book under Drafts, and invite agents under People. With `SMTP=log`, their links are printed and not mailed. Any actuary can demote or disable another.
 
+A customer can't be given a second active policy at one address, so quoting again doesn't escape the cap. That has two limits. Another spelling isn't caught, such as "Street" for "St", and canceling and then quoting again charges the full price.
+
 ## What's proved
 `stet prove` shows these for every input.
 
@@ -20,11 +22,13 @@ Open http://127.0.0.1:8080 and sign in with those, as the actuary. Publish a fir
 - Cover is only saved from the current book's tables. A new policy pays the full price, and a renewal the one premium that the limits above leave.
 - A published book and a saved year of cover never change, and canceling is final.
 - A new policy starts at most 60 days ahead, and its year isn't over. Each later year starts a year after the last, and is added only from 60 days before that until 30 days after. So a policy's renewals are at least 275 days apart.
+- No policy is saved or corrected so that it newly matches another's name and address, if both are active. Which spellings match is only tested.
 - Only an agent can save or change a policy, and only an actuary can change a draft or publish.
 
 **Quotes and renewals**
 - One is saved only if it names the current book. What's saved is the home and the start date that the agent sent, at the price from the function that their screen calls. That the screen shows that price, and sends what was typed, is only tested.
-- An agent's quote or renewal is never refused if it's from the current book, is in time and has a price, unless the policy is canceled.
+- An agent's quote or renewal is never refused if it's from the current book, is in time and has a price, unless the quote matches an active policy's name and address, or the policy to renew is canceled.
+- An agent's correction is refused only if someone else's came first, or if it would newly match two active policies.
 - Saving, renewing, correcting or canceling a policy touches no other.
 
 **Drafts**

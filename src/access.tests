@@ -21,6 +21,7 @@ test "each route keeps users apart" with scenarios {
   access_test.run(play, set_up_users, [
     :shared("/_calls/reset/*"),
     :shared("/_calls/books/*"),
+    :shared("/_calls/matching/*"),
     :shared("/_calls/policies/*"),
     :shared("/_calls/quotes/*"),
     :shared("/_calls/renewals/*"),

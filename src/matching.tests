@@ -1,10 +1,16 @@
 // A scene starts on 2027-03-01.
+import calls { Edit, Seen }
+import tasks
 import test_tabs { BrowserTab, css }
-import server/scenarios { TestClient }
+import server/scenarios { TestClient, consistently, move_clock }
+import ../share/cover { day }
 import ../share/pricing { home }
 import ../share/rates { Rates, plain_rates }
+import ./account { signed_in }
 import ./main { play }
-import ./policies
+import ./old_office { old_office }
+import ./people { agent }
+import ./policies { cancel_as_it_is, correct_to }
 import ./publishing { publish_book }
 import ./quotes { plain_office, quoting }
 import ./renewals { renewing }
@@ -40,5 +46,102 @@ test "an insured customer's new quote is refused, with a link to the policy to r
 
     ann.send(renewing(2, "2027-03-16", now: home(2000, :masonry)))
     expect ann.send(Server.policies.one(1001)).latest.price.premium == 1100
+  })
+}
+
+test "a home that may be changing hands is pointed out, and can be saved but not made a double"
+    with scenarios, test_tabs {
+  play(() => {
+    ann = office_after_a_rise()
+    tab = typed_quote(ann, "Holder Two", "12 Elm St")
+    expect tab.texts(css(".insured")) == [
+      "Policy 1001 already insures Holder One at 12 Elm St, so check that the home is changing hands before you save.",
+    ]
+    expect tab.attribute("Policy 1001", "href") == "/policies/1001"
+    tab.click("Save as a policy")
+    expect tab.address() == "/policies/1002" and tab.texts(css(".stats dd"))[0] == "$1,500.00"
+    expect typed_quote(ann, "holder two", "12 Elm St").texts(css(".insured"))
+      == ["Policy 1002 already insures Holder Two at 12 Elm St, so this quote can't be saved."]
+
+    tab.click("Correct details")
+    tab.type("Name", "holder one")
+    tab.click("Save")
+    expect tab.texts(css(".form-error"))
+      == ["Policy 1001 already insures this customer at this address."]
+    expect tab.texts(css("h1")) == ["Holder Two"]
+
+    cancel_as_it_is(ann, 1001)
+    tab.click("Save")
+    expect tab.texts(css("h1")) == ["holder one"]
+  })
+}
+
+test "a quote's typing is still there after a look at the policy that it matches"
+    with scenarios, test_tabs {
+  play(() => {
+    tab = typed_quote(office_after_a_rise(), "Holder Two", "12 Elm St")
+    tab.click("Policy 1001")
+    expect tab.texts(css("h1")) == ["Holder One"]
+    tab.back()
+    tab.click("Save as a policy")
+    expect tab.address() == "/policies/1002" and tab.texts(css("h1")) == ["Holder Two"]
+  })
+}
+
+test "a quote that's being saved isn't said to match itself" with scenarios, test_tabs {
+  play(() => {
+    tab = typed_quote(plain_office().1, "Holder One", "12 Elm St")
+    tab.set_network(:late_reply(5s), only: each("/_calls/quotes/save", "/_calls/policies/one"))
+    tab.click("Save as a policy")
+    expect consistently(20s, () => tab.count(css(".insured")) == 0)
+    expect tab.address() == "/policies/1001"
+  })
+}
+
+test "of two agents who insure one customer at once, one does and the other is told the number"
+    with scenarios, test_tabs {
+  play(() => {
+    agents = [plain_office().1, agent("bo")]
+    simulate(only: [], () => {
+      replies = tasks.map_index(2, i => agents[i].post_call(quoting("Holder One", "12 Elm St")))
+      expect replies.count(reply => reply.status() == 200) == 1
+      expect replies.count(reply => reply.contains("Policy 1001 already insures")) == 1
+    })
+
+    tab = typed_quote(agents[1], "Holder One", "12 Elm Street")
+    expect tab.count(css(".alert")) == 0
+    tab.click("Save as a policy")
+    expect tab.address() == "/policies/1002"
+  })
+}
+
+test "a policy counts until the day that it lapses" with scenarios {
+  play(() => {
+    _ = plain_office().1.send(quoting("Holder One", "12 Elm St"))
+    again = quoting("Holder One", "12 Elm St", starts: "2027-04-15")
+    move_clock(24h * 45)
+    expect signed_in("ann").send(again) fails e and e.message.starts_with("Policy 1001")
+    move_clock(24h)
+    expect signed_in("ann").send(Server.matching.at_address("12 Elm St", "")).is_empty()
+    expect signed_in("ann").send(again) == 1002
+  })
+}
+
+test "policies that already matched can still be renewed, corrected and canceled" with scenarios {
+  play(() => {
+    (_, ann) = old_office()
+    for number in [1001, 1002] {
+      ann.send(Server.renewals.renew(number, Seen.of(1), day("2027-03-16"), home(2000, :masonry)))
+      expect ann.send(Server.policies.one(number)).latest.price.premium == 1000
+    }
+
+    correct_to(ann, 1002, "Holder One", "12 Elm St.")
+    if each(true, false) {
+      correct_to(ann, 1002, "Holder One", "14 Elm St")
+      expect correct_to(ann, 1002, "Holder One", "12 Elm St") fails e
+        and e.message.starts_with("Policy 1001")
+    }
+
+    cancel_as_it_is(ann, 1001)
   })
 }

@@ -10,8 +10,10 @@ import ../share/money { Usd }
 import ../share/renewal { Price }
 import ./access
 import ./account
+import ./matching
 import ./policy
 import ./policy { Cancellation, Term }
+import ./roles { Role }
 import ./state { State }
 
 pub type Holder = policy.Holder
@@ -131,8 +133,21 @@ export mutation correct(edit db: State, edit tx: Tx, number: Int, change: Edit<H
       and db.policies.row(number) == policy.Policy { ..was, holder: result }
   }
 
-  saved = access.policy_to_change(db, tx, number)
+  // An agent's up-to-date correction is refused just if it would newly match two active policies.
+  claim succeeds
+    == (tx.role == Role.agent.rank
+      and old db.policies.row(number) is some(was)
+      and change.over(was.holder) returns typed
+      and (typed.key() == was.holder.key()
+        or not was.status(time.date(tx.now)).is_active()
+        or not matching.is_insured(old db, typed, time.date(tx.now))))
+
+  (saved, today) = (access.policy_to_change(db, tx, number), time.date(tx.now))
   holder = change.over(saved.holder)
+  if saved.status(today).is_active() and holder.key() != saved.holder.key() {
+    matching.check_not_insured(db, holder, today)
+  }
+
   db.policies.put(number, policy.Policy { ..saved, holder })
   holder
 }

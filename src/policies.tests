@@ -1,5 +1,5 @@
 import test_tabs { css }
-import server/scenarios { wait }
+import server/scenarios { TestClient, wait }
 import ../share/cover { day }
 import ../share/pricing { home }
 import ../share/rates { Rates, spring_rates }
@@ -112,6 +112,17 @@ pub fn canceling(number: Int, name: policy.HolderName, starts: Str) -> calls.Exp
     holder: Holder { name, address: "1 Elm St" },
     starts: day(starts),
   }))
+}
+
+pub fn cancel_as_it_is(ann: TestClient, number: Int) {
+  file = ann.send(Server.policies.one(number))
+  standing = Standing { number, holder: file.holder, starts: file.latest.starts }
+  ann.send(Server.policies.cancel(Seen.of(standing)))
+}
+
+pub fn correct_to(ann: TestClient, number: Int, name: policy.HolderName, address: policy.Address) {
+  seen = ann.send(Server.policies.one(number)).holder
+  _ = ann.send(Server.policies.correct(number, Edit.of(seen, Holder { name, address })))
 }
 
 test "a policy isn't canceled from a page that's behind, or twice" with scenarios {

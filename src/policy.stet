@@ -48,8 +48,11 @@ pub fn Policy.status(self, today: Date) -> cover.Status {
 
 // These aren't unique, since ended policies stay on file, and so do any that matched before that
 // was refused.
-pub data PolicyIndexes { holder: store.Index<(Text, Text)> }
+pub data PolicyIndexes { holder: store.Index<(Text, Text)>, address: store.Index<Text> }
 
 pub PolicyIndexes is store.Indexes<Int, Policy> {
-  fn add_keys(edit self, _number: Int, policy: Policy) { @holder.add(policy.holder.key()) }
+  fn add_keys(edit self, _number: Int, policy: Policy) {
+    @holder.add(policy.holder.key())
+    @address.add(match_key(policy.holder.address))
+  }
 }

@@ -108,6 +108,13 @@ fn keep_holders(before: State, after: State, edit tx: Tx) {
 }
 
 fn has_no_double(db: State, number: Int, policy: Policy, today: Date) -> Bool {
+  claim result
+    == (not policy.status(today).is_active() or every other_number: Int {
+      if other_number != number and db.policies.row(other_number) is some(other) {
+        other.holder.key() != policy.holder.key() or not other.status(today).is_active()
+      }
+    })
+
   if not policy.status(today).is_active() { return true }
   matches = db.policies.all_with_key(it => it.holder, policy.holder.key()).to_list()
   matches.all(

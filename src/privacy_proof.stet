@@ -11,6 +11,7 @@ import ../share/pricing { Home }
 import ./account
 import ./books
 import ./drafts
+import ./matching
 import ./policies
 import ./policy { Holder }
 import ./publishing
@@ -34,7 +35,15 @@ fn with_drafts(take db: State, take other_drafts: Drafts) -> State {
 
 // ## Queries
 
-pub type Query = me | books | current_book | drafts | draft(Text) | policies | policy(Int)
+pub type Query =
+  | me
+  | books
+  | current_book
+  | drafts
+  | draft(Text)
+  | policies
+  | policy(Int)
+  | at_address(Text, Text)
 
 // With any other drafts, or none, each query gets the same reply or the same refusal.
 pub fn no_query_tells(
@@ -56,6 +65,8 @@ pub fn no_query_tells(
     :draft(id) => reads_alike(db, other, it => drafts.one(user, it, id))
     :policies => reads_alike(db, other, it => policies.list(user, it, now))
     :policy(number) => reads_alike(db, other, it => policies.one(user, it, now, number))
+    :at_address(address, name) =>
+      reads_alike(db, other, it => matching.at_address(user, it, now, address, name))
   }
 }
 

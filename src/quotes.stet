@@ -8,6 +8,7 @@ import ../share/pricing { Home, NoPrice }
 import ../share/rates { Rates }
 import ../share/renewal { Price, first_offer }
 import ./access
+import ./matching
 import ./policy { Holder, Policy, Term }
 import ./roles { Role }
 import ./state { State }
@@ -48,7 +49,8 @@ export mutation save(
     == (tx.role == Role.agent.rank
       and book.value == old db.books.size()
       and cover.start_problem(application.starts, time.date(tx.now)) is none
-      and shown is some(:priced(_)))
+      and shown is some(:priced(_))
+      and not matching.is_insured(old db, application.holder, time.date(tx.now)))
 
   access.check_agent(tx.role)
   rates = current_rates(db, book)
@@ -58,6 +60,8 @@ export mutation save(
   }
 
   rating = pricing.rate(rates, home, starts.year) catch no_price { fail refusal(no_price) }
+  matching.check_not_insured(db, holder, time.date(tx.now))
+
   number = first_number + db.policies.size()
   latest = Term {
     starts,

@@ -5,6 +5,7 @@ import ./account
 import ./account_mail
 import ./books
 import ./drafts
+import ./matching
 import ./people
 import ./policies
 import ./publishing
@@ -25,6 +26,7 @@ pub fn add(edit router: backend.Router) {
   account.add_routes(edit router)
   books.add_routes(edit router)
   drafts.add_routes(edit router)
+  matching.add_routes(edit router)
   people.add_routes(edit router)
   policies.add_routes(edit router)
   publishing.add_routes(edit router)

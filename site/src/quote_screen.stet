@@ -8,6 +8,7 @@ import widgets/toasts
 import ../../share/renewal { first_offer }
 import ../../src/account
 import ../../src/books { Book }
+import ../../src/matching { AddressMatch }
 import ../../src/quotes { Application }
 import ./books_screen { NoBookYet }
 import ./layout { Field, Shell }
@@ -31,6 +32,12 @@ view QuoteForm(book: Book, may_save: Bool) {
   var today = locale.local_date(Clock.now()) else time.date(Clock.now())
   var draft = Draft<Application>.blank().preset((edit new) => new.starts.set(@today))
   live decision = calls.deciding_on(book.number)
+  live lookup = Server.matching.at_address(@draft.holder.address.text(), @draft.holder.name.text())
+  live found = calls.keep_previous(@lookup)
+
+  // This screen stays until the new policy's has loaded, and meanwhile the lookup finds that too.
+  var saved_as: Int? = none
+  live matches = (@found.value else []).filter(policy => policy.number != @saved_as)
 
   <form
     class="halves"
@@ -38,6 +45,7 @@ view QuoteForm(book: Book, may_save: Bool) {
     key={1}
     on.submit={
       number = await Server.quotes.save(@decision.seen, form)
+      @saved_as = number
       toasts.show("Policy {number} has been saved.", kind: :success)
       router.push("/policies/{number}")
     }
@@ -52,6 +60,7 @@ view QuoteForm(book: Book, may_save: Bool) {
         <h2>"The policyholder"</h2>
         <Field label="Name" value={edit @draft.holder.name} required autocomplete="off"/>
         <Field label="Address" value={edit @draft.holder.address} required autocomplete="off"/>
+        <AlreadyInsured matches={@matches}/>
       }
     </div>
     <div class="card stack">
@@ -71,4 +80,21 @@ view QuoteForm(book: Book, may_save: Bool) {
       }
     </div>
   </form>
+}
+
+// A customer's own policy stops their quote, so then the others at the address don't matter.
+view AlreadyInsured(matches: [AddressMatch]) {
+  live is_refused = matches.any(policy => policy.is_same_name)
+
+  for policy in matches if policy.is_same_name == @is_refused {
+    <p class="alert insured {if @is_refused { "danger" } else { "warning" }}" role="alert">
+      <a href="/policies/{policy.number}">"Policy {policy.number}"</a>
+      " already insures {policy.holder.name} at {policy.holder.address}, so "
+      if @is_refused {
+        "this quote can't be saved."
+      } else {
+        "check that the home is changing hands before you save."
+      }
+    </p>
+  }
 }
