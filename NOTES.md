@@ -52,7 +52,7 @@ The brief leaves these open. Each is followed by what the app does today.
 - The current book prices an overdue renewal, with its cap, even if it was published after the new year began.
 - A home's year built and construction can only be changed at renewal, so a policy that was saved with a wrong one has to be canceled and entered again. The policyholder's name and the address can be corrected at any time.
 - Two names, or two addresses, match if they're equal once letter case, white space, commas and periods are ignored, in any alphabet. Accents count, however they were typed. Only active policies count, which are those that are neither canceled nor lapsed.
-- A quote that matches a policy's name and address is refused. One that matches just its address can be saved. Either way, the screen first names that policy and links to it, and keeps what was typed.
+- A quote that matches a policy's name and address is refused. One that matches just its address can be saved. Either way, the screen first names that policy and links to it, and keeps what was typed. If the policy wasn't on the screen yet, a press of Save only shows it.
 - A correction is refused if it would make two active policies match on both that didn't before. Any that already match can still be renewed, corrected and canceled.
 - Canceling is final, and refunds are handled elsewhere. Canceled and lapsed policies stay on file, but are left out of totals and of a draft's effect.
 - A draft is tried on each policy's next renewal, with the home unchanged and at the age that it will be then.

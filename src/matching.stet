@@ -21,6 +21,7 @@ pub fn check_not_insured(db: State, holder: Holder, today: Date) {
   for row in db.policies.all_with_key(it => it.holder, holder.key()) {
     if row.value().status(today).is_active() {
       fail calls.invalid("Policy {row.key()} already insures this customer at this address.")
+        .with_code("already-insured")
     }
   }
 }

@@ -2,7 +2,7 @@
 import calls { Edit, Seen }
 import tasks
 import test_tabs { BrowserTab, css }
-import server/scenarios { TestClient, consistently, move_clock }
+import server/scenarios { TestClient, consistently, move_clock, wait }
 import ../share/cover { day }
 import ../share/pricing { home }
 import ../share/rates { Rates, plain_rates }
@@ -73,6 +73,51 @@ test "a home that may be changing hands is pointed out, and can be saved but not
     cancel_as_it_is(ann, 1001)
     tab.click("Save")
     expect tab.texts(css("h1")) == ["holder one"]
+  })
+}
+
+test "a match that hasn't reached the screen yet stops one press, and is shown"
+    with scenarios, test_tabs {
+  play(() => {
+    (_, ann) = plain_office()
+    (is_lookup_slow, name) = (each(true, false), each("Holder One", "Holder Two"))
+    tab = typed_quote(ann, name, if is_lookup_slow { "12 Elm S" } else { "12 Elm St" })
+    _ = agent("bo").send(quoting("Holder One", "12 Elm St"))
+    if is_lookup_slow {
+      tab.set_network(:late_reply(5s), only: "/_calls/matching/")
+      tab.press_in("Address", "t")
+    }
+
+    expect not tab.is_visible("Policy 1001")
+    tab.click("Save as a policy")
+    expect tab.has_text(css(".form-error"), "Policy 1001 is at that address")
+    expect tab.is_visible("Policy 1001") and ann.send(Server.policies.list()).size == 1
+
+    tab.click("Save as a policy")
+    expect tab.address() == if name == "Holder Two" { "/policies/1002" } else { "/quote" }
+  })
+}
+
+test "a quote with no match is saved by a press that beats the lookup" with scenarios, test_tabs {
+  play(() => {
+    tab = typed_quote(plain_office().1, "Holder One", "12 Elm S")
+    tab.set_network(:late_reply(5s), only: "/_calls/matching/")
+    tab.press_in("Address", "t")
+    tab.click("Save as a policy")
+    expect tab.address() == "/policies/1001"
+  })
+}
+
+test "a save that another agent's overtakes gets a link to their policy" with scenarios, test_tabs {
+  play(() => {
+    (tab, bo) = (typed_quote(plain_office().1, "Holder One", "12 Elm St"), agent("bo"))
+    tab.set_network(:late_request(5s))
+    tab.click("Save as a policy")
+    expect bo.send(quoting("Holder One", "12 Elm St")) == 1001
+    wait(20s)
+    expect tab.has_text(css(".form-error"), "Policy 1001 already insures this customer")
+    expect tab.attribute("Policy 1001", "href") == "/policies/1001"
+    expect tab.value("Name") == "Holder One"
   })
 }
 

@@ -207,6 +207,20 @@ test "a slow save that a new book overtakes is refused, and its typing stays"
   })
 }
 
+test "a book that's published while a save looks up its address isn't used unseen"
+    with scenarios, test_tabs {
+  play(() => {
+    (ada, ann) = open_office()
+    tab = filled_quote(ann)
+    tab.set_network(:late_reply(5s), only: "/_calls/matching/")
+    tab.click("Save as a policy")
+    publish_book(ada, "Summer", Rates { ..spring_rates(), base: 2000 })
+    wait(20s)
+    expect tab.has_text(css(".alert"), "The rate book was replaced")
+    expect ann.send(Server.policies.list()).is_empty()
+  })
+}
+
 test "the actuary can price a home, but isn't offered a save" with scenarios, test_tabs {
   play(() => {
     tab = open_office().0.open_tab("/quote")

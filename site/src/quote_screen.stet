@@ -32,20 +32,41 @@ view QuoteForm(book: Book, may_save: Bool) {
   var today = locale.local_date(Clock.now()) else time.date(Clock.now())
   var draft = Draft<Application>.blank().preset((edit new) => new.starts.set(@today))
   live decision = calls.deciding_on(book.number)
-  live lookup = Server.matching.at_address(@draft.holder.address.text(), @draft.holder.name.text())
-  live found = calls.keep_previous(@lookup)
 
-  // This screen stays until the new policy's has loaded, and meanwhile the lookup finds that too.
-  var saved_as: Int? = none
-  live matches = (@found.value else []).filter(policy => policy.number != @saved_as)
+  // This isn't a live query, since a form can't be sent while one is loading.
+  var matches = List<AddressMatch>()
+
+  fn look_up() {
+    @matches =
+      await Server.matching.at_address(@draft.holder.address.text(), @draft.holder.name.text())
+  }
+
+  task follow_typing {
+    restart on @draft.holder.address.text(), @draft.holder.name.text()
+
+    await look_up() catch _ { @matches = [] }  // Saving looks again, and reports any failure.
+  }
+
+  // A quick press can beat the lookup, and another agent may have saved a policy since.
+  fn check_matches_were_shown(_valid: Application) {
+    shown = Set.of(@matches.map(policy => policy.number))
+    await look_up()
+    if @matches.first_where(policy => not shown.has(policy.number)) is some(unseen) {
+      fail calls.invalid("Policy {unseen.number} is at that address, so check it first.")
+    }
+  }
 
   <form
     class="halves"
     edits={edit @draft}
     key={1}
     on.submit={
-      number = await Server.quotes.save(@decision.seen, form)
-      @saved_as = number
+      await check_matches_were_shown(form)
+      number = await Server.quotes.save(@decision.seen, form) catch refusal {
+        if refusal.code == "already-insured" { await look_up() }
+        fail refusal
+      }
+
       toasts.show("Policy {number} has been saved.", kind: :success)
       router.push("/policies/{number}")
     }
