@@ -11,6 +11,7 @@ import ./main { play }
 import ./old_office { old_office }
 import ./people { agent }
 import ./policies { cancel_as_it_is, correct_to }
+import ./policy { Address, HolderName }
 import ./publishing { publish_book }
 import ./quotes { plain_office, quoting }
 import ./renewals { renewing }
@@ -188,5 +189,76 @@ test "policies that already matched can still be renewed, corrected and canceled
     }
 
     cancel_as_it_is(ann, 1001)
+  })
+}
+
+// ## Against a plain model
+
+// The model knows who and where is meant, so it never compares any text.
+type Choice = Int where 0 <= it <= 1
+data Typed { who: Choice, place: Choice, name_spelling: Choice, address_spelling: Choice }
+
+const names: List<HolderName> = ["Holder One", " holder,ONE", "Holder Two", "HOLDER  TWO."]
+const addresses: List<Address> = ["12 Elm St", "12 elm st.", "12 Elm Street", "12, ELMSTREET"]
+
+fn Typed.name(self) -> HolderName { names[2 * @who + @name_spelling] }
+fn Typed.address(self) -> Address { addresses[2 * @place + @address_spelling] }
+fn Typed.means(self, other: Typed) -> Bool { @who == other.who and @place == other.place }
+
+type Step = quote(Typed) | correct(u8, Typed) | cancel(u8) | wait_a_month
+type Steps = List<Step> where 8 <= it.size <= 20
+
+// Each is saved 15 days before its renewal date, so it lapses in its second month.
+data ModelPolicy { number: Int, typed: Typed, months: Int = 0, is_canceled: Bool = false }
+
+fn ModelPolicy.is_active(self) -> Bool { @months < 2 and not @is_canceled }
+
+test "quotes and corrections are refused just when they'd insure a customer twice" (steps: Steps)
+    with scenarios {
+  set_time_limit(5m)
+  play(() => {
+    var ann = plain_office().1, model = List<ModelPolicy>(), starts = day("2026-03-16")
+    for step in steps {
+      active = model.filter(policy => policy.is_active())
+      match step {
+        :quote(typed) => {
+          found = ann.send(Server.matching.at_address(typed.address(), typed.name()))
+          there = active.filter(it => it.typed.place == typed.place)
+          expect found.map(it => (it.number, it.is_same_name))
+            == there.map(it => (it.number, it.typed.who == typed.who))
+
+          saving = quoting(typed.name(), typed.address(), "{starts}")
+          if active.first_where(it => it.typed.means(typed)) is some(own) {
+            expect ann.send(saving) fails e and e.message.starts_with("Policy {own.number}")
+          } else {
+            model.push(ModelPolicy { number: ann.send(saving), typed })
+          }
+        }
+        :correct(pick, typed) => if not model.is_empty() {
+          edit policy = model[Int(pick) % model.size]
+          others = active.filter(it => it.number != policy.number)
+          if policy.is_active() and others.any(it => it.typed.means(typed)) {
+            expect correct_to(ann, policy.number, typed.name(), typed.address()) fails e
+              and e.code == "already-insured"
+          } else {
+            correct_to(ann, policy.number, typed.name(), typed.address())
+            policy.typed = typed
+          }
+        }
+        :cancel(pick) => if not active.is_empty() {
+          number = active[Int(pick) % active.size].number
+          cancel_as_it_is(ann, number)
+          model[number - 1001].is_canceled = true
+        }
+        :wait_a_month => {
+          move_clock(24h * 30)
+          (ann, starts) = (signed_in("ann"), starts.plus_days(30) else panic("that's a date"))
+          for edit policy in model { policy.months += 1 }
+        }
+      }
+
+      expect ann.send(Server.policies.list()).map(it => "{it.name} at {it.address}")
+        == model.map(it => "{it.typed.name()} at {it.typed.address()}")
+    }
   })
 }
