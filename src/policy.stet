@@ -31,12 +31,15 @@ pub data Term { starts: Date, book: Int, price: Price, agent_id: Text, saved_at:
 
 pub data Cancellation { agent_id: Text, at: Moment }
 
-// `earlier` has the terms before the latest, oldest first.
+pub data Correction { was: Holder, now: Holder, agent_id: Text, at: Moment }
+
+// `earlier` has the terms before the latest. Those and the corrections are oldest first.
 pub data Policy {
   holder: Holder,
   latest: Term,
   earlier: List<Term> = [],
   cancellation: Cancellation? = none,
+  corrections: List<Correction> = [],
 }
 
 pub fn Policy.renews_on(self) -> Date { cover.renewal_date(@latest.starts) }

@@ -2,7 +2,7 @@
 import time { Date }
 import server/saved_state { Tx }
 import ../share/pricing
-import ./policy { Policy, Term }
+import ./policy { Correction, Policy, Term }
 import ./roles { Role }
 import ./state { State }
 
@@ -105,6 +105,20 @@ fn keep_holders(before: State, after: State, edit tx: Tx) {
   kept_single =
     tx.keeps_rule("no customer gets a second active policy at one address", is_insured_once)
   proved require kept_single
+
+  is_on_file = policies.all_changes(before.policies, (_, was, now) => {
+    records_any_correction(was, now else return false, tx)
+  })
+
+  kept_file = tx.keeps_rule("each correction is recorded, and no record changes", is_on_file)
+  proved require kept_file
+}
+
+fn records_any_correction(before: Policy?, now: Policy, tx: Tx) -> Bool {
+  was = before else return now.corrections.is_empty()
+  if now.holder == was.holder { return now.corrections == was.corrections }
+  record = Correction { was: was.holder, now: now.holder, agent_id: tx.user_id, at: tx.now }
+  now.corrections == was.corrections + [record]
 }
 
 fn has_no_double(db: State, number: Int, policy: Policy, today: Date) -> Bool {

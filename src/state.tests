@@ -5,7 +5,7 @@ import ../share/pricing
 import ../share/pricing { Home, Premium, Rating, home }
 import ../share/rates { spring_rates }
 import ../share/renewal { Price }
-import ./policy { Cancellation, Holder, HolderName, Term }
+import ./policy { Cancellation, Correction, Holder, HolderName, Term }
 
 fn contents(name: BookName) -> Contents { Contents { name, note: "", rates: spring_rates() } }
 
@@ -205,8 +205,13 @@ test "canceling is final" {
   expect not is_allowed(:agent, db => force_renewal(edit db, 4, "2027-04-01", 1400))
 }
 
+// Corrects a name and records that, without any of the mutation's checks.
 fn force_name(edit db: State, number: Int, name: HolderName) {
-  _ = db.policies.update(number, policy => { policy.holder.name = name })
+  _ = db.policies.update(number, policy => {
+    (now, at) = (Holder { ..policy.holder, name }, day("2027-03-01").start_of_day())
+    policy.corrections.push(Correction { was: policy.holder, now, agent_id: "ann", at })
+    policy.holder = now
+  })
 }
 
 test "no customer gets a second active policy at one address" {
@@ -220,4 +225,33 @@ test "no customer gets a second active policy at one address" {
   // Lee's is canceled.
   expect is_allowed(:agent, db => db.policies.put(2, policy_with(term, "Lee")))
   expect is_allowed(:agent, db => force_name(edit db, 4, "Iris"))
+}
+
+type Tampering = dropped | repeated | old_name | new_name | agent | time
+
+fn tamper(edit db: State, how: Tampering) {
+  _ = db.policies.update(1, policy => {
+    edit records = policy.corrections
+    match how {
+      :dropped => records.clear()
+      :repeated => records.push(copy records[0])
+      :old_name => records[0].was.name = "Ivy"
+      :new_name => records[0].now.name = "Ivy"
+      :agent => records[0].agent_id = "bo"
+      :time => records[0].at = Moment.epoch()
+    }
+  })
+}
+
+test "each correction is recorded, and no record changes" {
+  var corrected = office()
+  force_name(edit corrected, 1, "IRIS")
+  how = Tampering.all[each(0..Tampering.all.size)]
+  expect broken_rule(corrected, :agent, db => tamper(edit db, how)) is not none
+
+  expect is_allowed(:agent, db => force_name(edit db, 1, "IRIS"))
+  expect not is_allowed(:agent, db => {
+    force_name(edit db, 1, "IRIS")
+    tamper(edit db, how)
+  })
 }
