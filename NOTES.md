@@ -4,7 +4,6 @@
 
 The brief leaves these open. Each is followed by what the app does today.
 
-- **Should a correction be recorded?** It isn't. An agent can replace both the name and the address, and so hand a capped policy to someone else without a trace.
 - **Should upgrading withdraw the invitations that are open then?** It doesn't, and their senders aren't known. So one from an actuary who was disabled or demoted before the upgrade works for the rest of its week, unless another actuary is. Look under People after upgrading, and withdraw any that you don't expect.
 
 ## Rules that must always hold
@@ -28,6 +27,7 @@ The brief leaves these open. Each is followed by what the app does today.
 10. What a draft shows for a policy is what it pays, if it's renewed unchanged from that book.
 11. Nobody joins on an invitation whose sender has since been disabled or demoted.
 12. No quote or correction gives a customer a second active policy at one address.
+13. A policy's file accounts for every name and address that it has had since corrections were first recorded. No entry is ever altered or removed.
 
 ## Other rules that a user would notice
 
@@ -54,6 +54,7 @@ The brief leaves these open. Each is followed by what the app does today.
 - Two names, or two addresses, match if they're equal once letter case, white space, commas and periods are ignored, in any alphabet. Accents count, however they were typed. Only active policies count, which are those that are neither canceled nor lapsed.
 - A quote that matches a policy's name and address is refused. One that matches just its address can be saved. Either way, the screen first names that policy and links to it, and keeps what was typed. If the policy wasn't on the screen yet, a press of Save only shows it.
 - A correction is refused if it would make two active policies match on both that didn't before. Any that already match can still be renewed, corrected and canceled.
+- A policy's file lists each correction, newest first, with the agent, the time, and the old and new text of whatever changed. A save that changes nothing adds no entry, but a change of case or spacing does. As elsewhere in the file, an agent is shown by the name that their account has now.
 - Canceling is final, and refunds are handled elsewhere. Canceled and lapsed policies stay on file, but are left out of totals and of a draft's effect.
 - A draft is tried on each policy's next renewal, with the home unchanged and at the age that it will be then.
 - Deadlines go by the date in UTC.

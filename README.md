@@ -23,6 +23,7 @@ A customer can't be given a second active policy at one address, so quoting agai
 - A published book and a saved year of cover never change, and canceling is final.
 - A new policy starts at most 60 days ahead, and its year isn't over. Each later year starts a year after the last, and is added only from 60 days before that until 30 days after. So a policy's renewals are at least 275 days apart.
 - No policy is saved or corrected so that it newly matches another's name and address, if both are active. Which spellings match is only tested.
+- Each change of a policy's name or address adds one record, with the old and new text, the agent and the time. Nothing else adds one, and none is altered or removed. A policy's file gets them all, newest first. That the page shows them is only tested.
 - Only an agent can save or change a policy, and only an actuary can change a draft or publish.
 
 **Quotes and renewals**
@@ -55,8 +56,8 @@ The page loads every policy, so that a draft's preview needn't wait for the serv
 
 The page uses Stet's look, data tables, dialogs, menus, tabs, toasts, tooltips and icons. It leaves out these parts:
 - data_table's `grid`, for a draft's tables. It checks each row as it's edited, but bands have to be checked against each other and saved together, which a form does.
-- data_table, for a premium's steps. They're a sum in a fixed order, so they're a list.
-- diff_view, which compares text. Two books are compared by each age's and construction's multiplier, however their bands are cut.
+- data_table, for a premium's steps and a policy's corrections. Those are a sum and a history, each in a fixed order, so they're lists.
+- diff_view, which compares text. Two books are compared by each age's and construction's multiplier, however their bands are cut. A correction's old and new text are a line each, so they're shown whole.
 - sortable, combobox and panes. Bands have an order already, there are only seven construction types, and the editor needs just one width.
 
 ## Putting it online

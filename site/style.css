@@ -37,6 +37,9 @@ dialog.review { width: 36rem }
 }
 .pair { display: grid; gap: 1rem; grid-template-columns: repeat(2, minmax(0, 1fr)) }
 
+/* A correction may have changed only the spaces. */
+.replaced { white-space: pre-wrap; overflow-wrap: anywhere }
+
 /* Rate books */
 .note { white-space: pre-line; overflow-wrap: anywhere }
 .price-grid th, .price-grid th * { white-space: pre }

@@ -1,10 +1,13 @@
 // A scene starts on 2027-03-01, at 09:00.
+import calls { Edit }
+import tasks
 import test_tabs { css }
 import server/scenarios { kill, start, wait }
 import ../share/pricing { home }
 import ./main { play }
 import ./people { agent }
 import ./policies { cancel_as_it_is, correct_to }
+import ./policy { Holder }
 import ./quotes { plain_office, quoting }
 import ./renewals { renewing }
 
@@ -29,5 +32,47 @@ test "a policy's file lists each correction for good, newest first" with scenari
     for reader in [ann, ada] {
       expect reader.open_tab("/policies/1001").texts(css(".corrections li")) == listed
     }
+  })
+}
+
+test "a save is one entry, even if it only respells both fields or its reply is lost"
+    with scenarios, test_tabs {
+  play(() => {
+    (_, ann) = plain_office()
+    tab = ann.open_tab("/policies/{ann.send(quoting("holder one", "12 Elm St"))}")
+    expect not tab.is_visible("Corrections")
+    tab.click("Correct details")
+    tab.type("Name", "Holder One")
+    tab.type("Address", "12 Elm St.")
+    tab.set_network(each(:ok, :lost_reply(1)))
+    tab.click("Save")
+    wait(45s)
+    expect tab.count(css(".corrections li")) == 1
+    expect tab.texts(css(".replaced"))
+      == ["Name: “holder one” → “Holder One”", "Address: “12 Elm St” → “12 Elm St.”"]
+  })
+}
+
+test "of two policies that are corrected to one holder at once, only one changes or has an entry"
+    with scenarios {
+  play(() => {
+    agents = [plain_office().1, agent("bo")]
+    files = [quoting("Iris", "12 Elm St"), quoting("Jon", "9 Oak St")].map(
+      saving => agents[0].send(Server.policies.one(agents[0].send(saving)))
+    )
+
+    holder = Holder { name: "Iris", address: "9 Oak St" }
+    simulate(only: [], () => {
+      replies = tasks.map_index(2, i => {
+        agents[i].post_call(Server.policies.correct(1001 + i, Edit.of(files[i].holder, holder)))
+      })
+
+      expect replies.count(reply => reply.contains("already insures")) == 1
+      for i, reply in replies {
+        file = agents[0].send(Server.policies.one(1001 + i))
+        expect (file.holder, file.corrections.size)
+          == if reply.status() == 200 { (holder, 1) } else { (files[i].holder, 0) }
+      }
+    })
   })
 }

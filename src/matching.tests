@@ -70,6 +70,7 @@ test "a home that may be changing hands is pointed out, and can be saved but not
     expect tab.texts(css(".form-error"))
       == ["Policy 1001 already insures this customer at this address."]
     expect tab.texts(css("h1")) == ["Holder Two"]
+    expect ann.send(Server.policies.one(1002)).corrections.is_empty()
 
     cancel_as_it_is(ann, 1001)
     tab.click("Save")
@@ -177,6 +178,7 @@ test "policies that already matched can still be renewed, corrected and canceled
   play(() => {
     (_, ann) = old_office()
     for number in [1001, 1002] {
+      expect ann.send(Server.policies.one(number)).corrections.is_empty()
       ann.send(Server.renewals.renew(number, Seen.of(1), day("2027-03-16"), home(2000, :masonry)))
       expect ann.send(Server.policies.one(number)).latest.price.premium == 1000
     }

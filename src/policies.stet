@@ -12,7 +12,7 @@ import ./access
 import ./account
 import ./matching
 import ./policy
-import ./policy { Cancellation, Term }
+import ./policy { Cancellation, Correction, Term }
 import ./roles { Role }
 import ./state { State }
 
@@ -30,7 +30,7 @@ pub data Year {
   saved_at: Moment,
 }
 
-// `earlier` has the years before the latest, oldest first.
+// `earlier` has the years before the latest, oldest first. The corrections are newest first.
 pub data PolicyFile {
   number: Int,
   holder: Holder,
@@ -38,9 +38,11 @@ pub data PolicyFile {
   latest: Year,
   earlier: List<Year>,
   canceled: Canceled?,
+  corrections: List<Corrected>,
 }
 
 pub data Canceled { agent: Text, at: Moment }
+pub data Corrected { was: Holder, now: Holder, agent: Text, at: Moment }
 
 // A policy as an agent saw it when they chose to cancel it. `starts` is its latest year's.
 pub data Standing { number: Int, holder: Holder, starts: Date }
@@ -86,6 +88,17 @@ export query one(_user: User, db: State, now: Now, number: Int) -> PolicyFile {
       }
   }
 
+  // Every correction is there as it was recorded, newest first.
+  claim if succeeds {
+    db.policies.row(number) is some(saved)
+      and result.corrections.size == saved.corrections.size
+      and every i, shown in result.corrections {
+        record = saved.corrections[saved.corrections.size - 1 - i]
+        (shown.was, shown.now, shown.at) == (record.was, record.now, record.at)
+          and shown.agent == account.name_of(db, record.agent_id)
+      }
+  }
+
   saved = access.policy(db, number)
   PolicyFile {
     number,
@@ -97,6 +110,12 @@ export query one(_user: User, db: State, now: Now, number: Int) -> PolicyFile {
       i => shown_year(db, saved.earlier[i], saved.earlier.get(i - 1)?.price),
     ),
     canceled: saved.cancellation.map(it => Canceled {
+      agent: account.name_of(db, it.agent_id),
+      at: it.at,
+    }),
+    corrections: saved.corrections.reversed().map(it => Corrected {
+      was: it.was,
+      now: it.now,
       agent: account.name_of(db, it.agent_id),
       at: it.at,
     }),
@@ -126,11 +145,12 @@ fn shown_year(db: State, term: Term, before: Price?) -> Year {
 }
 
 export mutation correct(edit db: State, edit tx: Tx, number: Int, change: Edit<Holder>) -> Holder {
-  // Only this policy's name and address change.
+  // Only this policy's name and address change, and its record of them, which `State.rules` covers.
   claim db.policies.differs_only_at(old db.policies, number)
   claim if succeeds {
     old db.policies.row(number) is some(was)
-      and db.policies.row(number) == policy.Policy { ..was, holder: result }
+      and db.policies.row(number) is some(now)
+      and now == policy.Policy { ..was, holder: result, corrections: now.corrections }
   }
 
   // An agent's up-to-date correction is refused just if it would newly match two active policies.
@@ -142,13 +162,19 @@ export mutation correct(edit db: State, edit tx: Tx, number: Int, change: Edit<H
         or not was.status(time.date(tx.now)).is_active()
         or not matching.is_insured(old db, typed, time.date(tx.now))))
 
-  (saved, today) = (access.policy_to_change(db, tx, number), time.date(tx.now))
+  var saved = access.policy_to_change(db, tx, number)
   holder = change.over(saved.holder)
+  if holder == saved.holder { return holder }
+
+  today = time.date(tx.now)
   if saved.status(today).is_active() and holder.key() != saved.holder.key() {
     matching.check_not_insured(db, holder, today)
   }
 
-  db.policies.put(number, policy.Policy { ..saved, holder })
+  record = Correction { was: saved.holder, now: holder, agent_id: tx.user_id, at: tx.now }
+  saved.corrections.push(record)
+  saved.holder = holder
+  db.policies.put(number, saved)
   holder
 }
 

@@ -3,7 +3,7 @@ import locale
 import ../../share/cover { Status, renewal_date }
 import ../../share/money { dollars }
 import ../../src/account
-import ../../src/policies { PolicyFile, Year }
+import ../../src/policies { Corrected, PolicyFile, Year }
 import ./layout { Shell }
 import ./ledgers { Waterfall, Worksheet }
 import ./policy_actions { PolicyActions }
@@ -33,6 +33,7 @@ view PolicyScreen(number: Int) at "/policies/{number}" in Shell {
   <Facts file={@file}/>
   <YearOfCover year={@file.latest}/>
   for year in @file.earlier.reversed() { <YearOfCover year={year}/> }
+  if not @file.corrections.is_empty() { <Corrections entries={@file.corrections}/> }
 }
 
 pub view StatusBadge(status: Status) { <span class="badge {tone(status)}">{status.label}</span> }
@@ -74,4 +75,25 @@ view YearOfCover(year: Year) {
       }
     </div>
   </section>
+}
+
+view Corrections(entries: [Corrected]) {
+  <section>
+    <h2>"Corrections"</h2>
+    <ul class="list corrections">
+      for i, entry in entries key entries.size - i {
+        <li>
+          <div>
+            <Replaced label="Name" was={entry.was.name} now={entry.now.name}/>
+            <Replaced label="Address" was={entry.was.address} now={entry.now.address}/>
+            <small>"Corrected by {entry.agent} on {locale.date_time(entry.at)}"</small>
+          </div>
+        </li>
+      }
+    </ul>
+  </section>
+}
+
+view Replaced(label: Str, was: Str, now: Str) {
+  if was != now { <div class="replaced">"{label}: “{was}” → “{now}”"</div> }
 }
