@@ -6,7 +6,7 @@ import ./account { sign_in_by_form }
 import ./main { play }
 import ./people { actuary, agent, invited }
 import ./policies { canceling }
-import ./quotes { insure, open_office }
+import ./quotes { insure, open_office, plain_office }
 
 // Saves a draft with these rates, and returns its id.
 pub fn drafted(ada: TestClient, name: BookName, rates: Rates) -> Text {
@@ -245,6 +245,30 @@ test "the actuary sees who would pay more or less as they type" with scenarios, 
     tab.click("Iris")
     expect tab.texts(css(".waterfall li > span"))
       == ["$1,100.00", "+$50.00", "−$28.00", "$1,122.00"]
+  })
+}
+
+test "a draft that raises prices but drops a policy is said to bring in less"
+    with scenarios, test_tabs {
+  play(() => {
+    (ada, ann) = plain_office()
+    _ = (insure(ann, "Iris", home(2000, :masonry)), insure(ann, "Jon", home(2000, :masonry)))
+    _ = insure(ann, "Kim", home(2000, :log))
+    tab = ada.open_tab("/drafts/{ada.send(Server.drafts.start(1, "Book 2"))}")
+    (base, log, at_renewal, change, difference) = each(
+      ("1050", "", "$2,100.00", "+$100.00 (+5%)", "$900.00 less"),
+      ("1050", "100", "$3,150.00", "+$150.00 (+5%)", "$150.00 more"),
+      ("1000", "100", "$3,000.00", "No change", "the same"),
+    )
+    tab.type("Base price", base)
+    tab.type("Log", log)
+
+    said: Text = "For comparison, renewals under Book 1 would bring in $3,000.00 from 3 policies. This draft would bring in {difference}."
+    expect tab.is_visible(at_renewal) and tab.texts(css(".stats dd span")) == [change]
+    expect tab.texts(css(".preview .anyway")) == [said]
+    tab.click("Save draft")
+    tab.click("Publish…")
+    expect tab.texts(css("dialog .anyway")) == [said]
   })
 }
 
