@@ -1,17 +1,18 @@
 // The proof stops at the page, and at one renewal. This plays drawn offices through the real page
 // and server for up to two years, beside the plain model. A scene starts on 2027-03-01.
-import test_tabs
+import test_tabs { css }
 import time { Date }
 import server/scenarios { TestClient, wait }
 import ../share/cover { day }
 import ../share/drawn { DrawnBook, DrawnHome }
-import ../share/money { Usd }
+import ../share/money { Usd, dollars }
 import ../share/pricing { Home }
 import ./account { signed_in }
 import ./drafts { drafted }
 import ./main { play }
 import ./people { actuary }
 import ./policies { canceling }
+import ./publishing { publish_book }
 import ./quotes { insure, open_office }
 import ./books
 
@@ -41,6 +42,35 @@ test "each policy pays what the draft showed, once it's published and the home i
         renew_when_due(edit customers[i], book)
       }
     }
+  })
+}
+
+test "a draft is compared with the current book by all that each would bring in" (
+  drawn: DrawnPolicies,
+  current: DrawnBook,
+  draft: DrawnBook,
+) with scenarios, test_tabs {
+  set_time_limit(5m)
+  play(() => {
+    (ada, ann) = open_office()
+    customers = insure_all(ann, drawn)
+    publish_book(ada, "Current", current.rates())
+
+    premiums = customers.filter_map(it => it.next_premium(current))
+    gain = Usd.units(customers.filter_map(it => it.next_premium(draft)).sum() - premiums.sum())
+    (income, count) =
+      (dollars(Usd.units(premiums.sum())), premiums.size.with_noun("policy", "policies"))
+    difference: Text = if gain == 0 {
+      "the same"
+    } else {
+      "{dollars(gain.abs())} {if gain > 0 { "more" } else { "less" }}"
+    }
+
+    tab = ada.open_tab("/drafts/{drafted(ada, "Next", draft.rates())}")
+    said: Text = "{income} from {count}. This draft would bring in {difference}."
+    expect tab.has_text(css(".preview .anyway"), said)
+    tab.click("Publish…")
+    expect tab.has_text(css("dialog .anyway"), said)
   })
 }
 
