@@ -57,4 +57,5 @@ The brief leaves these open. Each is followed by what the app does today.
 - A policy's file lists each correction, newest first, with the agent, the time, and the old and new text of whatever changed. A save that changes nothing adds no entry, but a change of case or spacing does. As elsewhere in the file, an agent is shown by the name that their account has now.
 - Canceling is final, and refunds are handled elsewhere. Canceled and lapsed policies stay on file, but are left out of totals and of a draft's effect.
 - A draft is tried on each policy's next renewal, with the home unchanged and at the age that it will be then.
+- A draft's comparison says what renewals would bring in under the current book and from how many policies, and then how much more or less the draft would, or that it's the same. A policy with no price under a book brings in nothing under it, and isn't counted. The dialog for publishing says the same.
 - Deadlines go by the date in UTC.

@@ -33,7 +33,7 @@ A customer can't be given a second active policy at one address, so quoting agai
 - Saving, renewing, correcting or canceling a policy touches no other.
 
 **Drafts**
-- A draft is tried once on each saved policy that hasn't ended, and its counts and totals are those of these policies.
+- A draft is tried once on each saved policy that hasn't ended, and its counts and totals are those of these policies. Comparing its total with the current book's is only tested.
 - If the draft is then published, and a policy is renewed unchanged while it's due, it pays just what the draft gave it. If that was no price, it's refused. The proof has no other change in between, and stops at the page's table, chart and spreadsheet.
 - An actuary can publish exactly when the draft, the current book, the totals and each policy's change are the ones that they sent as reviewed, and that draft becomes the current book. That the page shows what it sends is only tested.
 - Only an actuary can read what's in a saved draft. Anyone else gets the same replies and refusals, and saves the same rows, whatever drafts there are. That covers the calls listed in src/privacy_proof.stet, and a script checks that those are all that an agent can make, apart from those for signing in and out and for passwords. Those are only tested, and nothing checks how long a reply takes.

@@ -74,11 +74,14 @@ pub data Summary {
   lost: Usd = 0,
 }
 
+pub fn Summary.priced(self) -> Int { @rising + @staying + @falling }
+
 pub fn summarize(effects: [Effect]) -> Summary {
   claim result.rising == effects.count(it => it.outcome() is :rises)
   claim result.staying == effects.count(it => it.outcome() is :stays)
   claim result.falling == effects.count(it => it.outcome() is :falls)
   claim result.unpriced == effects.count(it => it.outcome() is :no_price)
+  claim result.priced() == effects.count(it => it.offer is :priced(_))
   claim result.capped == effects.count(it => it.offer is :priced(next) and next.held_back() > 0)
   claim result.before
     == effects.sum(it => if it.offer is :priced(_) { it.policy.price.premium } else { 0 })

@@ -231,7 +231,10 @@ test "the actuary sees who would pay more or less as they type" with scenarios, 
     tab = edited_draft()
     expect tab.texts(css(".stats dd"))
       == ["2", "1 less, 1 the same", "$4,145.00", "−$255.00 (−5.8%)", "$142.50", "On 1 policy"]
-    expect tab.texts(css(".anyway span")) == ["+$95.00 (+2.16%)"]
+    expect tab.has_text(
+      css(".anyway"),
+      "$4,495.00 from 4 policies. This draft would bring in $350.00 less.",
+    )
     expect tab.has_text(css(".alert"), "1 policy, paying $1,750.00 a year, would get no price")
     expect tab.texts(css("tbody tr")) == [
       "Jon Masonry, turning 30 Pays more Capped $950.00 $1,045.00 +$95.00 (+10%)",

@@ -3,11 +3,12 @@ import calls { Seen }
 import router
 import widgets/dialog
 import widgets/toasts
+import ../../share/insured { Insured }
 import ../../src/books { Book }
 import ../../src/drafts { Version }
 import ../../src/publishing { Review }
 import ./differences { Differences }
-import ./impact_totals { UnpricedWarning }
+import ./impact_totals { Comparison, UnpricedWarning }
 import ./ledgers { Change }
 
 pub view DeleteButton(version: Version) {
@@ -31,7 +32,7 @@ pub view DeleteButton(version: Version) {
 }
 
 // Only what has been saved can be published, so this is off while there are edits.
-pub view PublishButton(review: Review, current: Book?, is_edited: Bool) {
+pub view PublishButton(review: Review, current: Book?, insured: [Insured], is_edited: Bool) {
   var is_reviewing = false
 
   // In the dialog, this would miss a change from just before that opened.
@@ -41,11 +42,16 @@ pub view PublishButton(review: Review, current: Book?, is_edited: Bool) {
     "Publish…"
   </button>
   if @is_reviewing {
-    <PublishDialog seen={@decision.seen} current={current} on.close={@is_reviewing = false}/>
+    <PublishDialog
+      seen={@decision.seen}
+      current={current}
+      insured={insured}
+      on.close={@is_reviewing = false}
+    />
   }
 }
 
-view PublishDialog(seen: Seen<Review>, current: Book?, on.close) {
+view PublishDialog(seen: Seen<Review>, current: Book?, insured: [Insured], on.close) {
   live name = seen.value.version.contents.name
   live summary = seen.value.summary
 
@@ -70,6 +76,7 @@ view PublishDialog(seen: Seen<Review>, current: Book?, on.close) {
           "At renewal, {@summary.rising} would pay more, {@summary.falling} less and {@summary.staying} the same. In all: "
           <Change before={@summary.before} after={@summary.after}/>
         </p>
+        <Comparison summary={@summary} current={book} insured={insured}/>
       }
       <UnpricedWarning summary={@summary}/>
       <footer>

@@ -6,8 +6,7 @@ import ../../share/rates { Rates }
 import ../../src/books { Book }
 import ./differences { Differences }
 import ./impact_table { ImpactTable }
-import ./impact_totals { Totals, UnpricedWarning }
-import ./ledgers { Change }
+import ./impact_totals { Comparison, Totals, UnpricedWarning }
 import ./price_grid { PriceGrid }
 import ./spread_chart { SpreadChart }
 
@@ -48,17 +47,11 @@ view Impact(rates: Rates, current: Book, insured: [Insured]) {
   live effects = impact.try_rates(rates, insured)
   live summary = impact.summarize(@effects)
 
-  // Homes age and old caps run out under any book, so this shows how much isn't the draft's doing.
-  live anyway = impact.summarize(impact.try_rates(current.rates, insured))
-
   if @effects.is_empty() {
     <p class="empty">"There are no active policies to try these rates on."</p>
   } else {
     <Totals summary={@summary}/>
-    <p class="muted anyway">
-      "For comparison, renewing everyone on {current.name}: "
-      <Change before={@anyway.before} after={@anyway.after}/>
-    </p>
+    <Comparison summary={@summary} current={current} insured={insured}/>
     <UnpricedWarning summary={@summary}/>
     <SpreadChart effects={@effects}/>
     <ImpactTable rates={rates} effects={@effects}/>

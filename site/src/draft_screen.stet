@@ -54,7 +54,7 @@ view DraftScreen(id: Text) at "/drafts/{id}" in Shell {
     </hgroup>
     <DeleteButton version={@saved.version}/>
     <button form="draft" class.primary={@is_edited}>"Save draft"</button>
-    <PublishButton review={@review} current={@current} is_edited={@is_edited}/>
+    <PublishButton review={@review} current={@current} insured={@insured} is_edited={@is_edited}/>
   </header>
   if @current is some(book) and @saved.copied_from != book.number {
     <p class="alert">

@@ -1,6 +1,9 @@
 // The totals of what a draft would do.
+import ../../share/impact
 import ../../share/impact { Summary }
-import ../../share/money { dollars }
+import ../../share/insured { Insured }
+import ../../share/money { Usd, dollars }
+import ../../src/books { Book }
 import ./ledgers { Change }
 
 pub view Totals(summary: Summary) {
@@ -21,6 +24,24 @@ pub view Totals(summary: Summary) {
       <dd>"On {summary.capped.with_noun("policy", "policies")}"</dd>
     </div>
   </dl>
+}
+
+// Homes age and old caps run out under any book, so this shows how much is the draft's own doing.
+// It compares whole totals, and not rises, since the two books may price different policies.
+pub view Comparison(summary: Summary, current: Book, insured: [Insured]) {
+  live anyway = impact.summarize(impact.try_rates(current.rates, insured))
+
+  <p class="anyway">
+    "For comparison, renewals under {current.name} would bring in {dollars(@anyway.after)} "
+    "from {@anyway.priced().with_noun("policy", "policies")}. This draft would bring in "
+    <strong>{more_or_less(summary.after - @anyway.after)}</strong>
+    "."
+  </p>
+}
+
+fn more_or_less(gain: Usd) -> Text {
+  if gain == 0 { return "the same" }
+  if gain > 0 { "{dollars(gain)} more" } else { "{dollars(-gain)} less" }
 }
 
 pub view UnpricedWarning(summary: Summary) {
