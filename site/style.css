@@ -37,6 +37,8 @@ dialog.review { width: 36rem }
 }
 .pair { display: grid; gap: 1rem; grid-template-columns: repeat(2, minmax(0, 1fr)) }
 
+.insured { display: block; overflow-wrap: anywhere }
+
 /* A correction may have changed only the spaces. */
 .replaced { white-space: pre-wrap; overflow-wrap: anywhere }
 

@@ -9,9 +9,10 @@ import ../share/rates { Construction, Rates, band, row }
 import ./drafts { set_rates }
 import ./main { play }
 import ./people { actuary, agent }
+import ./policies { correct_to }
 import ./policy { Holder }
 import ./publishing { publish_book }
-import ./quotes { Application }
+import ./quotes { Application, plain_office, quoting }
 import ./renewals
 
 const first_names: List<Text> = [
@@ -108,5 +109,20 @@ test "every screen fits a phone" with scenarios, test_tabs {
         expect not tab.overflows_horizontally(css("main"))
       }
     }
+  })
+}
+
+test "the longest name and address fit a phone, in a correction and in a quote's match"
+    with scenarios, test_tabs {
+  set_time_limit(2m)
+  play(() => {
+    (ann, name, address) = (plain_office().1, "W".repeat(100), "W".repeat(200))
+    correct_to(ann, ann.send(quoting("Iris", "1 Elm St")), name, address)
+    tab = ann.open_tab("/policies/1001")
+    tab.resize(390, 800)
+    expect tab.is_visible("Corrections") and not tab.overflows_horizontally(css("main"))
+    tab.visit("/quote")
+    tab.type("Address", address)
+    expect tab.is_visible("Policy 1001") and not tab.overflows_horizontally(css("main"))
   })
 }
