@@ -22,7 +22,7 @@ A customer can't be given a second active policy at one address, so quoting agai
 - Cover is only saved from the current book's tables. A new policy pays the full price, and a renewal the one premium that the limits above leave.
 - A published book and a saved year of cover never change, and canceling is final.
 - A new policy starts at most 60 days ahead, and its year isn't over. Each later year starts a year after the last, and is added only from 60 days before that until 30 days after. So a policy's renewals are at least 275 days apart.
-- No policy is saved or corrected so that it newly matches another's name and address, if both are active. Which spellings match is only tested.
+- No policy is saved or corrected so that it newly matches another's name and address, if both are active. Which spellings match is only tested, and so is the quote screen's warning.
 - Each change of a policy's name or address adds one record, with the old and new text, the agent and the time. Nothing else adds one, and none is altered or removed. A policy's file gets them all, newest first. That the page shows them is only tested.
 - Only an agent can save or change a policy, and only an actuary can change a draft or publish.
 
@@ -43,9 +43,9 @@ The proofs take Stet's store, calendar and sign-in on trust, and say nothing of 
 ## What's only tested
 Everything else is, including accounts and all that the page shows. Two rules are checked at run time, on every change: only an actuary can set someone else's name, and an open invitation's sender, if that's known, is an actuary who isn't disabled.
 
-`stet test` plays several people against the real page and server, with stale screens, races, lost replies and crashes. It also draws books, homes and small offices, and compares their renewals, steps and previews with the plain model in share/drawn.tests. It needs Node 22.15 or later, and Chromium. `stet test --scripts` also runs 5,000 policies through the built server, which needs Python 3.
+`stet test` plays several people against the real page and server, with stale screens, races, lost replies and crashes. It also draws books, homes and small offices, and compares their renewals, steps and previews with the plain model in share/drawn.tests. Invitations and matching policies have models of their own. It needs Node 22.15 or later, and Chromium. `stet test --scripts` also runs 5,000 policies through the built server, which needs Python 3.
 
-The page loads every policy, so that a draft's preview needn't wait for the server. With 5,000, a screen opened in about a third of a second and a keystroke took under 80 ms. A much larger insurer would need paging on the server. Publishing sends a line for each active policy, so beyond about 50,000 it needs a larger `max_body` in src/routes.stet.
+The page loads every policy, so that a draft's preview needn't wait for the server. With 5,000, a screen opened in about a third of a second and a keystroke took under 80 ms. A much larger insurer would need paging on the server. Publishing sends a line for each active policy, so beyond about 50,000 it needs a larger `max_body` in src/routes.stet. A policy's corrections are saved with it, so each change writes them all again. After 2,000 of the longest, one more took 19 ms.
 
 ## Where things are
 - share/ has the arithmetic, which the page and the server both use. Read rates, pricing, renewal, explanation and impact, in that order.
