@@ -2,9 +2,9 @@
 
 ## Open questions for the owner
 
-The brief leaves these open. Each is followed by what the app does today.
+Each is followed by what the app does today.
 
-- **Should upgrading withdraw the invitations that are open then?** It doesn't, and their senders aren't known. So one from an actuary who was disabled or demoted before the upgrade works for the rest of its week, unless another actuary is. Look under People after upgrading, and withdraw any that you don't expect.
+- **Should upgrading withdraw the invitations that are open then?** It doesn't, and their senders aren't known. So one from an actuary who was disabled or demoted before the upgrade works for the rest of its week, unless any actuary is disabled or demoted meanwhile. Look under People after upgrading, and withdraw any that you don't expect.
 
 ## Rules that must always hold
 

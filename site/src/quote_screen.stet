@@ -47,7 +47,8 @@ view QuoteForm(book: Book, may_save: Bool) {
     await look_up() catch _ { @matches = [] }  // Saving looks again, and reports any failure.
   }
 
-  // A quick press can beat the lookup, and another agent may have saved a policy since.
+  // A quick press can beat the lookup, and another agent may have saved a policy since. This takes
+  // the form only so that a mistake in a field is reported first.
   fn check_matches_were_shown(_valid: Application) {
     shown = Set.of(@matches.map(policy => policy.number))
     await look_up()
