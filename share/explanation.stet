@@ -11,6 +11,7 @@ import ./renewal { Price }
 
 // These are in the order that they're applied.
 pub table Cause     | label: Str {
+  onto_book         | "Moving onto the rate book"
   earlier_cap       | "Last year's cap ends"
   base_price        | "New base price"
   age_rate          | "New age multiplier"
@@ -80,8 +81,10 @@ spec fn share(rates: Rates, last: Price, next: Price, cause: Cause) -> Int {
     rates.multiplier_for(was.home.construction) else was.construction_multiplier
   rerated = Rating { ..rebanded, construction_multiplier }
   older = Rating { ..rerated, band: rates.band_for(was.age + 1) else rerated.band }
+  on_book = if last.is_imported { was.full_price() } else { last.premium }
   (from, to) = match cause {
-    :earlier_cap => (last.premium, was.full_price())
+    :onto_book => (last.premium, on_book)
+    :earlier_cap => (on_book, was.full_price())
     :base_price => (was.full_price(), rebased.full_price())
     :age_rate => (rebased.full_price(), rebanded.full_price())
     :construction_rate => (rebanded.full_price(), rerated.full_price())
@@ -99,10 +102,12 @@ pub proof fn no_false_blame(rates: Rates, last: Price, next: Price, year: time.Y
 
   require year == was.home.year_built + was.age + 1
   require pricing.try_rate(rates, now.home, year) == now
+  require not next.is_imported
   require explain(rates, last, next).has(step)
 
   claim match step.cause {
-    :earlier_cap => step.amount > 0 and step.amount == last.held_back()
+    :onto_book => last.is_imported and last.premium + step.amount == was.full_price()
+    :earlier_cap => not last.is_imported and step.amount > 0 and step.amount == last.held_back()
     :base_price => goes_with(step, (now.base - was.base).units)
     :age_rate => any row in rates.ages {
       row.covers(was.age) and goes_with(step, (row.multiplier - was.band.multiplier).units)
@@ -155,6 +160,7 @@ pub proof fn every_other_step_is_capped(rates: Rates, last: Price, home: Home, y
 type Change {
   was: Rating,
   now: Rating,
+  held_back_before: Usd,
   same_age: Multiplier,
   same_construction: Multiplier,
   year_older: Multiplier,
@@ -170,6 +176,7 @@ fn Change.new(rates: Rates, last: Price, next: Price) -> Change {
   Change {
     was,
     now: next.rating,
+    held_back_before: last.held_back(),
     same_age,
     same_construction: rates.multiplier_for(was.home.construction) else was.construction_multiplier,
     year_older: rates.band_for(was.age + 1)?.multiplier else same_age,
@@ -181,6 +188,7 @@ fn Change.new(rates: Rates, last: Price, next: Price) -> Change {
 // The price once this cause and all those before it have been applied.
 fn Change.price_after(self, cause: Cause) -> Usd {
   match cause {
+    :onto_book => @was.full_price() - @held_back_before
     :earlier_cap => @was.full_price()
     :base_price => price_of(@now.base, @was.band.multiplier, @was.construction_multiplier)
     :age_rate => price_of(@now.base, @same_age, @was.construction_multiplier)
@@ -193,6 +201,7 @@ fn Change.price_after(self, cause: Cause) -> Usd {
 
 fn Change.detail(self, cause: Cause) -> Text {
   match cause {
+    :onto_book => "The imported year's full price was {dollars(@was.full_price())}"
     :earlier_cap => "The full price was {dollars(@was.full_price())}"
     :base_price => "{dollars(@was.base)} → {dollars(@now.base)}"
     :age_rate => "At age {@was.age}: {move(@was.band.multiplier, @same_age)}"

@@ -1,7 +1,7 @@
 import ./drawn { DrawnHome, DrawnYears, times }
-import ./pricing { home }
+import ./pricing { Premium, home }
 import ./rates { BasePrice, band, row, spring_rates }
-import ./renewal { first_price, renew }
+import ./renewal { drawn_price, first_price, imported_price, renew }
 
 fn lines(rates: Rates, last: Price, next: Price) -> List<Text> {
   explain(rates, last, next).map(step => "{step.cause.name} {step.amount} ({step.detail})")
@@ -32,6 +32,24 @@ test "each cause gets its own share of a change" {
     "home_changed 780.00 (Wood frame, built 1998 → Log, built 1998)",
     "cap -447.00 (A rise is limited to 5%, plus what the change to the home adds)",
   ]
+}
+
+test "an imported premium moves onto the book, up or down, and no earlier cap is blamed" {
+  cottage = home(2010, :wood_frame)
+  rates = Rates { ..spring_rates(), base: 1100 }
+  steps = [1000, 1100, 1500].map(paid => {
+    last = imported_price(cottage, Premium(paid))
+    lines(rates, last, renew(rates, last, cottage, 2028))
+  })
+
+  rebased = "base_price 110.00 ($1,000.00 → $1,100.00)"
+  expect steps[0] == [
+    "onto_book 100.00 (The imported year's full price was $1,100.00)",
+    rebased,
+    "cap -110.00 (A rise is limited to 10%)",
+  ]
+  expect steps[1] == [rebased]
+  expect steps[2] == ["onto_book -400.00 (The imported year's full price was $1,100.00)", rebased]
 }
 
 test "if the new book has no band for last year's age, the difference is put down to aging" {
@@ -74,6 +92,7 @@ test "over any run of books, each step has the sign of the figure that it blames
     (was, next) = (last.rating, renew(rates, last, last.rating.home, 2028 + i))
     for step in explain(rates, last, next) {
       moved = match step.cause {
+        :onto_book => 0
         :earlier_cap => 1
         :base_price => (it.base - was.base).units
         :age_rate => ((if was.age < 30 { it.young } else { it.aged }) - was.band.multiplier).units
@@ -92,9 +111,10 @@ test "over any run of books, each step has the sign of the figure that it blames
 
 test "as homes change, bands move and rows go, each step leads to the plain model's price" (
   first: DrawnHome,
+  imported_at: Premium?,
   years: DrawnYears,
 ) {
-  var last = first_price(first.home())
+  var last = drawn_price(first, imported_at)
   for i, it in years {
     (book, was, year) = (it.book, last.rating, 2028 + i)
     now = it.changed_to?.home() else was.home
@@ -103,8 +123,10 @@ test "as homes change, bands move and rows go, each step leads to the plain mode
     same_age = book.for_age(was.age) else was.band.multiplier
     year_older = book.for_age(was.age + 1) else same_age
     built = book.for_construction(was.home.construction) else was.construction_multiplier
+    full_before = times(times(was.base.units, was.band.multiplier), was.construction_multiplier)
     prices = [
-      times(times(was.base.units, was.band.multiplier), was.construction_multiplier),
+      if i == 0 and imported_at is not none { full_before } else { last.premium.units },
+      full_before,
       times(times(book.base.units, was.band.multiplier), was.construction_multiplier),
       times(times(book.base.units, same_age), was.construction_multiplier),
       times(times(book.base.units, same_age), built),

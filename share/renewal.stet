@@ -7,16 +7,19 @@ import ./pricing
 import ./pricing { Home, NoPrice, Premium, Rating }
 import ./rates { Cap, Rates }
 
-// What a customer pays for one year, which the cap may have held below the full price.
-pub data Price { rating: Rating, premium: Premium } where premium <= rating.full_price()
+// What a customer pays for one year, which the cap may have held below the full price. An imported
+// premium wasn't worked out from its rating, so it may be on either side of that.
+pub data Price { rating: Rating, premium: Premium, is_imported: Bool = false }
+  where is_imported or premium <= rating.full_price()
 
 // A new policy has no earlier premium, so the cap doesn't apply.
 pub fn Price.full(rating: Rating) -> Price { Price { rating, premium: rating.full_price() } }
 
 pub fn Price.held_back(self) -> Usd {
-  claim result >= 0 and @premium + result == @rating.full_price()
+  claim result >= 0
+  claim if @is_imported { result == 0 } else { @premium + result == @rating.full_price() }
 
-  @rating.full_price() - @premium
+  if @is_imported { 0 } else { @rating.full_price() - @premium }
 }
 
 // `home` is the home as it is now, and `year` is when the new cover starts.
@@ -25,6 +28,9 @@ pub fn renew(rates: Rates, last: Price, home: Home, year: time.Year) -> Price {
 
   claim succeeds == (pricing.try_rate(rates, home, year) is not none)
   claim if succeeds { pricing.try_rate(rates, home, year) == result.rating }
+  claim if succeeds {
+    result.premium <= result.rating.full_price() and not result.is_imported
+  }
 
   // An unchanged home's renewal never rises beyond the cap.
   claim if succeeds and is_unchanged {

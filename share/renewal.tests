@@ -5,6 +5,16 @@ import ./rates { row, spring_rates }
 // A policy that was new in 2027.
 pub fn first_price(home: Home) -> Price { Price.full(pricing.rate(spring_rates(), home, 2027)) }
 
+// The same, but imported at what it really paid.
+pub fn imported_price(home: Home, premium: Premium) -> Price {
+  Price { ..first_price(home), premium, is_imported: true }
+}
+
+// A first year for a drawn test, which was imported if `paid` says what for.
+pub fn drawn_price(home: DrawnHome, paid: Premium?) -> Price {
+  imported_price(home.home(), paid else return first_price(home.home()))
+}
+
 fn second_premium(rates: Rates, was: Home, now: Home? = none) -> Usd {
   renew(rates, first_price(was), now else was, 2028).premium
 }
@@ -27,6 +37,20 @@ test "a home that ages into a dearer band is capped, and catches up over the yea
   }
 
   expect premiums == [1045, 1149.50, 1187.50, 1187.50]
+}
+
+test "an imported home is capped from what it really paid, and never pays over the full price" {
+  cottage = home(2010, :wood_frame)  // Its full price is $1,100.
+  (paid, premium, held_back) = each<(Premium, Usd, Usd)>(
+    (1, 1.10, 1098.90),
+    (900, 990, 110),
+    (1000, 1100, 0),
+    (1_000_000, 1100, 0),
+  )
+
+  last = imported_price(cottage, paid)
+  next = renew(spring_rates(), last, cottage, 2028)
+  expect last.held_back() == 0 and next.premium == premium and next.held_back() == held_back
 }
 
 test "the cap is rounded down" { expect largest_rise(999.99, 10) == 99.99 }
@@ -55,9 +79,10 @@ test "a change from a construction that has been dropped is measured from its la
 
 test "over any run of books and changes to a home, renewals agree with the plain model" (
   first: DrawnHome,
+  imported_at: Premium?,
   years: DrawnYears,
 ) {
-  var last = first_price(first.home())
+  var last = drawn_price(first, imported_at)
   for i, it in years {
     (was, year) = (last.rating, 2028 + i)
     now = it.changed_to?.home() else was.home
