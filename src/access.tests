@@ -87,7 +87,9 @@ fn set_up_users(name: Str) -> Customer {
   Customer {
     people: [user],
     staff: [copy ada],
-    staff_only: ["/_calls/people/*", "/_calls/drafts/*", "/_calls/publishing/*"],
+    staff_only: [
+      "/_calls/people/*", "/_calls/drafts/*", "/_calls/imports/*", "/_calls/publishing/*",
+    ],
     refused: [(signed_out, "/_calls/account/me")],
     leavers: [(leaver, ada.new_call(Server.people.set_disabled(leaver_id, true)))],
   }

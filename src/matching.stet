@@ -18,12 +18,30 @@ pub spec fn is_insured(db: State, holder: Holder, today: Date) -> Bool {
 pub fn check_not_insured(db: State, holder: Holder, today: Date) {
   claim fails == is_insured(db, holder, today)
 
-  for row in db.policies.all_with_key(it => it.holder, holder.key()) {
-    if row.value().status(today).is_active() {
-      fail calls.invalid("Policy {row.key()} already insures this customer at this address.")
-        .with_code("already-insured")
-    }
+  if own_policy(db, holder, today) is some(number) {
+    fail calls.invalid("Policy {number} already insures this customer at this address.")
+      .with_code("already-insured")
   }
+}
+
+// The number of this customer's active policy at this address.
+pub fn own_policy(db: State, holder: Holder, today: Date) -> Int? {
+  claim (result is not none) == is_insured(db, holder, today)
+
+  for row in db.policies.all_with_key(it => it.holder, holder.key()) {
+    if row.value().status(today).is_active() { return row.key() }
+  }
+
+  none
+}
+
+// The number of the newest active policy at an address, whoever's it is.
+pub fn newest_at(db: State, address_key: Text, today: Date) -> Int? {
+  for row in db.policies.all_with_key(it => it.address, address_key).reversed() {
+    if row.value().status(today).is_active() { return row.key() }
+  }
+
+  none
 }
 
 pub data AddressMatch { key number: Int, holder: Holder, is_same_name: Bool }

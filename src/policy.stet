@@ -3,6 +3,8 @@ import time { Date }
 import unicode
 import server/store
 import ../share/cover
+import ../share/money { Usd }
+import ../share/pricing { Home }
 import ../share/renewal { Price }
 
 pub type HolderName = Text
@@ -26,7 +28,8 @@ pub fn match_key(text: Str) -> Text {
 // Two holders with the same key are one customer at one address.
 pub fn Holder.key(self) -> (Text, Text) { (match_key(@name), match_key(@address)) }
 
-// One year of cover. `book` is the number of the rate book that priced it.
+// One year of cover. `book` is the number of the rate book that priced it. An imported year has the
+// book that was current then, and its `agent_id` is the actuary's.
 pub data Term { starts: Date, book: Int, price: Price, agent_id: Text, saved_at: Moment }
 
 pub data Cancellation { agent_id: Text, at: Moment }
@@ -49,13 +52,29 @@ pub fn Policy.status(self, today: Date) -> cover.Status {
   cover.status(@latest.starts, is_renewal: not @earlier.is_empty(), today)
 }
 
+// Two rows of a sheet with the same origin are the same row. `holder` is a holder's key.
+pub data Origin { holder: (Text, Text), home: Home, starts: Date, premium: Usd }
+
+// The row that a policy was imported from, whatever has happened to it since.
+pub fn Policy.origin(self) -> Origin? {
+  first = @earlier.first() else @latest
+  if not first.price.is_imported { return none }
+  Origin {
+    holder: (@corrections.first()?.was else @holder).key(),
+    home: first.price.rating.home,
+    starts: first.starts,
+    premium: first.price.premium,
+  }
+}
+
 // These aren't unique, since ended policies stay on file, and so do any that matched before that
 // was refused.
-pub data PolicyIndexes { holder: store.Index<(Text, Text)>, address: store.Index<Text> }
+pub data PolicyIndexes { holder: store.Index<(Text, Text)>, address: store.Index<Text>, imported_as: store.Index<(Text, Text)> }
 
 pub PolicyIndexes is store.Indexes<Int, Policy> {
   fn add_keys(edit self, _number: Int, policy: Policy) {
     @holder.add(policy.holder.key())
     @address.add(match_key(policy.holder.address))
+    if policy.origin() is some(origin) { @imported_as.add(origin.holder) }
   }
 }

@@ -1,10 +1,12 @@
 // The server's routes.
 import server/backend
 import server/http
+import ../share/sheet_format
 import ./account
 import ./account_mail
 import ./books
 import ./drafts
+import ./imports
 import ./matching
 import ./people
 import ./policies
@@ -21,11 +23,15 @@ pub fn config() -> http.Config {
   }
 }
 
+// JSON may take six bytes for each of a sheet's, and a preview adds each row's verdict.
+const max_import_body = 7 * sheet_format.max_bytes
+
 // A file's add_routes serves its queries and mutations.
 pub fn add(edit router: backend.Router) {
   account.add_routes(edit router)
   books.add_routes(edit router)
   drafts.add_routes(edit router)
+  router.with(http.Options { max_body: max_import_body }, group => imports.add_routes(edit group))
   matching.add_routes(edit router)
   people.add_routes(edit router)
   policies.add_routes(edit router)

@@ -7,12 +7,16 @@ import ../share/money { Usd }
 import ../share/pricing { Home, YearBuilt }
 import ../share/rates { Construction }
 import ../share/sheet_format { Column, max_bytes, max_policies, too_large }
-import ./policy { Address, Holder, HolderName, match_key }
+import ./policy { Address, Holder, HolderName, Origin, match_key }
 
 pub type Paid = Usd where 1 <= it <= 1_000_000
 
 // A policy as a row gives it.
 pub data Entry { holder: Holder, home: Home, starts: Date, premium: Paid }
+
+pub fn Entry.origin(self) -> Origin {
+  Origin { holder: @holder.key(), home: @home, starts: @starts, premium: @premium }
+}
 
 // `number` counts the header as 1.
 pub data Row { number: Int, cells: Cells }

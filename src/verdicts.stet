@@ -1,0 +1,116 @@
+// Decides what an import would do with each row of a sheet.
+import calls
+import time { Date }
+import ../share/cover
+import ../share/money { Usd }
+import ../share/pricing
+import ../share/pricing { NoPrice }
+import ../share/rates { Rates }
+import ../share/sheet_format { max_policies }
+import ./matching
+import ./policy { Origin }
+import ./sheet { Entry, Row }
+import ./state { State }
+
+// All that a decision to import rests on. `book` is the current one's number.
+pub data Preview { book: Int, lines: Lines }
+
+// These are in the sheet's order.
+pub type Lines = List<Line> where it.size <= max_policies
+
+pub data Line { row: Row, verdict: Verdict }
+
+pub type Verdict = already_imported(policy: Int) | refused(Refusal) | ready(List<Warning>)
+
+pub type Refusal =
+  | invalid(reason: Text)
+  | too_far_ahead
+  | lapsed
+  | no_price(NoPrice)
+  | insured(policy: Int)
+  | repeated(row: Int)
+
+pub type Warning =
+  | same_address(policy: Int)
+  | under_half(full_price: Usd)
+  | over_double(full_price: Usd)
+
+pub fn preview(db: State, rows: [Row], today: Date) -> Preview {
+  require rows.size <= max_policies
+
+  book = db.current_book() else fail calls.invalid("No rate book has been published yet.")
+  keys = rows.map(row => row.key())
+  twins = find_twins(keys)
+
+  // Each address is looked up once, since thousands of rows may share one, such as "Unknown".
+  addresses = Set.of(keys.map(key => key.1)).keys()
+  neighbors = Map.of(addresses, address => (address, matching.newest_at(db, address, today)))
+
+  lines = List.filled_by(rows.size, i => {
+    others = Others { twin: twins[i].map(at => rows[at].number), neighbor: neighbors[keys[i].1] }
+    Line { row: rows[i], verdict: judge(db, book.contents.rates, today, rows[i], others) }
+  })
+
+  Preview { book: db.books.size(), lines }
+}
+
+// The number of another row with the same name and address, and of a policy at that address.
+data Others { twin: Int?, neighbor: Int? }
+
+fn judge(db: State, rates: Rates, today: Date, row: Row, others: Others) -> Verdict {
+  entry = match row.cells {
+    :valid(valid) => valid
+    :invalid(_, _, reason) => return :refused(:invalid(reason))
+  }
+
+  if imported_from(db, entry.origin()) is some(number) { return :already_imported(number) }
+  if time.days_between(today, entry.starts) > cover.days_of_notice {
+    return :refused(:too_far_ahead)
+  }
+
+  if cover.status(entry.starts, is_renewal: false, today) is :lapsed { return :refused(:lapsed) }
+  rating = pricing.rate(rates, entry.home, entry.starts.year) catch no_price {
+    return :refused(:no_price(no_price))
+  }
+
+  if matching.own_policy(db, entry.holder, today) is some(number) {
+    return :refused(:insured(number))
+  }
+
+  if others.twin is some(number) { return :refused(:repeated(number)) }
+  :ready(warnings(entry.premium, rating.full_price(), others.neighbor))
+}
+
+// The cap would preserve a slip in a premium, so one that's far from the full price is pointed out.
+fn warnings(premium: Usd, full_price: Usd, neighbor: Int?) -> List<Warning> {
+  var found = List<Warning>()
+  if neighbor is some(number) { found.push(:same_address(number)) }
+  if premium * 2 < full_price { found.push(:under_half(full_price)) }
+  if premium > full_price * 2 { found.push(:over_double(full_price)) }
+  found
+}
+
+// The number of the policy that an earlier import made of this row.
+fn imported_from(db: State, origin: Origin) -> Int? {
+  for row in db.policies.all_with_key(it => it.imported_as, origin.holder) {
+    if row.value().origin() == origin { return row.key() }
+  }
+
+  none
+}
+
+// For each key, the position of another that's equal to it.
+fn find_twins(keys: [(Text, Text)]) -> List<Int?> {
+  var twins = List<Int?>(), first_at = Map<(Text, Text), Int>()
+  for at, key in keys {
+    first = first_at.get_or_insert(key, at)
+    if first == at {
+      twins.push(none)
+    } else {
+      twins.push(first)
+      if twins[first] is none { twins[first] = at }
+    }
+  }
+
+  twins
+}

@@ -1,0 +1,130 @@
+// A scene starts on 2027-03-01.
+import server/scenarios { TestClient }
+import ../share/rates { band, row }
+import ./imports
+import ./main { play }
+import ./people { actuary, agent }
+import ./policies { cancel_as_it_is }
+import ./publishing { publish_book }
+import ./quotes { quoting }
+import ./sheet { line, sheet_a, sheet_of }
+
+// The ticket's Book 1, in which a masonry home from 2010 costs $1,200.
+pub fn book_one() -> Rates {
+  Rates {
+    base: 1200,
+    ages: [band(0, 24, 100), band(25, 100, 110)],
+    constructions: [row(:masonry, 100), row(:wood_frame, 120)],
+    cap: 8,
+  }
+}
+
+// Returns Ada, who has published that book, and Ann, who is an agent.
+pub fn import_office() -> (TestClient, TestClient) {
+  ada = actuary()
+  publish_book(ada, "Book 1", book_one())
+  (ada, agent("ann"))
+}
+
+pub fn verdicts_on(ada: TestClient, text: Str) -> List<Verdict> {
+  ada.send(Server.imports.preview(text)).lines.map(it => it.verdict)
+}
+
+// The ticket's fourth case.
+pub fn sheet_with_mistakes() -> Text {
+  sheet_of([
+    line("Two", starts: "2026-01-30"),
+    line("Three", starts: "2026-01-29"),
+    line("Four", starts: "2027-04-30"),
+    line("Five", starts: "2027-05-01"),
+    ",,,,,",
+    line("Seven", construction: "Log"),
+    line("Eight", built: 1925),
+    line("Nine", construction: "Straw"),
+    line("Ten", starts: "2/30/2026"),
+    line("", "11 Elm St"),
+    line("Twelve", premium: "0"),
+    line("Thirteen", premium: "1000.005"),
+    line("Fourteen", premium: `"1,00"`),
+  ])
+}
+
+test "a preview needs a book, and saves nothing" with scenarios {
+  play(() => {
+    expect verdicts_on(actuary(), sheet_a) fails e
+      and e.message == "No rate book has been published yet."
+
+    (ada, ann) = import_office()
+    expect verdicts_on(ada, sheet_a) == [:ready([]), :ready([]), :ready([])]
+    expect ann.send(Server.policies.list()).is_empty()
+  })
+}
+
+test "a row is refused if it's invalid, out of time or has no price" with scenarios {
+  play(() => {
+    (ada, _) = import_office()
+    lines = ada.send(Server.imports.preview(sheet_with_mistakes())).lines
+    expect lines[..6].map(it => (it.row.number, it.verdict)) == [
+      (2, :ready([])),
+      (3, :refused(:lapsed)),
+      (4, :ready([])),
+      (5, :refused(:too_far_ahead)),
+      (7, :refused(:no_price(:construction(:log)))),
+      (8, :refused(:no_price(:age(101)))),
+    ]
+    expect lines.size == 12 and lines[6..].all(it => it.verdict is :refused(:invalid(_)))
+
+    odd_years = sheet_of([
+      line("Iris", starts: "0000-01-01"),
+      line("Jon", starts: "12/31/9999"),
+      line("Kim", built: 2027),
+    ])
+    expect verdicts_on(ada, odd_years)
+      == [:refused(:lapsed), :refused(:too_far_ahead), :refused(:no_price(:not_built_yet))]
+  })
+}
+
+test "a row that matches an active policy is refused, and one at its address is warned of"
+    with scenarios {
+  play(() => {
+    (ada, ann) = import_office()
+    _ = ann.send(quoting("Holder One", "12 Elm St"))
+    text = sheet_of([line("HOLDER ONE", "12 elm st."), line("Holder Two", "12 Elm St")])
+    expect verdicts_on(ada, text) == [:refused(:insured(1001)), :ready([:same_address(1001)])]
+
+    _ = ann.send(quoting("Holder Three", "12 Elm St"))
+    cancel_as_it_is(ann, 1001)
+    expect verdicts_on(ada, text) == [:ready([:same_address(1002)]), :ready([:same_address(1002)])]
+    cancel_as_it_is(ann, 1002)
+    expect verdicts_on(ada, text) == [:ready([]), :ready([])]
+  })
+}
+
+test "rows that match each other are all refused, even if one is invalid" with scenarios {
+  play(() => {
+    text = sheet_of([
+      line("Holder Three", "4 Ash St"),
+      line("Holder Four", "4 Ash St"),
+      line("holder three", "4 Ash St.", premium: "1100"),
+      line("Holder Three", "4 Ash St"),
+      line("Iris"),
+      line("Iris", construction: "Straw"),
+    ])
+    expect verdicts_on(import_office().0, text)[..5] == [
+      :refused(:repeated(4)),
+      :ready([]),
+      :refused(:repeated(2)),
+      :refused(:repeated(2)),
+      :refused(:repeated(7)),
+    ]
+  })
+}
+
+test "a premium under half or over double that year's full price is warned of" with scenarios {
+  play(() => {
+    lines =
+      ["599.99", "600", "2400", "2400.01"].map(premium => line("At {premium}", premium: premium))
+    expect verdicts_on(import_office().0, sheet_of(lines))
+      == [:ready([:under_half(1200)]), :ready([]), :ready([]), :ready([:over_double(1200)])]
+  })
+}
