@@ -56,6 +56,11 @@ pub fn check_agent(role: Int) {
   }
 }
 
+// An import sets prices, which an agent can't.
+pub fn check_importer(role: Int) {
+  if role < Role.actuary.rank { fail calls.forbidden("Only an actuary can import policies.") }
+}
+
 pub fn policy(db: State, number: Int) -> Policy {
   db.policies.get(number) else fail calls.not_found("There's no policy with that number.")
 }

@@ -2,21 +2,26 @@
 import time { Date }
 import server/saved_state { Tx }
 import ../share/pricing
-import ./policy { Correction, Policy, Term }
+import ./policy { Correction, Origin, Policy, Term }
 import ./roles { Role }
 import ./state { State }
 
 pub fn keep(before: State, after: State, edit tx: Tx) {
   policies = after.policies
 
-  by_an_agent = policies.all_changes(before.policies, (_, _, _) => tx.role == Role.agent.rank)
-  kept_agents = tx.keeps_rule("only an agent can save or change a policy", by_an_agent)
-  proved require kept_agents
+  by_the_right_role = policies.all_changes(before.policies, (_, was, now) => {
+    is_import = was is none and now?.latest.price.is_imported == true
+    if is_import { tx.role >= Role.actuary.rank } else { tx.role == Role.agent.rank }
+  })
+
+  kept_roles = tx.keeps_rule("only an actuary can import a policy, and only an agent can quote or change one", by_the_right_role)
+  proved require kept_roles
 
   keep_prices(before, after, edit tx)
   keep_renewal_prices(before, after, edit tx)
   keep_history(before, after, edit tx)
   keep_holders(before, after, edit tx)
+  keep_imports(before, after, edit tx)
 }
 
 fn keep_prices(before: State, after: State, edit tx: Tx) {
@@ -31,10 +36,11 @@ fn keep_prices(before: State, after: State, edit tx: Tx) {
   proved require kept_current
 
   is_full_price = policies.all_changes(before.policies, (_, was, now) => {
-    was is not none or now?.latest.price.held_back() == 0
+    price = (now else return true).latest.price
+    was is not none or price.is_imported or price.premium == price.rating.full_price()
   })
 
-  kept_full_price = tx.keeps_rule("a new policy pays the full price", is_full_price)
+  kept_full_price = tx.keeps_rule("a quoted policy pays the full price", is_full_price)
   proved require kept_full_price
 }
 
@@ -73,7 +79,7 @@ fn keep_history(before: State, after: State, edit tx: Tx) {
   })
 
   kept_start =
-    tx.keeps_rule("a new policy has one year, which starts soon and isn't over", starts_afresh)
+    tx.keeps_rule("a new policy has one year, which is neither too early nor too late", starts_afresh)
   proved require kept_start
 
   is_in_order = policies.all_changes(before.policies, (_, was, now) => {
@@ -112,6 +118,35 @@ fn keep_holders(before: State, after: State, edit tx: Tx) {
 
   kept_file = tx.keeps_rule("each correction is recorded, and no record changes", is_on_file)
   proved require kept_file
+}
+
+fn keep_imports(before: State, after: State, edit tx: Tx) {
+  policies = after.policies
+
+  is_first = policies.all_changes(before.policies, (_, was, now) => {
+    was is none or now?.latest == was?.latest or now?.latest.price.is_imported == false
+  })
+
+  kept_first = tx.keeps_rule("only a policy's first year can be imported", is_first)
+  proved require kept_first
+
+  is_imported_once = policies.all_changes(before.policies, (number, was, now) => {
+    origin = now?.origin()
+    if was is some(saved) { return origin == saved.origin() }
+    is_only_import(after, number, origin else return true)
+  })
+
+  kept_once = tx.keeps_rule("no row is ever imported twice", is_imported_once)
+  proved require kept_once
+}
+
+fn is_only_import(db: State, number: Int, origin: Origin) -> Bool {
+  claim result == every other_number: Int {
+    other_number == number or db.policies.row(other_number)?.origin() != origin
+  }
+
+  matches = db.policies.all_with_key(it => it.imported_as, origin.holder).to_list()
+  matches.all(((other_number, other)) => other_number == number or other.origin() != origin)
 }
 
 fn records_any_correction(before: Policy?, now: Policy, tx: Tx) -> Bool {
@@ -177,10 +212,13 @@ fn follows(was: Policy, now: Policy, today: Date) -> Bool {
     and -30 <= time.days_between(today, now.latest.starts) <= 60
 }
 
+// A quoted year can't be over, but an imported one may be overdue.
 fn is_first_year(policy: Policy, today: Date) -> Bool {
-  policy.earlier.is_empty()
-    and time.days_between(today, policy.latest.starts) <= 60
-    and parts_of(today) < anniversary(policy.latest.starts)
+  starts = policy.latest.starts
+  if not policy.earlier.is_empty() or time.days_between(today, starts) > 60 { return false }
+  if not policy.latest.price.is_imported { return parts_of(today) < anniversary(starts) }
+  (year, month, day) = anniversary(starts)
+  Date.of(year, month, day) is some(ends) and time.days_between(ends, today) <= 30
 }
 
 // These rules work out their own dates, so that a slip in share/cover.stet can't change them too.

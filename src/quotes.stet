@@ -62,7 +62,7 @@ export mutation save(
   rating = pricing.rate(rates, home, starts.year) catch no_price { fail refusal(no_price) }
   matching.check_not_insured(db, holder, time.date(tx.now))
 
-  number = first_number + db.policies.size()
+  number = db.next_policy_number()
   latest = Term {
     starts,
     book: book.value,
@@ -74,8 +74,6 @@ export mutation save(
   db.policies.insert(number, Policy { holder, latest })
   number
 }
-
-const first_number = 1001
 
 pub fn current_rates(db: State, quoted_from: Seen<Int>) -> Rates {
   book = db.current_book() else fail calls.invalid("No rate book has been published yet.")

@@ -45,6 +45,8 @@ pub State is store.Tables
 
 pub fn State.current_book(self) -> Book? { @books.get(@books.size()) }
 
+pub fn State.next_policy_number(self) -> Int { 1001 + @policies.size() }
+
 pub const database = saved_state.Database<State>.new()
 
 // Users sign in with an email address that they've shown is theirs. Their session is in a cookie.

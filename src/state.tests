@@ -87,14 +87,14 @@ test "the newest rate book is the current one" {
   expect not is_allowed(:actuary, db => db.books.put(each(0, 3), book("Autumn")))
 }
 
-test "a new policy pays the full price" {
+test "a quoted policy pays the full price" {
   expect not is_allowed(
     :agent,
     db => db.policies.put(2, policy_with(cabin_term("2027-03-01", 1399.99))),
   )
 }
 
-test "only an agent can save or change a policy" {
+test "only an agent can save a quoted policy" {
   role = each(Role.agent, Role.actuary)
   expect is_allowed(role, db => db.policies.put(2, policy_with(cabin_term("2027-03-01"))))
     == (role is :agent)
@@ -185,7 +185,7 @@ test "a year can be added from 60 days before its renewal date until 30 days aft
   expect (broken is none) == is_due
 }
 
-test "a new policy has one year, which starts soon and isn't over" {
+test "a quoted policy has one year, which starts soon and isn't over" {
   in_time = policy_with(cabin_term(each("2026-03-02", "2027-04-30")))
   expect is_allowed(:agent, db => db.policies.put(2, in_time))
 
@@ -254,4 +254,53 @@ test "each correction is recorded, and no record changes" {
     force_name(edit db, 1, "IRIS")
     tamper(edit db, how)
   })
+}
+
+fn imported(name: HolderName, starts: Str = "2026-04-01", premium: Premium = 2000) -> Policy {
+  term = cabin_term(starts)
+  policy_with(Term { ..term, price: Price { ..term.price, premium, is_imported: true } }, name)
+}
+
+// Number 2 is Jon's, and was imported at $2,000.
+fn office_with_import() -> State {
+  var db = office()
+  db.policies.insert(2, imported("Jon"))
+  db
+}
+
+test "only an actuary can import a policy, and only an agent can then change it" {
+  role = each(Role.agent, Role.actuary)
+  expect is_allowed(role, db => db.policies.put(2, imported("Jon"))) == (role is :actuary)
+
+  corrected = broken_rule(office_with_import(), role, db => force_name(edit db, 2, "Jo"))
+  renewed =
+    broken_rule(office_with_import(), role, db => force_renewal(edit db, 2, "2027-04-01", 1400))
+  expect (corrected is none) == (role is :agent) and (renewed is none) == (role is :agent)
+}
+
+test "an imported policy starts soon, hasn't lapsed and isn't a double" {
+  in_time = imported("Jon", each("2026-01-30", "2027-04-30"))
+  expect is_allowed(:actuary, db => db.policies.put(2, in_time))
+
+  wrong = each(imported("Jon", "2026-01-29"), imported("Jon", "2027-05-01"), imported("Iris"))
+  expect not is_allowed(:actuary, db => db.policies.put(2, wrong))
+}
+
+test "only a policy's first year can be imported" {
+  broken = broken_rule(office(), :agent, db => {
+    force_renewal(edit db, 1, "2027-04-01", 1100)
+    _ = db.policies.update(1, policy => { policy.latest.price.is_imported = true })
+  })
+
+  expect broken == "only a policy's first year can be imported"
+}
+
+test "no row is ever imported twice" {
+  var before = office_with_import()
+  force_renewal(edit before, 2, "2027-04-01", 1400)
+  force_name(edit before, 2, "Jo")
+  expect broken_rule(before, :actuary, db => db.policies.put(6, imported("JON")))
+    == "no row is ever imported twice"
+  expect broken_rule(before, :actuary, db => db.policies.put(6, imported("Jon", premium: 2001)))
+    is none
 }

@@ -35,6 +35,12 @@ pub type Warning =
   | under_half(full_price: Usd)
   | over_double(full_price: Usd)
 
+pub fn Preview.ready_entries(self) -> List<Entry> { @lines.filter_map(line => line.ready_entry()) }
+
+fn Line.ready_entry(self) -> Entry? {
+  if @verdict is :ready(_) and @row.cells is :valid(entry) { entry } else { none }
+}
+
 pub fn preview(db: State, rows: [Row], today: Date) -> Preview {
   require rows.size <= max_policies
 
