@@ -18,7 +18,8 @@ import ./state { State }
 
 pub type Holder = policy.Holder
 
-// `steps` lead to its premium from the one before, and are empty for a first year.
+// `steps` lead to its premium from the one before, and are empty for a first year. If that was
+// imported, `agent` is the actuary who did it.
 pub data Year {
   key starts: Date,
   book: Int,

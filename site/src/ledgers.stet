@@ -30,6 +30,14 @@ pub view Worksheet(price: Price) {
   </ol>
 }
 
+// An imported premium wasn't worked out here, so it has no steps.
+pub view Imported(price: Price) {
+  <ol class="ledger imported">
+    <li><div>{price.rating.home.label()}</div></li>
+    <li class="total"><div>"Yearly premium"</div><span>{dollars(price.premium)}</span></li>
+  </ol>
+}
+
 // Each step's bar begins where the one before it ended.
 pub view Waterfall(before: Usd, steps: [Step], after: Usd) {
   live edges = bar_edges(steps)

@@ -5,7 +5,7 @@ import ../../share/money { dollars }
 import ../../src/account
 import ../../src/policies { Corrected, PolicyFile, Year }
 import ./layout { Shell }
-import ./ledgers { Waterfall, Worksheet }
+import ./ledgers { Imported, Waterfall, Worksheet }
 import ./policy_actions { PolicyActions }
 
 view PolicyScreen(number: Int) at "/policies/{number}" in Shell {
@@ -61,12 +61,20 @@ view YearOfCover(year: Year) {
     <hgroup>
       <h2>"{locale.date(year.starts)} to {locale.date(renewal_date(year.starts))}"</h2>
       <p>
-        "Priced from " <a href="/rates?number={year.book}">{year.book_name}</a>
-        ", and saved by {year.agent} on {locale.moment_date(year.saved_at)}"
+        if year.price.is_imported {
+          "Imported"
+        } else {
+          "Priced from " <a href="/rates?number={year.book}">{year.book_name}</a> ", and saved"
+        }
+        " by {year.agent} on {locale.moment_date(year.saved_at)}"
       </p>
     </hgroup>
     <div class="halves">
-      <div class="card"><h3>"How it's priced"</h3><Worksheet price={year.price}/></div>
+      if year.price.is_imported {
+        <div class="card"><h3>"What was imported"</h3><Imported price={year.price}/></div>
+      } else {
+        <div class="card"><h3>"How it's priced"</h3><Worksheet price={year.price}/></div>
+      }
       if year.premium_before is some(before) {
         <div class="card">
           <h3>"Why it changed"</h3>
