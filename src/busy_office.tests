@@ -98,7 +98,7 @@ test "every screen fits a phone" with scenarios, test_tabs {
     (ada, ann, id) = busy_office()
     screens: List<(TestClient, List<Text>)> = [
       (ann, ["/", "/quote", "/rates", "/policies/1004", "/policies/1008/renewal", "/account"]),
-      (ada, ["/drafts", "/drafts/{id}", "/people"]),
+      (ada, ["/drafts", "/drafts/{id}", "/people", "/", "/policies/import"]),
     ]
 
     for (person, addresses) in screens {

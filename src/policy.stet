@@ -69,7 +69,11 @@ pub fn Policy.origin(self) -> Origin? {
 
 // These aren't unique, since ended policies stay on file, and so do any that matched before that
 // was refused.
-pub data PolicyIndexes { holder: store.Index<(Text, Text)>, address: store.Index<Text>, imported_as: store.Index<(Text, Text)> }
+pub data PolicyIndexes {
+  holder: store.Index<(Text, Text)>,
+  address: store.Index<Text>,
+  imported_as: store.Index<(Text, Text)>,
+}
 
 pub PolicyIndexes is store.Indexes<Int, Policy> {
   fn add_keys(edit self, _number: Int, policy: Policy) {

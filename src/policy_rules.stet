@@ -14,7 +14,10 @@ pub fn keep(before: State, after: State, edit tx: Tx) {
     if is_import { tx.role >= Role.actuary.rank } else { tx.role == Role.agent.rank }
   })
 
-  kept_roles = tx.keeps_rule("only an actuary can import a policy, and only an agent can quote or change one", by_the_right_role)
+  kept_roles = tx.keeps_rule(
+    "only an actuary can import a policy, and only an agent can quote or change one",
+    by_the_right_role,
+  )
   proved require kept_roles
 
   keep_prices(before, after, edit tx)
@@ -78,8 +81,10 @@ fn keep_history(before: State, after: State, edit tx: Tx) {
     was is not none or is_first_year(now else return true, time.date(tx.now))
   })
 
-  kept_start =
-    tx.keeps_rule("a new policy has one year, which is neither too early nor too late", starts_afresh)
+  kept_start = tx.keeps_rule(
+    "a new policy has one year, which is neither too early nor too late",
+    starts_afresh,
+  )
   proved require kept_start
 
   is_in_order = policies.all_changes(before.policies, (_, was, now) => {

@@ -7,6 +7,7 @@ import ./account_screen
 import ./books_screen
 import ./draft_screen
 import ./drafts_screen
+import ./import_screen
 import ./people_screen
 import ./policies_screen
 import ./policy_screen

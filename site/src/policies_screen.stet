@@ -7,6 +7,7 @@ import ../../share/cover { Status }
 import ../../share/insured { Insured }
 import ../../share/money { Usd, dollars }
 import ../../share/rates { Construction }
+import ../../src/account
 import ../../src/books
 import ../../src/policies
 import ./books_screen { NoBookYet }
@@ -64,6 +65,7 @@ view PoliciesScreen(
   edit page: Int = 1,
   edit page_size: Int = 25,
 ) at "/" in Shell {
+  live me = await Server.account.me()
   live all = await Server.policies.list()
   live current = await Server.books.current()
   live rows = @all.map(policy => PolicyRow(policy))
@@ -87,7 +89,10 @@ view PoliciesScreen(
   <title>"Policies"</title>
   <header>
     <h1>"Policies"</h1>
-    if @current is not none { <a class="button primary" href="/quote">"New quote"</a> }
+    if @current is not none {
+      if @me.role is :actuary { <a class="button" href="/policies/import">"Import…"</a> }
+      <a class="button primary" href="/quote">"New quote"</a>
+    }
   </header>
   if @current is none {
     <NoBookYet/>
