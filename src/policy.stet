@@ -57,6 +57,19 @@ pub data Origin { holder: (Text, Text), home: Home, starts: Date, premium: Usd }
 
 // The row that a policy was imported from, whatever has happened to it since.
 pub fn Policy.origin(self) -> Origin? {
+  // This is a policy as it's first saved. `State.rules` says that its origin never changes.
+  claim if @earlier.is_empty() and @corrections.is_empty() {
+    (starts, price) = (@latest.starts, @latest.price)
+    as_saved = Origin {
+      holder: @holder.key(),
+      home: price.rating.home,
+      starts,
+      premium: price.premium,
+    }
+
+    if price.is_imported { result == as_saved } else { result is none }
+  }
+
   first = @earlier.first() else @latest
   if not first.price.is_imported { return none }
   Origin {

@@ -145,7 +145,7 @@ fn keep_imports(before: State, after: State, edit tx: Tx) {
   proved require kept_once
 }
 
-fn is_only_import(db: State, number: Int, origin: Origin) -> Bool {
+pub fn is_only_import(db: State, number: Int, origin: Origin) -> Bool {
   claim result == every other_number: Int {
     other_number == number or db.policies.row(other_number)?.origin() != origin
   }
@@ -161,7 +161,7 @@ fn records_any_correction(before: Policy?, now: Policy, tx: Tx) -> Bool {
   now.corrections == was.corrections + [record]
 }
 
-fn has_no_double(db: State, number: Int, policy: Policy, today: Date) -> Bool {
+pub fn has_no_double(db: State, number: Int, policy: Policy, today: Date) -> Bool {
   claim result
     == (not policy.status(today).is_active() or every other_number: Int {
       if other_number != number and db.policies.row(other_number) is some(other) {
