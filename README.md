@@ -71,7 +71,7 @@ In Chromium, a sheet of 10,000 policies and nearly 5 MB took half a second to pr
 
 The page uses Stet's look, data tables, dialogs, menus, tabs, toasts, tooltips, icons, and the file button and drop zone from uploads. It leaves out these parts:
 - data_table's `grid`, for a draft's tables. It checks each row as it's edited, but bands have to be checked against each other and saved together, which a form does.
-- data_table, for a premium's steps, a policy's corrections and the guide to a sheet's columns. Each is short and in a fixed order, so they're lists.
+- data_table, for a premium's steps, a policy's corrections and the guide to a sheet's columns. Each has a fixed order, so they're lists.
 - uploads' queue, for a sheet. That sends files to be kept, but a sheet is only read, one at a time.
 - diff_view, which compares text. Two books are compared by each age's and construction's multiplier, however their bands are cut. A correction's old and new text are a line each, so they're shown whole.
 - sortable, combobox and panes. Bands have an order already, there are only seven construction types, and the editor needs just one width.
