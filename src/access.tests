@@ -6,6 +6,7 @@ import ../share/impact { Summary }
 import ../share/pricing { home }
 import ../share/rates { spring_rates }
 import ./drafts { Version, drafted }
+import ./imports
 import ./main { play }
 import ./people { actuary, agent, invited }
 import ./policies { canceling }
@@ -13,6 +14,7 @@ import ./publishing { Review, publish_book }
 import ./quotes { application, open_office }
 import ./renewals { renewing }
 import ./state { Contents }
+import ./verdicts { Preview }
 
 // This finds each export by itself, and fails if an agent can use what's only for the actuary, or
 // see what's another's and isn't listed as shared.
@@ -70,6 +72,8 @@ fn try_decisions(outsider: TestClient, id: Str) {
     summary: Summary {},
     lines: [],
   })))
+
+  _ = outsider.post_call(Server.imports.confirm(Seen.of(Preview { book: 1, lines: [] })))
 
   due_soon = application("Iris", home(2000, :log), starts: "2026-04-01")
   _ = outsider.post_call(Server.quotes.save(Seen.of(1), due_soon))
