@@ -4,8 +4,7 @@
 
 Each is followed by what the app does today.
 
-- **Should a row that's already imported count as "another row"?** It does, as the ticket's words have it. So a corrected row is refused while the wrong one is still in the same sheet.
-- **Should a policy that was canceled by mistake be importable again?** It isn't, since no row is ever imported twice. The same row stays "already imported" for good, so that customer needs a quote, at the full price.
+- **Should the minimum premium override the cap at renewal?** It doesn't, since an unchanged home never rises beyond the cap (rule 4). So a renewal can cost less than the minimum until it catches up. A home that paid $480, under a new minimum of $600 and an 8% cap, renews at $518.40.
 
 ## Rules that must always hold
 
@@ -32,6 +31,8 @@ Each is followed by what the app does today.
 13. A policy's file accounts for every name and address that it has had since corrections were first recorded. No entry is ever altered or removed.
 14. An import saves exactly the ready rows that the actuary saw, each at its own premium, or nothing. If the current book or any verdict or warning has changed meanwhile, they're asked to look again.
 15. No row is ever imported twice, even if its policy has since been renewed, corrected or ended.
+16. No quote is saved for less than its book's minimum premium.
+17. A home that has only ever been priced from books with no minimum pays just what it did before there were minimums, for the same reasons.
 
 ## Other rules that a user would notice
 
@@ -40,6 +41,8 @@ Each is followed by what the app does today.
 - Upgrading withdraws no invitation. One that the first release sent has no known sender.
 - Someone who has only been invited isn't an actuary yet, so disabling them or making them an agent withdraws nothing.
 - A premium is the base price, times the age band's multiplier, times the construction's. Each step is rounded to the nearest cent, and half a cent goes up. Amounts are in US dollars.
+- If that comes to less than the book's minimum premium, the minimum is the full price. That goes for quotes, renewals, drafts, the tables of prices, an import's warnings and "Moving onto the rate book". The worksheet then has a line after the construction's, "Raised to the minimum premium", with what that adds.
+- A minimum premium is from $1 to $100,000, in whole cents, or blank for none. A draft copies that of the book that it begins from. Flat rates have none, and nor does a book or a draft from before there were minimums. Rates shows a book's minimum if it has one, and the lists of changes show a change to it.
 - A home's age is the year in which its cover starts, less the year that it was built.
 - A base price is from $1 to $100,000, a multiplier from 10% to 1,000%, and a cap from 0% to 100%.
 - A book has 1 to 20 age bands. A band includes both of its ends, and may have no upper end. Bands can't overlap, but may leave gaps.
@@ -48,9 +51,9 @@ Each is followed by what the app does today.
 - Publishing takes effect at once. It changes nobody's premium until they renew.
 - The cap that counts is the current book's. It's measured from what the customer paid for the year that's ending, however many books were published meanwhile. Falls aren't limited.
 - Aging is no change to a home, so moving into a dearer age band is capped like any other rise. A home has changed only if its year built or its construction has.
-- A changed home keeps the cap, apart from what the change adds, which is charged in full. If the home as it was has left the tables, the change is measured from the multiplier that it last had.
+- A changed home keeps the cap, apart from what the change adds, which is charged in full. If the home as it was has left the tables, the change is measured from the multiplier that it last had. Both full prices include this year's minimum, so a change that leaves a home under it adds nothing.
 - There's no renewal outside the tables. Such a policy runs to the end of its year, and the actuary sees it before publishing.
-- A change is explained in this order: last year's cap, the base price, the age's multiplier, the construction's, aging, a change to the home, and the cap. If the new book has no row for last year's age or construction, that difference is put down to aging or to the change to the home.
+- A change is explained in this order: last year's cap, the base price, the age's multiplier, the construction's, the minimum premium, aging, a change to the home, and the cap. The steps before the minimum are measured with last year's minimum, and those after it with this year's. If the new book has no row for last year's age or construction, that difference is put down to aging or to the change to the home.
 - An imported policy's first renewal begins with "Moving onto the rate book", in place of last year's cap. That goes, up or down, from the imported premium to that year's full price under the book that was current at the import.
 - Cover lasts a year, and if it starts on February 29, it renews on February 28. A new policy starts at most 60 days ahead. A quoted one's first year can't be over already, and an imported one can't have lapsed.
 - Backdating needs no approval. An agent enters a policy with the day that its current year began, and it's priced from the current book, at the home's age then.
@@ -63,7 +66,7 @@ Each is followed by what the app does today.
 - A policy's file lists each correction, newest first, with the agent, the time, and the old and new text of whatever changed. A save that changes nothing adds no entry, but a change of case or spacing does. As elsewhere in the file, an agent is shown by the name that their account has now.
 - Canceling is final, and refunds are handled elsewhere. Canceled and lapsed policies stay on file, but are left out of totals and of a draft's effect.
 - A draft is tried on each policy's next renewal, with the home unchanged and at the age that it will be then.
-- A draft's comparison says what renewals would bring in under the current book and from how many policies, and then how much more or less the draft would, or that it's the same. A policy with no price under a book brings in nothing under it, and isn't counted. The dialog for publishing says the same.
+- A draft's comparison says what renewals would bring in under the current book and from how many policies, and then how much more or less the draft would, or that it's the same. A policy with no price under a book brings in nothing under it, and isn't counted. The dialog for publishing says the same, and so does the draft's card under Drafts.
 - Deadlines go by the date in UTC.
 
 ### Importing
@@ -73,9 +76,9 @@ Each is followed by what the app does today.
 - A construction is as the screens name it, in any letter case. A start is the first day of the latest year of cover, as 2026-03-16 or 3/16/2026. A premium is from $1 to $1,000,000, with at most two decimals, and may have a dollar sign and thousands commas. A name and an address have a quote's limits.
 - A row with something beyond the header's last column is refused, since a comma has probably split a cell, as in an unquoted $1,500.
 - A preview saves nothing, and gives each row the first verdict that fits.
-  1. *Already imported,* with a link, if an earlier import saved a row with a matching name and address, and the same home, start and premium.
-  2. *Refused,* with the first of these reasons: a cell is invalid, the cover starts over 60 days ahead or has lapsed, the current book has no price for the home in the year that it starts, or its name and address match an active policy, or any other row, whatever that one's verdict.
+  1. *Already imported,* with a link, if an earlier import saved a row with a matching name and address, and the same home, start and premium. Canceling that policy doesn't change this.
+  2. *Refused,* with the first of these reasons: a cell is invalid, the cover starts over 60 days ahead or has lapsed, the current book has no price for the home in the year that it starts, or its name and address match an active policy, or any other row, whatever that one's verdict, even if it's already imported.
   3. *Ready.* It has a warning if only its address matches an active policy, which names the newest there, and one if it pays under half or over double that year's full price.
 - The preview counts each verdict, totals the ready premiums, and puts refusals and then warnings first. Confirming saves all the ready rows, if there are any, under the next policy numbers in row order.
 - A sheet that hasn't been confirmed stays on the screen until the page is reloaded, and is previewed afresh each time that the actuary comes back to it.
-- An imported policy's first year shows the home, the premium, and who imported it and when. It has no pricing steps, and nothing is held back by a cap. Otherwise it's a policy like any other.
+- An imported policy's first year shows the home, the premium, and who imported it and when. It has no pricing steps, nothing is held back by a cap, and it isn't raised to the minimum premium. Otherwise it's a policy like any other.
