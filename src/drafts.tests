@@ -1,11 +1,12 @@
 import test_tabs { BrowserTab, css }
 import server/scenarios { TestClient, anonymous, wait }
 import ../share/pricing { home }
-import ../share/rates { Rates, spring_rates }
+import ../share/rates { Rates, plain_rates, spring_rates }
 import ./account { sign_in_by_form }
 import ./main { play }
 import ./people { actuary, agent, invited }
 import ./policies { canceling }
+import ./publishing { publish_book }
 import ./quotes { insure, open_office, plain_office }
 
 // Saves a draft with these rates, and returns its id.
@@ -210,6 +211,28 @@ test "the list compares what each draft would do" with scenarios, test_tabs {
   })
 }
 
+test "each card is compared with the current book, once there's a policy to try"
+    with scenarios, test_tabs {
+  play(() => {
+    (ada, ann) = plain_office()
+    _ = drafted(ada, "Gentle", Rates { ..plain_rates(), base: 1020 })
+    _ = drafted(ada, "Steep", Rates { ..plain_rates(), base: 1090 })
+    tab = ada.open_tab("/drafts")
+    expect tab.count(css("article")) == 2 and tab.count(css(".anyway")) == 0
+
+    // Both drafts raise her premium, but one does so by less than Book 2 would.
+    _ = insure(ann, "Iris", home(2000, :log))
+    publish_book(ada, "Book 2", Rates { ..plain_rates(), base: 1050 })
+    wait(2s)
+    anyway = "For comparison, renewals under Book 2 would bring in $1,050.00 from 1 policy."
+    expect tab.texts(css(".stats dd span")) == ["+$90.00 (+9%)", "+$20.00 (+2%)"]
+    expect tab.texts(css("article .anyway")) == [
+      "{anyway} This draft would bring in $40.00 more.",
+      "{anyway} This draft would bring in $30.00 less.",
+    ]
+  })
+}
+
 // Opens a draft whose edits aren't saved, with five active policies to try it on.
 fn edited_draft() -> BrowserTab {
   (ada, ann) = open_office()
@@ -272,6 +295,7 @@ test "a draft that raises prices but drops a policy is said to bring in less"
     tab.click("Save draft")
     tab.click("Publish…")
     expect tab.texts(css("dialog .anyway")) == [said]
+    expect ada.open_tab("/drafts").texts(css("article .anyway")) == [said]
   })
 }
 

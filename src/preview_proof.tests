@@ -71,6 +71,7 @@ test "a draft is compared with the current book by all that each would bring in"
     expect tab.has_text(css(".preview .anyway"), said)
     tab.click("Publish…")
     expect tab.has_text(css("dialog .anyway"), said)
+    expect ada.open_tab("/drafts").has_text(css("article .anyway"), said)
   })
 }
 

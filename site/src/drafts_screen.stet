@@ -7,7 +7,7 @@ import ../../share/money { dollars, percent }
 import ../../src/books { Book }
 import ../../src/drafts { ShownDraft }
 import ../../src/policies
-import ./impact_totals { Totals, UnpricedWarning }
+import ./impact_totals { Comparison, Totals, UnpricedWarning }
 import ./layout { Field, Shell }
 
 view DraftsScreen() at "/drafts" in Shell {
@@ -25,7 +25,7 @@ view DraftsScreen() at "/drafts" in Shell {
       <p class="empty">"There are no drafts. Start one to set new rates."</p>
     } else {
       <div class="stack">
-        for draft in @all key draft.version.id { <DraftCard draft={draft} insured={@insured}/> }
+        for draft in @all key draft.version.id { <DraftCard draft={draft} current={@published.first()} insured={@insured}/> }
       </div>
     }
     <NewDraftForm published={@published}/>
@@ -33,7 +33,7 @@ view DraftsScreen() at "/drafts" in Shell {
 }
 
 // Each card has the draft's totals, so that alternatives can be compared.
-view DraftCard(draft: ShownDraft, insured: [Insured]) {
+view DraftCard(draft: ShownDraft, current: Book?, insured: [Insured]) {
   live contents = draft.version.contents
   live effects = impact.try_rates(@contents.rates, insured)
   live summary = impact.summarize(@effects)
@@ -46,7 +46,10 @@ view DraftCard(draft: ShownDraft, insured: [Insured]) {
         "Saved by {draft.edited_by} " <RelativeTime at={draft.edited_at} is_past={true}/>
       </p>
     </hgroup>
-    if not @effects.is_empty() { <Totals summary={@summary}/> }
+    if not @effects.is_empty() and current is some(book) {
+      <Totals summary={@summary}/>
+      <Comparison summary={@summary} current={book} insured={insured}/>
+    }
     <UnpricedWarning summary={@summary}/>
   </article>
 }
