@@ -1,19 +1,26 @@
-// An office as the first release saved it, for testing what later ones do with its data.
+// Offices as earlier releases saved them, for testing what later ones do with their data.
+import test_tabs { css }
 import server/scenarios { TestClient, kill, move_clock, start_build, write_file }
 import ./account { signed_in }
+import ./drafts
 import ./main { play }
 import ./people { actuary }
 import ./policies
 
-// That release wrote this in a scene, as data/state.1. No later one can write it again.
-const journal: [u8] = embed "old_office.journal"
+// Each release wrote its own in a scene, as data/state.1. No later one can write it again.
+const first_journal: [u8] = embed "old_office.journal"
+const journal_before_minimums: [u8] = embed "before_minimums.journal"
 
-// These were in the links that it mailed.
+// These were in the links that the first release mailed.
 pub const code_for_x = "1679e640285d5b7bd5b9285be510f31n"
 pub const code_for_y = "242e5311857c0f913690d5751183aa1n"
 
-// Restarts the server on that data, and returns Ada and Ann. The test below says what's in it.
-pub fn old_office() -> (TestClient, TestClient) {
+// These restart the server on that data, and return Ada and Ann. The tests below say what's in it.
+pub fn old_office() -> (TestClient, TestClient) { restart_on(first_journal) }
+
+pub fn office_before_minimums() -> (TestClient, TestClient) { restart_on(journal_before_minimums) }
+
+fn restart_on(journal: [u8]) -> (TestClient, TestClient) {
   kill()
   write_file("data/state.1", journal)
   move_clock(72h)  // Every scene uses the same idempotency keys, so that one's have to expire.
@@ -36,6 +43,24 @@ test "the first release's data opens" with scenarios {
     expect policies.map(it => (it.number, it.name, it.address, it.status, it.price.premium)) == [
       (1001, "Holder One", "12 Elm St", :due, 1000),
       (1002, "Holder One", "12 Elm St", :due, 1000),
+    ]
+  })
+}
+
+test "data from before there were minimum premiums opens, and reads as it did"
+    with scenarios, test_tabs {
+  play(() => {
+    (ada, ann) = office_before_minimums()
+    expect ada.send(Server.drafts.list()).map(it => it.version.contents.name) == ["Book 2"]
+
+    tab = ann.open_tab("/rates")
+    expect tab.texts(css("h1, .stats dt + dd")) == ["Book 1", "$600.00", "8%"]
+    tab.visit("/policies/1001")
+    expect tab.texts(css(".worksheet li")) == [
+      "Base price $600.00",
+      "Age 6 In the band 0–9 years × 80% $480.00",
+      "Masonry × 100% $480.00",
+      "Yearly premium $480.00",
     ]
   })
 }
