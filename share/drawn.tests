@@ -3,7 +3,7 @@
 //
 // The model is written from NOTES.md, in whole cents. It mustn't call the code that it checks.
 import ./pricing { Home, Rating }
-import ./rates { AgeBand, BasePrice, Cap, Construction, Multiplier, Rates, band, row }
+import ./rates { AgeBand, BasePrice, Cap, Construction, Minimum, Multiplier, Rates, band, row }
 
 type RecentYear = Int where 2024 <= it <= 2027
 type Kind = Int where 0 <= it <= 2
@@ -31,6 +31,7 @@ pub data DrawnBook {
   log: Multiplier,
   wood_frame: Multiplier?,
   cap: Cap,
+  minimum: Minimum?,
 }
 
 pub fn DrawnBook.rates(self) -> Rates {
@@ -42,7 +43,7 @@ pub fn DrawnBook.rates(self) -> Rates {
 
   if @middle is some(middle) { ages.push(band(@young_ends + 1, middle_ends, middle)) }
   constructions = [row(:wood_frame, @wood_frame), row(:masonry, @masonry), row(:log, @log)]
-  Rates { base: @base, ages, constructions, cap: @cap }
+  Rates { base: @base, ages, constructions, cap: @cap, minimum: @minimum }
 }
 
 pub fn DrawnBook.for_age(self, age: Int) -> Multiplier? {
@@ -67,9 +68,11 @@ pub fn times(cents: Int, multiplier: Multiplier) -> Int {
   exact / 10_000 + if exact % 10_000 >= 5_000 { 1 } else { 0 }
 }
 
+pub fn at_least(cents: Int, minimum: Minimum?) -> Int { max(cents, minimum?.units else 0) }
+
 pub fn DrawnBook.full_cents(self, home: Home, year: Int) -> Int? {
   after_age = times(@base.units, try @for_age(year - home.year_built))
-  times(after_age, try @for_construction(home.construction))
+  at_least(times(after_age, try @for_construction(home.construction)), @minimum)
 }
 
 pub fn DrawnBook.capped_cents(self, paid: Int, full: Int) -> Int {
@@ -82,7 +85,7 @@ pub fn DrawnBook.renewal_cents(self, paid: Int, was: Rating, now: Home, year: In
   age = year - was.home.year_built
   for_age = @for_age(age) else @for_age(age - 1) else was.band.multiplier
   for_construction = @for_construction(was.home.construction) else was.construction_multiplier
-  full_as_it_was = times(times(@base.units, for_age), for_construction)
+  full_as_it_was = at_least(times(times(@base.units, for_age), for_construction), @minimum)
   as_it_was = @capped_cents(paid, full_as_it_was)
   if full > full_as_it_was { as_it_was + full - full_as_it_was } else { min(full, as_it_was) }
 }

@@ -6,7 +6,7 @@ import time
 import ./money { Usd, dollars, percent }
 import ./pricing
 import ./pricing { Home, Rating, price_of }
-import ./rates { Cap, Multiplier, Rates }
+import ./rates { Cap, Multiplier, Rates, minimum_label }
 import ./renewal { Price }
 
 // These are in the order that they're applied.
@@ -16,6 +16,7 @@ pub table Cause     | label: Str {
   base_price        | "New base price"
   age_rate          | "New age multiplier"
   construction_rate | "New construction multiplier"
+  minimum           | "New minimum premium"
   aging             | "The home is a year older"
   home_changed      | "The home has changed"
   cap               | "Held back by the cap"
@@ -80,7 +81,8 @@ spec fn share(rates: Rates, last: Price, next: Price, cause: Cause) -> Int {
   construction_multiplier =
     rates.multiplier_for(was.home.construction) else was.construction_multiplier
   rerated = Rating { ..rebanded, construction_multiplier }
-  older = Rating { ..rerated, band: rates.band_for(was.age + 1) else rerated.band }
+  floored = Rating { ..rerated, minimum: next.rating.minimum }
+  older = Rating { ..floored, band: rates.band_for(was.age + 1) else rerated.band }
   on_book = if last.is_imported { was.full_price() } else { last.premium }
   (from, to) = match cause {
     :onto_book => (last.premium, on_book)
@@ -88,7 +90,8 @@ spec fn share(rates: Rates, last: Price, next: Price, cause: Cause) -> Int {
     :base_price => (was.full_price(), rebased.full_price())
     :age_rate => (rebased.full_price(), rebanded.full_price())
     :construction_rate => (rebanded.full_price(), rerated.full_price())
-    :aging => (rerated.full_price(), older.full_price())
+    :minimum => (rerated.full_price(), floored.full_price())
+    :aging => (floored.full_price(), older.full_price())
     :home_changed => (older.full_price(), next.rating.full_price())
     :cap => (next.rating.full_price(), next.premium)
   }
@@ -117,6 +120,7 @@ pub proof fn no_false_blame(rates: Rates, last: Price, next: Price, year: time.Y
         and row.multiplier is some(new)
         and goes_with(step, (new - was.construction_multiplier).units)
     }
+    :minimum => goes_with(step, (now.minimum?.units else 0) - (was.minimum?.units else 0))
     :aging => any row in rates.ages {
       row.youngest == was.age + 1
         and goes_with(
@@ -190,10 +194,12 @@ fn Change.price_after(self, cause: Cause) -> Usd {
   match cause {
     :onto_book => @was.full_price() - @held_back_before
     :earlier_cap => @was.full_price()
-    :base_price => price_of(@now.base, @was.band.multiplier, @was.construction_multiplier)
-    :age_rate => price_of(@now.base, @same_age, @was.construction_multiplier)
-    :construction_rate => price_of(@now.base, @same_age, @same_construction)
-    :aging => price_of(@now.base, @year_older, @same_construction)
+    :base_price =>
+      price_of(@now.base, @was.band.multiplier, @was.construction_multiplier, @was.minimum)
+    :age_rate => price_of(@now.base, @same_age, @was.construction_multiplier, @was.minimum)
+    :construction_rate => price_of(@now.base, @same_age, @same_construction, @was.minimum)
+    :minimum => price_of(@now.base, @same_age, @same_construction, @now.minimum)
+    :aging => price_of(@now.base, @year_older, @same_construction, @now.minimum)
     :home_changed => @now.full_price()
     :cap => @premium
   }
@@ -207,6 +213,7 @@ fn Change.detail(self, cause: Cause) -> Text {
     :age_rate => "At age {@was.age}: {move(@was.band.multiplier, @same_age)}"
     :construction_rate =>
       "{@was.home.construction.label}: {move(@was.construction_multiplier, @same_construction)}"
+    :minimum => "{minimum_label(@was.minimum)} → {minimum_label(@now.minimum)}"
     :aging => "A new band at age {@was.age + 1}: {move(@same_age, @year_older)}"
     :home_changed => "{@was.home.label()} → {@now.home.label()}"
     :cap if @was.home == @now.home => "A rise is limited to {percent(@cap)}"

@@ -1,6 +1,6 @@
-import ./drawn { DrawnHome, DrawnYears, times }
+import ./drawn { DrawnHome, DrawnYears, at_least, times }
 import ./pricing { Premium, home }
-import ./rates { BasePrice, band, row, spring_rates }
+import ./rates { BasePrice, Minimum, band, row, spring_rates }
 import ./renewal { drawn_price, first_price, imported_price, renew }
 
 fn lines(rates: Rates, last: Price, next: Price) -> List<Text> {
@@ -32,6 +32,35 @@ test "each cause gets its own share of a change" {
     "home_changed 780.00 (Wood frame, built 1998 → Log, built 1998)",
     "cap -447.00 (A rise is limited to 5%, plus what the change to the home adds)",
   ]
+}
+
+test "the steps before a new minimum are measured with last year's, and those after with this year's" {
+  // At 29 it came to $1,100, and was raised to $1,150.
+  last = Price.full(Rating { ..first_price(home(1998, :wood_frame)).rating, minimum: 1150 })
+  rates = Rates {
+    base: 1200,
+    ages: [band(0, 29, 105), band(30, none, 130)],
+    constructions: [row(:wood_frame, 80), row(:log, 70)],
+    cap: 2,
+    minimum: 1200,
+  }
+
+  expect lines(rates, last, renew(rates, last, home(1998, :log), 2028)) == [
+    "base_price 170.00 ($1,000.00 → $1,200.00)",
+    "age_rate 66.00 (At age 29: 100% → 105%)",
+    "construction_rate -236.00 (Wood frame: 110% → 80%)",
+    "minimum 50.00 ($1,150.00 → $1,200.00)",
+    "aging 48.00 (A new band at age 30: 105% → 130%)",
+    "home_changed -48.00 (Wood frame, built 1998 → Log, built 1998)",
+    "cap -27.00 (A rise is limited to 2%, plus what the change to the home adds)",
+  ]
+}
+
+test "last year's minimum stops a fall, even if the home was above it then" {
+  last = Price.full(Rating { ..first_price(home(2010, :log)).rating, minimum: 1000 })
+  rates = Rates { ..spring_rates(), base: 500 }
+  expect lines(rates, last, renew(rates, last, last.rating.home, 2028))
+    == ["base_price -400.00 ($1,000.00 → $500.00)", "minimum -300.00 ($1,000.00 → none)"]
 }
 
 test "an imported premium moves onto the book, up or down, and no earlier cap is blamed" {
@@ -75,7 +104,14 @@ test "if the home as it was has left the tables, the difference is put down to i
   ]
 }
 
-data Figures { base: BasePrice, young: Multiplier, aged: Multiplier, log: Multiplier, cap: Cap }
+data Figures {
+  base: BasePrice,
+  young: Multiplier,
+  aged: Multiplier,
+  log: Multiplier,
+  cap: Cap,
+  minimum: Minimum?,
+}
 
 test "over any run of books, each step has the sign of the figure that it blames" (
   years: List<Figures>,
@@ -87,6 +123,7 @@ test "over any run of books, each step has the sign of the figure that it blames
       ages: [band(0, 29, it.young), band(30, none, it.aged)],
       constructions: [row(:log, it.log)],
       cap: it.cap,
+      minimum: it.minimum,
     }
 
     (was, next) = (last.rating, renew(rates, last, last.rating.home, 2028 + i))
@@ -97,6 +134,7 @@ test "over any run of books, each step has the sign of the figure that it blames
         :base_price => (it.base - was.base).units
         :age_rate => ((if was.age < 30 { it.young } else { it.aged }) - was.band.multiplier).units
         :construction_rate => (it.log - was.construction_multiplier).units
+        :minimum => (it.minimum?.units else 0) - (was.minimum?.units else 0)
         :aging => if was.age == 29 { (it.aged - it.young).units } else { 0 }
         :home_changed => 0
         :cap => -1
@@ -123,14 +161,18 @@ test "as homes change, bands move and rows go, each step leads to the plain mode
     same_age = book.for_age(was.age) else was.band.multiplier
     year_older = book.for_age(was.age + 1) else same_age
     built = book.for_construction(was.home.construction) else was.construction_multiplier
-    full_before = times(times(was.base.units, was.band.multiplier), was.construction_multiplier)
+    old_minimum = years.get(i - 1)?.book.minimum
+    multiplied = times(times(was.base.units, was.band.multiplier), was.construction_multiplier)
+    full_before = at_least(multiplied, old_minimum)
+    rebased = times(times(book.base.units, was.band.multiplier), was.construction_multiplier)
     prices = [
       if i == 0 and imported_at is not none { full_before } else { last.premium.units },
       full_before,
-      times(times(book.base.units, was.band.multiplier), was.construction_multiplier),
-      times(times(book.base.units, same_age), was.construction_multiplier),
-      times(times(book.base.units, same_age), built),
-      times(times(book.base.units, year_older), built),
+      at_least(rebased, old_minimum),
+      at_least(times(times(book.base.units, same_age), was.construction_multiplier), old_minimum),
+      at_least(times(times(book.base.units, same_age), built), old_minimum),
+      at_least(times(times(book.base.units, same_age), built), book.minimum),
+      at_least(times(times(book.base.units, year_older), built), book.minimum),
       book.full_cents(now, year) else panic("it was renewed"),
       next.premium.units,
     ]

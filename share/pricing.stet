@@ -4,7 +4,7 @@ must only panic explicitly
 
 import time
 import ./money { Usd, whole }
-import ./rates { AgeBand, BasePrice, Construction, Multiplier, Rates }
+import ./rates { AgeBand, BasePrice, Construction, Minimum, Multiplier, Rates }
 
 pub type YearBuilt = Int where 1000 <= it <= 9999, "Enter a year of four digits."
 
@@ -16,13 +16,15 @@ pub fn Home.label(self) -> Text { "{@construction.label}, built {@year_built}" }
 // From the least to the most that the limits on a book's figures allow.
 pub type Premium = Usd where 0.01 <= it <= 10_000_000
 
-// What a book's tables say about one home in one year.
+// What a book says about one home in one year. It has the book's minimum even if the home costs
+// more, since the next renewal is explained from it.
 pub data Rating {
   home: Home,
   age: Int,
   base: BasePrice,
   band: AgeBand,
   construction_multiplier: Multiplier,
+  minimum: Minimum? = none,
 }
 
 pub type NoPrice = not_built_yet | age(Int) | construction(Construction)
@@ -50,6 +52,7 @@ pub fn rate(rates: Rates, home: Home, year: time.Year) -> Rating {
     result.home == home
       and result.age == age_then
       and result.base == rates.base
+      and result.minimum == rates.minimum
       and rates.ages.has(result.band)
       and result.band.youngest <= age_then <= (result.band.oldest else age_then)
       and any row in rates.constructions {
@@ -63,7 +66,7 @@ pub fn rate(rates: Rates, home: Home, year: time.Year) -> Rating {
   construction_multiplier =
     rates.multiplier_for(home.construction) else fail NoPrice.construction(home.construction)
 
-  Rating { home, age, base: rates.base, band, construction_multiplier }
+  Rating { home, age, base: rates.base, band, construction_multiplier, minimum: rates.minimum }
 }
 
 pub fn try_rate(rates: Rates, home: Home, year: time.Year) -> Rating? {
@@ -79,7 +82,7 @@ pub fn price_as_it_was(rates: Rates, was: Rating, year: time.Year) -> Premium {
 
   band = rates.band_for(year - was.home.year_built) else rates.band_for(was.age) else was.band
   for_construction = rates.multiplier_for(was.home.construction) else was.construction_multiplier
-  price_of(rates.base, band.multiplier, for_construction)
+  price_of(rates.base, band.multiplier, for_construction, rates.minimum)
 }
 
 // The price after the first of the two multipliers.
@@ -89,17 +92,38 @@ pub fn Rating.after_age(self) -> Usd {
   multiply(@base, @band.multiplier)
 }
 
-// The price before any cap.
-pub fn Rating.full_price(self) -> Premium {
+// The price after both multipliers, which may be less than the minimum.
+pub fn Rating.after_construction(self) -> Usd {
   // It's the base price times the age's multiplier, and then times the construction's.
   claim is_product(result, @after_age(), @construction_multiplier)
 
-  price_of(@base, @band.multiplier, @construction_multiplier)
+  multiply(@after_age(), @construction_multiplier)
 }
 
+// The price before any cap.
+pub fn Rating.full_price(self) -> Premium {
+  // A price that comes to less than the minimum is raised to it, and no other price is touched.
+  claim if @minimum is some(least) and @after_construction() < least {
+    result == least
+  } else {
+    result == @after_construction()
+  }
+
+  price_of(@base, @band.multiplier, @construction_multiplier, @minimum)
+}
+
+// What the minimum adds.
+pub fn Rating.raised_by(self) -> Usd { @full_price() - @after_construction() }
+
 // Each step is rounded, so that anyone can check a quote's lines with a calculator.
-pub fn price_of(base: BasePrice, for_age: Multiplier, for_construction: Multiplier) -> Premium {
-  multiply(multiply(base, for_age), for_construction)
+pub fn price_of(
+  base: BasePrice,
+  for_age: Multiplier,
+  for_construction: Multiplier,
+  minimum: Minimum?,
+) -> Premium {
+  price = multiply(multiply(base, for_age), for_construction)
+  if minimum is some(least) and price < least { least } else { price }
 }
 
 fn multiply(amount: Usd, multiplier: Multiplier) -> Usd {
@@ -131,6 +155,7 @@ pub proof fn no_other_row_fits(rates: Rates, home: Home, year: time.Year, rating
 pub proof fn lower_figures_never_cost_more(low: Rating, high: Rating) {
   require low.base <= high.base and low.band.multiplier <= high.band.multiplier
   require low.construction_multiplier <= high.construction_multiplier
+  require (low.minimum else 0) <= (high.minimum else 0)
 
   claim low.full_price() <= high.full_price()
 }

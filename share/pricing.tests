@@ -1,4 +1,4 @@
-import ./rates { band, row, spring_rates }
+import ./rates { band, rates_with_minimum, row, spring_rates }
 
 pub fn home(year_built: YearBuilt, construction: Construction) -> Home {
   Home { year_built, construction }
@@ -28,8 +28,8 @@ test "a gap between bands has no price, and a band with no end has one for any a
 
 test "each step is rounded to the nearest cent" {
   // Half of 100.01 rounds up to 50.01. Rounding only at the end would give 150.02.
-  expect price_of(100.01, 50, 300) == 150.03
-  expect price_of(842.17, 112.5, 93.25) == 883.49
+  expect price_of(100.01, 50, 300, none) == 150.03
+  expect price_of(842.17, 112.5, 93.25, none) == 883.49
 }
 
 test "the age's multiplier is applied before the construction's" {
@@ -47,6 +47,24 @@ test "the age's multiplier is applied before the construction's" {
 }
 
 test "the least and the most that a book can charge" {
-  expect price_of(1, 10, 10) == 0.01
-  expect price_of(100_000, 1_000, 1_000) == 10_000_000
+  expect price_of(1, 10, 10, none) == 0.01 and price_of(1, 10, 10, 100_000) == 100_000
+  expect price_of(100_000, 1_000, 1_000, each(none, 100_000)) == 10_000_000
+}
+
+test "a price is raised to the minimum only if it's less after both multipliers" {
+  (minimum, construction, full_price, raised_by) = each<(Minimum?, Construction, Usd, Usd)>(
+    (500, :masonry, 500, 20),
+    (500, :wood_frame, 576, 0),
+    (480, :masonry, 480, 0),
+    (480.01, :masonry, 480.01, 0.01),
+    (none, :masonry, 480, 0),
+  )
+
+  rating = rate(Rates { ..rates_with_minimum(), minimum }, home(2020, construction), 2026)
+  expect rating.full_price() == full_price and rating.raised_by() == raised_by
+}
+
+test "a minimum gives no price to a home outside the tables" {
+  expect rate(rates_with_minimum(), home(2020, :log), 2026) fails NoPrice.construction(:log)
+  expect rate(rates_with_minimum(), home(1925, :masonry), 2026) fails NoPrice.age(101)
 }

@@ -1,5 +1,5 @@
 // The tables in a rate book. A form shows the message that follows each `where`.
-import ./money { Percent, Usd }
+import ./money { Percent, Usd, dollars }
 
 pub table Construction | label: Str {
   wood_frame           | "Wood frame"
@@ -12,6 +12,9 @@ pub table Construction | label: Str {
 }
 
 pub type BasePrice = Usd where 1 <= it <= 100_000, "Enter a price from $1 to $100,000."
+pub type Minimum = Usd where 1 <= it <= 100_000, "Enter $1 to $100,000, or leave it blank."
+
+pub fn minimum_label(minimum: Minimum?) -> Text { dollars(minimum else return "none") }
 
 // The lower limit catches a factor such as 1.15 that's typed in place of 115%.
 pub type Multiplier = Percent where 10 <= it <= 1_000, "Enter a percentage from 10 to 1,000."
@@ -34,8 +37,15 @@ pub type AgeBands = List<AgeBand>
 pub type ConstructionRates = List<ConstructionRate>
   where are_usable(it), "Price at least one construction type, with one multiplier for each."
 
-// `cap` is the most that an unchanged home's premium may rise at one renewal.
-pub data Rates { base: BasePrice, ages: AgeBands, constructions: ConstructionRates, cap: Cap }
+// `cap` is the most that an unchanged home's premium may rise at one renewal. `minimum` is the
+// least that a full price can be, so the cap may still hold a renewal below it.
+pub data Rates {
+  base: BasePrice,
+  ages: AgeBands,
+  constructions: ConstructionRates,
+  cap: Cap,
+  minimum: Minimum? = none,
+}
 
 pub fn Rates.band_for(self, age: Int) -> AgeBand? { @ages.first_where(band => band.covers(age)) }
 

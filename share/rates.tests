@@ -19,6 +19,17 @@ pub fn spring_rates() -> Rates {
 // A book in which every home costs $1,000, with a cap of 10%.
 pub fn plain_rates() -> Rates { Rates { ..flat_rates(), ages: [band(0, none, 100)] } }
 
+// A new masonry home comes to $480 in this, which is under its minimum, and a wood frame to $576.
+pub fn rates_with_minimum() -> Rates {
+  Rates {
+    base: 600,
+    ages: [band(0, 9, 80), band(10, 100, 85)],
+    constructions: [row(:masonry, 100), row(:wood_frame, 120)],
+    cap: 8,
+    minimum: 500,
+  }
+}
+
 test "age bands may leave gaps and come in any order, but can't share an age" {
   expect are_apart([band(30, none, 120), band(0, 9, 90), band(10, 10, 100)])
   expect not are_apart([band(0, 10, 90), band(10, 20, 100)])

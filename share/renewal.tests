@@ -77,6 +77,28 @@ test "a change from a construction that has been dropped is measured from its la
   expect second_premium(rates, home(2010, :log), now: home(2010, :masonry)) == 1540 + 200
 }
 
+test "a new minimum doesn't take a renewal beyond the cap, so a home catches up over the years" {
+  (villa, rates) = (home(2010, :masonry), Rates { ..spring_rates(), minimum: 1200 })
+  var price = first_price(villa), premiums = List<Usd>()  // It paid $950.
+  for year in 2028..=2031 {
+    price = renew(rates, price, villa, year)
+    premiums.push(price.premium)
+  }
+
+  expect premiums == [1045, 1149.50, 1200, 1200]
+}
+
+test "a change to a home only adds what it costs over the minimum" {
+  rates = Rates { ..spring_rates(), minimum: 1200 }
+  villa = home(2010, :masonry)  // Unchanged, it would be held to $1,045.
+  expect second_premium(rates, villa, now: home(2010, :wood_frame)) == 1045
+  expect second_premium(rates, villa, now: home(2010, :log)) == 1045 + 200
+
+  // That goes for a home that has left the tables too.
+  only_log = Rates { ..rates, constructions: [row(:log, 140)] }
+  expect second_premium(only_log, villa, now: home(2010, :log)) == 1045 + 200
+}
+
 test "over any run of books and changes to a home, renewals agree with the plain model" (
   first: DrawnHome,
   imported_at: Premium?,

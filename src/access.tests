@@ -4,7 +4,7 @@ import server/scenarios { TestClient, anonymous }
 import server/two_worlds
 import ../share/impact { Summary }
 import ../share/pricing { home }
-import ../share/rates { spring_rates }
+import ../share/rates { Rates, spring_rates }
 import ./drafts { Version, drafted }
 import ./imports
 import ./main { play }
@@ -86,7 +86,7 @@ fn set_up_users(name: Str) -> Customer {
   (user, signed_out, ada) = (agent(name), agent("old-{name}"), actuary())
   expect signed_out.post("/_calls/sign_out", "").status() == 204
   (leaver, leaver_id) = invited("left-{name}", :actuary)
-  publish_book(ada, "Spring", spring_rates())
+  publish_book(ada, "Spring", Rates { ..spring_rates(), minimum: 500 })
   _ = ada.send(Server.drafts.start(1, "Summer"))
   Customer {
     people: [user],

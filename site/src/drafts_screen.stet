@@ -25,7 +25,9 @@ view DraftsScreen() at "/drafts" in Shell {
       <p class="empty">"There are no drafts. Start one to set new rates."</p>
     } else {
       <div class="stack">
-        for draft in @all key draft.version.id { <DraftCard draft={draft} current={@published.first()} insured={@insured}/> }
+        for draft in @all key draft.version.id {
+          <DraftCard draft={draft} current={@published.first()} insured={@insured}/>
+        }
       </div>
     }
     <NewDraftForm published={@published}/>

@@ -24,7 +24,7 @@ pub view PriceGrid(rates: Rates) {
     view cell(row, field) {
       if Construction.from_name(field) is some(kind)
           and rates.multiplier_for(kind) is some(multiplier) {
-        price = price_of(rates.base, row.multiplier, multiplier)
+        price = price_of(rates.base, row.multiplier, multiplier, rates.minimum)
         <span class="shaded" style.--shade="{shade(price, @prices)}%">{dollars(price)}</span>
       } else {
         "{row.ages}" <small class="second-line">"× {percent(row.multiplier)}"</small>
@@ -46,7 +46,9 @@ fn columns(rates: Rates) -> List<data_table.Column> {
 fn all_prices(rates: Rates) -> List<Usd> {
   multipliers = rates.constructions.filter_map(row => row.multiplier)
   rates.ages.flat_map(
-    band => multipliers.map(multiplier => price_of(rates.base, band.multiplier, multiplier))
+    band => multipliers.map(
+      multiplier => price_of(rates.base, band.multiplier, multiplier, rates.minimum)
+    )
   )
 }
 
