@@ -68,6 +68,13 @@ view BookTables(book: Book, is_current: Bool) {
       <dd>{percent(book.rates.cap)}</dd>
       <dd>"The most that an unchanged home rises"</dd>
     </div>
+    if book.rates.minimum is some(minimum) {
+      <div>
+        <dt>"Minimum premium"</dt>
+        <dd>{dollars(minimum)}</dd>
+        <dd>"The least that a home is quoted"</dd>
+      </div>
+    }
   </dl>
   <section>
     <hgroup>

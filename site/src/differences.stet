@@ -1,6 +1,6 @@
 // Lists how one set of rates differs from another.
 import ../../share/money { dollars, percent }
-import ../../share/rates { Construction, Multiplier, Rates, ages_label }
+import ../../share/rates { Construction, Multiplier, Rates, ages_label, minimum_label }
 
 data Difference { key subject: Text, was: Text, now: Text }
 
@@ -22,6 +22,7 @@ fn differences(was: Rates, now: Rates) -> List<Difference> {
   var all: List<Difference> = [
     Difference { subject: "Base price", was: dollars(was.base), now: dollars(now.base) },
     Difference { subject: "Renewal cap", was: percent(was.cap), now: percent(now.cap) },
+    Difference { subject: "Minimum premium", was: minimum_label(was.minimum), now: minimum_label(now.minimum) },
   ]
 
   for (youngest, oldest) in age_spans(was, now) {

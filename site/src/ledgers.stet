@@ -17,8 +17,15 @@ pub view Worksheet(price: Price) {
     <li>
       <div>{@rating.home.construction.label}</div>
       <span class="muted">"× {percent(@rating.construction_multiplier)}"</span>
-      <span>{dollars(@rating.full_price())}</span>
+      <span>{dollars(@rating.after_construction())}</span>
     </li>
+    if @rating.raised_by() > 0 {
+      <li>
+        <div>"Raised to the minimum premium"</div>
+        <span class="muted">{signed_dollars(@rating.raised_by())}</span>
+        <span>{dollars(@rating.full_price())}</span>
+      </li>
+    }
     if price.held_back() > 0 {
       <li>
         <div>"Held back by the cap"</div>

@@ -7,16 +7,18 @@ pub view RateFields(edit rates: Draft<Rates>) {
   <div class="pair">
     <div>
       <label>
-        "Base price"
-        <span class="input">
-          <span>"$"</span>
-          <input aria-label="Base price" inputmode="decimal" value={edit @rates.base} required/>
-        </span>
+        "Base price" <DollarInput aria-label="Base price" value={edit @rates.base} required/>
       </label>
     </div>
     <div>
       <label>
         "Renewal cap" <PercentInput aria-label="Renewal cap" value={edit @rates.cap} required/>
+      </label>
+    </div>
+    <div>
+      <label>
+        "Minimum premium"
+        <DollarInput aria-label="Minimum premium" placeholder="none" value={edit @rates.minimum}/>
       </label>
     </div>
   </div>
@@ -79,6 +81,10 @@ view ConstructionFields(edit rows: Draft<ConstructionRates>) {
       </div>
     }
   </div>
+}
+
+view DollarInput(...input) {
+  <span class="input"><span>"$"</span><input inputmode="decimal" .../></span>
 }
 
 view PercentInput(...input) {
