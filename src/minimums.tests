@@ -1,12 +1,19 @@
 // A book's minimum premium, through the page. A scene starts on 2027-03-01.
 import test_tabs { BrowserTab, css }
 import server/scenarios { TestClient }
-import ../share/rates { Minimum, Rates, rates_with_minimum }
+import ../share/pricing { Home, home }
+import ../share/rates { BasePrice, Minimum, Rates, rates_with_minimum }
+import ./books
 import ./drafts { version_of }
+import ./import_screen { previewed }
+import ./imports { renew_policy }
 import ./main { play }
+import ./old_office { office_before_minimums }
 import ./people { actuary, agent }
 import ./policies
 import ./publishing { publish_book }
+import ./quotes { insure }
+import ./sheet { line, sheet_of }
 
 // Returns Ada, who has published Book 1, and Ann, who is an agent.
 fn office(minimum: Minimum = 500) -> (TestClient, TestClient) {
@@ -148,5 +155,178 @@ test "a draft begins with its book's minimum, and its prices and changes follow 
 
     flat = ada.send(Server.drafts.start(none, "Flat"))
     expect ada.open_tab("/drafts/{flat}").value("Minimum premium") == ""
+  })
+}
+
+// ## Renewals
+
+// The ticket's homes. The first comes to less than Book 1's minimum.
+const home_a = home(2020, :masonry)
+const home_b = home(2020, :wood_frame)
+
+// Saves a policy for each, from number 1001 on. They renew in 15 days.
+fn insure_all(ann: TestClient, homes: [Home]) {
+  for i, it in homes { _ = insure(ann, "Holder {i}", it, starts: "2026-03-16") }
+}
+
+// Renews a policy, and returns how its file explains that, from the first step to the new premium.
+fn renewed(ann: TestClient, number: Int, now: Home? = none) -> List<Text> {
+  renew_policy(ann, number, now)
+  ann.open_tab("/policies/{number}").texts(css(".waterfall li:not(:first-child)"))
+}
+
+test "a higher minimum is tried on each policy, and then only renews those under it at more"
+    with scenarios, test_tabs {
+  play(() => {
+    (ada, ann) = office()
+    insure_all(ann, [home_a, home_b])
+    (tab, _) = open_draft(ada)
+    tab.type("Minimum premium", "530")
+    expect tab.texts(css(".preview tbody tr")) == [
+      "Holder 0 Masonry, turning 7 Pays more $500.00 $530.00 +$30.00 (+6%)",
+      "Holder 1 Wood frame, turning 7 Pays the same $576.00 $576.00 No change",
+    ]
+
+    said = "For comparison, renewals under Book 1 would bring in $1,076.00 from 2 policies. This draft would bring in $30.00 more."
+    expect tab.texts(css(".anyway")) == [said]
+    tab.click("Save draft")
+    expect ada.open_tab("/drafts").texts(css("article .anyway")) == [said]
+    tab.click("Publish…")
+    expect tab.texts(css("dialog li")) == ["Minimum premium $500.00 → $530.00"]
+    tab.click("Publish")
+
+    expect renewed(ann, 1001)
+      == ["New minimum premium $500.00 → $530.00 +$30.00", "New premium +$30.00 (+6%) $530.00"]
+    expect renewed(ann, 1002) == ["Nothing has changed the price.", "New premium No change $576.00"]
+    tab.visit("/policies/1001")
+    expect tab.texts(css(".worksheet li:nth-child(n + 4)")) == [
+      "Raised to the minimum premium +$50.00 $530.00",
+      "Yearly premium $530.00",
+      "Raised to the minimum premium +$20.00 $500.00",
+      "Yearly premium $500.00",
+    ]
+  })
+}
+
+test "a new base price is only blamed for what it adds over last year's minimum"
+    with scenarios, test_tabs {
+  play(() => {
+    (ada, ann) = office()
+    insure_all(ann, [home_a])
+    rebased = "New base price $600.00 → $650.00 +$20.00"
+    (base, minimum, lines) = each<(BasePrice, Minimum?, List<Text>)>(
+      (610, 500, ["Nothing has changed the price.", "New premium No change $500.00"]),
+      (650, 500, [rebased, "New premium +$20.00 (+4%) $520.00"]),
+      (
+        650,
+        535,
+        [
+          rebased,
+          "New minimum premium $500.00 → $535.00 +$15.00",
+          "New premium +$35.00 (+7%) $535.00",
+        ],
+      ),
+      (
+        600,
+        none,
+        ["New minimum premium $500.00 → none −$20.00", "New premium −$20.00 (−4%) $480.00"],
+      ),
+    )
+    publish_book(ada, "Book 2", Rates { ..rates_with_minimum(), base, minimum })
+    expect renewed(ann, 1001) == lines
+  })
+}
+
+test "aging and a change to the home are measured from the minimum" with scenarios, test_tabs {
+  play(() => {
+    (_, ann) = office()
+    insure_all(ann, [home_a, home_b, home(2017, :masonry)])
+    expect renewed(ann, 1003) == [
+      "The home is a year older A new band at age 10: 80% → 85% +$10.00",
+      "New premium +$10.00 (+2%) $510.00",
+    ]
+    expect renewed(ann, 1001, now: home_b) == [
+      "The home has changed Masonry, built 2020 → Wood frame, built 2020 +$76.00",
+      "New premium +$76.00 (+15.2%) $576.00",
+    ]
+    expect renewed(ann, 1002, now: home_a) == [
+      "The home has changed Wood frame, built 2020 → Masonry, built 2020 −$76.00",
+      "New premium −$76.00 (−13.19%) $500.00",
+    ]
+  })
+}
+
+test "the cap holds a renewal under a new minimum, and its draft says so"
+    with scenarios, test_tabs {
+  play(() => {
+    (ada, ann) = office()
+    insure_all(ann, [home_a])
+    (tab, _) = open_draft(ada)
+    tab.type("Minimum premium", "600")
+    expect tab.texts(css(".preview tbody tr"))
+      == ["Holder 0 Masonry, turning 7 Pays more Capped $500.00 $540.00 +$40.00 (+8%)"]
+    tab.click("Save draft")
+    tab.click("Publish…")
+    tab.click("Publish")
+
+    expect renewed(ann, 1001) == [
+      "New minimum premium $500.00 → $600.00 +$100.00",
+      "Held back by the cap A rise is limited to 8% −$60.00",
+      "New premium +$40.00 (+8%) $540.00",
+    ]
+    tab.visit("/policies/1001")
+    expect tab.texts(css(".worksheet li"))[3..6] == [
+      "Raised to the minimum premium +$120.00 $600.00",
+      "Held back by the cap −$60.00 $540.00",
+      "Yearly premium $540.00",
+    ]
+  })
+}
+
+test "an import keeps what each home pays, and goes by a full price that includes the minimum"
+    with scenarios, test_tabs {
+  play(() => {
+    (ada, ann) = office()
+    paid = ["520", "1000", "1000.01", "250", "249.99"]
+    tab = previewed(ada, sheet_of(paid.map(it => line("At {it}", built: 2020, premium: it))))
+    expect tab.texts(css("tbody tr > :nth-child(1)")) == ["4", "6", "2", "3", "5"]
+    expect tab.texts(css("tbody tr > :nth-child(3)")) == [
+      "Ready, with a warning It pays over double that year's full price, $500.00.",
+      "Ready, with a warning It pays under half of that year's full price, $500.00.",
+      "Ready",
+      "Ready",
+      "Ready",
+    ]
+
+    tab.click("Import 5 policies")
+    expect ann.send(Server.policies.list()).map(it => it.price.premium)
+      == [520, 1000, 1000.01, 250, 249.99]
+    expect renewed(ann, 1001) == [
+      "Moving onto the rate book The imported year's full price was $500.00 −$20.00",
+      "New premium −$20.00 (−3.85%) $500.00",
+    ]
+    expect renewed(ann, 1004) == [
+      "Moving onto the rate book The imported year's full price was $500.00 +$250.00",
+      "Held back by the cap A rise is limited to 8% −$230.00",
+      "New premium +$20.00 (+8%) $270.00",
+    ]
+  })
+}
+
+test "a book and a draft from before have no minimum, and a policy from before moves onto one"
+    with scenarios, test_tabs {
+  play(() => {
+    (ada, ann) = office_before_minimums()
+    draft = ada.send(Server.drafts.list())[0].version
+    expect draft.contents.rates == Rates { ..rates_with_minimum(), minimum: none }
+    expect ann.send(Server.books.current())?.rates == draft.contents.rates
+
+    tab = ada.open_tab("/drafts/{draft.id}")
+    tab.type("Minimum premium", "500")
+    tab.click("Save draft")
+    tab.click("Publish…")
+    tab.click("Publish")
+    expect renewed(ann, 1001)
+      == ["New minimum premium none → $500.00 +$20.00", "New premium +$20.00 (+4.17%) $500.00"]
   })
 }
