@@ -160,6 +160,19 @@ pub proof fn every_other_step_is_capped(rates: Rates, last: Price, home: Home, y
   }
 }
 
+// If neither year's book has a minimum, the full prices are just the multipliers' doing, and no
+// step mentions one. The new year has none either, so this goes on holding.
+pub proof fn no_minimum_plays_no_part(rates: Rates, last: Price, home: Home, year: time.Year) {
+  require rates.minimum is none and last.rating.minimum is none
+
+  claim if renewal.renew(rates, last, home, year) returns next {
+    next.rating.minimum is none
+      and last.rating.full_price() == last.rating.after_construction()
+      and next.rating.full_price() == next.rating.after_construction()
+      and every step in explain(rates, last, next) { step.cause is not :minimum }
+  }
+}
+
 // The multipliers are the new book's, for the home as it was.
 type Change {
   was: Rating,

@@ -80,6 +80,18 @@ pub proof fn a_change_costs_only_what_it_adds(
   }
 }
 
+// An unchanged home, beside the same home under a book that only lacks the minimum. A minimum
+// never takes its price away or lowers it, and never raises it to more than that minimum.
+pub proof fn a_minimum_only_lifts_to_itself(rates: Rates, last: Price, year: time.Year) {
+  spec home = last.rating.home
+
+  claim if renew(Rates { ..rates, minimum: none }, last, home, year) returns plain {
+    renew(rates, last, home, year) returns next
+      and plain.premium <= next.premium
+      and (next.premium == plain.premium or rates.minimum is some(least) and next.premium <= least)
+  }
+}
+
 // To a screen, a home with no price is an answer to show, and not a failure.
 pub type Offer = priced(Price) | unpriced(NoPrice)
 

@@ -30,6 +30,13 @@ pub fn keep(before: State, after: State, edit tx: Tx) {
 fn keep_prices(before: State, after: State, edit tx: Tx) {
   policies = after.policies
 
+  is_enough = policies.all_changes(before.policies, (_, was, now) => {
+    was is not none or meets_minimum(after, (now else return true).latest)
+  })
+
+  kept_minimum = tx.keeps_rule("no quote is saved for less than its book's minimum", is_enough)
+  proved require kept_minimum
+
   is_current = policies.all_new_values(
     before.policies,
     policy => policy.latest,
@@ -181,6 +188,12 @@ fn is_from_current_book(db: State, term: Term) -> Bool {
   term.book == db.books.size()
     and db.current_book() is some(book)
     and pricing.try_rate(book.contents.rates, rating.home, term.starts.year) == rating
+}
+
+// This reads the book itself, so that it doesn't rest on how a home is priced.
+fn meets_minimum(db: State, first: Term) -> Bool {
+  minimum = db.books.get(first.book)?.contents.rates.minimum else return true
+  first.price.is_imported or first.price.premium >= minimum
 }
 
 // This multiplies out, so that it shares no rounding with the code that applies the cap.

@@ -94,6 +94,20 @@ test "a quoted policy pays the full price" {
   )
 }
 
+test "no quote is saved for less than its book's minimum" {
+  var before = office(), raised = book("Spring")
+  raised.contents.rates.minimum = 1400.01
+  before.books.put(1, raised)
+
+  term = cabin_term("2027-03-01")
+  expect broken_rule(before, :agent, db => db.policies.put(2, policy_with(term)))
+    == "no quote is saved for less than its book's minimum"
+
+  price = Price.full(Rating { ..term.price.rating, minimum: 1400.01 })
+  quoted = policy_with(Term { ..term, price })
+  expect broken_rule(before, :agent, db => db.policies.put(2, quoted)) is none
+}
+
 test "only an agent can save a quoted policy" {
   role = each(Role.agent, Role.actuary)
   expect is_allowed(role, db => db.policies.put(2, policy_with(cabin_term("2027-03-01"))))
