@@ -38,6 +38,7 @@ Each is followed by what the app does today.
 
 - The actuary is in charge, and invites everyone else. There can be more than one. Any agent looks after any policy.
 - When an actuary is disabled or made an agent, each unaccepted invitation that they were the last to send is withdrawn, and so is each whose sender isn't known. Its link stops working, a password reset doesn't replace it, and it leaves People. Restoring the sender doesn't restore it, but any actuary can invite the address again.
+- A page that was opened before the upgrade to minimums can't read a rate book, and asks to be reloaded.
 - Upgrading withdraws no invitation. One that the first release sent has no known sender.
 - Someone who has only been invited isn't an actuary yet, so disabling them or making them an agent withdraws nothing.
 - A premium is the base price, times the age band's multiplier, times the construction's. Each step is rounded to the nearest cent, and half a cent goes up. Amounts are in US dollars.

@@ -4,12 +4,15 @@ import ../share/rates { Rates }
 import ./account
 import ./state { State }
 
+// A page works out prices from this, and one that was opened before an upgrade skips any figure
+// that it doesn't know. So when `Rates` gains one, rename a field here, and such a page asks for a
+// reload instead. `publisher` was `published_by` until there were minimums.
 pub data Book {
   key number: Int,
   name: Text,
   note: Text,
   rates: Rates,
-  published_by: Text,
+  publisher: Text,
   published_at: Moment,
 }
 
@@ -32,7 +35,7 @@ fn shown(db: State, number: Int, saved: state.Book) -> Book {
     name: saved.contents.name,
     note: saved.contents.note,
     rates: saved.contents.rates,
-    published_by: account.name_of(db, saved.actuary_id),
+    publisher: account.name_of(db, saved.actuary_id),
     published_at: saved.published_at,
   }
 }

@@ -14,6 +14,14 @@ test "a new server has no rate book, and a visitor can't ask" with scenarios, te
   })
 }
 
+test "a page from before there were minimums can't read a book, so it can't misprice from one"
+    with scenarios {
+  play(() => {
+    reply = open_office().1.post_call(Server.books.current())
+    expect reply.status() == 200 and not reply.contains("published_by")
+  })
+}
+
 test "a book shows each price, and how it differs from the one before" with scenarios, test_tabs {
   play(() => {
     (ada, ann) = open_office()
@@ -25,6 +33,7 @@ test "a book shows each price, and how it differs from the one before" with scen
     })
 
     tab = ann.open_tab("/rates")
+    expect tab.is_visible("Book 2, published Mar 1, 2027 by The actuary")
     expect tab.texts(css(".stats dt + dd")) == ["$1,200.00", "7.5%"]
     expect tab.texts(css(".price-grid thead th")) == ["Age", "Wood frame × 110%", "Concrete × 80%"]
     expect tab.texts(css(".price-grid tbody tr"))

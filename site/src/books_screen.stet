@@ -47,7 +47,7 @@ view BookTables(book: Book, is_current: Bool) {
     <hgroup>
       <h1>{book.name}</h1>
       <p>
-        "Book {book.number}, published {locale.moment_date(book.published_at)} by {book.published_by}"
+        "Book {book.number}, published {locale.moment_date(book.published_at)} by {book.publisher}"
       </p>
     </hgroup>
   </header>
