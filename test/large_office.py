@@ -1,5 +1,5 @@
 #!/usr/bin/env python3
-"""Saves 5,000 policies through the built server, restarts it, and publishes a draft over them."""
+"""Saves 5,000 policies through the built server, restarts it, and publishes drafts over them."""
 import re, time
 from concurrent.futures import ThreadPoolExecutor
 from office import PASSWORD, client, eventually, publish, server
@@ -7,13 +7,13 @@ from office import PASSWORD, client, eventually, publish, server
 POLICIES = 5_000
 
 
-def insure(ann, i):
+def insure(ann, i, book=1):
     application = {
         "holder": {"name": f"Customer {i}", "address": f"{i} Elm Street"},
         "home": {"year_built": time.gmtime().tm_year - 1 - i % 90, "construction": "masonry"},
         "starts": time.strftime("%Y-%m-%d", time.gmtime()),
     }
-    return ann("quotes/save", book=1, application=application)
+    return ann("quotes/save", book=book, application=application)
 
 
 ada, ann = client(), client()
@@ -36,3 +36,9 @@ with server():
     summary = {name: n * POLICIES for name, n in each.items()}
     lines = [(policy["number"], policy["renews_on"], 1000, 1100) for policy in policies]
     publish(ada, replaces=1, base=1500, summary=summary, lines=lines)
+
+    # The cap holds them to the same premiums under the highest minimum, but a quote pays it.
+    summary["held_back"] = (100_000 - 1100) * POLICIES
+    publish(ada, replaces=2, base=1, summary=summary, lines=lines, minimum=100_000)
+    number = insure(ann, POLICIES, book=3)
+    assert ann("policies/one", number=number)["latest"]["price"]["premium"] == 100_000

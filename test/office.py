@@ -48,10 +48,10 @@ def client():
     return call
 
 
-def publish(ada, replaces, base, summary, lines):
+def publish(ada, replaces, base, summary, lines, minimum=None):
     draft = ada("drafts/start", name=f"Base {base}")
     was = ada("drafts/one", id=draft)["version"]["contents"]
-    now = {**was, "rates": {**was["rates"], "base": base}}
+    now = {**was, "rates": {**was["rates"], "base": base, "minimum": minimum}}
     ada("drafts/save", id=draft, change={"was": was, "now": now})
     version = {"id": draft, "contents": now}
     review = {"version": version, "replaces": replaces, "summary": summary, "lines": lines}
