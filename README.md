@@ -9,7 +9,9 @@ Open http://127.0.0.1:8080 and sign in with those, as the actuary. Publish a fir
 
 A customer can't be given a second active policy at one address, so quoting again doesn't escape the cap. That has two limits. Another spelling isn't caught, such as "Street" for "St", and canceling and then quoting again charges the full price.
 
-After upgrading from the first release, check People. Upgrading withdraws no invitation, so one from an actuary who had already been disabled or demoted works for the rest of its week.
+A book can have a minimum premium, which is then the least that a full price can be. No quote goes under it, but the cap can still hold a renewal there for some years, and an imported year keeps what it really pays.
+
+Back up before upgrading, since an earlier release refuses data that uses a newer field. After upgrading from the first release, check People. Upgrading withdraws no invitation, so one from an actuary who had already been disabled or demoted works for the rest of its week.
 
 ## Importing existing policies
 Once a book is published, an actuary presses Import under Policies, and chooses a CSV. That screen has a template, and says what each column takes. The preview saves nothing. Confirming puts the ready rows on file at what they really pay, and their first renewal is capped from that.
@@ -20,13 +22,16 @@ Once a book is published, an actuary presses Import under Policies, and chooses 
 `stet prove` shows these for every input.
 
 **Prices**
-- A home gets a price exactly when both tables have it, and only one row of each can fit it. Its full price is the base price times its age's multiplier, and then times its construction's, each to the nearest cent.
+- A home gets a price exactly when both tables have it, and only one row of each can fit it. Its full price is the base price times its age's multiplier, and then times its construction's, each to the nearest cent, or the book's minimum premium if that's more. The worksheet's line for the minimum, and the tables of prices, are only tested.
+- A minimum never lowers an unchanged home's renewal, and never raises it to more than that minimum.
+- If neither last year's book nor this year's has a minimum, both full prices come from the multipliers alone, and no step names a minimum. That such a home's file reads as it did in earlier releases is only tested.
 - When a policy is renewed, an unchanged home's premium never rises beyond the cap on what it paid, even if that was imported. A changed home's goes beyond it only by what the change adds to the full price, which is the amount of that change's step, even if the home as it was has left the tables.
 - A renewal never costs more than the full price, and costs less only if one more cent would break those limits.
-- The steps that explain a change add up to it, to the cent, and each cause gets just its own share. No step blames something that didn't happen, or a figure that moved the other way. A policy's file explains each year from the one before, by the book that priced it. A step's wording is only tested.
+- The steps that explain a change add up to it, to the cent, and each cause gets just its own share, measured with last year's minimum until the step for a new one, and with this year's after. No step blames something that didn't happen, or a figure that moved the other way. A policy's file explains each year from the one before, by the book that priced it. A step's wording is only tested.
 
 **Saved data,** for every mutation, including any that's added later
 - Cover is only saved for a home that the current book prices, with that book's figures. A quoted policy pays the full price, and a renewal the one premium that the limits above leave. Only a first year can be imported, and only such a year can cost anything else.
+- No quote is saved for less than its book's minimum premium.
 - A published book and a saved year of cover never change, and canceling is final.
 - A new policy starts at most 60 days ahead, and its year isn't over, or if it's imported, hasn't lapsed. Each later year starts a year after the last, and is added only from 60 days before that until 30 days after. So a policy's renewals are at least 275 days apart.
 - No policy is saved or corrected so that it newly matches another's name and address, if both are active. Which spellings match is only tested, and so is the quote screen's warning.
@@ -45,7 +50,7 @@ Once a book is published, an actuary presses Import under Policies, and chooses 
 - An actuary can confirm exactly when the current book and every verdict and warning are the ones that they sent as seen, and some row is ready. Each ready row then becomes a policy, in order under the next numbers, with its own name, address, home, start and premium, and who imported it and when. No other policy is added or changed, and a refusal saves none. That the page shows what it sends, and its counts and total, are only tested.
 
 **Drafts**
-- A draft is tried once on each saved policy that hasn't ended, and its counts and totals are those of these policies. Comparing its total with the current book's is only tested.
+- A draft is tried once on each saved policy that hasn't ended, and its counts and totals are those of these policies. Comparing its total with the current book's, on its screen and its card, is only tested.
 - If the draft is then published, and a policy is renewed unchanged while it's due, it pays just what the draft gave it. If that was no price, it's refused. The proof has no other change in between, and stops at the page's table, chart and spreadsheet.
 - An actuary can publish exactly when the draft, the current book, the totals and each policy's change are the ones that they sent as reviewed, and that draft becomes the current book. That the page shows what it sends is only tested.
 - Only an actuary can read what's in a saved draft. Anyone else gets the same replies and refusals, and saves the same rows, whatever drafts there are. That covers the calls listed in src/privacy_proof.stet, and a script checks that those are all that an agent can make, apart from those for signing in and out and for passwords. Those are only tested, and nothing checks how long a reply takes.
@@ -66,7 +71,8 @@ In Chromium, a sheet of 10,000 policies and nearly 5 MB took half a second to pr
 - src/ is the server. state.stet and policy_rules.stet have the rules for saved data, and access.stet says who may do what. preview_proof.stet and privacy_proof.stet are proofs about several calls, and never run.
 - An import goes through src/sheet.stet, verdicts.stet and imports.stet, in that order.
 - site/ is the page, which starts in site/src/app.stet.
-- src/old_office.tests starts a scene on data that the first release saved.
+- src/old_office.tests starts a scene on data that the first release saved, or the last one before minimums.
+- Before adding a figure to `Rates`, read the comment on `Book` in src/books.stet.
 - After changing a saved type, run `stet accept` and commit saved/. Commit proofs/ too, when `stet prove` changes it.
 
 The page uses Stet's look, data tables, dialogs, menus, tabs, toasts, tooltips, icons, and the file button and drop zone from uploads. It leaves out these parts:
