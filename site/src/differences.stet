@@ -22,7 +22,11 @@ fn differences(was: Rates, now: Rates) -> List<Difference> {
   var all: List<Difference> = [
     Difference { subject: "Base price", was: dollars(was.base), now: dollars(now.base) },
     Difference { subject: "Renewal cap", was: percent(was.cap), now: percent(now.cap) },
-    Difference { subject: "Minimum premium", was: minimum_label(was.minimum), now: minimum_label(now.minimum) },
+    Difference {
+      subject: "Minimum premium",
+      was: minimum_label(was.minimum),
+      now: minimum_label(now.minimum),
+    },
   ]
 
   for (youngest, oldest) in age_spans(was, now) {
