@@ -23,7 +23,7 @@ Once a book is published, an actuary presses Import under Policies, and chooses 
 
 **Prices**
 - A home gets a price exactly when both tables have it, and only one row of each can fit it. Its full price is the base price times its age's multiplier, and then times its construction's, each to the nearest cent, or the book's minimum premium if that's more. The worksheet's line for the minimum, and the tables of prices, are only tested.
-- A minimum never lowers an unchanged home's renewal, and never raises it to more than that minimum.
+- Compared with the same book without it, a minimum never lowers an unchanged home's renewal, and never raises it to more than that minimum.
 - If neither last year's book nor this year's has a minimum, both full prices come from the multipliers alone, and no step names a minimum. That such a home's file reads as it did in earlier releases is only tested.
 - When a policy is renewed, an unchanged home's premium never rises beyond the cap on what it paid, even if that was imported. A changed home's goes beyond it only by what the change adds to the full price, which is the amount of that change's step, even if the home as it was has left the tables.
 - A renewal never costs more than the full price, and costs less only if one more cent would break those limits.
