@@ -19,43 +19,53 @@ Once a book is published, an actuary presses Import under Policies, and chooses 
 **To mend a wrong premium,** have an agent cancel the policy, and then import the corrected row. The rest of the sheet can stay as it was, since no row is imported twice. Replace the wrong row, as two rows for one customer are refused. An unchanged row can't be imported again, even once its policy is canceled.
 
 ## What's proved
-`stet prove` shows these for every input.
+`stet prove` shows the rules below for every input. They share these limits:
+- **The page is only tested.** It works out prices with the proved functions. But nothing proves that it shows their answers, or that it sends what was typed and shown.
+- **Which spellings match is only tested.** Every rule about a second policy, or a row that's imported twice, takes two names or addresses to be the same only if the app matches them. REVIEWS.md has some that it misses.
+- The proofs trust Stet's store, calendar and sign-in. They say nothing of a call that panics or is too large to send, or of data that another release saved.
 
 **Prices**
-- A home gets a price exactly when both tables have it, and only one row of each can fit it. Its full price is the base price times its age's multiplier, and then times its construction's, each to the nearest cent, or the book's minimum premium if that's more. The worksheet's line for the minimum, and the tables of prices, are only tested.
-- Compared with the same book without it, a minimum never lowers an unchanged home's renewal, and never raises it to more than that minimum.
+- A home gets a price exactly when both tables have it, and only one row of each can fit it.
+- Its full price is the base price times its age's multiplier, and then times its construction's, each to the nearest cent. If the book's minimum premium is more, that's the full price.
+- An unchanged home's renewal never rises beyond the cap on what it paid, even if that was imported.
+- A changed home's renewal goes beyond the cap only by what the change adds to the full price, which is that change's step in the explanation. This holds even if the home as it was has left the tables.
+- A renewal costs the full price, or the most that those two rules allow if that's less. So it can cost less than the minimum.
+- Adding a minimum to a book never lowers an unchanged home's renewal, and never raises it to more than that minimum.
 - If neither last year's book nor this year's has a minimum, both full prices come from the multipliers alone, and no step names a minimum. That such a home's file reads as it did in earlier releases is only tested.
-- When a policy is renewed, an unchanged home's premium never rises beyond the cap on what it paid, even if that was imported. A changed home's goes beyond it only by what the change adds to the full price, which is the amount of that change's step, even if the home as it was has left the tables.
-- A renewal never costs more than the full price, and costs less only if one more cent would break those limits.
-- The steps that explain a change add up to it, to the cent, and each cause gets just its own share, measured with last year's minimum until the step for a new one, and with this year's after. No step blames something that didn't happen, or a figure that moved the other way. A policy's file explains each year from the one before, by the book that priced it. A step's wording is only tested.
 
-**Saved data,** for every mutation, including any that's added later
-- Cover is only saved for a home that the current book prices, with that book's figures. A quoted policy pays the full price, and a renewal the one premium that the limits above leave. Only a first year can be imported, and only such a year can cost anything else.
+**Explanations**
+- The steps that explain a change add up to it, to the cent. No step blames something that didn't happen, or a figure that moved the other way.
+- Each step is what its cause adds after the steps before it, in the order that NOTES.md gives. So when a home ages into a band that the new book has also made dearer, that rise counts as aging.
+- A policy's file explains each year from the one before, by the book that priced it. A step's wording is only tested.
+
+**Saved data,** after every change, including any kind that's added later
+- Cover is only saved for a home that the current book prices. A quote pays the full price, and a renewal pays what the rules above give. Only an imported year can cost anything else, and it's always a policy's first.
 - No quote is saved for less than its book's minimum premium.
 - A published book and a saved year of cover never change, and canceling is final.
-- A new policy starts at most 60 days ahead, and its year isn't over, or if it's imported, hasn't lapsed. Each later year starts a year after the last, and is added only from 60 days before that until 30 days after. So a policy's renewals are at least 275 days apart.
-- No policy is saved or corrected so that it newly matches another's name and address, if both are active. Which spellings match is only tested, and so is the quote screen's warning.
-- Each change of a policy's name or address adds one record, with the old and new text, the agent and the time. Nothing else adds one, and none is altered or removed. A policy's file gets them all, newest first. That the page shows them is only tested.
+- A new policy starts at most 60 days ahead. A quoted one's year isn't over, and an imported one hasn't lapsed.
+- Each later year starts a year after the last, and is added only from 60 days before that until 30 days after. So a policy's renewals are at least 275 days apart.
+- No quote, import or correction gives a customer a second active policy at one address.
+- Each change of a policy's name or address adds one record, with the old and new text, the agent and the time. Nothing else adds one, and none is altered or removed. A policy's file has them all, newest first.
 - No row is imported twice, even if its policy has since been renewed, corrected or ended.
-- Only an agent can save a quote or change a policy, and only an actuary can import one, change a draft or publish.
+- Only an agent can save a quote or change a policy. Only an actuary can import one, change a draft or publish.
 
-**Quotes and renewals**
-- One is saved only if it names the current book. What's saved is the home and the start date that the agent sent, at the price from the function that their screen calls. That the screen shows that price, and sends what was typed, is only tested.
-- An agent's quote or renewal is never refused if it's from the current book, is in time and has a price, unless the quote matches an active policy's name and address, or the policy to renew is canceled.
-- An agent's correction is refused only if someone else's came first, or if it would newly match two active policies.
+**Quotes, renewals and corrections**
+- A quote or a renewal is saved only if it's from the current book. It's saved with the home and the start date that the agent sent, at that book's price for them.
+- An agent's quote or renewal is accepted if it's from the current book, is in time and has a price. The only exceptions are a quote for a customer who already has an active policy at that address, and the renewal of a canceled policy.
+- An agent's correction is refused only if someone else's came first, or if it would give a customer a second active policy at one address.
 - Saving, renewing, correcting or canceling a policy touches no other.
 
-**Imports**
-- A row is ready exactly when it's valid, hasn't been imported, starts at most 60 days ahead, hasn't lapsed, has a price, and matches neither an active policy nor another row. It's called already imported exactly when it was. Reading the sheet into rows, the reason for a refusal, the policy that a row links to and the warnings are only tested.
-- An actuary can confirm exactly when the current book and every verdict and warning are the ones that they sent as seen, and some row is ready. Each ready row then becomes a policy, in order under the next numbers, with its own name, address, home, start and premium, and who imported it and when. No other policy is added or changed, and a refusal saves none. That the page shows what it sends, and its counts and total, are only tested.
+**Imports,** once a sheet has been read into rows
+- A row is ready exactly when it's valid, hasn't been imported, starts at most 60 days ahead, hasn't lapsed, has a price, and has a name and address that no active policy or other row has. It's called already imported exactly when it was.
+- An actuary can confirm exactly when some row is ready, and the current book and every verdict and warning are still as they were previewed. A refusal saves nothing.
+- Each ready row then becomes a policy, in order under the next numbers. It has the row's name, address, home, start and premium, and who imported it and when. No other policy is added or changed.
+- Reading the sheet, the reason for a refusal, the policy that a row links to, the warnings and the preview's totals are only tested.
 
 **Drafts**
-- A draft is tried once on each saved policy that hasn't ended, and its counts and totals are those of these policies. Comparing its total with the current book's, on its screen and its card, is only tested.
-- If the draft is then published, and a policy is renewed unchanged while it's due, it pays just what the draft gave it. If that was no price, it's refused. The proof has no other change in between, and stops at the page's table, chart and spreadsheet.
-- An actuary can publish exactly when the draft, the current book, the totals and each policy's change are the ones that they sent as reviewed, and that draft becomes the current book. That the page shows what it sends is only tested.
-- Only an actuary can read what's in a saved draft. Anyone else gets the same replies and refusals, and saves the same rows, whatever drafts there are. That covers the calls listed in src/privacy_proof.stet, and a script checks that those are all that an agent can make, apart from those for signing in and out and for passwords. Those are only tested, and nothing checks how long a reply takes.
-
-The proofs take Stet's store, calendar and sign-in on trust, and say nothing of a call that panics. The rules for saved data are about changes, so they don't vouch for rows that another release saved.
+- A draft is tried once on each policy that hasn't ended, and its counts and totals are those of these policies. Its comparison with the current book is only tested.
+- If the draft is then published, a policy that's renewed unchanged while it's due pays just what the draft gave it, or is refused if it gave no price. This is proved only where nothing else is saved in between.
+- An actuary can publish exactly when the draft, the current book, the totals and each policy's change are still as they were reviewed. That draft becomes the current book. Beyond about 50,000 active policies, the review is too large to send, so nothing can be published.
+- Only an actuary can read a saved draft. Anyone else's calls get the same replies and save the same data, whatever drafts there are. That leaves out signing in and out, passwords, live updates and how long a reply takes. A script checks that src/privacy_proof.stet lists every other call that an agent can make.
 
 ## What's only tested
 Everything else is, including accounts and all that the page shows. Two rules are checked at run time, on every change: only an actuary can set someone else's name, and an open invitation's sender, if that's known, is an actuary who isn't disabled.
