@@ -19,6 +19,16 @@ pub fn spring_rates() -> Rates {
 // A book in which every home costs $1,000, with a cap of 10%.
 pub fn plain_rates() -> Rates { Rates { ..flat_rates(), ages: [band(0, none, 100)] } }
 
+// A masonry home costs $1,000 in this until it's 50, and then $1,500. A log one costs 40% more.
+pub fn two_band_rates() -> Rates {
+  Rates {
+    base: 1000,
+    ages: [band(0, 49, 100), band(50, none, 150)],
+    constructions: [row(:masonry, 100), row(:log, 140)],
+    cap: 10,
+  }
+}
+
 // A new masonry home comes to $480 in this, which is under its minimum, and a wood frame to $576.
 pub fn rates_with_minimum() -> Rates {
   Rates {

@@ -10,6 +10,7 @@ import ./policies
 // Each release wrote its own in a scene, as data/state.1. No later one can write it again.
 const first_journal: [u8] = embed "old_office.journal"
 const journal_before_minimums: [u8] = embed "before_minimums.journal"
+const journal_before_any_alphabet: [u8] = embed "before_any_alphabet.journal"
 
 // These were in the links that the first release mailed.
 pub const code_for_x = "1679e640285d5b7bd5b9285be510f31n"
@@ -19,6 +20,10 @@ pub const code_for_y = "242e5311857c0f913690d5751183aa1n"
 pub fn old_office() -> (TestClient, TestClient) { restart_on(first_journal) }
 
 pub fn office_before_minimums() -> (TestClient, TestClient) { restart_on(journal_before_minimums) }
+
+pub fn office_before_any_alphabet() -> (TestClient, TestClient) {
+  restart_on(journal_before_any_alphabet)
+}
 
 fn restart_on(journal: [u8]) -> (TestClient, TestClient) {
   kill()
@@ -61,6 +66,18 @@ test "data from before there were minimum premiums opens, and reads as it did"
       "Age 6 In the band 0–9 years × 80% $480.00",
       "Masonry × 100% $480.00",
       "Yearly premium $480.00",
+    ]
+  })
+}
+
+test "imports from before names matched in any alphabet open as they were saved" with scenarios {
+  play(() => {
+    policies = office_before_any_alphabet().1.send(Server.policies.list())
+    expect policies.map(it => (it.number, it.name, it.address, it.status, it.price.premium)) == [
+      (1001, "İpek Yılmaz", "Işık Sokak 4", :due, 400),
+      (1002, "İPEK YILMAZ", "IŞIK SOKAK 4", :due, 400),
+      (1003, "Jo Lee\nSam Lee", "Apt 4\n12 Oak St", :due, 1000),
+      (1004, "Jo Lee\r\nSam Lee", "Apt 5\r\n12 Oak St", :due, 1000),
     ]
   })
 }

@@ -4,7 +4,7 @@ import test_tabs { BrowserTab, css }
 import server/scenarios { TestClient, anonymous, wait }
 import ../share/cover { day }
 import ../share/pricing { home }
-import ../share/rates { plain_rates, spring_rates }
+import ../share/rates { plain_rates, spring_rates, two_band_rates }
 import ./drafts { drafted }
 import ./main { play }
 import ./people { actuary, agent }
@@ -23,6 +23,13 @@ pub fn open_office() -> (TestClient, TestClient) {
 pub fn plain_office() -> (TestClient, TestClient) {
   ada = actuary()
   publish_book(ada, "Book 1", plain_rates())
+  (ada, agent("ann"))
+}
+
+// The same, with the rates that have two age bands.
+pub fn two_band_office() -> (TestClient, TestClient) {
+  ada = actuary()
+  publish_book(ada, "Book 1", two_band_rates())
   (ada, agent("ann"))
 }
 
