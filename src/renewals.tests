@@ -1,16 +1,17 @@
 // A scene starts on 2027-03-01.
 import tasks
-import test_tabs { css }
-import server/scenarios { wait }
+import test_tabs { BrowserTab, css }
+import server/scenarios { TestClient, wait }
 import ../share/cover { day }
+import ../share/money { Usd }
 import ../share/pricing { home }
-import ../share/rates { Rates, spring_rates }
+import ../share/rates { Rates, spring_rates, two_band_rates }
 import ./account { signed_in }
 import ./main { play }
 import ./people { agent }
 import ./policies
 import ./publishing { publish_book }
-import ./quotes { insure, open_office }
+import ./quotes { insure, open_office, two_band_office }
 
 // This costs $1,100 from the spring book.
 const cottage = home(2010, :wood_frame)
@@ -161,5 +162,111 @@ test "an open renewal isn't saved unseen from a new book" with scenarios, test_t
       and ann.send(Server.policies.one(1001)).earlier.is_empty()
     tab.click("Renew for a year")
     expect ann.send(Server.policies.one(1001)).latest.price.premium == 1155
+  })
+}
+
+// ## Asking before a changed home is renewed
+
+// Returns Ada, Ann, and Ann's tab on Iris's renewal. Iris pays $1,000 for a masonry home from 2010.
+fn renewing_iris() -> (TestClient, TestClient, BrowserTab) {
+  (ada, ann) = two_band_office()
+  _ = insure(ann, "Iris", home(2010, :masonry), starts: "2026-03-16")
+  (ada, ann, ann.open_tab("/policies/1001/renewal"))
+}
+
+// The home and the premium that Iris has been renewed with, if she has.
+fn renewed_as(reader: TestClient) -> (Home, Usd)? {
+  file = reader.send(Server.policies.one(1001))
+  if file.earlier.is_empty() { return none }
+  (file.latest.price.rating.home, file.latest.price.premium)
+}
+
+fn asks_about(tab: BrowserTab, new_home: Str, premium: Str) -> Bool {
+  tab.texts(css("dialog p")) == [
+    "It was “Masonry, built 2010”, and would be “{new_home}”. The new premium is {premium}. This can't be undone.",
+  ]
+}
+
+test "Enter in a renewal's field saves nothing" with scenarios, test_tabs {
+  play(() => {
+    (_, ann, tab) = renewing_iris()
+    tab.type("Year built", each("1950", "2010"))
+    tab.press_in(each("Year built", "Construction"), "enter")
+    expect renewed_as(ann) is none and tab.count(css("dialog[open]")) == 0
+  })
+}
+
+test "a changed home is asked about, and declining keeps what was typed" with scenarios, test_tabs {
+  play(() => {
+    (_, ann, tab) = renewing_iris()
+    tab.type("Year built", "1950")
+    tab.click("Renew for a year")
+    expect asks_about(tab, "Masonry, built 1950", "$1,500.00") and tab.is_focused("Not yet")
+    tab.press(each("enter", "escape"))
+    expect renewed_as(ann) is none and tab.value("Year built") == "1950"
+
+    tab.click("Renew for a year")
+    tab.click("Renew it")
+    expect renewed_as(ann) == (home(1950, :masonry), 1500) and tab.address() == "/policies/1001"
+  })
+}
+
+test "a new construction is asked about too, but a home that's put back isn't"
+    with scenarios, test_tabs {
+  play(() => {
+    (_, ann, tab) = renewing_iris()
+    tab.type("Construction", "Log")
+    if each(true, false) {
+      tab.click("Renew for a year")
+    } else {
+      tab.double_click("Renew for a year")
+    }
+
+    expect asks_about(tab, "Log, built 2010", "$1,400.00")
+    tab.click("Not yet")
+
+    tab.type("Construction", "Masonry")
+    tab.type("Year built", "1950")
+    tab.type("Year built", "2010")
+    tab.click("Renew for a year")
+    expect renewed_as(ann) == (home(2010, :masonry), 1000)
+  })
+}
+
+test "a question can't renew once its book has been replaced, but a fresh one can"
+    with scenarios, test_tabs {
+  play(() => {
+    (ada, ann, tab) = renewing_iris()
+    tab.type("Year built", "1950")
+    tab.click("Renew for a year")
+    publish_book(ada, "Book 2", Rates { ..two_band_rates(), base: 1200 })
+    wait(each(0s, 2s))  // The page may not have heard yet.
+    expect asks_about(tab, "Masonry, built 1950", "$1,500.00")
+    if each(true, false) {
+      tab.click("Renew it")
+      expect tab.has_text(css(".form-error"), "The rate book has been replaced")
+    } else {
+      tab.click("Not yet")
+    }
+
+    wait(2s)
+    expect renewed_as(ann) is none
+    tab.click("Renew for a year")
+    expect asks_about(tab, "Masonry, built 1950", "$1,700.00")
+    tab.click("Renew it")
+    expect renewed_as(ann) == (home(1950, :masonry), 1700)
+  })
+}
+
+test "a question can't renew a policy that another agent has just renewed"
+    with scenarios, test_tabs {
+  play(() => {
+    (_, ann, tab) = renewing_iris()
+    tab.type("Year built", "1950")
+    tab.click("Renew for a year")
+    agent("bo").send(renewing(1, "2027-03-16", now: home(2010, :masonry)))
+    tab.click("Renew it")
+    expect tab.has_text(css("main, #notices"), "already been renewed")
+    expect renewed_as(ann) == (home(2010, :masonry), 1000)
   })
 }
