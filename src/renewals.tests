@@ -3,9 +3,9 @@ import tasks
 import test_tabs { BrowserTab, css }
 import server/scenarios { TestClient, wait }
 import ../share/cover { day }
-import ../share/money { Usd }
-import ../share/pricing { home }
-import ../share/rates { Rates, spring_rates, two_band_rates }
+import ../share/money { Usd, dollars }
+import ../share/pricing { YearBuilt, home }
+import ../share/rates { Construction, Rates, spring_rates, two_band_rates }
 import ./account { signed_in }
 import ./main { play }
 import ./people { agent }
@@ -268,5 +268,76 @@ test "a question can't renew a policy that another agent has just renewed"
     tab.click("Renew it")
     expect tab.has_text(css("main, #notices"), "already been renewed")
     expect renewed_as(ann) == (home(2010, :masonry), 1000)
+  })
+}
+
+// `percent` is of the base price. One change costs nothing, and two homes cost the same.
+table Tried | built: YearBuilt | construction: Construction | percent: Int? {
+  unchanged | 2010             | :masonry                   | 100
+  newer     | 2011             | :masonry                   | 100
+  old       | 1950             | :masonry                   | 150
+  older     | 1949             | :masonry                   | 150
+  log       | 2010             | :log                       | 140
+  no_price  | 2010             | :concrete                  | none
+}
+
+// Iris's rise is capped at $1,100, apart from what the change adds.
+fn Tried.premium(self, base: Int) -> Usd? {
+  Usd.units(min(base, 1100) * 100 + base * ((try @percent) - 100))
+}
+
+type Press = click | by_keyboard
+type Answer = accept | decline | enter | escape
+data Attempt { home: Tried, press: Press, is_book_replaced: Bool, answer: Answer }
+type Attempts = List<Attempt> where 2 <= it.size <= 4
+
+test "whatever an agent tries out, a changed home is renewed just when they accept it and its premium" (
+  attempts: Attempts,
+) with scenarios, test_tabs {
+  set_time_limit(5m)
+  play(() => {
+    (ada, ann, tab) = renewing_iris()
+    var base = 1000
+    for Attempt { home: tried, press, is_book_replaced, answer } in attempts {
+      typed = home(tried.built, tried.construction)
+      tab.type("Year built", "{typed.year_built}")
+      tab.type("Construction", typed.construction.label)
+      for key in ["enter", "shift+enter"] {
+        tab.press_in("Year built", key)
+        expect renewed_as(ann) is none
+      }
+
+      if tried is :unchanged { continue }
+      match press {
+        :click => tab.click("Renew for a year")
+        :by_keyboard => tab.press_in("Renew for a year", "enter")
+      }
+
+      expect renewed_as(ann) is none
+      premium = tried.premium(base) else {
+        expect tab.has_text(css(".form-error"), "This home has no price")
+        continue
+      }
+
+      expect asks_about(tab, typed.label(), dollars(premium))
+      if is_book_replaced {
+        base += 200
+        publish_book(ada, "Base {base}", Rates { ..two_band_rates(), base: Usd.units(base * 100) })
+        wait(2s)
+      }
+
+      match answer {
+        :accept => tab.click("Renew it")
+        :decline => tab.click("Not yet")
+        :enter | :escape => tab.press(answer.name)
+      }
+
+      if answer is :accept and not is_book_replaced {
+        expect renewed_as(ann) == (typed, premium)
+        return
+      }
+
+      expect renewed_as(ann) is none and tab.value("Year built") == "{typed.year_built}"
+    }
   })
 }
