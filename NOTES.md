@@ -33,6 +33,7 @@ Each is followed by what the app does today.
 15. No row is ever imported twice, even if its policy has since been renewed, corrected or ended.
 16. No quote is saved for less than its book's minimum premium.
 17. A home that has only ever been priced from books with no minimum pays just what it did before there were minimums, for the same reasons.
+18. The page renews a changed home only after the agent has confirmed that very home and premium.
 
 ## Other rules that a user would notice
 
@@ -53,6 +54,7 @@ Each is followed by what the app does today.
 - The cap that counts is the current book's. It's measured from what the customer paid for the year that's ending, however many books were published meanwhile. Falls aren't limited.
 - Aging is no change to a home, so moving into a dearer age band is capped like any other rise. A home has changed only if its year built or its construction has.
 - A changed home keeps the cap, apart from what the change adds, which is charged in full. If the home as it was has left the tables, the change is measured from the multiplier that it last had. Both full prices include this year's minimum, so a change that leaves a home under it adds nothing.
+- Enter in a renewal's field saves nothing. "Renew for a year" renews an unchanged home at once. For a changed one it first asks, giving both homes and the new premium, with the focus on declining, which keeps what was typed. If the book is replaced meanwhile, accepting is refused, and the next press asks with the new premium.
 - There's no renewal outside the tables. Such a policy runs to the end of its year, and the actuary sees it before publishing.
 - A change is explained in this order: last year's cap, the base price, the age's multiplier, the construction's, the minimum premium, aging, a change to the home, and the cap. The steps before the minimum are measured with last year's minimum, and those after it with this year's. If the new book has no row for last year's age or construction, that difference is put down to aging or to the change to the home.
 - An imported policy's first renewal begins with "Moving onto the rate book", in place of last year's cap. That goes, up or down, from the imported premium to that year's full price under the book that was current at the import.

@@ -119,6 +119,7 @@ test "an agent sees why a renewal costs more, changes the home and renews"
     offered = tab.texts(css(".waterfall li > span"))
     expect offered == ["$1,100.00", "+$550.00", "+$450.00", "−$440.00", "$1,660.00"]
     tab.click("Renew for a year")
+    tab.click("Renew it")
     expect tab.address() == "/policies/1001" and tab.texts(css(".waterfall li > span")) == offered
     expect tab.is_visible("Renewed") and not tab.is_visible("Renew…")
   })
@@ -135,6 +136,7 @@ test "correcting a home that has aged out of the tables doesn't undo its cap"
     expect tab.texts(css(".waterfall li > span"))
       == ["$1,750.00", "+$1,750.00", "−$1,575.00", "$1,925.00"]
     tab.click("Renew for a year")
+    tab.click("Renew it")
     expect ann.send(Server.policies.one(1001)).latest.price.premium == 1925
   })
 }

@@ -1,13 +1,18 @@
 // Offers a policy's next year, with any changes to the home.
-import calls
+import calls { Seen }
 import editing { Draft }
 import locale
 import router
+import time
+import widgets/dialog
 import widgets/toasts
 import ../../share/cover { renewal_date }
 import ../../share/explanation { explain }
+import ../../share/money { dollars }
 import ../../share/pricing { Home }
+import ../../share/rates { Rates }
 import ../../share/renewal
+import ../../share/renewal { Price }
 import ../../src/account
 import ../../src/books { Book }
 import ../../src/policies { PolicyFile }
@@ -42,16 +47,23 @@ view RenewalForm(file: PolicyFile, book: Book, may_save: Bool) {
   var draft = Draft<Home>.blank().preset((edit new) => new.set(file.latest.price.rating.home))
   live offer = @draft.value().map(home => renewal.offer(book.rates, @last, home, @starts.year))
 
-  <form
-    class="halves"
-    edits={edit @draft}
-    key={@starts}
-    on.submit={
-      await Server.renewals.renew(file.number, @decision.seen, @starts, form)
-      toasts.show("Policy {file.number} has been renewed.", kind: :success)
-      router.push("/policies/{file.number}")
-    }
-  >
+  fn renew(home: Home) {
+    // These are read before asking, so the server refuses an answer about an old book or year.
+    first_day = @starts
+    // allow(unchecked-edit): The question gives this book's premium, so they can't miss it.
+    asked_from = Seen.of(book.number)
+
+    is_changed = home != @last.rating.home
+    if is_changed and not await confirm_change(book.rates, @last, home, first_day.year) { return }
+
+    seen = if is_changed { asked_from } else { @decision.seen }
+    await Server.renewals.renew(file.number, seen, first_day, home)
+    toasts.show("Policy {file.number} has been renewed.", kind: :success)
+    router.push("/policies/{file.number}")
+  }
+
+  // An agent tries out changes here, so Enter in a field does nothing, and only the button renews.
+  <form class="halves" edits={edit @draft} key={@starts} on.submit={}>
     <div class="stack">
       <hgroup>
         <h2>"Has the home changed?"</h2>
@@ -77,8 +89,22 @@ view RenewalForm(file: PolicyFile, book: Book, may_save: Bool) {
       if file.status.renewal_problem() is some(problem) {
         <p class="alert">"{problem} These figures are only a preview, at today's rates."</p>
       } else if may_save {
-        <button class="primary">"Renew for a year"</button>
+        <button type="button" class="primary" on.click={await renew(form)}>"Renew for a year"</button>
       }
     </div>
   </form>
+}
+
+fn confirm_change(rates: Rates, last: Price, home: Home, year: time.Year) -> Bool {
+  price = renewal.renew(rates, last, home, year) catch no_price {
+    fail calls.invalid("This home has no price. {no_price.reason()}")
+  }
+
+  await dialog.confirm(
+    "Renew with the changed home?",
+    detail: "It was “{last.rating.home.label()}”, and would be “{home.label()}”. The new premium is {dollars(price.premium)}. This can't be undone.",
+    accept: "Renew it",
+    decline: "Not yet",
+    is_destructive: true,
+  )
 }
