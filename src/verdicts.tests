@@ -1,12 +1,13 @@
 // A scene starts on 2027-03-01.
 import server/scenarios { TestClient }
+import ../share/money { Usd }
 import ../share/rates { band, row }
 import ./imports
 import ./main { play }
 import ./people { actuary, agent }
 import ./policies { cancel_as_it_is }
 import ./publishing { publish_book }
-import ./quotes { quoting }
+import ./quotes { quoting, two_band_office }
 import ./sheet { line, sheet_a, sheet_of }
 
 // The ticket's Book 1, in which a masonry home from 2010 costs $1,200.
@@ -126,5 +127,44 @@ test "a premium under half or over double that year's full price is warned of" w
       ["599.99", "600", "2400", "2400.01"].map(premium => line("At {premium}", premium: premium))
     expect verdicts_on(import_office().0, sheet_of(lines))
       == [:ready([:under_half(1200)]), :ready([]), :ready([]), :ready([:over_double(1200)])]
+  })
+}
+
+// The line for a masonry home from 2010, given how its header and its row end.
+fn line_ending(ada: TestClient, header_end: Str, row_end: Str) -> Line {
+  header = "policyholder,address,construction,year_built,starts,{header_end}"
+  ada.send(Server.imports.preview("{header}\n{line("Iris", premium: row_end)}\n")).lines[0]
+}
+
+test "a premium that a comma may have split is refused, whatever columns follow it" with scenarios {
+  play(() => {
+    ada = two_band_office().0
+    split: List<(Text, Text)> = [
+      ("premium,notes", "$1,500"),
+      ("premium,notes", "$1,500,"),
+      ("premium,notes", "1,500.25,"),
+      ("premium,notes", "12,000,"),
+      ("premium,,", "$1,500,,"),
+      ("premium", "$1,500"),
+    ]
+
+    reason = "A comma may have split the premium. Write it with cents and no comma, as 1500.00."
+    for (header_end, row_end) in split {
+      expect line_ending(ada, header_end, row_end).verdict == :refused(:invalid(reason))
+    }
+
+    whole: List<(Text, Usd, List<Warning>)> = [
+      (`"$1,500",`, 1500, []),
+      ("1500,204", 1500, []),
+      ("900,204", 900, []),
+      ("95.00,204", 95, [:under_half(1000)]),
+      ("95,2040", 95, [:under_half(1000)]),
+      ("95,204 Main St", 95, [:under_half(1000)]),
+    ]
+
+    for (row_end, premium, warned) in whole {
+      Line { row, verdict } = line_ending(ada, "premium,notes", row_end)
+      expect verdict == :ready(warned) and row.cells is :valid(entry) and entry.premium == premium
+    }
   })
 }
