@@ -151,3 +151,46 @@ test "any policies read back as they were written" (entries: List<Entry>, is_ame
     expect rows[i].cells == :valid(Entry { ..written, holder: Holder { name, address } })
   }
 }
+
+// README.md gives the premiums from $100,000 as a limit of the rule.
+type UnderTheLimit = Paid where it < 100_000
+type Few = Int where 0 <= it <= 5
+
+// How someone might write a premium by hand, with a thousands comma and no quotation marks.
+data Style { has_sign: Bool, has_cents: Bool, after_comma: Few }
+
+test "a premium that's written with no quotation marks is read in full or refused, in any column" (
+  premium: UnderTheLimit,
+  style: Style,
+  cells_after: Few,
+  spare_columns: Few,
+  blanks: Few,
+) {
+  var written = dollars(premium).replace(",", ",".pad_end(1 + style.after_comma))
+  if not style.has_sign { written = written.replace("$", "") }
+  if not style.has_cents { written = written.replace(".00", "") }
+
+  // The premium is moved up the row, and the spare columns come just after it.
+  var names = header.split(',').map(name => "{name}")
+  var cells = line("Iris").split(',').map(it => "{it}")
+  (_, _, at) = (names.pop(), cells.pop(), 5 - cells_after)
+  names.insert(at, "premium" + ",notes".repeat(spare_columns))
+  cells.insert(at, written + ",".repeat(blanks))
+
+  read = read_rows("{names.join(",")}\n{cells.join(",")}\n")[0].cells
+  expect read is :invalid(_, _, _) or read == entry("Iris", "Iris House", premium)
+  if premium < 1000 and blanks == spare_columns { expect read is :valid(_) }
+}
+
+test "a premium is taken to be split just if it's one or two digits, and the next cell is three" {
+  short = ["5", "$5", "95", " $95 ", `"95"`, "05"]
+  other = ["950", "$950", "095", "9.5", "95.00", "1500", `"1,500"`]
+  thousands = ["204", " 000 ", "204.5", "204.50", `"204"`]
+  notes = ["", "20", "2040", "204.", "204.505", "20.4", "$204", "-204", "204 Main St", ",204"]
+  for premium in short[..] + other[..] {
+    for next in thousands[..] + notes[..] {
+      cells = read_rows("{header},notes,more\n{line("Iris", premium: "{premium},{next}")}")[0].cells
+      expect (cells is :invalid(_, _, _)) == (short.has(premium) and thousands.has(next))
+    }
+  }
+}
