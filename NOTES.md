@@ -77,7 +77,7 @@ Each is followed by what the app does today.
 - A sheet is a UTF-8 CSV of at most 10,000 policies and 5 MB, which is 5,000,000 bytes. Its header names policyholder, address, construction, year_built, starts and premium, in any order and letter case. If it's unreadable or too large, or lacks or repeats one of those, it's refused whole, with the reason. A stray quotation mark makes it unreadable, and so do more columns than Excel has.
 - Other columns, blank rows and spaces around cells are ignored, so a row with nothing in the six columns is blank. Rows are numbered from the header, which is 1, and blank ones keep their numbers.
 - A construction is as the screens name it, in any letter case. A start is the first day of the latest year of cover, as 2026-03-16 or 3/16/2026. A premium is from $1 to $1,000,000, with at most two decimals, and may have a dollar sign and thousands commas. A name and an address have a quote's limits.
-- A row with something beyond the header's last column is refused, since a comma has probably split a cell, as in an unquoted $1,500.
+- A premium is an invalid cell if a comma may have split it, by the rule in README.md, and that's then the row's reason. Any other row with something beyond the header's last column is refused too, since a comma has probably split a cell.
 - A preview saves nothing, and gives each row the first verdict that fits.
   1. *Already imported,* with a link, if an earlier import saved a row with a matching name and address, and the same home, start and premium. Canceling that policy doesn't change this.
   2. *Refused,* with the first of these reasons: a cell is invalid, the cover starts over 60 days ahead or has lapsed, the current book has no price for the home in the year that it starts, or its name and address match an active policy, or any other row, whatever that one's verdict, even if it's already imported.

@@ -16,6 +16,11 @@ Back up before upgrading, since an earlier release refuses data that uses a newe
 ## Importing existing policies
 Once a book is published, an actuary presses Import under Policies, and chooses a CSV. That screen has a template, and says what each column takes. The preview saves nothing. Confirming puts the ready rows on file at what they really pay, and their first renewal is capped from that.
 
+**A comma can split a premium,** as an unquoted $1,500 becomes the cells $1 and 500. So a premium is refused if it's just one or two digits, with or without a dollar sign, and the very next cell is just three digits, with or without one or two decimals. That rule has limits:
+- It refuses a real premium of 95 whose next cell is 204. Write 95.00.
+- It misses a split premium from $100,000 to $999,999.99, so $150,000 is read as $150. It also misses any other comma, such as the decimal one in 95,50. Such a row is still refused if it spills past the header or makes another cell invalid. Otherwise it has at most the "under half" warning.
+- It doesn't mend a policy that's already on file.
+
 **To mend a wrong premium,** have an agent cancel the policy, and then import the corrected row. The rest of the sheet can stay as it was, since no row is imported twice. Replace the wrong row, as two rows for one customer are refused. An unchanged row can't be imported again, even once its policy is canceled.
 
 ## What's proved

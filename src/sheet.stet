@@ -87,9 +87,9 @@ fn Header.new(cells: [Text]) -> Header {
 }
 
 // Excel may leave out a row's last cells if they're blank.
-fn Header.cell(self, row: [Text], column: Column) -> Text {
-  unicode.trim(row.get(@places[Int(column)]) else return "")
-}
+fn cell_at(row: [Text], place: Int) -> Text { unicode.trim(row.get(place) else return "") }
+
+fn Header.cell(self, row: [Text], column: Column) -> Text { cell_at(row, @places[Int(column)]) }
 
 fn Header.cells(self, row: [Text]) -> Cells {
   :valid(@entry(row) catch mistake {
@@ -98,7 +98,9 @@ fn Header.cells(self, row: [Text]) -> Cells {
 }
 
 fn Header.entry(self, row: [Text]) -> Entry {
-  // Otherwise an unquoted $1,500 would be imported as $1.
+  // A comma that splits a cell moves all the later ones, so these two come first.
+  after_premium = cell_at(row, @places[Int(Column.premium)] + 1)
+  if may_be_split(@cell(row, :premium), after_premium) { fail Mistake.split }
   if row.size > @width and not row[@width..].all(is_blank) { fail Mistake.extra_cells }
 
   name = HolderName.of(@cell(row, :policyholder)) else fail Mistake.policyholder
@@ -116,6 +118,7 @@ fn Header.entry(self, row: [Text]) -> Entry {
 }
 
 table Mistake  | reason: Str {
+  split        | "A comma may have split the premium. Write it with cents and no comma, as 1500.00."
   extra_cells  | "This row has more cells than the header. A cell with a comma needs quotation marks."
   policyholder | "The policyholder needs a name of up to 100 characters."
   address      | "The home needs an address of up to 200 characters."
@@ -141,6 +144,14 @@ fn read_premium(cell: Str) -> Paid? {
   (whole, fraction) = amount.cut('.')
   if not is_whole_amount(whole) or digits(fraction else "0", 1, 2) is none { return none }
   Paid.of(try Usd.read(amount.replace(",", "")))
+}
+
+// An unquoted $1,500 arrives as the cells $1 and 500.
+fn may_be_split(premium: Str, next: Str) -> Bool {
+  (whole, fraction) = next.cut('.')
+  digits(premium.strip_prefix("$") else premium, 1, 2) is not none
+    and digits(whole, 3, 3) is not none
+    and digits(fraction else "0", 1, 2) is not none
 }
 
 // A comma anywhere but between thousands may be a decimal mark, as in 1,00 or 0,125.

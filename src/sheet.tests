@@ -95,7 +95,8 @@ test "a row with an invalid cell says which" {
     (line("Iris", built: 20100), :year_built),
     (line("Iris", starts: "2/30/2026"), :starts),
     (line("Iris", premium: ""), :premium),
-    (line("Iris", premium: "$1,500.00"), :extra_cells),
+    (line("Iris", premium: "$1,500.00"), :split),
+    (line("Iris", premium: "$150,000.00"), :extra_cells),
   )
   expect read_rows(sheet_of([text]))[0].cells is :invalid(_, _, reason) and reason == mistake.reason
 }
