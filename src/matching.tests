@@ -7,14 +7,17 @@ import ../share/cover { day }
 import ../share/pricing { home }
 import ../share/rates { Rates, plain_rates }
 import ./account { signed_in }
+import ./imports { import_sheet, renew_policy }
 import ./main { play }
-import ./old_office { old_office }
+import ./old_office { office_before_any_alphabet, old_office }
 import ./people { agent }
 import ./policies { cancel_as_it_is, correct_to }
 import ./policy { Address, HolderName }
 import ./publishing { publish_book }
-import ./quotes { plain_office, quoting }
+import ./quotes { plain_office, quoting, two_band_office }
 import ./renewals { renewing }
+import ./sheet { line, sheet_of }
+import ./verdicts { verdicts_on }
 
 // Returns an agent. Policy 1001 pays $1,000 and is due, and the full price is now $1,500.
 fn office_after_a_rise() -> TestClient {
@@ -191,6 +194,63 @@ test "policies that already matched can still be renewed, corrected and canceled
     }
 
     cancel_as_it_is(ann, 1001)
+  })
+}
+
+// ## In other alphabets
+
+fn row_at_400(name: Str, address: Str) -> Text { sheet_of([line(name, address, premium: "400")]) }
+
+test "a customer who is retyped with another kind of i can't be insured or imported again"
+    with scenarios, test_tabs {
+  play(() => {
+    (ada, ann) = two_band_office()
+    import_sheet(ada, row_at_400("İpek Yılmaz", "Işık Sokak 4"))
+    (name, address) =
+      each<(HolderName, Address)>(("İPEK YILMAZ", "IŞIK SOKAK 4"), ("ipek yilmaz", "işik sokak 4"))
+
+    tab = typed_quote(ann, name, address)
+    tab.click("Save as a policy")
+    expect tab.has_text(css(".form-error"), "Policy 1001 already insures this customer")
+    expect tab.attribute("Policy 1001", "href") == "/policies/1001"
+    expect verdicts_on(ada, row_at_400(name, address)) == [:already_imported(1001)]
+
+    expect ann.send(quoting("İpek Yılmaz", "Isik Sokak 4")) == 1002
+    expect correct_to(ann, 1002, name, address) fails e and e.code == "already-insured"
+    renew_policy(ann, 1001)
+    expect ann.send(Server.policies.one(1001)).latest.price.premium == 440
+  })
+}
+
+test "another alphabet's comma or period doesn't make a new customer" with scenarios {
+  play(() => {
+    (ada, ann) = two_band_office()
+    _ = ann.send(quoting("Al", "12 Elm St\u{ff0c}Dover"))
+    address = each<Address>("12 Elm St, Dover", "12 Elm St\u{60c} Dover", "12 Elm St\u{3001}Dover")
+    expect ann.send(quoting("Al", address)) fails e and e.code == "already-insured"
+    expect verdicts_on(ada, sheet_of([line("王\u{3002}明", "9 Oak St"), line("王明", "9 Oak St")]))
+      == [:refused(:repeated(3)), :refused(:repeated(2))]
+  })
+}
+
+test "a row that an earlier release imported twice keeps both policies, and gets no third"
+    with scenarios, test_tabs {
+  play(() => {
+    (ada, ann) = office_before_any_alphabet()
+    for number in [1001, 1002] {
+      tab = ann.open_tab("/policies/{number}/renewal")
+      tab.click("Renew for a year")
+      expect tab.address() == "/policies/{number}" and tab.texts(css(".stats dd"))[0] == "$440.00"
+
+      holder = ann.send(Server.policies.one(number)).holder
+      expect verdicts_on(ada, row_at_400(holder.name, holder.address)) == [:already_imported(1001)]
+    }
+
+    third = quoting("ipek yilmaz", "işik sokak 4")
+    expect ann.send(third) fails e and e.code == "already-insured"
+    correct_to(ann, 1002, "İpek Yılmaz", "Işık Sokak 4")
+    cancel_as_it_is(ann, each(1001, 1002))
+    expect ann.send(third) fails e and e.code == "already-insured"
   })
 }
 
