@@ -16,8 +16,8 @@ import ./verdicts { Verdict, Warning, import_office, verdicts_on }
 type Choice = Int where 0 <= it <= 1
 data Customer { who: Choice, place: Choice }
 
-const names: List<HolderName> = ["Holder One", "holder  ONE.", "Holder Two", "HOLDERTWO"]
-const addresses: List<Address> = ["12 Elm St", "12 elm st.", "9 Oak St", "9OAK ST"]
+const names: List<HolderName> = ["Holder One", "holder  ONE.", "İpek Yılmaz", "ipekYILMAZ"]
+const addresses: List<Address> = ["12 Elm St", "12 elm st.", "9 Oak St", "9OAK\u{60c} ST"]
 
 fn Customer.name(self, spelling: Choice) -> HolderName { names[2 * @who + spelling] }
 fn Customer.address(self, spelling: Choice) -> Address { addresses[2 * @place + spelling] }

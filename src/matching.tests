@@ -260,8 +260,14 @@ test "a row that an earlier release imported twice keeps both policies, and gets
 type Choice = Int where 0 <= it <= 1
 data Typed { who: Choice, place: Choice, name_spelling: Choice, address_spelling: Choice }
 
-const names: List<HolderName> = ["Holder One", " holder,ONE", "Holder Two", "HOLDER  TWO."]
-const addresses: List<Address> = ["12 Elm St", "12 elm st.", "12 Elm Street", "12, ELMSTREET"]
+const names: List<HolderName> = ["Holder One", " holder,ONE", "İpek Yılmaz", "ipek  YILMAZ."]
+
+const addresses: List<Address> = [
+  "12 Elm St",
+  "12 elm st.",
+  "12 Elm Street",
+  "12, ELMSTREET\u{3002}",
+]
 
 fn Typed.name(self) -> HolderName { names[2 * @who + @name_spelling] }
 fn Typed.address(self) -> Address { addresses[2 * @place + @address_spelling] }
