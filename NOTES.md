@@ -34,6 +34,7 @@ Each is followed by what the app does today.
 16. No quote is saved for less than its book's minimum premium.
 17. A home that has only ever been priced from books with no minimum pays just what it did before there were minimums, for the same reasons.
 18. The page renews a changed home only after the agent has confirmed that very home and premium.
+19. Retyping in other capitals, commas or periods never gets a customer a second active policy at one address, or a row imported twice.
 
 ## Other rules that a user would notice
 
@@ -63,7 +64,7 @@ Each is followed by what the app does today.
 - An agent can renew a policy from 60 days before its renewal date until 30 days after. Then it has lapsed. The new year always starts on the renewal date.
 - The current book prices an overdue renewal, with its cap, even if it was published after the new year began.
 - A home's year built and construction can only be changed at renewal, so a policy that was saved with a wrong one has to be canceled and entered again. The policyholder's name and the address can be corrected at any time.
-- Two names, or two addresses, match if they're equal once letter case, white space, commas and periods are ignored, in any alphabet. Accents count, however they were typed. Only active policies count, which are those that are neither canceled nor lapsed.
+- Two names, or two addresses, match if they're equal once letter case, white space, commas and periods are ignored, in any alphabet. README.md lists those marks. The letters i, I, İ and ı are one, so a dot on an i never counts. Other accents do, however they were typed. Only active policies count, which are those that are neither canceled nor lapsed.
 - A quote that matches a policy's name and address is refused. One that matches just its address can be saved. Either way, the screen first names that policy and links to it, and keeps what was typed. If the policy wasn't on the screen yet, a press of Save only shows it.
 - A correction is refused if it would make two active policies match on both that didn't before. Any that already match can still be renewed, corrected and canceled.
 - A policy's file lists each correction, newest first, with the agent, the time, and the old and new text of whatever changed. A save that changes nothing adds no entry, but a change of case or spacing does. As elsewhere in the file, an agent is shown by the name that their account has now.
@@ -79,7 +80,7 @@ Each is followed by what the app does today.
 - A construction is as the screens name it, in any letter case. A start is the first day of the latest year of cover, as 2026-03-16 or 3/16/2026. A premium is from $1 to $1,000,000, with at most two decimals, and may have a dollar sign and thousands commas. A name and an address have a quote's limits.
 - A premium is an invalid cell if a comma may have split it, by the rule in README.md, and that's then the row's reason. Any other row with something beyond the header's last column is refused too, since a comma has probably split a cell.
 - A preview saves nothing, and gives each row the first verdict that fits.
-  1. *Already imported,* with a link, if an earlier import saved a row with a matching name and address, and the same home, start and premium. Canceling that policy doesn't change this.
+  1. *Already imported,* with a link, if an earlier import saved a row with a matching name and address, and the same home, start and premium. Canceling that policy doesn't change this. If an earlier release imported the row twice, the link is to the older policy.
   2. *Refused,* with the first of these reasons: a cell is invalid, the cover starts over 60 days ahead or has lapsed, the current book has no price for the home in the year that it starts, or its name and address match an active policy, or any other row, whatever that one's verdict, even if it's already imported.
   3. *Ready.* It has a warning if only its address matches an active policy, which names the newest there, and one if it pays under half or over double that year's full price.
 - The preview counts each verdict, totals the ready premiums, and puts refusals and then warnings first. Confirming saves all the ready rows, if there are any, under the next policy numbers in row order.

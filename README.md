@@ -9,6 +9,11 @@ Open http://127.0.0.1:8080 and sign in with those, as the actuary. Publish a fir
 
 A customer can't be given a second active policy at one address, so quoting again doesn't escape the cap. That has two limits. Another spelling isn't caught, such as "Street" for "St", and canceling and then quoting again charges the full price.
 
+Names and addresses match whatever their letter case, white space, commas and periods. In any language, i, I, İ and ı are one letter, but other accents count, so ş isn't s. These marks are ignored, and no others, so a hyphen, an apostrophe or a semicolon counts:
+- Every punctuation mark that Unicode names a comma or a full stop. Those include `,` and `.`, the Chinese and Japanese `，` `、` `。` `．` with their small, half-width and vertical forms, the Arabic `،` and `۔`, and the Armenian, Ethiopic and Mongolian ones.
+- Every one that it names a danda, such as the Hindi `।` and `॥`, and the one dot leader, U+2024.
+- The commas and periods of Tibetan (U+0F0D, 0F0E), Myanmar (104A, 104B), the Philippine scripts (1735, 1736), Khmer (17D4, 17D5), Tai Tham (1AA8 to 1AAB), Balinese (1B5E, 1B5F), Lepcha (1C3B, 1C3C), Ol Chiki (1C7E, 1C7F), Kayah Li (A92F), Javanese (A9C8, A9C9) and Meetei Mayek (AAF0, ABEB).
+
 A book can have a minimum premium, which is then the least that a full price can be. No quote goes under it, but the cap can still hold a renewal there for some years, and an imported year keeps what it really pays.
 
 Back up before upgrading, since an earlier release refuses data that uses a newer field. After upgrading from the first release, check People. Upgrading withdraws no invitation, so one from an actuary who had already been disabled or demoted works for the rest of its week.
@@ -75,7 +80,7 @@ Once a book is published, an actuary presses Import under Policies, and chooses 
 ## What's only tested
 Everything else is, including accounts and all that the page shows. Two rules are checked at run time, on every change: only an actuary can set someone else's name, and an open invitation's sender, if that's known, is an actuary who isn't disabled.
 
-`stet test` plays several people against the real page and server, with stale screens, races, lost replies and crashes. It also draws books, homes and small offices, and compares their renewals, steps and previews with the plain model in share/drawn.tests. Invitations, matching policies and imports have models of their own. It needs Node 22.15 or later, and Chromium. `stet test --scripts` also runs 5,000 quotes and sheets of 10,000 policies through the built server, and kills it during an import. That needs Python 3.
+`stet test` plays several people against the real page and server, with stale screens, races, lost replies and crashes. It also draws books, homes and small offices, and compares their renewals, steps and previews with the plain model in share/drawn.tests. Invitations, matching policies and imports have models of their own. It needs Node 22.15 or later, and Chromium. `stet test --scripts` also runs 5,000 quotes and sheets of 10,000 policies through the built server, kills it during an import, and tries each mark that Python names a comma, a full stop or a danda. That needs Python 3.
 
 The page loads every policy, so that a draft's preview needn't wait for the server. With 5,000, a screen opened in about a third of a second and a keystroke took under 80 ms. A much larger insurer would need paging on the server. Publishing sends a line for each active policy, so beyond about 50,000 it needs a larger `max_body` in src/routes.stet. A policy's corrections are saved with it, so each change writes them all again. After 2,000 of the longest, one more took 19 ms.
 

@@ -5,6 +5,7 @@ test "text matches whatever its letter case, white space, commas and periods" {
     ("12 Elm St, Apt. 4", "12\u{a0}elm\tst.\u{3000}apt 4"),
     ("Renée Weiß", "RENÉE WEISS"),
     ("Renée", "Rene\u{301}e"),
+    ("12 Elm St", "12 Elm St ․ །༎ ၊။ ᜵᜶ ។៕ ᪨᪩᪪᪫ ᭞᭟ ᰻᰼ ᱾᱿ ꤯ ꧈꧉ ꫰꯫"),
   )
   expect match_key(one) == match_key(other)
 }
