@@ -5,6 +5,7 @@ import test_tabs { css }
 import server/scenarios { kill, start, wait }
 import ../share/pricing { home }
 import ./main { play }
+import ./old_office { office_before_any_alphabet }
 import ./people { agent }
 import ./policies { cancel_as_it_is, correct_to }
 import ./policy { Holder }
@@ -74,5 +75,30 @@ test "of two policies that are corrected to one holder at once, only one changes
           == if reply.status() == 200 { (holder, 1) } else { (files[i].holder, 0) }
       }
     })
+  })
+}
+
+// ## Names and addresses of several lines
+
+test "an imported line break opens as a space, and stays until that field is changed"
+    with scenarios, test_tabs {
+  play(() => {
+    (ann, (number, apartment)) = (office_before_any_alphabet().1, each((1003, 4), (1004, 5)))
+    imported = ann.send(Server.policies.one(number))
+    tab = ann.open_tab("/policies/{number}")
+    tab.click("Correct details")
+    expect (tab.value("Name"), tab.value("Address"))
+      == ("Jo Lee Sam Lee", "Apt {apartment} 12 Oak St")
+    tab.click("Save")
+    expect ann.send(Server.policies.one(number)) == imported
+
+    tab.click("Correct details")
+    tab.type("Address", tab.value("Address") + ", Dover")
+    tab.click("Save")
+    expect ann.send(Server.policies.one(number)).holder
+      == Holder { name: imported.holder.name, address: "Apt {apartment} 12 Oak St, Dover" }
+    expect tab.count(css(".corrections li")) == 1
+      and tab.texts(css(".replaced"))
+        == ["Address: “Apt {apartment} 12 Oak St” → “Apt {apartment} 12 Oak St, Dover”"]
   })
 }
