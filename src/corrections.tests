@@ -4,6 +4,7 @@ import tasks
 import test_tabs { css }
 import server/scenarios { kill, start, wait }
 import ../share/pricing { home }
+import ./imports { import_sheet }
 import ./main { play }
 import ./old_office { office_before_any_alphabet }
 import ./people { agent }
@@ -11,6 +12,7 @@ import ./policies { cancel_as_it_is, correct_to }
 import ./policy { Holder }
 import ./quotes { plain_office, quoting }
 import ./renewals { renewing }
+import ./sheet { line, sheet_of }
 
 test "a policy's file lists each correction for good, newest first" with scenarios, test_tabs {
   play(() => {
@@ -100,5 +102,58 @@ test "an imported line break opens as a space, and stays until that field is cha
     expect tab.count(css(".corrections li")) == 1
       and tab.texts(css(".replaced"))
         == ["Address: “Apt {apartment} 12 Oak St” → “Apt {apartment} 12 Oak St, Dover”"]
+  })
+}
+
+// What a cell may have between two words, and what its field should show for that.
+table Gap        | saved: Str | shown: Str {
+  space          | " "        | " "
+  tab            | "\t"       | "\t"
+  line_feed      | "\n"       | " "
+  carriage       | "\r"       | " "
+  both           | "\r\n"     | " "
+  blank_line     | "\r\n\r\n" | "  "
+  reversed       | "\n\r"     | "  "
+  padded         | " \n "     | "   "
+  vertical_tab   | "\u{b}"    | " "
+  form_feed      | "\u{c}"    | " "
+  next_line      | "\u{85}"   | " "
+  line_separator | "\u{2028}" | " "
+  paragraph      | "\u{2029}" | " "
+}
+
+type Touch = left_alone | added_to | put_back
+data DrawnField { gaps: (Gap, Gap), touch: Touch }
+
+fn DrawnField.saved(self) -> Text { "4{@gaps.0.saved}12{@gaps.1.saved}Oak" }
+fn DrawnField.shown(self) -> Text { "4{@gaps.0.shown}12{@gaps.1.shown}Oak" }
+
+fn DrawnField.corrected(self) -> Text {
+  if @touch is :added_to { @shown() + "s" } else { @saved() }
+}
+
+test "a correction changes only what the agent changed, apart from line breaks that become spaces" (
+  name: DrawnField,
+  address: DrawnField,
+) with scenarios, test_tabs {
+  set_time_limit(5m)
+  play(() => {
+    (ada, ann) = plain_office()
+    import_sheet(ada, sheet_of([line("\"{name.saved()}\"", "\"{address.saved()}\"")]))
+    tab = ann.open_tab("/policies/1001")
+    tab.click("Correct details")
+    for (label, field) in [("Name", name), ("Address", address)] {
+      expect tab.value(label) == field.shown()
+      if field.touch is :left_alone { continue }
+      tab.press_in(label, "end")
+      tab.press("s")
+      if field.touch is :put_back { tab.press("backspace") }
+    }
+
+    tab.click("Save")
+    file = ann.send(Server.policies.one(1001))
+    expect file.holder.name == name.corrected() and file.holder.address == address.corrected()
+    changed = [name, address].count(field => field.touch is :added_to)
+    expect file.corrections.size == min(changed, 1) and tab.count(css(".replaced")) == changed
   })
 }
