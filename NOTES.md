@@ -35,6 +35,7 @@ Each is followed by what the app does today.
 17. A home that has only ever been priced from books with no minimum pays just what it did before there were minimums, for the same reasons.
 18. The page renews a changed home only after the agent has confirmed that very home and premium.
 19. Retyping in other capitals, commas or periods never gets a customer a second active policy at one address, or a row imported twice.
+20. A correction changes only what the agent changed, apart from line breaks that become spaces.
 
 ## Other rules that a user would notice
 
@@ -67,6 +68,7 @@ Each is followed by what the app does today.
 - Two names, or two addresses, match if they're equal once letter case, white space, commas and periods are ignored, in any alphabet. README.md lists those marks. The letters i, I, İ and ı are one, so a dot on an i never counts. Other accents do, however they were typed. Only active policies count, which are those that are neither canceled nor lapsed.
 - A quote that matches a policy's name and address is refused. One that matches just its address can be saved. Either way, the screen first names that policy and links to it, and keeps what was typed. If the policy wasn't on the screen yet, a press of Save only shows it.
 - A correction is refused if it would make two active policies match on both that didn't before. Any that already match can still be renewed, corrected and canceled.
+- An imported name or address keeps its line breaks. Correct details shows one space for each, and CR LF is one break. A field that's left alone, or put back as it opened, stays exactly as it was saved. One that's changed is saved with the spaces.
 - A policy's file lists each correction, newest first, with the agent, the time, and the old and new text of whatever changed. A save that changes nothing adds no entry, but a change of case or spacing does. As elsewhere in the file, an agent is shown by the name that their account has now.
 - Canceling is final, and refunds are handled elsewhere. Canceled and lapsed policies stay on file, but are left out of totals and of a draft's effect.
 - A draft is tried on each policy's next renewal, with the home unchanged and at the age that it will be then.

@@ -1,5 +1,6 @@
 // What an agent can do to a policy, besides renewing it.
 import calls
+import editing
 import editing { Draft }
 import widgets/dialog
 import ../../src/policies { PolicyFile, Standing }
@@ -55,8 +56,22 @@ view HolderEditor(file: PolicyFile, on.close) {
       }
     >
       <h2>"Correct the details"</h2>
-      <Field label="Name" value={edit @draft.name} required autocomplete="off"/>
-      <Field label="Address" value={edit @draft.address} required autocomplete="off"/>
+      <Field
+        label="Name"
+        value={on_one_line(@draft.name.text())}
+        on.input={editing.enter(edit @draft.name, saved_or_typed(file.holder.name, value))}
+        form-part={edit @draft.name}
+        required
+        autocomplete="off"
+      />
+      <Field
+        label="Address"
+        value={on_one_line(@draft.address.text())}
+        on.input={editing.enter(edit @draft.address, saved_or_typed(file.holder.address, value))}
+        form-part={edit @draft.address}
+        required
+        autocomplete="off"
+      />
       <p class="muted">"This doesn't change the premium. A different home needs a new quote."</p>
       <footer>
         <button type="button" on.click={on.close()}>"Close"</button>
@@ -64,4 +79,20 @@ view HolderEditor(file: PolicyFile, on.close) {
       </footer>
     </form>
   </dialog.Dialog>
+}
+
+// Imported text may have line breaks, which a field would drop. So it shows each as a space.
+fn on_one_line(text: Str) -> Text {
+  var line = ""
+  for character in text.replace("\r\n", "\n").chars {
+    is_break = character is '\n'..='\r' | '\u{85}' | '\u{2028}' | '\u{2029}'
+    line.push_char(if is_break { ' ' } else { character })
+  }
+
+  line
+}
+
+// A field that reads as it did keeps its line breaks, and so isn't listed as corrected.
+fn saved_or_typed(saved: Str, typed: Str) -> Text {
+  if typed == on_one_line(saved) { saved } else { typed }
 }
