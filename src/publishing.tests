@@ -1,15 +1,16 @@
 import calls { Edit }
 import tasks
-import test_tabs { css }
+import test_tabs { BrowserTab, css }
 import server/scenarios { TestClient, kill, start, wait }
+import ../share/money { Percent }
 import ../share/pricing { home }
-import ../share/rates { Rates, spring_rates }
+import ../share/rates { Rates, band, spring_rates, two_band_rates }
 import ./books
 import ./drafts { drafted, set_rates, version_of }
 import ./main { play }
 import ./people { actuary, agent, invited }
 import ./policies { canceling }
-import ./quotes { insure, open_office }
+import ./quotes { insure, open_office, two_band_office }
 import ./renewals { renewing }
 import ./state { BookName, Contents }
 
@@ -163,6 +164,46 @@ test "an edit that lands just before Publish… is pressed isn't published unsee
     tab.click("Publish…")
     tab.click("Publish")
     expect ada.send(Server.books.current())?.rates.base == none
+  })
+}
+
+// These differ from the rates with two bands in 23 ways.
+pub fn many_changes() -> Rates {
+  ages = List.filled_by(20, i => {
+    band(i * 5, if i < 19 { i * 5 + 4 } else { none }, Percent.units(10_100 + i * 100))
+  })
+
+  Rates { ..two_band_rates(), base: 1300, cap: 80, minimum: 500, ages }
+}
+
+// Whether all of something's height shows in the open dialog, in a window that's this high.
+pub fn is_in_sight(tab: BrowserTab, target: Str, height: Int) -> Bool {
+  (box, frame) = (tab.bounding_box(target), tab.bounding_box(css("dialog[open]")))
+  box.y >= max(frame.y, 0) and box.y + box.height <= min(frame.y + frame.height, F64(height))
+}
+
+test "a long review opens at its top, and can be published by the keyboard alone"
+    with scenarios, test_tabs {
+  set_time_limit(2m)
+  play(() => {
+    (ada, (width, height)) = (two_band_office().0, each((1366, 650), (390, 700)))
+    tab = ada.open_tab("/drafts/{drafted(ada, "Book 2", many_changes())}")
+    tab.resize(width, height)
+    tab.press_in("Publish…", "enter")
+    changes = tab.texts(css("dialog li"))
+    expect changes.size == 23
+    expect changes[..2] == ["Base price $1,000.00 → $1,300.00", "Renewal cap 10% → 80%"]
+    expect tab.has_text(css("dialog h2 + p"), "can never be edited")
+    for part in ["h2", "h2 + p", "li:nth-child(1)", "li:nth-child(2)"] {
+      expect is_in_sight(tab, css("dialog {part}"), height)
+    }
+
+    tab.press("tab")
+    expect tab.is_focused("Not yet")
+    tab.press("tab")
+    expect tab.is_focused("Publish") and is_in_sight(tab, "Publish", height)
+    tab.press("enter")
+    expect ada.send(Server.books.current())?.rates == many_changes()
   })
 }
 
