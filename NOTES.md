@@ -52,6 +52,7 @@ Each is followed by what the app does today.
 - A book has 1 to 20 age bands. A band includes both of its ends, and may have no upper end. Bands can't overlap, but may leave gaps.
 - There are seven construction types. A book prices at least one, and leaves the rest blank.
 - A draft's unsaved edits stay on the actuary's device, and come back when they reopen it. Signing out erases them.
+- The dialog for publishing, and the one that explains a policy's renewal under a draft, open at their top with the focus on the heading. Tab goes on to their buttons.
 - Publishing takes effect at once. It changes nobody's premium until they renew.
 - The cap that counts is the current book's. It's measured from what the customer paid for the year that's ending, however many books were published meanwhile. Falls aren't limited.
 - Aging is no change to a home, so moving into a dearer age band is capped like any other rise. A home has changed only if its year built or its construction has.

@@ -9,6 +9,7 @@ import ../../src/drafts { Version }
 import ../../src/publishing { Review }
 import ./differences { Differences }
 import ./impact_totals { Comparison, UnpricedWarning }
+import ./layout { DialogHeading }
 import ./ledgers { Change }
 
 pub view DeleteButton(version: Version) {
@@ -63,7 +64,7 @@ view PublishDialog(seen: Seen<Review>, current: Book?, insured: [Insured], on.cl
         router.push("/rates")
       }
     >
-      <h2>"Publish {@name}?"</h2>
+      <DialogHeading>"Publish {@name}?"</DialogHeading>
       <p>
         "Agents will quote from it at once, and it can never be edited. No premium changes until its policy renews."
       </p>

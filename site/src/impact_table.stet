@@ -10,6 +10,7 @@ import ../../share/impact { Effect, Outcome }
 import ../../share/money { Usd, dollars }
 import ../../share/rates { Construction, Rates }
 import ./impact_sheet { sheet }
+import ./layout { DialogHeading }
 import ./ledgers { Change, Waterfall }
 import ./policies_screen { construction_options }
 import ./quote_parts { NoPriceNotice }
@@ -108,7 +109,7 @@ view Explanation(rates: Rates, effect: Effect, on.close) {
   <dialog.Dialog aria-label="{@policy.name}'s renewal" class="review" on.close={on.close()}>
     <div class="stack">
       <hgroup>
-        <h2>{@policy.name}</h2>
+        <DialogHeading>{@policy.name}</DialogHeading>
         <p>
           "Policy {@policy.number} · {@policy.address} · Renews {locale.date(@policy.renews_on)}"
         </p>
