@@ -2,9 +2,7 @@
 
 ## Open questions for the owner
 
-Each is followed by what the app does today.
-
-- **Should the minimum premium override the cap at renewal?** It doesn't, since an unchanged home never rises beyond the cap (rule 4). So a renewal can cost less than the minimum until it catches up. A home that paid $480, under a new minimum of $600 and an 8% cap, renews at $518.40.
+There are none.
 
 ## Rules that must always hold
 
@@ -46,6 +44,7 @@ Each is followed by what the app does today.
 - Someone who has only been invited isn't an actuary yet, so disabling them or making them an agent withdraws nothing.
 - A premium is the base price, times the age band's multiplier, times the construction's. Each step is rounded to the nearest cent, and half a cent goes up. Amounts are in US dollars.
 - If that comes to less than the book's minimum premium, the minimum is the full price. That goes for quotes, renewals, drafts, the tables of prices, an import's warnings and "Moving onto the rate book". The worksheet then has a line after the construction's, "Raised to the minimum premium", with what that adds.
+- At renewal, the cap wins over the minimum, so a renewal can cost less than the minimum until it catches up. A home that paid $480, under a new minimum of $600 and an 8% cap, renews at $518.40.
 - A minimum premium is from $1 to $100,000, in whole cents, or blank for none. A draft copies that of the book that it begins from. Flat rates have none, and nor does a book or a draft from before there were minimums. Rates shows a book's minimum if it has one, and the lists of changes show a change to it.
 - A home's age is the year in which its cover starts, less the year that it was built.
 - A base price is from $1 to $100,000, a multiplier from 10% to 1,000%, and a cap from 0% to 100%.

@@ -1,6 +1,6 @@
 # Rate Book
 
-A web app for a small home insurer. Agents price homes step by step, save them as policies and renew them. The actuary imports existing policies, drafts new rates, sees who would pay more as they type, and publishes. NOTES.md has the rules, and the questions that are open.
+A web app for a small home insurer. Agents price homes step by step, save them as policies and renew them. The actuary imports existing policies, drafts new rates, sees who would pay more as they type, and publishes. NOTES.md has the rules, and any question that's open.
 
     stet build
     ADMIN_EMAIL=you@example.com ADMIN_PASSWORD=… SMTP=log tmp/main
@@ -30,7 +30,7 @@ Once a book is published, an actuary presses Import under Policies, and chooses 
 
 ## What's proved
 `stet prove` shows the rules below for every input. They share these limits:
-- **The page is only tested.** It works out prices with the proved functions. But nothing proves that it shows their answers, or that it sends what was typed and shown.
+- **The page is only tested.** It works out prices with the proved functions. But nothing proves that it shows their answers, that it sends what was typed and shown, or that it asks before renewing a changed home.
 - **Which spellings match is only tested.** Every rule about a second policy, or a row that's imported twice, takes two names or addresses to be the same only if the app matches them. REVIEWS.md has some that it misses.
 - The proofs trust Stet's store, calendar and sign-in. They say nothing of a call that panics or is too large to send, or of data that another release saved.
 
@@ -80,7 +80,7 @@ Once a book is published, an actuary presses Import under Policies, and chooses 
 ## What's only tested
 Everything else is, including accounts and all that the page shows. Two rules are checked at run time, on every change: only an actuary can set someone else's name, and an open invitation's sender, if that's known, is an actuary who isn't disabled.
 
-`stet test` plays several people against the real page and server, with stale screens, races, lost replies and crashes. It also draws books, homes and small offices, and compares their renewals, steps and previews with the plain model in share/drawn.tests. Invitations, matching policies and imports have models of their own. It needs Node 22.15 or later, and Chromium. `stet test --scripts` also runs 5,000 quotes and sheets of 10,000 policies through the built server, kills it during an import, and tries each mark that Python names a comma, a full stop or a danda. That needs Python 3.
+`stet test` plays several people against the real page and server, with stale screens, races, lost replies and crashes. It also draws books, homes and small offices, and compares their renewals, steps and previews with the plain model in share/drawn.tests. Invitations, matching policies and imports have models of their own, and so do a renewal's question and correcting text that has line breaks. Matching is tried on every letter that has a case, and the dialogs about a draft or a policy in four sizes of window. It needs Node 22.15 or later, and Chromium. `stet test --scripts` also runs 5,000 quotes and sheets of 10,000 policies through the built server, kills it during an import, and tries each mark that Python names a comma, a full stop or a danda. That needs Python 3.
 
 The page loads every policy, so that a draft's preview needn't wait for the server. With 5,000, a screen opened in about a third of a second and a keystroke took under 80 ms. A much larger insurer would need paging on the server. Publishing sends a line for each active policy, so beyond about 50,000 it needs a larger `max_body` in src/routes.stet. A policy's corrections are saved with it, so each change writes them all again. After 2,000 of the longest, one more took 19 ms.
 

@@ -1,5 +1,7 @@
 # Reviews
 
+The two bugs below have since been mended, and so have the unquoted $1,500, Enter in a renewal and the dialog for publishing. The owner has decided that the rest stands.
+
 ## 2027-01-08, after minimum premiums (18c81ba)
 
 Two bugs, both in names and addresses. I found none in the prices, the cap, the steps or the privacy of drafts.
