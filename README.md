@@ -84,7 +84,7 @@ Everything else is, including accounts and all that the page shows. Two rules ar
 
 The page loads every policy, so that a draft's preview needn't wait for the server. With 5,000, a screen opened in about a third of a second and a keystroke took under 80 ms. A much larger insurer would need paging on the server. Publishing sends a line for each active policy, so beyond about 50,000 it needs a larger `max_body` in src/routes.stet. A policy's corrections are saved with it, so each change writes them all again. After 2,000 of the longest, one more took 19 ms.
 
-In Chromium, a sheet of 10,000 policies and nearly 5 MB took half a second to preview, and about as long to confirm. Other changes wait while one is saved, which took 3 seconds when every name and address was long and all accents.
+In Chromium, a sheet of 10,000 policies and nearly 5 MB took half a second to preview, and about as long to confirm. Other changes wait while one is saved, which took 3 to 4 seconds when every name and address was long and all accents.
 
 ## Where things are
 - share/ has the arithmetic, which the page and the server both use. Read rates, pricing, renewal, explanation and impact, in that order.

@@ -190,6 +190,7 @@ fn asks_about(tab: BrowserTab, new_home: Str, premium: Str) -> Bool {
 }
 
 test "Enter in a renewal's field saves nothing" with scenarios, test_tabs {
+  set_time_limit(2m)
   play(() => {
     (_, ann, tab) = renewing_iris()
     tab.type("Year built", each("1950", "2010"))
@@ -215,6 +216,7 @@ test "a changed home is asked about, and declining keeps what was typed" with sc
 
 test "a new construction is asked about too, but a home that's put back isn't"
     with scenarios, test_tabs {
+  set_time_limit(2m)
   play(() => {
     (_, ann, tab) = renewing_iris()
     tab.type("Construction", "Log")

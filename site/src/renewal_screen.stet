@@ -48,8 +48,9 @@ view RenewalForm(file: PolicyFile, book: Book, may_save: Bool) {
   live offer = @draft.value().map(home => renewal.offer(book.rates, @last, home, @starts.year))
 
   fn renew(home: Home) {
-    // These are read before asking, so the server refuses an answer about an old book or year.
+    // The year and the book are read before asking, so the server refuses an answer that's stale.
     first_day = @starts
+
     // allow(unchecked-edit): The question gives this book's premium, so they can't miss it.
     asked_from = Seen.of(book.number)
 
@@ -89,7 +90,9 @@ view RenewalForm(file: PolicyFile, book: Book, may_save: Bool) {
       if file.status.renewal_problem() is some(problem) {
         <p class="alert">"{problem} These figures are only a preview, at today's rates."</p>
       } else if may_save {
-        <button type="button" class="primary" on.click={await renew(form)}>"Renew for a year"</button>
+        <button type="button" class="primary" on.click={await renew(form)}>
+          "Renew for a year"
+        </button>
       }
     </div>
   </form>
