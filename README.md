@@ -1,6 +1,6 @@
 # Rate Book
 
-A web app for a small home insurer. Agents price homes step by step, save them as policies and renew them. The actuary imports existing policies, drafts new rates, sees who would pay more as they type, and publishes. NOTES.md has the rules, and any question that's open.
+A web app for a small home insurer. Agents price homes step by step, save them as policies and renew them. The actuary imports existing policies, drafts new rates, sees who would pay more as they type, and publishes. NOTES.md has the rules.
 
     stet build
     ADMIN_EMAIL=you@example.com ADMIN_PASSWORD=… SMTP=log tmp/main
@@ -9,14 +9,14 @@ Open http://127.0.0.1:8080 and sign in with those, as the actuary. Publish a fir
 
 A customer can't be given a second active policy at one address, so quoting again doesn't escape the cap. That has two limits. Another spelling isn't caught, such as "Street" for "St", and canceling and then quoting again charges the full price.
 
-Names and addresses match whatever their letter case, white space, commas and periods. In any language, i, I, İ and ı are one letter, but other accents count, so ş isn't s. These marks are ignored, and no others, so a hyphen, an apostrophe or a semicolon counts:
+Names and addresses match whatever their letter case, white space, commas and periods. In any language, i, I, İ and ı are one letter, but other accents count, however they were typed, so ş isn't s. These marks are ignored, and no others, so a hyphen, an apostrophe or a semicolon counts:
 - Every punctuation mark that Unicode names a comma or a full stop. Those include `,` and `.`, the Chinese and Japanese `，` `、` `。` `．` with their small, half-width and vertical forms, the Arabic `،` and `۔`, and the Armenian, Ethiopic and Mongolian ones.
 - Every one that it names a danda, such as the Hindi `।` and `॥`, and the one dot leader, U+2024.
 - The commas and periods of Tibetan (U+0F0D, 0F0E), Myanmar (104A, 104B), the Philippine scripts (1735, 1736), Khmer (17D4, 17D5), Tai Tham (1AA8 to 1AAB), Balinese (1B5E, 1B5F), Lepcha (1C3B, 1C3C), Ol Chiki (1C7E, 1C7F), Kayah Li (A92F), Javanese (A9C8, A9C9) and Meetei Mayek (AAF0, ABEB).
 
-A book can have a minimum premium, which is then the least that a full price can be. No quote goes under it, but the cap can still hold a renewal there for some years, and an imported year keeps what it really pays.
+A book can have a minimum premium, which is then the least that a full price can be. No quote goes under it, but the cap can still hold a renewal there for some years, and an imported year keeps what it really pays. A home that paid $480, under a new minimum of $600 and an 8% cap, renews at $518.40.
 
-Back up before upgrading, since an earlier release refuses data that uses a newer field. After upgrading from the first release, check People. Upgrading withdraws no invitation, so one from an actuary who had already been disabled or demoted works for the rest of its week.
+Back up before upgrading, since an earlier release refuses data that uses a newer field. A book or a draft from before there were minimum premiums has none, and a page that was opened before that upgrade can't read a rate book, and asks to be reloaded. After upgrading from the first release, check People. Upgrading withdraws no invitation, so one from an actuary who had already been disabled or demoted works for the rest of its week.
 
 ## Importing existing policies
 Once a book is published, an actuary presses Import under Policies, and chooses a CSV. That screen has a template, and says what each column takes. The preview saves nothing. Confirming puts the ready rows on file at what they really pay, and their first renewal is capped from that.
