@@ -40,6 +40,16 @@ pub fn rates_with_minimum() -> Rates {
   }
 }
 
+// The masonry home in a sheet's usual row costs $1,200 in this, and a log one has no price.
+pub fn rates_for_imports() -> Rates {
+  Rates {
+    base: 1200,
+    ages: [band(0, 24, 100), band(25, 100, 110)],
+    constructions: [row(:masonry, 100), row(:wood_frame, 120)],
+    cap: 8,
+  }
+}
+
 test "age bands may leave gaps and come in any order, but can't share an age" {
   expect are_apart([band(30, none, 120), band(0, 9, 90), band(10, 10, 100)])
   expect not are_apart([band(0, 10, 90), band(10, 20, 100)])

@@ -4,9 +4,9 @@ import tasks
 import test_tabs { css }
 import server/scenarios { kill, start, wait }
 import ../share/pricing { home }
+import ./earlier_releases { office_before_any_alphabet }
 import ./imports { import_sheet }
 import ./main { play }
-import ./old_office { office_before_any_alphabet }
 import ./people { agent }
 import ./policies { cancel_as_it_is, correct_to }
 import ./policy { Holder }

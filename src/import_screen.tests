@@ -1,14 +1,15 @@
 // Importing through the page. A scene starts on 2027-03-01.
 import test_tabs { BrowserTab, css }
 import server/scenarios { TestClient, anonymous, wait }
+import ../share/rates { rates_for_imports }
 import ./imports { import_sheet }
 import ./main { play }
 import ./people { actuary }
 import ./policies
 import ./publishing { publish_book }
 import ./quotes { quoting }
-import ./sheet { line, sheet_a, sheet_of }
-import ./verdicts { book_one, import_office, sheet_with_mistakes }
+import ./sheet { line, sheet_of, sheet_of_three, sheet_with_mistakes }
+import ./verdicts { import_office }
 
 fn choose(tab: BrowserTab, contents: [u8]) {
   tab.add_file("policies.csv", "text/csv", contents)
@@ -37,7 +38,7 @@ test "an actuary previews a sheet, and imports it once whatever the network does
     (ada, ann) = import_office()
     tab = ada.open_tab("/")
     tab.click("Import…")
-    choose(tab, sheet_a)
+    choose(tab, sheet_of_three)
     expect counts(tab) == ["3", "$3,700.00", "0", "0"]
     expect tab.texts(css("tbody tr")) == [
       "2 Holder One 12 Elm St, Dover Ready Masonry, built 2010 Mar 16, 2026 $1,000.00",
@@ -116,8 +117,8 @@ test "warnings come next, and a row links to the policy that it's about" with sc
 test "a sheet with no ready row has nothing to confirm" with scenarios, test_tabs {
   play(() => {
     (ada, _) = import_office()
-    import_sheet(ada, sheet_a)
-    tab = previewed(ada, sheet_a)
+    import_sheet(ada, sheet_of_three)
+    tab = previewed(ada, sheet_of_three)
     expect counts(tab) == ["0", "$0.00", "0", "3"] and tab.count(css("main form button")) == 0
   })
 }
@@ -125,14 +126,14 @@ test "a sheet with no ready row has nothing to confirm" with scenarios, test_tab
 test "a stale preview saves nothing, and is replaced for another look" with scenarios, test_tabs {
   play(() => {
     (ada, ann) = import_office()
-    tab = previewed(ada, sheet_a)
+    tab = previewed(ada, sheet_of_three)
     _ = ann.send(quoting("Holder Two", "9 Oak St"))
     wait(5s)
     tab.click("Import 3 policies")
     expect tab.has_text(css(".form-error"), "Nothing was imported, since a row's verdict")
     expect counts(tab) == ["2", "$2,200.00", "1", "0"]
 
-    publish_book(ada, "Book 2", book_one())
+    publish_book(ada, "Book 2", rates_for_imports())
     wait(5s)
     tab.click("Import 2 policies")
     expect tab.has_text(css(".form-error"), "Nothing was imported, since another rate book")
@@ -149,13 +150,13 @@ test "a sheet that's refused whole says why, and takes the last one's place"
     with scenarios, test_tabs {
   play(() => {
     (contents, reason) = each<(List<u8>, Str)>(
-      (concat([sheet_a, "\nRen", [0xe9], "e"]), "can't be read as UTF-8"),
+      (concat([sheet_of_three, "\nRen", [0xe9], "e"]), "can't be read as UTF-8"),
       (List.filled(5_000_001, u8(' ')), "over 5 MB"),
-      (concat([sheet_a.replace(",premium", "")]), "no premium column"),
-      (concat([sheet_a, "\n\"Iris"]), "At line 5, a quote isn't closed"),
+      (concat([sheet_of_three.replace(",premium", "")]), "no premium column"),
+      (concat([sheet_of_three, "\n\"Iris"]), "At line 5, a quote isn't closed"),
     )
 
-    tab = previewed(import_office().0, sheet_a)
+    tab = previewed(import_office().0, sheet_of_three)
     choose(tab, contents)
     expect tab.has_text(css(".alert"), reason) and tab.count(css("main form")) == 0
     choose(tab, sheet_of([line("Iris")]))

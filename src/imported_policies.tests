@@ -2,15 +2,15 @@
 import test_tabs { BrowserTab, css }
 import server/scenarios { wait }
 import ../share/pricing { home }
-import ../share/rates { Rates }
+import ../share/rates { Rates, rates_for_imports }
 import ./account { signed_in }
 import ./drafts { drafted }
 import ./imports { import_sheet, renew_policy }
 import ./main { play }
-import ./publishing { publish_book }
-import ./sheet { line, sheet_a, sheet_of }
-import ./verdicts { book_one, import_office }
 import ./policies
+import ./publishing { publish_book }
+import ./sheet { line, sheet_of, sheet_of_three }
+import ./verdicts { import_office }
 
 // The lines that explain a policy's latest premium.
 fn latest_change(tab: BrowserTab, number: Int) -> List<Text> {
@@ -22,7 +22,7 @@ test "an imported year shows its home, its premium and who imported it, but no s
     with scenarios, test_tabs {
   play(() => {
     (ada, ann) = import_office()
-    import_sheet(ada, sheet_a)
+    import_sheet(ada, sheet_of_three)
     tab = ann.open_tab("/")
     expect tab.texts(css(".stats dd")) == ["3", "$3,700.00", "3", "$0.00", "On 0 policies"]
 
@@ -39,7 +39,7 @@ test "the first renewal is capped from the imported premium, and moves onto the 
     with scenarios, test_tabs {
   play(() => {
     (ada, ann) = import_office()
-    import_sheet(ada, sheet_a)
+    import_sheet(ada, sheet_of_three)
     tab = ann.open_tab("/policies/1001/renewal")
     offered = tab.texts(css(".waterfall li"))
     expect offered == [
@@ -73,8 +73,10 @@ test "a draft is tried on what imported policies really pay, and later years fol
     with scenarios, test_tabs {
   play(() => {
     (ada, ann) = import_office()
-    import_sheet(ada, sheet_a)
-    tab = ada.open_tab("/drafts/{drafted(ada, "Book 2", Rates { ..book_one(), base: 1320 })}")
+    import_sheet(ada, sheet_of_three)
+    tab = ada.open_tab(
+      "/drafts/{drafted(ada, "Book 2", Rates { ..rates_for_imports(), base: 1320 })}"
+    )
     expect tab.texts(css(".preview tbody tr")) == [
       "Holder Three Masonry, turning 17 Pays more Capped $1,200.00 $1,296.00 +$96.00 (+8%)",
       "Holder One Masonry, turning 17 Pays more Capped $1,000.00 $1,080.00 +$80.00 (+8%)",
@@ -130,7 +132,7 @@ test "an imported home ages into another band, or out of the tables" with scenar
       "New premium +$70.00 (+5.6%) $1,320.00",
     ]
 
-    tab = ada.open_tab("/drafts/{drafted(ada, "The same", book_one())}")
+    tab = ada.open_tab("/drafts/{drafted(ada, "The same", rates_for_imports())}")
     expect tab.has_text(
       css(".alert.danger"),
       "1 policy, paying $1,000.00 a year, would get no price",
@@ -143,9 +145,9 @@ test "moving onto the rate book goes by the book at the import, and not an older
     with scenarios {
   play(() => {
     (ada, ann) = import_office()
-    publish_book(ada, "Book 2", Rates { ..book_one(), base: 1100 })
-    import_sheet(ada, sheet_a)
-    publish_book(ada, "Book 3", Rates { ..book_one(), base: 1050 })
+    publish_book(ada, "Book 2", Rates { ..rates_for_imports(), base: 1100 })
+    import_sheet(ada, sheet_of_three)
+    publish_book(ada, "Book 3", Rates { ..rates_for_imports(), base: 1050 })
     renew_policy(ann, 1001)
     expect ann.send(Server.policies.one(1001)).latest.steps.map(it => (it.cause, it.amount))
       == [(:onto_book, 100), (:base_price, -50)]

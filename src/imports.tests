@@ -4,16 +4,17 @@ import server/scenarios { TestClient, anonymous, kill, start }
 import ../share/cover { renewal_date }
 import ../share/money { Usd }
 import ../share/pricing { Home }
+import ../share/rates { rates_for_imports }
+import ./books
+import ./earlier_releases { office_of_first_release }
 import ./main { play }
-import ./old_office { old_office }
 import ./people { invited }
 import ./policies { cancel_as_it_is, correct_to }
 import ./publishing { publish_book }
 import ./quotes { quoting }
-import ./books
 import ./renewals
-import ./sheet { line, sheet_a, sheet_of }
-import ./verdicts { book_one, import_office, sheet_with_mistakes, verdicts_on }
+import ./sheet { line, sheet_of, sheet_of_three, sheet_with_mistakes }
+import ./verdicts { import_office, verdicts_on }
 
 // Previews a sheet now, and returns the call that would confirm that.
 pub fn confirming(ada: TestClient, text: Str) -> calls.ExportCall<Int> {
@@ -43,7 +44,7 @@ test "confirming saves just the ready rows, under the next numbers" with scenari
     renew_policy(ann, 1001)
 
     expect ann.send(quoting("Iris", "1 Elm St")) == 1003
-    expect ada.send(confirming(ada, sheet_a)) == 1004
+    expect ada.send(confirming(ada, sheet_of_three)) == 1004
     expect premiums(ann)
       == [(1001, 1080), (1002, 1000), (1003, 1320), (1004, 1000), (1005, 1500), (1006, 1200)]
   })
@@ -53,17 +54,17 @@ test "a row stays imported whatever happens to its policy, and a canceled one ca
     with scenarios {
   play(() => {
     (ada, ann) = import_office()
-    import_sheet(ada, sheet_a)
+    import_sheet(ada, sheet_of_three)
     renew_policy(ann, 1001)
     cancel_as_it_is(ann, 1002)
     correct_to(ann, 1003, "Holder Three", "6 Ash St")
     kill()
     start([])
-    expect verdicts_on(ada, sheet_a)
+    expect verdicts_on(ada, sheet_of_three)
       == [:already_imported(1001), :already_imported(1002), :already_imported(1003)]
-    expect import_sheet(ada, sheet_a) fails e and e.message == "No row is ready to import."
+    expect import_sheet(ada, sheet_of_three) fails e and e.message == "No row is ready to import."
 
-    mended = sheet_a.replace(",1000", ",1050").replace("$1,500.00", "$1,050")
+    mended = sheet_of_three.replace(",1000", ",1050").replace("$1,500.00", "$1,050")
     expect verdicts_on(ada, mended)
       == [:refused(:insured(1001)), :ready([]), :already_imported(1003)]
     import_sheet(ada, mended)
@@ -76,11 +77,11 @@ test "nothing is saved if a verdict, a warning or the book has changed since the
     with scenarios {
   play(() => {
     (ada, ann) = import_office()
-    late = confirming(ada, sheet_a)
+    late = confirming(ada, sheet_of_three)
     match each("verdict", "warning", "book") {
       "verdict" => _ = ann.send(quoting("Holder Two", "9 Oak St"))
       "warning" => _ = ann.send(quoting("Iris", "9 Oak St"))
-      else => publish_book(ada, "Book 2", book_one())
+      else => publish_book(ada, "Book 2", rates_for_imports())
     }
 
     before = premiums(ann)
@@ -92,7 +93,7 @@ test "nothing is saved if a verdict, a warning or the book has changed since the
 test "a quote that touches no row doesn't stop an import" with scenarios {
   play(() => {
     (ada, ann) = import_office()
-    late = confirming(ada, sheet_a)
+    late = confirming(ada, sheet_of_three)
     expect ann.send(quoting("Iris", "1 Elm St")) == 1001 and ada.send(late) == 1002
   })
 }
@@ -111,7 +112,7 @@ test "a refused row can't be sent back as ready" with scenarios {
 test "of two actuaries who confirm one sheet at once, one is asked to look again" with scenarios {
   play(() => {
     actuaries = [import_office().0, invited("bo", :actuary).0]
-    calls = actuaries.map(it => confirming(it, sheet_a))
+    calls = actuaries.map(it => confirming(it, sheet_of_three))
     simulate(only: [], () => {
       replies = tasks.map_index(2, i => actuaries[i].post_call(calls[i]))
       expect replies.count(reply => reply.status() == 200) == 1
@@ -125,7 +126,8 @@ test "an import is saved whole or not at all, even if the server crashes or its 
     with scenarios {
   play(() => {
     (ada, ann) = import_office()
-    (same_call, saving) = (ada.with_header("idempotency-key", "sheet-a"), confirming(ada, sheet_a))
+    (same_call, saving) =
+      (ada.with_header("idempotency-key", "sheet-a"), confirming(ada, sheet_of_three))
     _ = simulate(() => same_call.post_call(saving))
     expect premiums(ann).size is 0 | 3
     expect same_call.send(saving) == 1001
@@ -136,10 +138,10 @@ test "an import is saved whole or not at all, even if the server crashes or its 
 test "only an actuary can import, and only an agent can then change the policy" with scenarios {
   play(() => {
     (ada, ann) = import_office()
-    saving = confirming(ada, sheet_a)
-    expect verdicts_on(ann, sheet_a) fails e and e.kind is :forbidden
+    saving = confirming(ada, sheet_of_three)
+    expect verdicts_on(ann, sheet_of_three) fails e and e.kind is :forbidden
     expect ann.send(saving) fails e and e.kind is :forbidden
-    expect verdicts_on(anonymous(), sheet_a) fails e and e.kind is :signed_out
+    expect verdicts_on(anonymous(), sheet_of_three) fails e and e.kind is :signed_out
     expect anonymous().send(saving) fails e and e.kind is :signed_out
 
     expect ada.send(saving) == 1001
@@ -154,7 +156,7 @@ test "only an actuary can import, and only an agent can then change the policy" 
 test "a policy from the first release wasn't imported, even if a row is just like it"
     with scenarios {
   play(() => {
-    (ada, _) = old_office()
+    (ada, _) = office_of_first_release()
     text = sheet_of([line("Holder One", "12 Elm St", built: 2000), line("Iris")])
     expect verdicts_on(ada, text) == [:refused(:insured(1001)), :ready([])]
     expect ada.send(confirming(ada, text)) == 1003

@@ -3,8 +3,8 @@ import tasks
 import test_tabs
 import server/scenarios { anonymous, checkpoint, consistently, kill, start, wait }
 import ./account { mailed_code, signed_in }
+import ./earlier_releases { code_for_x, code_for_y, office_of_first_release }
 import ./main { play }
-import ./old_office { code_for_x, code_for_y, old_office }
 import ./people { accept, actuary, id_of, invited, send_invitation }
 import ./reset
 import ./roles { Role }
@@ -65,7 +65,7 @@ test "an actuary who is disabled or demoted loses the invitations that they sent
 test "an invitation whose sender isn't known ends with any actuary, and with nobody else"
     with scenarios {
   play(() => {
-    (ada, ousting) = (old_office().0, each(Ousting.disabled, Ousting.demoted))
+    (ada, ousting) = (office_of_first_release().0, each(Ousting.disabled, Ousting.demoted))
     ada.send(ousting.of(id_of(ada, "ann")))
     _ = send_invitation(ada, "w", :actuary)
     ada.send(ousting.of(id_of(ada, "w")))

@@ -7,9 +7,9 @@ import ../share/cover { day }
 import ../share/pricing { home }
 import ../share/rates { Rates, plain_rates }
 import ./account { signed_in }
+import ./earlier_releases { office_before_any_alphabet, office_of_first_release }
 import ./imports { import_sheet, renew_policy }
 import ./main { play }
-import ./old_office { office_before_any_alphabet, old_office }
 import ./people { agent }
 import ./policies { cancel_as_it_is, correct_to }
 import ./policy { Address, HolderName }
@@ -179,7 +179,7 @@ test "a policy counts until the day that it lapses" with scenarios {
 
 test "policies that already matched can still be renewed, corrected and canceled" with scenarios {
   play(() => {
-    (_, ann) = old_office()
+    (_, ann) = office_of_first_release()
     for number in [1001, 1002] {
       expect ann.send(Server.policies.one(number)).corrections.is_empty()
       ann.send(Server.renewals.renew(number, Seen.of(1), day("2027-03-16"), home(2000, :masonry)))

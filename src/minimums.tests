@@ -5,10 +5,10 @@ import ../share/pricing { Home, home }
 import ../share/rates { BasePrice, Minimum, Rates, rates_with_minimum }
 import ./books
 import ./drafts { version_of }
+import ./earlier_releases { office_before_minimums }
 import ./import_screen { previewed }
 import ./imports { renew_policy }
 import ./main { play }
-import ./old_office { office_before_minimums }
 import ./people { actuary, agent }
 import ./policies
 import ./publishing { publish_book }
@@ -160,9 +160,9 @@ test "a draft begins with its book's minimum, and its prices and changes follow 
 
 // ## Renewals
 
-// The ticket's homes. The first comes to less than Book 1's minimum.
-const home_a = home(2020, :masonry)
-const home_b = home(2020, :wood_frame)
+// These come to $480 and $576, on either side of Book 1's minimum of $500.
+const under_minimum = home(2020, :masonry)
+const over_minimum = home(2020, :wood_frame)
 
 // Saves a policy for each, from number 1001 on. They renew in 15 days.
 fn insure_all(ann: TestClient, homes: [Home]) {
@@ -179,7 +179,7 @@ test "a higher minimum is tried on each policy, and then only renews those under
     with scenarios, test_tabs {
   play(() => {
     (ada, ann) = office()
-    insure_all(ann, [home_a, home_b])
+    insure_all(ann, [under_minimum, over_minimum])
     (tab, _) = open_draft(ada)
     tab.type("Minimum premium", "530")
     expect tab.texts(css(".preview tbody tr")) == [
@@ -212,7 +212,7 @@ test "a new base price is only blamed for what it adds over last year's minimum"
     with scenarios, test_tabs {
   play(() => {
     (ada, ann) = office()
-    insure_all(ann, [home_a])
+    insure_all(ann, [under_minimum])
     rebased = "New base price $600.00 → $650.00 +$20.00"
     (base, minimum, lines) = each<(BasePrice, Minimum?, List<Text>)>(
       (610, 500, ["Nothing has changed the price.", "New premium No change $500.00"]),
@@ -240,16 +240,16 @@ test "a new base price is only blamed for what it adds over last year's minimum"
 test "aging and a change to the home are measured from the minimum" with scenarios, test_tabs {
   play(() => {
     (_, ann) = office()
-    insure_all(ann, [home_a, home_b, home(2017, :masonry)])
+    insure_all(ann, [under_minimum, over_minimum, home(2017, :masonry)])
     expect renewed(ann, 1003) == [
       "The home is a year older A new band at age 10: 80% → 85% +$10.00",
       "New premium +$10.00 (+2%) $510.00",
     ]
-    expect renewed(ann, 1001, now: home_b) == [
+    expect renewed(ann, 1001, now: over_minimum) == [
       "The home has changed Masonry, built 2020 → Wood frame, built 2020 +$76.00",
       "New premium +$76.00 (+15.2%) $576.00",
     ]
-    expect renewed(ann, 1002, now: home_a) == [
+    expect renewed(ann, 1002, now: under_minimum) == [
       "The home has changed Wood frame, built 2020 → Masonry, built 2020 −$76.00",
       "New premium −$76.00 (−13.19%) $500.00",
     ]
@@ -260,7 +260,7 @@ test "the cap holds a renewal under a new minimum, and its draft says so"
     with scenarios, test_tabs {
   play(() => {
     (ada, ann) = office()
-    insure_all(ann, [home_a])
+    insure_all(ann, [under_minimum])
     (tab, _) = open_draft(ada)
     tab.type("Minimum premium", "600")
     expect tab.texts(css(".preview tbody tr"))

@@ -4,8 +4,8 @@ import ../share/pricing { home }
 
 const header = "policyholder,address,construction,year_built,starts,premium"
 
-// The ticket's sheet.
-pub const sheet_a = """
+// These are one kind of home from one day, written in different ways.
+pub const sheet_of_three = """
   policyholder,address,construction,year_built,starts,premium
   Holder One,"12 Elm St, Dover",Masonry,2010,2026-03-16,1000
   Holder Two,9 Oak St,MASONRY,2010,3/16/2026,"$1,500.00"
@@ -27,13 +27,32 @@ pub fn line(
   "{name},{place},{construction},{built},{starts},{premium}"
 }
 
+// Each customer is named for their row. On 2027-03-01, only Two and Four can be imported.
+pub fn sheet_with_mistakes() -> Text {
+  sheet_of([
+    line("Two", starts: "2026-01-30"),
+    line("Three", starts: "2026-01-29"),
+    line("Four", starts: "2027-04-30"),
+    line("Five", starts: "2027-05-01"),
+    ",,,,,",
+    line("Seven", construction: "Log"),
+    line("Eight", built: 1925),
+    line("Nine", construction: "Straw"),
+    line("Ten", starts: "2/30/2026"),
+    line("", "11 Elm St"),
+    line("Twelve", premium: "0"),
+    line("Thirteen", premium: "1000.005"),
+    line("Fourteen", premium: `"1,00"`),
+  ])
+}
+
 fn entry(name: HolderName, address: Address, premium: Paid) -> Cells {
   holder = Holder { name, address }
   :valid(Entry { holder, home: home(2010, :masonry), starts: day("2026-03-16"), premium })
 }
 
 test "a sheet's rows are read with their numbers" {
-  expect read_rows(sheet_a) == [
+  expect read_rows(sheet_of_three) == [
     Row { number: 2, cells: entry("Holder One", "12 Elm St, Dover", 1000) },
     Row { number: 3, cells: entry("Holder Two", "9 Oak St", 1500) },
     Row { number: 4, cells: entry("Holder Three", "4 Ash St", 1200) },
@@ -62,7 +81,7 @@ test "other columns, blank rows and spaces around cells are ignored" {
 test "a sheet that's unreadable, or lacks or repeats a column, is refused whole" {
   (text, reason) = each<(Text, Str)>(
     ("", "This sheet's header has no policyholder column."),
-    (sheet_a.replace(",premium", ",price"), "This sheet's header has no premium column."),
+    (sheet_of_three.replace(",premium", ",price"), "This sheet's header has no premium column."),
     ("{header}, Starts", "This sheet's header has more than one starts column."),
     (
       sheet_of([line("Iris"), line("\"Jon", "2 Elm St"), line("Kim")]),

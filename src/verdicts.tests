@@ -1,29 +1,19 @@
 // A scene starts on 2027-03-01.
 import server/scenarios { TestClient }
 import ../share/money { Usd }
-import ../share/rates { band, row }
+import ../share/rates { rates_for_imports }
 import ./imports
 import ./main { play }
 import ./people { actuary, agent }
 import ./policies { cancel_as_it_is }
 import ./publishing { publish_book }
 import ./quotes { quoting, two_band_office }
-import ./sheet { line, sheet_a, sheet_of }
+import ./sheet { line, sheet_of, sheet_of_three, sheet_with_mistakes }
 
-// The ticket's Book 1, in which a masonry home from 2010 costs $1,200.
-pub fn book_one() -> Rates {
-  Rates {
-    base: 1200,
-    ages: [band(0, 24, 100), band(25, 100, 110)],
-    constructions: [row(:masonry, 100), row(:wood_frame, 120)],
-    cap: 8,
-  }
-}
-
-// Returns Ada, who has published that book, and Ann, who is an agent.
+// Returns Ada, who has published the rates for imports, and Ann, who is an agent.
 pub fn import_office() -> (TestClient, TestClient) {
   ada = actuary()
-  publish_book(ada, "Book 1", book_one())
+  publish_book(ada, "Book 1", rates_for_imports())
   (ada, agent("ann"))
 }
 
@@ -31,32 +21,13 @@ pub fn verdicts_on(ada: TestClient, text: Str) -> List<Verdict> {
   ada.send(Server.imports.preview(text)).lines.map(it => it.verdict)
 }
 
-// The ticket's fourth case.
-pub fn sheet_with_mistakes() -> Text {
-  sheet_of([
-    line("Two", starts: "2026-01-30"),
-    line("Three", starts: "2026-01-29"),
-    line("Four", starts: "2027-04-30"),
-    line("Five", starts: "2027-05-01"),
-    ",,,,,",
-    line("Seven", construction: "Log"),
-    line("Eight", built: 1925),
-    line("Nine", construction: "Straw"),
-    line("Ten", starts: "2/30/2026"),
-    line("", "11 Elm St"),
-    line("Twelve", premium: "0"),
-    line("Thirteen", premium: "1000.005"),
-    line("Fourteen", premium: `"1,00"`),
-  ])
-}
-
 test "a preview needs a book, and saves nothing" with scenarios {
   play(() => {
-    expect verdicts_on(actuary(), sheet_a) fails e
+    expect verdicts_on(actuary(), sheet_of_three) fails e
       and e.message == "No rate book has been published yet."
 
     (ada, ann) = import_office()
-    expect verdicts_on(ada, sheet_a) == [:ready([]), :ready([]), :ready([])]
+    expect verdicts_on(ada, sheet_of_three) == [:ready([]), :ready([]), :ready([])]
     expect ann.send(Server.policies.list()).is_empty()
   })
 }

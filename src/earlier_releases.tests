@@ -8,7 +8,7 @@ import ./people { actuary }
 import ./policies
 
 // Each release wrote its own in a scene, as data/state.1. No later one can write it again.
-const first_journal: [u8] = embed "old_office.journal"
+const first_journal: [u8] = embed "first_release.journal"
 const journal_before_minimums: [u8] = embed "before_minimums.journal"
 const journal_before_any_alphabet: [u8] = embed "before_any_alphabet.journal"
 
@@ -17,7 +17,7 @@ pub const code_for_x = "1679e640285d5b7bd5b9285be510f31n"
 pub const code_for_y = "242e5311857c0f913690d5751183aa1n"
 
 // These restart the server on that data, and return Ada and Ann. The tests below say what's in it.
-pub fn old_office() -> (TestClient, TestClient) { restart_on(first_journal) }
+pub fn office_of_first_release() -> (TestClient, TestClient) { restart_on(first_journal) }
 
 pub fn office_before_minimums() -> (TestClient, TestClient) { restart_on(journal_before_minimums) }
 
@@ -35,7 +35,7 @@ fn restart_on(journal: [u8]) -> (TestClient, TestClient) {
 
 test "the first release's data opens" with scenarios {
   play(() => {
-    (ada, ann) = old_office()
+    (ada, ann) = office_of_first_release()
     expect ada.send(Server.people.list()).map(it => (it.name, it.role, it.is_invited)) == [
       ("The actuary", :actuary, false),
       ("ann", :agent, false),
