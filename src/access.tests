@@ -5,13 +5,14 @@ import server/two_worlds
 import ../share/impact { Summary }
 import ../share/pricing { home }
 import ../share/rates { Rates, spring_rates }
-import ./drafts { Version, drafted }
+import ./drafts { Version }
 import ./imports
 import ./main { play }
+import ./office { drafted, office_with, publish_book }
 import ./people { actuary, agent, invited }
 import ./policies { canceling }
-import ./publishing { Review, publish_book }
-import ./quotes { application, open_office }
+import ./publishing { Review }
+import ./quotes { application }
 import ./renewals { renewing }
 import ./state { Contents }
 import ./verdicts { Preview }
@@ -35,7 +36,7 @@ test "each route keeps users apart" with scenarios {
 test "only the actuary can tell what someone's email address is" with scenarios {
   set_time_limit(5m)
   two_worlds.run(play, worlds => {
-    (ada, bo) = (open_office().0, agent("bo"))
+    (ada, bo) = (office_with(spring_rates()).0, agent("bo"))
     _ = worlds.secretly_either(
       owner: ada,
       outsiders: [bo, anonymous()],
@@ -49,7 +50,7 @@ test "only the actuary can tell what someone's email address is" with scenarios 
 test "nobody but the actuary can tell that there's a draft" with scenarios {
   set_time_limit(5m)
   two_worlds.run(play, worlds => {
-    (ada, ann) = open_office()
+    (ada, ann) = office_with(spring_rates())
     var id = "unknown"
     _ = worlds.secretly(owner: ada, outsiders: [ann, anonymous()], () => {
       id = drafted(ada, "Big rise", spring_rates())

@@ -3,9 +3,8 @@ import test_tabs { css }
 import server/scenarios { anonymous }
 import ../share/rates { band, row, spring_rates }
 import ./main { play }
+import ./office { office_with, publish_book }
 import ./people { agent }
-import ./publishing { publish_book }
-import ./quotes { open_office }
 
 test "a new server has no rate book, and a visitor can't ask" with scenarios, test_tabs {
   play(() => {
@@ -17,14 +16,14 @@ test "a new server has no rate book, and a visitor can't ask" with scenarios, te
 test "a page from before there were minimums can't read a book, so it can't misprice from one"
     with scenarios {
   play(() => {
-    reply = open_office().1.post_call(Server.books.current())
+    reply = office_with(spring_rates()).1.post_call(Server.books.current())
     expect reply.status() == 200 and not reply.contains("published_by")
   })
 }
 
 test "a book shows each price, and how it differs from the one before" with scenarios, test_tabs {
   play(() => {
-    (ada, ann) = open_office()
+    (ada, ann) = office_with(spring_rates(), book_name: "Spring")
     publish_book(ada, "Summer", Rates {
       base: 1200,
       ages: [band(20, none, 125), band(0, 19, 100)],

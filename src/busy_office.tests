@@ -5,14 +5,14 @@ import test_tabs { css }
 import server/scenarios { TestClient }
 import ../share/cover { day, renewal_date }
 import ../share/pricing { home }
-import ../share/rates { Construction, Rates, band, row }
-import ./drafts { set_rates }
+import ../share/rates { Construction, Rates, band, plain_rates, row }
+import ./drafts
 import ./main { play }
+import ./office { office_with, publish_book, set_rates }
 import ./people { actuary, agent }
 import ./policies { correct_to }
 import ./policy { Holder }
-import ./publishing { publish_book }
-import ./quotes { Application, plain_office, quoting }
+import ./quotes { Application, quoting }
 import ./renewals
 
 const first_names: List<Text> = [
@@ -116,7 +116,7 @@ test "the longest name and address fit a phone, in a correction and in a quote's
     with scenarios, test_tabs {
   set_time_limit(2m)
   play(() => {
-    (ann, name, address) = (plain_office().1, "W".repeat(100), "W".repeat(200))
+    (ann, name, address) = (office_with(plain_rates()).1, "W".repeat(100), "W".repeat(200))
     correct_to(ann, ann.send(quoting("Iris", "1 Elm St")), name, address)
     tab = ann.open_tab("/policies/1001")
     tab.resize(390, 800)

@@ -4,19 +4,20 @@ import tasks
 import test_tabs { css }
 import server/scenarios { kill, start, wait }
 import ../share/pricing { home }
+import ../share/rates { plain_rates }
 import ./earlier_releases { office_before_any_alphabet }
-import ./imports { import_sheet }
 import ./main { play }
+import ./office { import_sheet, office_with }
 import ./people { agent }
 import ./policies { cancel_as_it_is, correct_to }
 import ./policy { Holder }
-import ./quotes { plain_office, quoting }
+import ./quotes { quoting }
 import ./renewals { renewing }
 import ./sheet { line, sheet_of }
 
 test "a policy's file lists each correction for good, newest first" with scenarios, test_tabs {
   play(() => {
-    ((ada, ann), bo) = (plain_office(), agent("bo"))
+    ((ada, ann), bo) = (office_with(plain_rates()), agent("bo"))
     _ = ann.send(quoting("Holder One", "12 Elm St"))
     correct_to(ann, 1001, "Holder Two", "12 Elm St")
     wait(5m)
@@ -41,7 +42,7 @@ test "a policy's file lists each correction for good, newest first" with scenari
 test "a save is one entry, even if it only respells both fields or its reply is lost"
     with scenarios, test_tabs {
   play(() => {
-    (_, ann) = plain_office()
+    (_, ann) = office_with(plain_rates())
     tab = ann.open_tab("/policies/{ann.send(quoting("holder one", "12 Elm St"))}")
     expect not tab.is_visible("Corrections")
     tab.click("Correct details")
@@ -59,7 +60,7 @@ test "a save is one entry, even if it only respells both fields or its reply is 
 test "of two policies that are corrected to one holder at once, only one changes or has an entry"
     with scenarios {
   play(() => {
-    agents = [plain_office().1, agent("bo")]
+    agents = [office_with(plain_rates()).1, agent("bo")]
     files = [quoting("Iris", "12 Elm St"), quoting("Jon", "9 Oak St")].map(
       saving => agents[0].send(Server.policies.one(agents[0].send(saving)))
     )
@@ -138,7 +139,7 @@ test "a correction changes only what the agent changed, apart from line breaks t
 ) with scenarios, test_tabs {
   set_time_limit(5m)
   play(() => {
-    (ada, ann) = plain_office()
+    (ada, ann) = office_with(plain_rates())
     import_sheet(ada, sheet_of([line("\"{name.saved()}\"", "\"{address.saved()}\"")]))
     tab = ann.open_tab("/policies/1001")
     tab.click("Correct details")

@@ -4,24 +4,10 @@ import ../share/pricing { home }
 import ../share/rates { Rates, plain_rates, spring_rates }
 import ./account { sign_in_by_form }
 import ./main { play }
+import ./office { drafted, office_with, publish_book, set_rates, version_of }
 import ./people { actuary, agent, invited }
 import ./policies { canceling }
-import ./publishing { publish_book }
-import ./quotes { insure, open_office, plain_office }
-
-// Saves a draft with these rates, and returns its id.
-pub fn drafted(ada: TestClient, name: BookName, rates: Rates) -> Text {
-  id = ada.send(Server.drafts.start(none, name))
-  set_rates(ada, id, rates)
-  id
-}
-
-pub fn version_of(ada: TestClient, id: Str) -> Version { ada.send(Server.drafts.one(id)).version }
-
-pub fn set_rates(ada: TestClient, id: Str, rates: Rates) {
-  seen = version_of(ada, id).contents
-  _ = ada.send(Server.drafts.save(id, Edit.of(seen, Contents { ..seen, rates })))
-}
+import ./quotes { insure }
 
 test "the actuary starts, edits and deletes drafts" with scenarios {
   play(() => {
@@ -200,7 +186,7 @@ test "an agent has no link to the drafts, and is refused at their address"
 
 test "the list compares what each draft would do" with scenarios, test_tabs {
   play(() => {
-    (ada, ann) = open_office()
+    (ada, ann) = office_with(spring_rates())
     _ = insure(ann, "Iris", home(2010, :log))
     _ = drafted(ada, "Steep", Rates { ..spring_rates(), base: 1500 })
     _ = drafted(ada, "Gentle", Rates { ..spring_rates(), base: 900, cap: 5 })
@@ -214,7 +200,7 @@ test "the list compares what each draft would do" with scenarios, test_tabs {
 test "each card is compared with the current book, once there's a policy to try"
     with scenarios, test_tabs {
   play(() => {
-    (ada, ann) = plain_office()
+    (ada, ann) = office_with(plain_rates())
     _ = drafted(ada, "Gentle", Rates { ..plain_rates(), base: 1020 })
     _ = drafted(ada, "Steep", Rates { ..plain_rates(), base: 1090 })
     tab = ada.open_tab("/drafts")
@@ -235,7 +221,7 @@ test "each card is compared with the current book, once there's a policy to try"
 
 // Opens a draft whose edits aren't saved, with five active policies to try it on.
 fn edited_draft() -> BrowserTab {
-  (ada, ann) = open_office()
+  (ada, ann) = office_with(spring_rates())
   _ = insure(ann, "Iris", home(2010, :wood_frame))
   _ = insure(ann, "Jon", home(1998, :masonry))
   _ = insure(ann, "Kim", home(2010, :masonry))
@@ -277,7 +263,7 @@ test "the actuary sees who would pay more or less as they type" with scenarios, 
 test "a draft that raises prices but drops a policy is said to bring in less"
     with scenarios, test_tabs {
   play(() => {
-    (ada, ann) = plain_office()
+    (ada, ann) = office_with(plain_rates())
     _ = (insure(ann, "Iris", home(2000, :masonry)), insure(ann, "Jon", home(2000, :masonry)))
     _ = insure(ann, "Kim", home(2000, :log))
     tab = ada.open_tab("/drafts/{ada.send(Server.drafts.start(1, "Book 2"))}")

@@ -3,15 +3,17 @@
 import time { Date }
 import server/scenarios { TestClient, move_clock }
 import ../share/cover { day }
+import ../share/rates { rates_for_imports }
 import ./account { signed_in }
-import ./imports { confirming, renew_policy }
+import ./imports { renew_policy }
 import ./main { play }
+import ./office { confirming, office_with, verdicts_on }
 import ./people { actuary }
 import ./policies { cancel_as_it_is, correct_to }
 import ./policy { Address, HolderName }
 import ./quotes { quoting }
 import ./sheet { line, sheet_of }
-import ./verdicts { Verdict, Warning, import_office, verdicts_on }
+import ./verdicts { Verdict, Warning }
 
 type Choice = Int where 0 <= it <= 1
 data Customer { who: Choice, place: Choice }
@@ -157,7 +159,7 @@ test "each row gets the model's verdict, and a sheet is saved just if none has c
 ) with scenarios {
   set_time_limit(5m)
   play(() => {
-    _ = import_office()
+    _ = office_with(rates_for_imports())
     var model = Model {}
     for round in rounds {
       rows = if round.sheet == 0 { one } else { other }

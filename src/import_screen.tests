@@ -2,14 +2,12 @@
 import test_tabs { BrowserTab, css }
 import server/scenarios { TestClient, anonymous, wait }
 import ../share/rates { rates_for_imports }
-import ./imports { import_sheet }
 import ./main { play }
+import ./office { import_sheet, office_with, publish_book }
 import ./people { actuary }
 import ./policies
-import ./publishing { publish_book }
 import ./quotes { quoting }
 import ./sheet { line, sheet_of, sheet_of_three, sheet_with_mistakes }
-import ./verdicts { import_office }
 
 fn choose(tab: BrowserTab, contents: [u8]) {
   tab.add_file("policies.csv", "text/csv", contents)
@@ -35,7 +33,7 @@ fn verdicts_shown(tab: BrowserTab) -> List<Text> {
 test "an actuary previews a sheet, and imports it once whatever the network does"
     with scenarios, test_tabs {
   play(() => {
-    (ada, ann) = import_office()
+    (ada, ann) = office_with(rates_for_imports())
     tab = ada.open_tab("/")
     tab.click("Import…")
     choose(tab, sheet_of_three)
@@ -60,7 +58,7 @@ test "an actuary previews a sheet, and imports it once whatever the network does
 test "each refused row is listed first, by its number and with its reason"
     with scenarios, test_tabs {
   play(() => {
-    tab = previewed(import_office().0, sheet_with_mistakes())
+    tab = previewed(office_with(rates_for_imports()).0, sheet_with_mistakes())
     premium = "The premium has to be from $1 to $1,000,000, with at most two decimals, as 1500 or $1,500.00."
     expect counts(tab) == ["2", "$2,000.00", "10", "0"]
     expect verdicts_shown(tab) == [
@@ -82,7 +80,7 @@ test "each refused row is listed first, by its number and with its reason"
 
 test "warnings come next, and a row links to the policy that it's about" with scenarios, test_tabs {
   play(() => {
-    (ada, ann) = import_office()
+    (ada, ann) = office_with(rates_for_imports())
     _ = ann.send(quoting("Holder One", "12 Elm St"))
     import_sheet(ada, sheet_of([line("Iris")]))
     tab = previewed(ada, sheet_of([
@@ -116,7 +114,7 @@ test "warnings come next, and a row links to the policy that it's about" with sc
 
 test "a sheet with no ready row has nothing to confirm" with scenarios, test_tabs {
   play(() => {
-    (ada, _) = import_office()
+    (ada, _) = office_with(rates_for_imports())
     import_sheet(ada, sheet_of_three)
     tab = previewed(ada, sheet_of_three)
     expect counts(tab) == ["0", "$0.00", "0", "3"] and tab.count(css("main form button")) == 0
@@ -125,7 +123,7 @@ test "a sheet with no ready row has nothing to confirm" with scenarios, test_tab
 
 test "a stale preview saves nothing, and is replaced for another look" with scenarios, test_tabs {
   play(() => {
-    (ada, ann) = import_office()
+    (ada, ann) = office_with(rates_for_imports())
     tab = previewed(ada, sheet_of_three)
     _ = ann.send(quoting("Holder Two", "9 Oak St"))
     wait(5s)
@@ -156,7 +154,7 @@ test "a sheet that's refused whole says why, and takes the last one's place"
       (concat([sheet_of_three, "\n\"Iris"]), "At line 5, a quote isn't closed"),
     )
 
-    tab = previewed(import_office().0, sheet_of_three)
+    tab = previewed(office_with(rates_for_imports()).0, sheet_of_three)
     choose(tab, contents)
     expect tab.has_text(css(".alert"), reason) and tab.count(css("main form")) == 0
     choose(tab, sheet_of([line("Iris")]))
@@ -166,7 +164,7 @@ test "a sheet that's refused whole says why, and takes the last one's place"
 
 test "the template is a sheet that only needs its rows" with scenarios, test_tabs {
   play(() => {
-    tab = import_office().0.open_tab("/policies/import")
+    tab = office_with(rates_for_imports()).0.open_tab("/policies/import")
     tab.click("Download a template")
     template = tab.downloads().last()?.text() else panic("nothing was downloaded")
     choose(tab, template)
@@ -183,7 +181,7 @@ test "importing is only offered to an actuary, once there's a book" with scenari
     early.visit("/policies/import")
     expect early.is_visible("No rate book has been published yet.")
 
-    tab = import_office().1.open_tab("/")
+    tab = office_with(rates_for_imports()).1.open_tab("/")
     expect not tab.is_visible("Import…")
     tab.visit("/policies/import")
     expect tab.is_visible("Only an actuary can import policies.")
@@ -195,7 +193,7 @@ test "a preview with the longest cells fits a phone" with scenarios, test_tabs {
   set_time_limit(2m)
   play(() => {
     lines = [line("W".repeat(100), "W".repeat(200)), line("W".repeat(5_000))]
-    tab = previewed(import_office().0, sheet_of(lines))
+    tab = previewed(office_with(rates_for_imports()).0, sheet_of(lines))
     tab.resize(390, 800)
     expect tab.is_visible("Import 1 policy") and not tab.overflows_horizontally(css("main"))
   })

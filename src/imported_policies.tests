@@ -4,13 +4,11 @@ import server/scenarios { wait }
 import ../share/pricing { home }
 import ../share/rates { Rates, rates_for_imports }
 import ./account { signed_in }
-import ./drafts { drafted }
-import ./imports { import_sheet, renew_policy }
+import ./imports { renew_policy }
 import ./main { play }
+import ./office { drafted, import_sheet, office_with, publish_book }
 import ./policies
-import ./publishing { publish_book }
 import ./sheet { line, sheet_of, sheet_of_three }
-import ./verdicts { import_office }
 
 // The lines that explain a policy's latest premium.
 fn latest_change(tab: BrowserTab, number: Int) -> List<Text> {
@@ -21,7 +19,7 @@ fn latest_change(tab: BrowserTab, number: Int) -> List<Text> {
 test "an imported year shows its home, its premium and who imported it, but no steps and no cap"
     with scenarios, test_tabs {
   play(() => {
-    (ada, ann) = import_office()
+    (ada, ann) = office_with(rates_for_imports())
     import_sheet(ada, sheet_of_three)
     tab = ann.open_tab("/")
     expect tab.texts(css(".stats dd")) == ["3", "$3,700.00", "3", "$0.00", "On 0 policies"]
@@ -38,7 +36,7 @@ test "an imported year shows its home, its premium and who imported it, but no s
 test "the first renewal is capped from the imported premium, and moves onto the rate book"
     with scenarios, test_tabs {
   play(() => {
-    (ada, ann) = import_office()
+    (ada, ann) = office_with(rates_for_imports())
     import_sheet(ada, sheet_of_three)
     tab = ann.open_tab("/policies/1001/renewal")
     offered = tab.texts(css(".waterfall li"))
@@ -72,7 +70,7 @@ test "the first renewal is capped from the imported premium, and moves onto the 
 test "a draft is tried on what imported policies really pay, and later years follow as usual"
     with scenarios, test_tabs {
   play(() => {
-    (ada, ann) = import_office()
+    (ada, ann) = office_with(rates_for_imports())
     import_sheet(ada, sheet_of_three)
     tab = ada.open_tab(
       "/drafts/{drafted(ada, "Book 2", Rates { ..rates_for_imports(), base: 1320 })}"
@@ -120,7 +118,7 @@ test "a draft is tried on what imported policies really pay, and later years fol
 
 test "an imported home ages into another band, or out of the tables" with scenarios, test_tabs {
   play(() => {
-    (ada, ann) = import_office()
+    (ada, ann) = office_with(rates_for_imports())
     import_sheet(ada, sheet_of([
       line("Iris", built: 2002, premium: "1250"),
       line("Jon", built: 1926),
@@ -144,7 +142,7 @@ test "an imported home ages into another band, or out of the tables" with scenar
 test "moving onto the rate book goes by the book at the import, and not an older or a newer one"
     with scenarios {
   play(() => {
-    (ada, ann) = import_office()
+    (ada, ann) = office_with(rates_for_imports())
     publish_book(ada, "Book 2", Rates { ..rates_for_imports(), base: 1100 })
     import_sheet(ada, sheet_of_three)
     publish_book(ada, "Book 3", Rates { ..rates_for_imports(), base: 1050 })

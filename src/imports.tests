@@ -8,20 +8,12 @@ import ../share/rates { rates_for_imports }
 import ./books
 import ./earlier_releases { office_of_first_release }
 import ./main { play }
+import ./office { confirming, import_sheet, office_with, publish_book, verdicts_on }
 import ./people { invited }
 import ./policies { cancel_as_it_is, correct_to }
-import ./publishing { publish_book }
 import ./quotes { quoting }
 import ./renewals
 import ./sheet { line, sheet_of, sheet_of_three, sheet_with_mistakes }
-import ./verdicts { import_office, verdicts_on }
-
-// Previews a sheet now, and returns the call that would confirm that.
-pub fn confirming(ada: TestClient, text: Str) -> calls.ExportCall<Int> {
-  Server.imports.confirm(Seen.of(ada.send(Server.imports.preview(text))))
-}
-
-pub fn import_sheet(ada: TestClient, text: Str) { _ = ada.send(confirming(ada, text)) }
 
 // Renews from the current book, with the home unchanged by default.
 pub fn renew_policy(ann: TestClient, number: Int, now: Home? = none) {
@@ -37,7 +29,7 @@ fn premiums(reader: TestClient) -> List<(Int, Usd)> {
 
 test "confirming saves just the ready rows, under the next numbers" with scenarios {
   play(() => {
-    (ada, ann) = import_office()
+    (ada, ann) = office_with(rates_for_imports())
     expect ada.send(confirming(ada, sheet_with_mistakes())) == 1001
     expect ann.send(Server.policies.list()).map(it => (it.number, it.name, it.status))
       == [(1001, "Two", :overdue), (1002, "Four", :upcoming)]
@@ -53,7 +45,7 @@ test "confirming saves just the ready rows, under the next numbers" with scenari
 test "a row stays imported whatever happens to its policy, and a canceled one can be mended"
     with scenarios {
   play(() => {
-    (ada, ann) = import_office()
+    (ada, ann) = office_with(rates_for_imports())
     import_sheet(ada, sheet_of_three)
     renew_policy(ann, 1001)
     cancel_as_it_is(ann, 1002)
@@ -76,7 +68,7 @@ test "a row stays imported whatever happens to its policy, and a canceled one ca
 test "nothing is saved if a verdict, a warning or the book has changed since the preview"
     with scenarios {
   play(() => {
-    (ada, ann) = import_office()
+    (ada, ann) = office_with(rates_for_imports())
     late = confirming(ada, sheet_of_three)
     match each("verdict", "warning", "book") {
       "verdict" => _ = ann.send(quoting("Holder Two", "9 Oak St"))
@@ -92,7 +84,7 @@ test "nothing is saved if a verdict, a warning or the book has changed since the
 
 test "a quote that touches no row doesn't stop an import" with scenarios {
   play(() => {
-    (ada, ann) = import_office()
+    (ada, ann) = office_with(rates_for_imports())
     late = confirming(ada, sheet_of_three)
     expect ann.send(quoting("Iris", "1 Elm St")) == 1001 and ada.send(late) == 1002
   })
@@ -100,7 +92,7 @@ test "a quote that touches no row doesn't stop an import" with scenarios {
 
 test "a refused row can't be sent back as ready" with scenarios {
   play(() => {
-    (ada, ann) = import_office()
+    (ada, ann) = office_with(rates_for_imports())
     var forged = ada.send(Server.imports.preview(sheet_with_mistakes()))
     forged.lines[each(1, 4, 6)].verdict = :ready([])
     expect ada.send(Server.imports.confirm(Seen.of(forged))) fails e
@@ -111,7 +103,7 @@ test "a refused row can't be sent back as ready" with scenarios {
 
 test "of two actuaries who confirm one sheet at once, one is asked to look again" with scenarios {
   play(() => {
-    actuaries = [import_office().0, invited("bo", :actuary).0]
+    actuaries = [office_with(rates_for_imports()).0, invited("bo", :actuary).0]
     calls = actuaries.map(it => confirming(it, sheet_of_three))
     simulate(only: [], () => {
       replies = tasks.map_index(2, i => actuaries[i].post_call(calls[i]))
@@ -125,7 +117,7 @@ test "of two actuaries who confirm one sheet at once, one is asked to look again
 test "an import is saved whole or not at all, even if the server crashes or its disk fails"
     with scenarios {
   play(() => {
-    (ada, ann) = import_office()
+    (ada, ann) = office_with(rates_for_imports())
     (same_call, saving) =
       (ada.with_header("idempotency-key", "sheet-a"), confirming(ada, sheet_of_three))
     _ = simulate(() => same_call.post_call(saving))
@@ -137,7 +129,7 @@ test "an import is saved whole or not at all, even if the server crashes or its 
 
 test "only an actuary can import, and only an agent can then change the policy" with scenarios {
   play(() => {
-    (ada, ann) = import_office()
+    (ada, ann) = office_with(rates_for_imports())
     saving = confirming(ada, sheet_of_three)
     expect verdicts_on(ann, sheet_of_three) fails e and e.kind is :forbidden
     expect ann.send(saving) fails e and e.kind is :forbidden

@@ -5,23 +5,22 @@ import test_tabs { BrowserTab, css }
 import server/scenarios { TestClient, consistently, move_clock, wait }
 import ../share/cover { day }
 import ../share/pricing { home }
-import ../share/rates { Rates, plain_rates }
+import ../share/rates { Rates, plain_rates, two_band_rates }
 import ./account { signed_in }
 import ./earlier_releases { office_before_any_alphabet, office_of_first_release }
-import ./imports { import_sheet, renew_policy }
+import ./imports { renew_policy }
 import ./main { play }
+import ./office { import_sheet, office_with, publish_book, verdicts_on }
 import ./people { agent }
 import ./policies { cancel_as_it_is, correct_to }
 import ./policy { Address, HolderName }
-import ./publishing { publish_book }
-import ./quotes { plain_office, quoting, two_band_office }
+import ./quotes { quoting }
 import ./renewals { renewing }
 import ./sheet { line, sheet_of }
-import ./verdicts { verdicts_on }
 
 // Returns an agent. Policy 1001 pays $1,000 and is due, and the full price is now $1,500.
 fn office_after_a_rise() -> TestClient {
-  (ada, ann) = plain_office()
+  (ada, ann) = office_with(plain_rates())
   _ = ann.send(quoting("Holder One", "12 Elm St"))
   publish_book(ada, "Book 2", Rates { ..plain_rates(), base: 1500 })
   ann
@@ -84,7 +83,7 @@ test "a home that may be changing hands is pointed out, and can be saved but not
 test "a match that hasn't reached the screen yet stops one press, and is shown"
     with scenarios, test_tabs {
   play(() => {
-    (_, ann) = plain_office()
+    (_, ann) = office_with(plain_rates())
     (is_lookup_slow, name) = (each(true, false), each("Holder One", "Holder Two"))
     tab = typed_quote(ann, name, if is_lookup_slow { "12 Elm S" } else { "12 Elm St" })
     _ = agent("bo").send(quoting("Holder One", "12 Elm St"))
@@ -105,7 +104,7 @@ test "a match that hasn't reached the screen yet stops one press, and is shown"
 
 test "a quote with no match is saved by a press that beats the lookup" with scenarios, test_tabs {
   play(() => {
-    tab = typed_quote(plain_office().1, "Holder One", "12 Elm S")
+    tab = typed_quote(office_with(plain_rates()).1, "Holder One", "12 Elm S")
     tab.set_network(:late_reply(5s), only: "/_calls/matching/")
     tab.press_in("Address", "t")
     tab.click("Save as a policy")
@@ -115,7 +114,7 @@ test "a quote with no match is saved by a press that beats the lookup" with scen
 
 test "a save that another agent's overtakes gets a link to their policy" with scenarios, test_tabs {
   play(() => {
-    (tab, bo) = (typed_quote(plain_office().1, "Holder One", "12 Elm St"), agent("bo"))
+    (tab, bo) = (typed_quote(office_with(plain_rates()).1, "Holder One", "12 Elm St"), agent("bo"))
     tab.set_network(:late_request(5s))
     tab.click("Save as a policy")
     expect bo.send(quoting("Holder One", "12 Elm St")) == 1001
@@ -140,7 +139,7 @@ test "a quote's typing is still there after a look at the policy that it matches
 
 test "a quote that's being saved isn't said to match itself" with scenarios, test_tabs {
   play(() => {
-    tab = typed_quote(plain_office().1, "Holder One", "12 Elm St")
+    tab = typed_quote(office_with(plain_rates()).1, "Holder One", "12 Elm St")
     tab.set_network(:late_reply(5s), only: each("/_calls/quotes/save", "/_calls/policies/one"))
     tab.click("Save as a policy")
     expect consistently(20s, () => tab.count(css(".insured")) == 0)
@@ -151,7 +150,7 @@ test "a quote that's being saved isn't said to match itself" with scenarios, tes
 test "of two agents who insure one customer at once, one does and the other is told the number"
     with scenarios, test_tabs {
   play(() => {
-    agents = [plain_office().1, agent("bo")]
+    agents = [office_with(plain_rates()).1, agent("bo")]
     simulate(only: [], () => {
       replies = tasks.map_index(2, i => agents[i].post_call(quoting("Holder One", "12 Elm St")))
       expect replies.count(reply => reply.status() == 200) == 1
@@ -167,7 +166,7 @@ test "of two agents who insure one customer at once, one does and the other is t
 
 test "a policy counts until the day that it lapses" with scenarios {
   play(() => {
-    _ = plain_office().1.send(quoting("Holder One", "12 Elm St"))
+    _ = office_with(plain_rates()).1.send(quoting("Holder One", "12 Elm St"))
     again = quoting("Holder One", "12 Elm St", starts: "2027-04-15")
     move_clock(24h * 45)
     expect signed_in("ann").send(again) fails e and e.message.starts_with("Policy 1001")
@@ -204,7 +203,7 @@ fn row_at_400(name: Str, address: Str) -> Text { sheet_of([line(name, address, p
 test "a customer who is retyped with another kind of i can't be insured or imported again"
     with scenarios, test_tabs {
   play(() => {
-    (ada, ann) = two_band_office()
+    (ada, ann) = office_with(two_band_rates())
     import_sheet(ada, row_at_400("İpek Yılmaz", "Işık Sokak 4"))
     (name, address) =
       each<(HolderName, Address)>(("İPEK YILMAZ", "IŞIK SOKAK 4"), ("ipek yilmaz", "işik sokak 4"))
@@ -224,7 +223,7 @@ test "a customer who is retyped with another kind of i can't be insured or impor
 
 test "another alphabet's comma or period doesn't make a new customer" with scenarios {
   play(() => {
-    (ada, ann) = two_band_office()
+    (ada, ann) = office_with(two_band_rates())
     _ = ann.send(quoting("Al", "12 Elm St\u{ff0c}Dover"))
     address = each<Address>("12 Elm St, Dover", "12 Elm St\u{60c} Dover", "12 Elm St\u{3001}Dover")
     expect ann.send(quoting("Al", address)) fails e and e.code == "already-insured"
@@ -285,7 +284,7 @@ test "quotes and corrections are refused just when they'd insure a customer twic
     with scenarios {
   set_time_limit(5m)
   play(() => {
-    var ann = plain_office().1, model = List<ModelPolicy>(), starts = day("2026-03-16")
+    var ann = office_with(plain_rates()).1, model = List<ModelPolicy>(), starts = day("2026-03-16")
     for step in steps {
       active = model.filter(policy => policy.is_active())
       match step {

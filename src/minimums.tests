@@ -4,23 +4,15 @@ import server/scenarios { TestClient }
 import ../share/pricing { Home, home }
 import ../share/rates { BasePrice, Minimum, Rates, rates_with_minimum }
 import ./books
-import ./drafts { version_of }
+import ./drafts
 import ./earlier_releases { office_before_minimums }
 import ./import_screen { previewed }
 import ./imports { renew_policy }
 import ./main { play }
-import ./people { actuary, agent }
+import ./office { office_with, publish_book, version_of }
 import ./policies
-import ./publishing { publish_book }
 import ./quotes { insure }
 import ./sheet { line, sheet_of }
-
-// Returns Ada, who has published Book 1, and Ann, who is an agent.
-fn office(minimum: Minimum = 500) -> (TestClient, TestClient) {
-  ada = actuary()
-  publish_book(ada, "Book 1", Rates { ..rates_with_minimum(), minimum })
-  (ada, agent("ann"))
-}
 
 fn filled_quote(ann: TestClient, construction: Str) -> BrowserTab {
   tab = ann.open_tab("/quote")
@@ -46,7 +38,7 @@ test "a quote that comes to less than the minimum is raised to it, and saved at 
       (480.01, ["Raised to the minimum premium +$0.01 $480.01", "Yearly premium $480.01"]),
       (480, ["Yearly premium $480.00"]),
     )
-    (_, ann) = office(minimum: minimum)
+    (_, ann) = office_with(Rates { ..rates_with_minimum(), minimum })
     tab = filled_quote(ann, "Masonry")
     expect tab.texts(css(".worksheet li")) == masonry_steps + last_lines
 
@@ -60,7 +52,7 @@ test "a quote that comes to less than the minimum is raised to it, and saved at 
 test "the minimum leaves a dearer home alone, and gives no price to one outside the tables"
     with scenarios, test_tabs {
   play(() => {
-    (_, ann) = office()
+    (_, ann) = office_with(rates_with_minimum())
     tab = filled_quote(ann, "Log")
     expect tab.texts(css(".no-price")) == ["No price Log homes have no multiplier."]
     tab.click("Save as a policy")
@@ -77,7 +69,7 @@ test "the minimum leaves a dearer home alone, and gives no price to one outside 
 test "Rates shows a book's minimum, the prices that include it, and a change to it"
     with scenarios, test_tabs {
   play(() => {
-    (ada, ann) = office()
+    (ada, ann) = office_with(rates_with_minimum())
     publish_book(ada, "Book 2", Rates { ..rates_with_minimum(), minimum: none })
     tab = ann.open_tab("/rates")
     expect tab.texts(css(".stats dt")) == ["Base price", "Renewal cap"]
@@ -101,7 +93,7 @@ fn open_draft(ada: TestClient) -> (BrowserTab, Text) {
 
 test "a draft saves with a minimum from $1 to $100,000, or with none" with scenarios, test_tabs {
   play(() => {
-    (ada, _) = office()
+    (ada, _) = office_with(rates_with_minimum())
     (tab, id) = open_draft(ada)
     (typed, saved) =
       each<(Str, Minimum?)>(("1", 1), ("100000", 100_000), ("100,000", 100_000), ("", none))
@@ -113,7 +105,7 @@ test "a draft saves with a minimum from $1 to $100,000, or with none" with scena
 
 test "any other minimum is refused, by the form and by the server" with scenarios, test_tabs {
   play(() => {
-    (ada, _) = office()
+    (ada, _) = office_with(rates_with_minimum())
     (tab, id) = open_draft(ada)
     out_of_range = "Enter $1 to $100,000, or leave it blank."
     (typed, message) = each(
@@ -142,7 +134,7 @@ test "any other minimum is refused, by the form and by the server" with scenario
 test "a draft begins with its book's minimum, and its prices and changes follow that"
     with scenarios, test_tabs {
   play(() => {
-    (ada, _) = office()
+    (ada, _) = office_with(rates_with_minimum())
     (tab, _) = open_draft(ada)
     expect tab.value("Minimum premium") == "500.00"
     tab.type("Minimum premium", "530")
@@ -178,7 +170,7 @@ fn renewed(ann: TestClient, number: Int, now: Home? = none) -> List<Text> {
 test "a higher minimum is tried on each policy, and then only renews those under it at more"
     with scenarios, test_tabs {
   play(() => {
-    (ada, ann) = office()
+    (ada, ann) = office_with(rates_with_minimum())
     insure_all(ann, [under_minimum, over_minimum])
     (tab, _) = open_draft(ada)
     tab.type("Minimum premium", "530")
@@ -211,7 +203,7 @@ test "a higher minimum is tried on each policy, and then only renews those under
 test "a new base price is only blamed for what it adds over last year's minimum"
     with scenarios, test_tabs {
   play(() => {
-    (ada, ann) = office()
+    (ada, ann) = office_with(rates_with_minimum())
     insure_all(ann, [under_minimum])
     rebased = "New base price $600.00 → $650.00 +$20.00"
     (base, minimum, lines) = each<(BasePrice, Minimum?, List<Text>)>(
@@ -239,7 +231,7 @@ test "a new base price is only blamed for what it adds over last year's minimum"
 
 test "aging and a change to the home are measured from the minimum" with scenarios, test_tabs {
   play(() => {
-    (_, ann) = office()
+    (_, ann) = office_with(rates_with_minimum())
     insure_all(ann, [under_minimum, over_minimum, home(2017, :masonry)])
     expect renewed(ann, 1003) == [
       "The home is a year older A new band at age 10: 80% → 85% +$10.00",
@@ -259,7 +251,7 @@ test "aging and a change to the home are measured from the minimum" with scenari
 test "the cap holds a renewal under a new minimum, and its draft says so"
     with scenarios, test_tabs {
   play(() => {
-    (ada, ann) = office()
+    (ada, ann) = office_with(rates_with_minimum())
     insure_all(ann, [under_minimum])
     (tab, _) = open_draft(ada)
     tab.type("Minimum premium", "600")
@@ -286,7 +278,7 @@ test "the cap holds a renewal under a new minimum, and its draft says so"
 test "an import keeps what each home pays, and goes by a full price that includes the minimum"
     with scenarios, test_tabs {
   play(() => {
-    (ada, ann) = office()
+    (ada, ann) = office_with(rates_with_minimum())
     paid = ["520", "1000", "1000.01", "250", "249.99"]
     tab = previewed(ada, sheet_of(paid.map(it => line("At {it}", built: 2020, premium: it))))
     expect tab.texts(css("tbody tr > :nth-child(1)")) == ["4", "6", "2", "3", "5"]

@@ -5,14 +5,14 @@ import ../share/pricing { home }
 import ../share/rates { Rates, spring_rates }
 import ./account { signed_in }
 import ./main { play }
+import ./office { office_with, publish_book }
 import ./people { agent }
-import ./publishing { publish_book }
-import ./quotes { insure, open_office }
+import ./quotes { insure }
 import ./renewals { renewing }
 
 test "a policy shows how each year was priced, and why it changed" with scenarios, test_tabs {
   play(() => {
-    (ada, ann) = open_office()
+    (ada, ann) = office_with(spring_rates(), book_name: "Spring")
     _ = insure(ann, "Iris", home(1997, :wood_frame), starts: "2026-04-01")
     publish_book(ada, "Summer", Rates { ..spring_rates(), base: 1200 })
     ann.send(renewing(2, "2027-04-01", now: home(1997, :wood_frame)))
@@ -50,7 +50,7 @@ test "a policy shows how each year was priced, and why it changed" with scenario
 test "the list has urgent policies first, and its totals leave out lapsed ones"
     with scenarios, test_tabs {
   play(() => {
-    (_, ann) = open_office()
+    (_, ann) = office_with(spring_rates())
     _ = insure(ann, "Iris", home(1997, :wood_frame), starts: "2026-04-20")
     ann.send(renewing(1, "2027-04-20", now: home(1997, :wood_frame)))
     _ = insure(ann, "Jon", home(2010, :log), starts: "2026-03-02")
@@ -79,14 +79,14 @@ test "the list has urgent policies first, and its totals leave out lapsed ones"
 
 test "the list says so if there are no policies" with scenarios, test_tabs {
   play(() => {
-    expect open_office().1.open_tab("/").has_text(css(".empty"), "No policies yet.")
+    expect office_with(spring_rates()).1.open_tab("/").has_text(css(".empty"), "No policies yet.")
   })
 }
 
 test "an agent corrects a policy and cancels it, which takes it out of the totals"
     with scenarios, test_tabs {
   play(() => {
-    (_, ann) = open_office()
+    (_, ann) = office_with(spring_rates())
     tab = ann.open_tab("/policies/{insure(ann, "Iris", home(2010, :log), starts: "2026-04-01")}")
     tab.click("Correct details")
     tab.type("Name", "Iris Vale")
@@ -127,7 +127,7 @@ pub fn correct_to(ann: TestClient, number: Int, name: policy.HolderName, address
 
 test "a policy isn't canceled from a page that's behind, or twice" with scenarios {
   play(() => {
-    (_, ann) = open_office()
+    (_, ann) = office_with(spring_rates())
     _ = insure(ann, "Iris", home(2010, :log), starts: "2026-04-01")
     ann.send(renewing(1, "2027-04-01"))
     expect ann.send(canceling(1001, "Iris", "2026-04-01")) fails e
@@ -140,7 +140,7 @@ test "a policy isn't canceled from a page that's behind, or twice" with scenario
 
 test "a correction doesn't overwrite another agent's unseen" with scenarios {
   play(() => {
-    (_, ann) = open_office()
+    (_, ann) = office_with(spring_rates())
     seen = ann.send(Server.policies.one(insure(ann, "Iris", home(2010, :log)))).holder
     _ = ann.send(Server.policies.correct(1001, Edit.of(seen, Holder { ..seen, name: "Iris Vale" })))
     late = Server.policies.correct(1001, Edit.of(seen, Holder { ..seen, name: "Iris Dale" }))
@@ -150,7 +150,7 @@ test "a correction doesn't overwrite another agent's unseen" with scenarios {
 
 test "the actuary can read a policy, but not change it" with scenarios, test_tabs {
   play(() => {
-    (ada, ann) = open_office()
+    (ada, ann) = office_with(spring_rates())
     tab = ada.open_tab("/policies/{insure(ann, "Iris", home(2010, :log), starts: "2026-04-01")}")
     expect tab.is_visible("Preview next renewal") and tab.count(css("main button")) == 0
     tab.click("Preview next renewal")

@@ -7,14 +7,14 @@ import ../share/cover { day }
 import ../share/drawn { DrawnBook, DrawnHome }
 import ../share/money { Usd, dollars }
 import ../share/pricing { Home }
+import ../share/rates { spring_rates }
 import ./account { signed_in }
-import ./drafts { drafted }
+import ./books
 import ./main { play }
+import ./office { drafted, office_with, publish_book }
 import ./people { actuary }
 import ./policies { canceling }
-import ./publishing { publish_book }
-import ./quotes { insure, open_office }
-import ./books
+import ./quotes { insure }
 
 type DaysAgo = Int where 0 <= it <= 364
 data DrawnPolicy { home: DrawnHome, started: DaysAgo }
@@ -33,7 +33,7 @@ test "each policy pays what the draft showed, once it's published and the home i
 ) with scenarios, test_tabs {
   set_time_limit(5m)
   play(() => {
-    var customers = insure_all(open_office().1, drawn)
+    var customers = insure_all(office_with(spring_rates()).1, drawn)
     for book in books {
       customers.retain(it => days_until(it.renews_on) >= -30)
       expect preview_and_publish(book) == customers.map(it => (it.number, it.next_premium(book)))
@@ -52,7 +52,7 @@ test "a draft is compared with the current book by all that each would bring in"
 ) with scenarios, test_tabs {
   set_time_limit(5m)
   play(() => {
-    (ada, ann) = open_office()
+    (ada, ann) = office_with(spring_rates())
     customers = insure_all(ann, drawn)
     publish_book(ada, "Current", current.rates())
 

@@ -6,25 +6,14 @@ import ../share/money { Percent }
 import ../share/pricing { home }
 import ../share/rates { Rates, band, spring_rates, two_band_rates }
 import ./books
-import ./drafts { drafted, set_rates, version_of }
+import ./drafts
 import ./main { play }
+import ./office { drafted, office_with, publish_book, review_of, set_rates, version_of }
 import ./people { actuary, agent, invited }
 import ./policies { canceling }
-import ./quotes { insure, open_office, two_band_office }
+import ./quotes { insure }
 import ./renewals { renewing }
-import ./state { BookName, Contents }
-
-pub fn review_of(ada: TestClient, id: Str) -> Seen<Review> {
-  version = version_of(ada, id)
-  effects = impact.try_rates(version.contents.rates, ada.send(Server.policies.list()))
-  replaces = ada.send(Server.books.list()).size
-  lines = effects.map(effect => effect.line())
-  Seen.of(Review { version, replaces, summary: impact.summarize(effects), lines })
-}
-
-pub fn publish_book(ada: TestClient, name: BookName, rates: Rates) {
-  _ = ada.send(Server.publishing.publish(review_of(ada, drafted(ada, name, rates))))
-}
+import ./state { Contents }
 
 test "a published draft becomes the current book, and only the actuary can publish" with scenarios {
   play(() => {
@@ -80,7 +69,7 @@ test "a book is published once, even if the call is sent again after a restart" 
 
 test "a draft isn't published if a policy has been saved since it was reviewed" with scenarios {
   play(() => {
-    (ada, ann) = open_office()
+    (ada, ann) = office_with(spring_rates())
     seen = review_of(ada, drafted(ada, "Summer", spring_rates()))
     _ = insure(ann, "Iris", home(2010, :log))
     expect ada.send(Server.publishing.publish(seen)) fails e
@@ -91,7 +80,7 @@ test "a draft isn't published if a policy has been saved since it was reviewed" 
 test "a draft isn't published if it would now raise someone else's premium by the same amount"
     with scenarios {
   play(() => {
-    (ada, ann) = open_office()
+    (ada, ann) = office_with(spring_rates())
     _ = insure(ann, "Iris", home(2010, :log))
     seen = review_of(ada, drafted(ada, "Summer", Rates { ..spring_rates(), base: 2000 }))
     ann.send(canceling(1001, "Iris", "2027-03-01"))
@@ -106,7 +95,7 @@ test "a draft isn't published if it would now raise someone else's premium by th
 test "the actuary copies the current book, reviews a change and publishes it"
     with scenarios, test_tabs {
   play(() => {
-    (ada, ann) = open_office()
+    (ada, ann) = office_with(spring_rates())
     _ = (insure(ann, "Iris", home(2010, :log)), insure(ann, "Jon", home(1947, :log)))
     tab = ada.open_tab("/drafts")
     tab.type("Name", "Summer")
@@ -136,7 +125,7 @@ test "the actuary copies the current book, reviews a change and publishes it"
 
 test "an open review is stopped if another book is published meanwhile" with scenarios, test_tabs {
   play(() => {
-    (ada, _) = open_office()
+    (ada, _) = office_with(spring_rates())
     tab = ada.open_tab("/drafts/{ada.send(Server.drafts.start(1, "Summer"))}")
     tab.click("Publish…")
     publish_book(ada, "Hotfix", Rates { ..spring_rates(), base: 1100 })
@@ -186,7 +175,7 @@ test "a long review opens at its top, and can be published by the keyboard alone
     with scenarios, test_tabs {
   set_time_limit(2m)
   play(() => {
-    (ada, (width, height)) = (two_band_office().0, each((1366, 650), (390, 700)))
+    (ada, (width, height)) = (office_with(two_band_rates()).0, each((1366, 650), (390, 700)))
     tab = ada.open_tab("/drafts/{drafted(ada, "Book 2", many_changes())}")
     tab.resize(width, height)
     tab.press_in("Publish…", "enter")
@@ -230,7 +219,7 @@ fn interrupt(how: Interruption, ada: TestClient, ann: TestClient, id: Str) {
 test "whatever changes a review, before its dialog opens or after, stops one press of Publish"
     with scenarios, test_tabs {
   play(() => {
-    (ada, ann) = open_office()
+    (ada, ann) = office_with(spring_rates())
     _ = insure(ann, "Iris", home(2010, :log), starts: "2026-04-01")
     id = drafted(ada, "Summer", spring_rates())
     (tab, is_open) = (ada.open_tab("/drafts/{id}"), each(true, false))

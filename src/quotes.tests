@@ -4,34 +4,13 @@ import test_tabs { BrowserTab, css }
 import server/scenarios { TestClient, anonymous, wait }
 import ../share/cover { day }
 import ../share/pricing { home }
-import ../share/rates { plain_rates, spring_rates, two_band_rates }
-import ./drafts { drafted }
+import ../share/rates { spring_rates }
 import ./main { play }
-import ./people { actuary, agent }
+import ./office { drafted, office_with, publish_book, review_of }
+import ./people { agent }
 import ./policies
 import ./policy { Address, HolderName }
-import ./publishing { publish_book, review_of }
-
-// Returns Ada, who has published the spring rates, and Ann, who is an agent.
-pub fn open_office() -> (TestClient, TestClient) {
-  ada = actuary()
-  publish_book(ada, "Spring", spring_rates())
-  (ada, agent("ann"))
-}
-
-// The same, with the plain rates.
-pub fn plain_office() -> (TestClient, TestClient) {
-  ada = actuary()
-  publish_book(ada, "Book 1", plain_rates())
-  (ada, agent("ann"))
-}
-
-// The same, with the rates that have two age bands.
-pub fn two_band_office() -> (TestClient, TestClient) {
-  ada = actuary()
-  publish_book(ada, "Book 1", two_band_rates())
-  (ada, agent("ann"))
-}
+import ./publishing
 
 // Saves a masonry home from the first book. By default, it renews in 15 days.
 pub fn quoting(
@@ -57,7 +36,7 @@ pub fn insure(ann: TestClient, name: HolderName, home: Home, starts: Str = "2027
 
 test "a policy is priced by the home's age when its cover starts" with scenarios {
   play(() => {
-    (ada, ann) = open_office()
+    (ada, ann) = office_with(spring_rates())
     expect insure(ann, "Iris", home(1997, :masonry)) == 1001
     expect insure(ann, "Jon", home(1997, :masonry), starts: "2026-12-31") == 1002
     expect ada.send(Server.policies.one(1001)).latest.price.premium == 1187.50
@@ -70,7 +49,7 @@ test "a quote is refused with no book, no price, or a year that's over" with sce
     expect insure(agent("bo"), "Iris", home(2000, :log)) fails e
       and e.message == "No rate book has been published yet."
 
-    (_, ann) = open_office()
+    (_, ann) = office_with(spring_rates())
     expect insure(ann, "Iris", home(1900, :log)) fails e
       and e.message == "This home has no price. No age band covers a home that's 127 years old."
     expect insure(ann, "Iris", home(2000, :concrete)) fails e
@@ -83,7 +62,7 @@ test "a quote is refused with no book, no price, or a year that's over" with sce
 
 test "only an agent saves a policy, and a visitor can't read one" with scenarios {
   play(() => {
-    (ada, ann) = open_office()
+    (ada, ann) = office_with(spring_rates())
     expect insure(ada, "Iris", home(2000, :log)) fails e and e.kind is :forbidden
     expect insure(anonymous(), "Iris", home(2000, :log)) fails e and e.kind is :signed_out
     number = insure(ann, "Iris", home(2000, :log))
@@ -93,7 +72,7 @@ test "only an agent saves a policy, and a visitor can't read one" with scenarios
 
 test "a quote from a replaced book is refused, even if its price would be the same" with scenarios {
   play(() => {
-    (ada, ann) = open_office()
+    (ada, ann) = office_with(spring_rates())
     publish_book(ada, "Summer", spring_rates())
     expect insure(ann, "Iris", home(2000, :log)) fails e and e.message.contains("has been replaced")
     expect ann.send(Server.quotes.save(Seen.of(2), application("Iris", home(2000, :log)))) == 1001
@@ -102,7 +81,7 @@ test "a quote from a replaced book is refused, even if its price would be the sa
 
 test "a quote that races a new book is saved at the quoted price, or not at all" with scenarios {
   play(() => {
-    (ada, ann) = open_office()
+    (ada, ann) = office_with(spring_rates())
     review = review_of(ada, drafted(ada, "Summer", Rates { ..spring_rates(), base: 2000 }))
     saving = Server.quotes.save(Seen.of(1), application("Iris", home(2000, :log)))
     simulate(only: [], () => {
@@ -126,7 +105,7 @@ test "a quote that races a new book is saved at the quoted price, or not at all"
 
 test "a policy is saved once, even if the server crashes or its disk fails" with scenarios {
   play(() => {
-    (_, ann) = open_office()
+    (_, ann) = office_with(spring_rates())
     same_call = ann.with_header("idempotency-key", "iris")
     saving = Server.quotes.save(Seen.of(1), application("Iris", home(2000, :log)))
     _ = simulate(() => same_call.post_call(saving))
@@ -149,7 +128,7 @@ fn filled_quote(ann: TestClient) -> BrowserTab {
 test "an agent sees a premium step by step, and saves it once whatever the network does"
     with scenarios, test_tabs {
   play(() => {
-    (_, ann) = open_office()
+    (_, ann) = office_with(spring_rates())
     tab = filled_quote(ann)
     expect tab.texts(css(".worksheet li")) == [
       "Base price $1,000.00",
@@ -169,7 +148,7 @@ test "an agent sees a premium step by step, and saves it once whatever the netwo
 
 test "a quote follows its start date, and says why it can't be saved" with scenarios, test_tabs {
   play(() => {
-    tab = filled_quote(open_office().1)
+    tab = filled_quote(office_with(spring_rates()).1)
     tab.type("Year built", "1946")
     expect tab.texts(css(".no-price"))
       == ["No price No age band covers a home that's 81 years old."]
@@ -186,7 +165,7 @@ test "a quote follows its start date, and says why it can't be saved" with scena
 test "an open quote follows a new book, and the agent has to look before saving"
     with scenarios, test_tabs {
   play(() => {
-    (ada, ann) = open_office()
+    (ada, ann) = office_with(spring_rates())
     tab = filled_quote(ann)
     publish_book(ada, "Summer", Rates { ..spring_rates(), base: 2000 })
     wait(2s)
@@ -203,7 +182,7 @@ test "an open quote follows a new book, and the agent has to look before saving"
 test "a slow save that a new book overtakes is refused, and its typing stays"
     with scenarios, test_tabs {
   play(() => {
-    (ada, ann) = open_office()
+    (ada, ann) = office_with(spring_rates())
     tab = filled_quote(ann)
     tab.set_network(:late_request(5s))
     tab.click("Save as a policy")
@@ -217,7 +196,7 @@ test "a slow save that a new book overtakes is refused, and its typing stays"
 test "a book that's published while a save looks up its address isn't used unseen"
     with scenarios, test_tabs {
   play(() => {
-    (ada, ann) = open_office()
+    (ada, ann) = office_with(spring_rates())
     tab = filled_quote(ann)
     tab.set_network(:late_reply(5s), only: "/_calls/matching/")
     tab.click("Save as a policy")
@@ -230,7 +209,7 @@ test "a book that's published while a save looks up its address isn't used unsee
 
 test "the actuary can price a home, but isn't offered a save" with scenarios, test_tabs {
   play(() => {
-    tab = open_office().0.open_tab("/quote")
+    tab = office_with(spring_rates()).0.open_tab("/quote")
     tab.type("Year built", "2020")
     tab.type("Construction", "Log")
     expect tab.texts(css(".total")) == ["Yearly premium $1,260.00"]

@@ -8,10 +8,10 @@ import ../share/pricing { YearBuilt, home }
 import ../share/rates { Construction, Rates, spring_rates, two_band_rates }
 import ./account { signed_in }
 import ./main { play }
+import ./office { office_with, publish_book }
 import ./people { agent }
 import ./policies
-import ./publishing { publish_book }
-import ./quotes { insure, open_office, two_band_office }
+import ./quotes { insure }
 
 // This costs $1,100 from the spring book.
 const cottage = home(2010, :wood_frame)
@@ -22,7 +22,7 @@ pub fn renewing(book: Int, starts: Str, now: Home = cottage) -> calls.ExportCall
 
 test "two rises between renewals are capped as one, by the current book's cap" with scenarios {
   play(() => {
-    (ada, ann) = open_office()
+    (ada, ann) = office_with(spring_rates())
     _ = insure(ann, "Iris", cottage, starts: "2026-04-01")
     publish_book(ada, "Summer", Rates { ..spring_rates(), base: 1100 })
     publish_book(ada, "Autumn", Rates { ..spring_rates(), base: 1200, cap: 5 })
@@ -40,7 +40,7 @@ test "two rises between renewals are capped as one, by the current book's cap" w
 
 test "a policy can't be renewed early, or again to stack a second rise" with scenarios {
   play(() => {
-    (_, ann) = open_office()
+    (_, ann) = office_with(spring_rates())
     _ = insure(ann, "Iris", cottage, starts: "2026-05-01")
     expect ann.send(renewing(1, "2027-05-01")) fails e and e.message.contains("isn't due")
     wait(24h)
@@ -52,7 +52,7 @@ test "a policy can't be renewed early, or again to stack a second rise" with sce
 
 test "each year is capped and explained from the one just before it" with scenarios, test_tabs {
   play(() => {
-    (ada, ann) = open_office()
+    (ada, ann) = office_with(spring_rates())
     _ = insure(ann, "Iris", cottage, starts: "2026-03-02")
     publish_book(ada, "Summer", Rates { ..spring_rates(), base: 1500 })
     ann.send(renewing(2, "2027-03-02"))
@@ -71,7 +71,7 @@ test "each year is capped and explained from the one just before it" with scenar
 
 test "a policy lapses 30 days after its renewal date" with scenarios {
   play(() => {
-    _ = insure(open_office().1, "Iris", cottage, starts: "2026-03-02")
+    _ = insure(office_with(spring_rates()).1, "Iris", cottage, starts: "2026-03-02")
     wait(24h * 32)
     expect signed_in("ann").send(renewing(1, "2027-03-02")) fails e
       and e.message.contains("has lapsed")
@@ -80,7 +80,7 @@ test "a policy lapses 30 days after its renewal date" with scenarios {
 
 test "a home that has aged out of the tables isn't renewed" with scenarios {
   play(() => {
-    (_, ann) = open_office()
+    (_, ann) = office_with(spring_rates())
     _ = insure(ann, "Iris", home(1946, :log), starts: "2026-04-01")
     expect ann.send(renewing(1, "2027-04-01", now: home(1946, :log))) fails e
       and e.message == "This home has no price. No age band covers a home that's 81 years old."
@@ -89,7 +89,7 @@ test "a home that has aged out of the tables isn't renewed" with scenarios {
 
 test "of three agents who renew at once, one does and the others are told" with scenarios {
   play(() => {
-    agents = [open_office().1, agent("bo"), agent("cy")]
+    agents = [office_with(spring_rates()).1, agent("bo"), agent("cy")]
     _ = insure(agents[0], "Iris", cottage, starts: "2026-04-01")
     simulate(only: [], () => {
       replies = tasks.map_index(3, i => agents[i].post_call(renewing(1, "2027-04-01")))
@@ -104,7 +104,7 @@ test "of three agents who renew at once, one does and the others are told" with 
 test "an agent sees why a renewal costs more, changes the home and renews"
     with scenarios, test_tabs {
   play(() => {
-    (ada, ann) = open_office()
+    (ada, ann) = office_with(spring_rates())
     _ = insure(ann, "Iris", cottage, starts: "2026-04-01")
     publish_book(ada, "Summer", Rates { ..spring_rates(), base: 1500 })
     tab = ann.open_tab("/policies/1001")
@@ -128,7 +128,7 @@ test "an agent sees why a renewal costs more, changes the home and renews"
 test "correcting a home that has aged out of the tables doesn't undo its cap"
     with scenarios, test_tabs {
   play(() => {
-    (ada, ann) = open_office()
+    (ada, ann) = office_with(spring_rates())
     _ = insure(ann, "Iris", home(1946, :log), starts: "2026-04-01")
     publish_book(ada, "Summer", Rates { ..spring_rates(), base: 2000 })
     tab = ann.open_tab("/policies/1001/renewal")
@@ -144,7 +144,7 @@ test "correcting a home that has aged out of the tables doesn't undo its cap"
 test "a policy that isn't due has a preview, at the age that the home will be"
     with scenarios, test_tabs {
   play(() => {
-    (_, ann) = open_office()
+    (_, ann) = office_with(spring_rates())
     tab = ann.open_tab("/policies/{insure(ann, "Iris", home(2018, :masonry))}")
     tab.click("Preview next renewal")
     expect tab.texts(css(".waterfall li > span")) == ["$855.00", "+$95.00", "−$9.50", "$940.50"]
@@ -154,7 +154,7 @@ test "a policy that isn't due has a preview, at the age that the home will be"
 
 test "an open renewal isn't saved unseen from a new book" with scenarios, test_tabs {
   play(() => {
-    (ada, ann) = open_office()
+    (ada, ann) = office_with(spring_rates())
     _ = insure(ann, "Iris", cottage, starts: "2026-04-01")
     tab = ann.open_tab("/policies/1001/renewal")
     publish_book(ada, "Summer", Rates { ..spring_rates(), base: 1050 })
@@ -171,7 +171,7 @@ test "an open renewal isn't saved unseen from a new book" with scenarios, test_t
 
 // Returns Ada, Ann, and Ann's tab on Iris's renewal. Iris pays $1,000 for a masonry home from 2010.
 fn renewing_iris() -> (TestClient, TestClient, BrowserTab) {
-  (ada, ann) = two_band_office()
+  (ada, ann) = office_with(two_band_rates())
   _ = insure(ann, "Iris", home(2010, :masonry), starts: "2026-03-16")
   (ada, ann, ann.open_tab("/policies/1001/renewal"))
 }

@@ -1,32 +1,21 @@
 // A scene starts on 2027-03-01.
 import server/scenarios { TestClient }
 import ../share/money { Usd }
-import ../share/rates { rates_for_imports }
+import ../share/rates { rates_for_imports, two_band_rates }
 import ./imports
 import ./main { play }
-import ./people { actuary, agent }
+import ./office { office_with, verdicts_on }
+import ./people { actuary }
 import ./policies { cancel_as_it_is }
-import ./publishing { publish_book }
-import ./quotes { quoting, two_band_office }
+import ./quotes { quoting }
 import ./sheet { line, sheet_of, sheet_of_three, sheet_with_mistakes }
-
-// Returns Ada, who has published the rates for imports, and Ann, who is an agent.
-pub fn import_office() -> (TestClient, TestClient) {
-  ada = actuary()
-  publish_book(ada, "Book 1", rates_for_imports())
-  (ada, agent("ann"))
-}
-
-pub fn verdicts_on(ada: TestClient, text: Str) -> List<Verdict> {
-  ada.send(Server.imports.preview(text)).lines.map(it => it.verdict)
-}
 
 test "a preview needs a book, and saves nothing" with scenarios {
   play(() => {
     expect verdicts_on(actuary(), sheet_of_three) fails e
       and e.message == "No rate book has been published yet."
 
-    (ada, ann) = import_office()
+    (ada, ann) = office_with(rates_for_imports())
     expect verdicts_on(ada, sheet_of_three) == [:ready([]), :ready([]), :ready([])]
     expect ann.send(Server.policies.list()).is_empty()
   })
@@ -34,7 +23,7 @@ test "a preview needs a book, and saves nothing" with scenarios {
 
 test "a row is refused if it's invalid, out of time or has no price" with scenarios {
   play(() => {
-    (ada, _) = import_office()
+    (ada, _) = office_with(rates_for_imports())
     lines = ada.send(Server.imports.preview(sheet_with_mistakes())).lines
     expect lines[..6].map(it => (it.row.number, it.verdict)) == [
       (2, :ready([])),
@@ -59,7 +48,7 @@ test "a row is refused if it's invalid, out of time or has no price" with scenar
 test "a row that matches an active policy is refused, and one at its address is warned of"
     with scenarios {
   play(() => {
-    (ada, ann) = import_office()
+    (ada, ann) = office_with(rates_for_imports())
     _ = ann.send(quoting("Holder One", "12 Elm St"))
     text = sheet_of([line("HOLDER ONE", "12 elm st."), line("Holder Two", "12 Elm St")])
     expect verdicts_on(ada, text) == [:refused(:insured(1001)), :ready([:same_address(1001)])]
@@ -82,7 +71,7 @@ test "rows that match each other are all refused, even if one is invalid" with s
       line("Iris"),
       line("Iris", construction: "Straw"),
     ])
-    expect verdicts_on(import_office().0, text)[..5] == [
+    expect verdicts_on(office_with(rates_for_imports()).0, text)[..5] == [
       :refused(:repeated(4)),
       :ready([]),
       :refused(:repeated(2)),
@@ -96,7 +85,7 @@ test "a premium under half or over double that year's full price is warned of" w
   play(() => {
     lines =
       ["599.99", "600", "2400", "2400.01"].map(premium => line("At {premium}", premium: premium))
-    expect verdicts_on(import_office().0, sheet_of(lines))
+    expect verdicts_on(office_with(rates_for_imports()).0, sheet_of(lines))
       == [:ready([:under_half(1200)]), :ready([]), :ready([]), :ready([:over_double(1200)])]
   })
 }
@@ -109,7 +98,7 @@ fn line_ending(ada: TestClient, header_end: Str, row_end: Str) -> Line {
 
 test "a premium that a comma may have split is refused, whatever columns follow it" with scenarios {
   play(() => {
-    ada = two_band_office().0
+    ada = office_with(two_band_rates()).0
     split: List<(Text, Text)> = [
       ("premium,notes", "$1,500"),
       ("premium,notes", "$1,500,"),
