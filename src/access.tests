@@ -8,11 +8,11 @@ import ../share/rates { Rates, spring_rates }
 import ./drafts { Version }
 import ./imports
 import ./main { play }
-import ./office { drafted, office_with, publish_book }
+import ./office { application, drafted, office_with, publish_book }
 import ./people { actuary, agent, invited }
 import ./policies { canceling }
 import ./publishing { Review }
-import ./quotes { application }
+import ./quotes
 import ./renewals { renewing }
 import ./state { Contents }
 import ./verdicts { Preview }
@@ -76,8 +76,8 @@ fn try_decisions(outsider: TestClient, id: Str) {
 
   _ = outsider.post_call(Server.imports.confirm(Seen.of(Preview { book: 1, lines: [] })))
 
-  due_soon = application("Iris", home(2000, :log), starts: "2026-04-01")
-  _ = outsider.post_call(Server.quotes.save(Seen.of(1), due_soon))
+  quote = application("Iris", home(2000, :log), "1 Elm St", "2026-04-01")
+  _ = outsider.post_call(Server.quotes.save(Seen.of(1), quote))
   _ = outsider.post_call(renewing(1, "2027-04-01"))
   _ = outsider.post_call(canceling(1001, "Iris", "2027-04-01"))
 }

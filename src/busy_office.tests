@@ -8,11 +8,11 @@ import ../share/pricing { home }
 import ../share/rates { Construction, Rates, band, plain_rates, row }
 import ./drafts
 import ./main { play }
-import ./office { office_with, publish_book, set_rates }
+import ./office { due_soon, insure, office_with, publish_book, set_rates }
 import ./people { actuary, agent }
 import ./policies { correct_to }
 import ./policy { Holder }
-import ./quotes { Application, quoting }
+import ./quotes { Application }
 import ./renewals
 
 const first_names: List<Text> = [
@@ -117,7 +117,7 @@ test "the longest name and address fit a phone, in a correction and in a quote's
   set_time_limit(2m)
   play(() => {
     (ann, name, address) = (office_with(plain_rates()).1, "W".repeat(100), "W".repeat(200))
-    correct_to(ann, ann.send(quoting("Iris", "1 Elm St")), name, address)
+    correct_to(ann, insure(ann, "Iris", starts: due_soon), name, address)
     tab = ann.open_tab("/policies/1001")
     tab.resize(390, 800)
     expect tab.is_visible("Corrections") and not tab.overflows_horizontally(css("main"))

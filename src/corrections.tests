@@ -7,18 +7,17 @@ import ../share/pricing { home }
 import ../share/rates { plain_rates }
 import ./earlier_releases { office_before_any_alphabet }
 import ./main { play }
-import ./office { import_sheet, office_with }
+import ./office { due_soon, import_sheet, insure, office_with }
 import ./people { agent }
 import ./policies { cancel_as_it_is, correct_to }
 import ./policy { Holder }
-import ./quotes { quoting }
 import ./renewals { renewing }
 import ./sheet { line, sheet_of }
 
 test "a policy's file lists each correction for good, newest first" with scenarios, test_tabs {
   play(() => {
     ((ada, ann), bo) = (office_with(plain_rates()), agent("bo"))
-    _ = ann.send(quoting("Holder One", "12 Elm St"))
+    _ = insure(ann, "Holder One", address: "12 Elm St", starts: due_soon)
     correct_to(ann, 1001, "Holder Two", "12 Elm St")
     wait(5m)
     for _ in 0..2 { correct_to(bo, 1001, "Holder Two", "9 Oak St") }
@@ -43,7 +42,9 @@ test "a save is one entry, even if it only respells both fields or its reply is 
     with scenarios, test_tabs {
   play(() => {
     (_, ann) = office_with(plain_rates())
-    tab = ann.open_tab("/policies/{ann.send(quoting("holder one", "12 Elm St"))}")
+    tab = ann.open_tab(
+      "/policies/{insure(ann, "holder one", address: "12 Elm St", starts: due_soon)}"
+    )
     expect not tab.is_visible("Corrections")
     tab.click("Correct details")
     tab.type("Name", "Holder One")
@@ -61,9 +62,9 @@ test "of two policies that are corrected to one holder at once, only one changes
     with scenarios {
   play(() => {
     agents = [office_with(plain_rates()).1, agent("bo")]
-    files = [quoting("Iris", "12 Elm St"), quoting("Jon", "9 Oak St")].map(
-      saving => agents[0].send(Server.policies.one(agents[0].send(saving)))
-    )
+    _ = insure(agents[0], "Iris", address: "12 Elm St", starts: due_soon)
+    _ = insure(agents[0], "Jon", address: "9 Oak St", starts: due_soon)
+    files = [1001, 1002].map(number => agents[0].send(Server.policies.one(number)))
 
     holder = Holder { name: "Iris", address: "9 Oak St" }
     simulate(only: [], () => {

@@ -4,9 +4,8 @@ import server/scenarios
 import ../share/pricing { home }
 import ../share/rates { two_band_rates }
 import ./main { play }
-import ./office { drafted, office_with }
+import ./office { drafted, due_soon, insure, office_with }
 import ./publishing { is_in_sight, many_changes }
-import ./quotes { insure }
 
 const windows: List<(Int, Int)> = [(1366, 650), (390, 700), (667, 320), (320, 256)]
 
@@ -23,7 +22,7 @@ test "each of a draft's dialogs opens at its top, in any window" with scenarios,
   set_time_limit(2m)
   play(() => {
     (ada, ann) = office_with(two_band_rates())
-    _ = insure(ann, "Iris", home(2007, :masonry), starts: "2026-03-16")
+    _ = insure(ann, "Iris", home(2007, :masonry), starts: due_soon)
     tab = ada.open_tab("/drafts/{drafted(ada, "Book 2", many_changes())}")
     expect_to_open_at_top(tab, each("Publish…", "Iris", "Delete"))
   })
@@ -33,7 +32,7 @@ test "each of a policy's dialogs opens at its top, in any window" with scenarios
   set_time_limit(2m)
   play(() => {
     ann = office_with(two_band_rates()).1
-    number = insure(ann, "Iris", home(2010, :masonry), starts: "2026-03-16")
+    number = insure(ann, "Iris", home(2010, :masonry), starts: due_soon)
     tab = ann.open_tab("/policies/{number}")
     for button in ["Correct details", "Cancel policy"] { expect_to_open_at_top(tab, button) }
 

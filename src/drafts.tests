@@ -4,10 +4,9 @@ import ../share/pricing { home }
 import ../share/rates { Rates, plain_rates, spring_rates }
 import ./account { sign_in_by_form }
 import ./main { play }
-import ./office { drafted, office_with, publish_book, set_rates, version_of }
+import ./office { drafted, insure, office_with, publish_book, set_rates, version_of }
 import ./people { actuary, agent, invited }
 import ./policies { canceling }
-import ./quotes { insure }
 
 test "the actuary starts, edits and deletes drafts" with scenarios {
   play(() => {

@@ -7,11 +7,10 @@ import ../share/rates { rates_for_imports }
 import ./account { signed_in }
 import ./imports { renew_policy }
 import ./main { play }
-import ./office { confirming, office_with, verdicts_on }
+import ./office { confirming, insure, office_with, verdicts_on }
 import ./people { actuary }
 import ./policies { cancel_as_it_is, correct_to }
 import ./policy { Address, HolderName }
-import ./quotes { quoting }
 import ./sheet { line, sheet_of }
 import ./verdicts { Verdict, Warning }
 
@@ -118,7 +117,7 @@ fn Model.play_out(edit self, event: Event) {
   match event {
     :nothing => {}
     :quote(customer) => if @own(customer) is none {
-      _ = ann.send(quoting(customer.name(0), customer.address(0), "{@today}"))
+      _ = insure(ann, customer.name(0), address: customer.address(0), starts: "{@today}")
       @policies.push(ModelPolicy { customer, cents: 132_000, renews_on: a_year_after(@today) })
     }
     :correct(pick, customer) => if @pick(pick) is some(i) and @own(customer) is none {

@@ -3,10 +3,9 @@ import test_tabs { BrowserTab, css }
 import server/scenarios { TestClient, anonymous, wait }
 import ../share/rates { rates_for_imports }
 import ./main { play }
-import ./office { import_sheet, office_with, publish_book }
+import ./office { due_soon, import_sheet, insure, office_with, publish_book }
 import ./people { actuary }
 import ./policies
-import ./quotes { quoting }
 import ./sheet { line, sheet_of, sheet_of_three, sheet_with_mistakes }
 
 fn choose(tab: BrowserTab, contents: [u8]) {
@@ -81,7 +80,7 @@ test "each refused row is listed first, by its number and with its reason"
 test "warnings come next, and a row links to the policy that it's about" with scenarios, test_tabs {
   play(() => {
     (ada, ann) = office_with(rates_for_imports())
-    _ = ann.send(quoting("Holder One", "12 Elm St"))
+    _ = insure(ann, "Holder One", address: "12 Elm St", starts: due_soon)
     import_sheet(ada, sheet_of([line("Iris")]))
     tab = previewed(ada, sheet_of([
       line("Iris"),
@@ -125,7 +124,7 @@ test "a stale preview saves nothing, and is replaced for another look" with scen
   play(() => {
     (ada, ann) = office_with(rates_for_imports())
     tab = previewed(ada, sheet_of_three)
-    _ = ann.send(quoting("Holder Two", "9 Oak St"))
+    _ = insure(ann, "Holder Two", address: "9 Oak St", starts: due_soon)
     wait(5s)
     tab.click("Import 3 policies")
     expect tab.has_text(css(".form-error"), "Nothing was imported, since a row's verdict")

@@ -8,10 +8,11 @@ import ../share/rates { rates_for_imports }
 import ./books
 import ./earlier_releases { office_of_first_release }
 import ./main { play }
-import ./office { confirming, import_sheet, office_with, publish_book, verdicts_on }
+import ./office {
+  confirming, due_soon, import_sheet, insure, office_with, publish_book, verdicts_on,
+}
 import ./people { invited }
 import ./policies { cancel_as_it_is, correct_to }
-import ./quotes { quoting }
 import ./renewals
 import ./sheet { line, sheet_of, sheet_of_three, sheet_with_mistakes }
 
@@ -35,7 +36,7 @@ test "confirming saves just the ready rows, under the next numbers" with scenari
       == [(1001, "Two", :overdue), (1002, "Four", :upcoming)]
     renew_policy(ann, 1001)
 
-    expect ann.send(quoting("Iris", "1 Elm St")) == 1003
+    expect insure(ann, "Iris", starts: due_soon) == 1003
     expect ada.send(confirming(ada, sheet_of_three)) == 1004
     expect premiums(ann)
       == [(1001, 1080), (1002, 1000), (1003, 1320), (1004, 1000), (1005, 1500), (1006, 1200)]
@@ -71,8 +72,8 @@ test "nothing is saved if a verdict, a warning or the book has changed since the
     (ada, ann) = office_with(rates_for_imports())
     late = confirming(ada, sheet_of_three)
     match each("verdict", "warning", "book") {
-      "verdict" => _ = ann.send(quoting("Holder Two", "9 Oak St"))
-      "warning" => _ = ann.send(quoting("Iris", "9 Oak St"))
+      "verdict" => _ = insure(ann, "Holder Two", address: "9 Oak St", starts: due_soon)
+      "warning" => _ = insure(ann, "Iris", address: "9 Oak St", starts: due_soon)
       else => publish_book(ada, "Book 2", rates_for_imports())
     }
 
@@ -86,7 +87,7 @@ test "a quote that touches no row doesn't stop an import" with scenarios {
   play(() => {
     (ada, ann) = office_with(rates_for_imports())
     late = confirming(ada, sheet_of_three)
-    expect ann.send(quoting("Iris", "1 Elm St")) == 1001 and ada.send(late) == 1002
+    expect insure(ann, "Iris", starts: due_soon) == 1001 and ada.send(late) == 1002
   })
 }
 
@@ -137,11 +138,12 @@ test "only an actuary can import, and only an agent can then change the policy" 
     expect anonymous().send(saving) fails e and e.kind is :signed_out
 
     expect ada.send(saving) == 1001
-    expect ada.send(quoting("Iris", "1 Elm St")) fails e and e.kind is :forbidden
+    expect insure(ada, "Iris", starts: due_soon) fails e and e.kind is :forbidden
     expect renew_policy(ada, 1001) fails e and e.kind is :forbidden
     expect correct_to(ada, 1001, "Iris", "1 Elm St") fails e and e.kind is :forbidden
     expect cancel_as_it_is(ada, 1001) fails e and e.kind is :forbidden
-    expect ann.send(quoting("Holder Two", "9 Oak St")) fails e and e.code == "already-insured"
+    expect insure(ann, "Holder Two", address: "9 Oak St", starts: due_soon) fails e
+      and e.code == "already-insured"
   })
 }
 

@@ -10,36 +10,29 @@ import ./account { signed_in }
 import ./earlier_releases { office_before_any_alphabet, office_of_first_release }
 import ./imports { renew_policy }
 import ./main { play }
-import ./office { import_sheet, office_with, publish_book, verdicts_on }
+import ./office {
+  application, due_soon, filled_quote, import_sheet, insure, office_with, publish_book, verdicts_on,
+}
 import ./people { agent }
 import ./policies { cancel_as_it_is, correct_to }
 import ./policy { Address, HolderName }
-import ./quotes { quoting }
+import ./quotes
 import ./renewals { renewing }
 import ./sheet { line, sheet_of }
 
 // Returns an agent. Policy 1001 pays $1,000 and is due, and the full price is now $1,500.
 fn office_after_a_rise() -> TestClient {
   (ada, ann) = office_with(plain_rates())
-  _ = ann.send(quoting("Holder One", "12 Elm St"))
+  _ = insure(ann, "Holder One", address: "12 Elm St", starts: due_soon)
   publish_book(ada, "Book 2", Rates { ..plain_rates(), base: 1500 })
   ann
-}
-
-fn typed_quote(ann: TestClient, name: Str, address: Str) -> BrowserTab {
-  tab = ann.open_tab("/quote")
-  tab.type("Year built", "2000")
-  tab.type("Construction", "Masonry")
-  tab.type("Name", name)
-  tab.type("Address", address)
-  tab
 }
 
 test "an insured customer's new quote is refused, with a link to the policy to renew"
     with scenarios, test_tabs {
   play(() => {
     ann = office_after_a_rise()
-    tab = typed_quote(ann, "HOLDER  ONE", "12 elm st.")
+    tab = filled_quote(ann, "HOLDER  ONE", address: "12 elm st.")
     tab.click("Save as a policy")
     expect ann.send(Server.policies.list()).size == 1
     expect tab.has_text(css(".form-error"), "1001")
@@ -56,14 +49,14 @@ test "a home that may be changing hands is pointed out, and can be saved but not
     with scenarios, test_tabs {
   play(() => {
     ann = office_after_a_rise()
-    tab = typed_quote(ann, "Holder Two", "12 Elm St")
+    tab = filled_quote(ann, "Holder Two", address: "12 Elm St")
     expect tab.texts(css(".insured")) == [
       "Policy 1001 already insures Holder One at 12 Elm St, so check that the home is changing hands before you save.",
     ]
     expect tab.attribute("Policy 1001", "href") == "/policies/1001"
     tab.click("Save as a policy")
     expect tab.address() == "/policies/1002" and tab.texts(css(".stats dd"))[0] == "$1,500.00"
-    expect typed_quote(ann, "holder two", "12 Elm St").texts(css(".insured"))
+    expect filled_quote(ann, "holder two", address: "12 Elm St").texts(css(".insured"))
       == ["Policy 1002 already insures Holder Two at 12 Elm St, so this quote can't be saved."]
 
     tab.click("Correct details")
@@ -85,8 +78,8 @@ test "a match that hasn't reached the screen yet stops one press, and is shown"
   play(() => {
     (_, ann) = office_with(plain_rates())
     (is_lookup_slow, name) = (each(true, false), each("Holder One", "Holder Two"))
-    tab = typed_quote(ann, name, if is_lookup_slow { "12 Elm S" } else { "12 Elm St" })
-    _ = agent("bo").send(quoting("Holder One", "12 Elm St"))
+    tab = filled_quote(ann, name, address: if is_lookup_slow { "12 Elm S" } else { "12 Elm St" })
+    _ = insure(agent("bo"), "Holder One", address: "12 Elm St", starts: due_soon)
     if is_lookup_slow {
       tab.set_network(:late_reply(5s), only: "/_calls/matching/")
       tab.press_in("Address", "t")
@@ -104,7 +97,7 @@ test "a match that hasn't reached the screen yet stops one press, and is shown"
 
 test "a quote with no match is saved by a press that beats the lookup" with scenarios, test_tabs {
   play(() => {
-    tab = typed_quote(office_with(plain_rates()).1, "Holder One", "12 Elm S")
+    tab = filled_quote(office_with(plain_rates()).1, "Holder One", address: "12 Elm S")
     tab.set_network(:late_reply(5s), only: "/_calls/matching/")
     tab.press_in("Address", "t")
     tab.click("Save as a policy")
@@ -114,10 +107,11 @@ test "a quote with no match is saved by a press that beats the lookup" with scen
 
 test "a save that another agent's overtakes gets a link to their policy" with scenarios, test_tabs {
   play(() => {
-    (tab, bo) = (typed_quote(office_with(plain_rates()).1, "Holder One", "12 Elm St"), agent("bo"))
+    (ann, bo) = (office_with(plain_rates()).1, agent("bo"))
+    tab = filled_quote(ann, "Holder One", address: "12 Elm St")
     tab.set_network(:late_request(5s))
     tab.click("Save as a policy")
-    expect bo.send(quoting("Holder One", "12 Elm St")) == 1001
+    expect insure(bo, "Holder One", address: "12 Elm St", starts: due_soon) == 1001
     wait(20s)
     expect tab.has_text(css(".form-error"), "Policy 1001 already insures this customer")
     expect tab.attribute("Policy 1001", "href") == "/policies/1001"
@@ -128,7 +122,7 @@ test "a save that another agent's overtakes gets a link to their policy" with sc
 test "a quote's typing is still there after a look at the policy that it matches"
     with scenarios, test_tabs {
   play(() => {
-    tab = typed_quote(office_after_a_rise(), "Holder Two", "12 Elm St")
+    tab = filled_quote(office_after_a_rise(), "Holder Two", address: "12 Elm St")
     tab.click("Policy 1001")
     expect tab.texts(css("h1")) == ["Holder One"]
     tab.back()
@@ -139,7 +133,7 @@ test "a quote's typing is still there after a look at the policy that it matches
 
 test "a quote that's being saved isn't said to match itself" with scenarios, test_tabs {
   play(() => {
-    tab = typed_quote(office_with(plain_rates()).1, "Holder One", "12 Elm St")
+    tab = filled_quote(office_with(plain_rates()).1, "Holder One", address: "12 Elm St")
     tab.set_network(:late_reply(5s), only: each("/_calls/quotes/save", "/_calls/policies/one"))
     tab.click("Save as a policy")
     expect consistently(20s, () => tab.count(css(".insured")) == 0)
@@ -151,13 +145,14 @@ test "of two agents who insure one customer at once, one does and the other is t
     with scenarios, test_tabs {
   play(() => {
     agents = [office_with(plain_rates()).1, agent("bo")]
+    quote = application("Holder One", home(2000, :masonry), "12 Elm St", due_soon)
     simulate(only: [], () => {
-      replies = tasks.map_index(2, i => agents[i].post_call(quoting("Holder One", "12 Elm St")))
+      replies = tasks.map_index(2, i => agents[i].post_call(Server.quotes.save(Seen.of(1), quote)))
       expect replies.count(reply => reply.status() == 200) == 1
       expect replies.count(reply => reply.contains("Policy 1001 already insures")) == 1
     })
 
-    tab = typed_quote(agents[1], "Holder One", "12 Elm Street")
+    tab = filled_quote(agents[1], "Holder One", address: "12 Elm Street")
     expect tab.count(css(".alert")) == 0
     tab.click("Save as a policy")
     expect tab.address() == "/policies/1002"
@@ -166,8 +161,9 @@ test "of two agents who insure one customer at once, one does and the other is t
 
 test "a policy counts until the day that it lapses" with scenarios {
   play(() => {
-    _ = office_with(plain_rates()).1.send(quoting("Holder One", "12 Elm St"))
-    again = quoting("Holder One", "12 Elm St", starts: "2027-04-15")
+    _ = insure(office_with(plain_rates()).1, "Holder One", address: "12 Elm St", starts: due_soon)
+    quote = application("Holder One", home(2000, :masonry), "12 Elm St", "2027-04-15")
+    again = Server.quotes.save(Seen.of(1), quote)
     move_clock(24h * 45)
     expect signed_in("ann").send(again) fails e and e.message.starts_with("Policy 1001")
     move_clock(24h)
@@ -208,13 +204,13 @@ test "a customer who is retyped with another kind of i can't be insured or impor
     (name, address) =
       each<(HolderName, Address)>(("İPEK YILMAZ", "IŞIK SOKAK 4"), ("ipek yilmaz", "işik sokak 4"))
 
-    tab = typed_quote(ann, name, address)
+    tab = filled_quote(ann, name, address: address)
     tab.click("Save as a policy")
     expect tab.has_text(css(".form-error"), "Policy 1001 already insures this customer")
     expect tab.attribute("Policy 1001", "href") == "/policies/1001"
     expect verdicts_on(ada, row_at_400(name, address)) == [:already_imported(1001)]
 
-    expect ann.send(quoting("İpek Yılmaz", "Isik Sokak 4")) == 1002
+    expect insure(ann, "İpek Yılmaz", address: "Isik Sokak 4", starts: due_soon) == 1002
     expect correct_to(ann, 1002, name, address) fails e and e.code == "already-insured"
     renew_policy(ann, 1001)
     expect ann.send(Server.policies.one(1001)).latest.price.premium == 440
@@ -224,9 +220,10 @@ test "a customer who is retyped with another kind of i can't be insured or impor
 test "another alphabet's comma or period doesn't make a new customer" with scenarios {
   play(() => {
     (ada, ann) = office_with(two_band_rates())
-    _ = ann.send(quoting("Al", "12 Elm St\u{ff0c}Dover"))
+    _ = insure(ann, "Al", address: "12 Elm St\u{ff0c}Dover", starts: due_soon)
     address = each<Address>("12 Elm St, Dover", "12 Elm St\u{60c} Dover", "12 Elm St\u{3001}Dover")
-    expect ann.send(quoting("Al", address)) fails e and e.code == "already-insured"
+    expect insure(ann, "Al", address: address, starts: due_soon) fails e
+      and e.code == "already-insured"
     expect verdicts_on(ada, sheet_of([line("王\u{3002}明", "9 Oak St"), line("王明", "9 Oak St")]))
       == [:refused(:repeated(3)), :refused(:repeated(2))]
   })
@@ -245,7 +242,8 @@ test "a row that an earlier release imported twice keeps both policies, and gets
       expect verdicts_on(ada, row_at_400(holder.name, holder.address)) == [:already_imported(1001)]
     }
 
-    third = quoting("ipek yilmaz", "işik sokak 4")
+    quote = application("ipek yilmaz", home(2000, :masonry), "işik sokak 4", due_soon)
+    third = Server.quotes.save(Seen.of(1), quote)
     expect ann.send(third) fails e and e.code == "already-insured"
     correct_to(ann, 1002, "İpek Yılmaz", "Işık Sokak 4")
     cancel_as_it_is(ann, each(1001, 1002))
@@ -294,7 +292,8 @@ test "quotes and corrections are refused just when they'd insure a customer twic
           expect found.map(it => (it.number, it.is_same_name))
             == there.map(it => (it.number, it.typed.who == typed.who))
 
-          saving = quoting(typed.name(), typed.address(), "{starts}")
+          quote = application(typed.name(), home(2000, :masonry), typed.address(), "{starts}")
+          saving = Server.quotes.save(Seen.of(1), quote)
           if active.first_where(it => it.typed.means(typed)) is some(own) {
             expect ann.send(saving) fails e and e.message.starts_with("Policy {own.number}")
           } else {

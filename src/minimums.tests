@@ -9,20 +9,9 @@ import ./earlier_releases { office_before_minimums }
 import ./import_screen { previewed }
 import ./imports { renew_policy }
 import ./main { play }
-import ./office { office_with, publish_book, version_of }
+import ./office { due_soon, filled_quote, insure, office_with, publish_book, version_of }
 import ./policies
-import ./quotes { insure }
 import ./sheet { line, sheet_of }
-
-fn filled_quote(ann: TestClient, construction: Str) -> BrowserTab {
-  tab = ann.open_tab("/quote")
-  tab.type("Year built", "2020")
-  tab.type("Construction", construction)
-  tab.type("Cover starts", "2026-03-16")
-  tab.type("Name", "Iris")
-  tab.type("Address", "1 Elm St")
-  tab
-}
 
 const masonry_steps: List<Text> = [
   "Base price $600.00",
@@ -39,7 +28,7 @@ test "a quote that comes to less than the minimum is raised to it, and saved at 
       (480, ["Yearly premium $480.00"]),
     )
     (_, ann) = office_with(Rates { ..rates_with_minimum(), minimum })
-    tab = filled_quote(ann, "Masonry")
+    tab = filled_quote(ann, "Iris", home(2020, :masonry), starts: due_soon)
     expect tab.texts(css(".worksheet li")) == masonry_steps + last_lines
 
     tab.click("Save as a policy")
@@ -53,7 +42,7 @@ test "the minimum leaves a dearer home alone, and gives no price to one outside 
     with scenarios, test_tabs {
   play(() => {
     (_, ann) = office_with(rates_with_minimum())
-    tab = filled_quote(ann, "Log")
+    tab = filled_quote(ann, "Iris", home(2020, :log), starts: due_soon)
     expect tab.texts(css(".no-price")) == ["No price Log homes have no multiplier."]
     tab.click("Save as a policy")
     expect tab.has_text(css(".form-error"), "This home has no price.")
@@ -158,7 +147,7 @@ const over_minimum = home(2020, :wood_frame)
 
 // Saves a policy for each, from number 1001 on. They renew in 15 days.
 fn insure_all(ann: TestClient, homes: [Home]) {
-  for i, it in homes { _ = insure(ann, "Holder {i}", it, starts: "2026-03-16") }
+  for i, it in homes { _ = insure(ann, "Holder {i}", it, starts: due_soon) }
 }
 
 // Renews a policy, and returns how its file explains that, from the first step to the new premium.

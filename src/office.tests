@@ -1,15 +1,20 @@
-// The office that most scenes begin with, and what its people do there by calling the server. The
-// books are in share/rates.tests, the sheets in sheet.tests and the accounts in people.tests.
+// The office that most scenes begin with, and what its people do there. The books are in
+// share/rates.tests, the sheets in sheet.tests and the accounts in people.tests.
 import calls { Edit, Seen }
+import test_tabs { BrowserTab }
 import server/scenarios { TestClient }
+import ../share/cover { day }
 import ../share/impact
+import ../share/pricing { Home }
 import ../share/rates { Rates }
 import ./books
 import ./drafts { Version }
 import ./imports
 import ./people { actuary, agent }
 import ./policies
+import ./policy { Address, Holder, HolderName }
 import ./publishing { Review }
+import ./quotes { Application }
 import ./state { BookName, Contents }
 import ./verdicts { Verdict }
 
@@ -46,6 +51,48 @@ pub fn review_of(ada: TestClient, id: Str) -> Seen<Review> {
 
 pub fn publish_book(ada: TestClient, name: BookName, rates: Rates) {
   _ = ada.send(Server.publishing.publish(review_of(ada, drafted(ada, name, rates))))
+}
+
+// ## Quoting
+
+// Every scene starts on this day.
+pub const opening_day = "2027-03-01"
+
+// Cover from this day renews 15 days after that.
+pub const due_soon = "2026-03-16"
+
+const masonry_from_2000 = Home { year_built: 2000, construction: :masonry }
+
+pub fn application(name: HolderName, home: Home, address: Address, starts: Str) -> Application {
+  Application { holder: Holder { name, address }, home, starts: day(starts) }
+}
+
+// Saves a quote from the first book, and returns the policy's number.
+pub fn insure(
+  ann: TestClient,
+  name: HolderName,
+  home: Home = masonry_from_2000,
+  address: Address = "1 Elm St",
+  starts: Str = opening_day,
+) -> Int {
+  ann.send(Server.quotes.save(Seen.of(1), application(name, home, address, starts)))
+}
+
+// Types a quote into a new tab, and doesn't save it. The form's own start is today.
+pub fn filled_quote(
+  ann: TestClient,
+  name: Str,
+  home: Home = masonry_from_2000,
+  address: Str = "1 Elm St",
+  starts: Str? = none,
+) -> BrowserTab {
+  tab = ann.open_tab("/quote")
+  tab.type("Year built", "{home.year_built}")
+  tab.type("Construction", home.construction.label)
+  if starts is some(first_day) { tab.type("Cover starts", first_day) }
+  tab.type("Name", name)
+  tab.type("Address", address)
+  tab
 }
 
 // ## Importing

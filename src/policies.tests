@@ -5,9 +5,8 @@ import ../share/pricing { home }
 import ../share/rates { Rates, spring_rates }
 import ./account { signed_in }
 import ./main { play }
-import ./office { office_with, publish_book }
+import ./office { insure, office_with, publish_book }
 import ./people { agent }
-import ./quotes { insure }
 import ./renewals { renewing }
 
 test "a policy shows how each year was priced, and why it changed" with scenarios, test_tabs {

@@ -11,10 +11,9 @@ import ../share/rates { spring_rates }
 import ./account { signed_in }
 import ./books
 import ./main { play }
-import ./office { drafted, office_with, publish_book }
+import ./office { drafted, insure, office_with, publish_book }
 import ./people { actuary }
 import ./policies { canceling }
-import ./quotes { insure }
 
 type DaysAgo = Int where 0 <= it <= 364
 data DrawnPolicy { home: DrawnHome, started: DaysAgo }
@@ -82,7 +81,7 @@ fn insure_all(ann: TestClient, drawn: [DrawnPolicy]) -> List<Customer> {
     home = drawn[i].home.home()
     entered = day("2027-03-01").plus_days(-drawn[i].started) else panic("that's a date")
     starts = max(entered, day("{home.year_built}-01-01"))
-    number = insure(ann, "Customer {i}", home, "{starts}")
+    number = insure(ann, "Customer {i}", home, starts: "{starts}")
     paid = ann.send(Server.policies.one(number)).latest.price.premium.units
     Customer { number, home, paid, renews_on: a_year_after(starts) }
   })

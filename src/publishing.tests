@@ -8,10 +8,9 @@ import ../share/rates { Rates, band, spring_rates, two_band_rates }
 import ./books
 import ./drafts
 import ./main { play }
-import ./office { drafted, office_with, publish_book, review_of, set_rates, version_of }
+import ./office { drafted, insure, office_with, publish_book, review_of, set_rates, version_of }
 import ./people { actuary, agent, invited }
 import ./policies { canceling }
-import ./quotes { insure }
 import ./renewals { renewing }
 import ./state { Contents }
 

@@ -2,37 +2,15 @@
 import tasks
 import test_tabs { BrowserTab, css }
 import server/scenarios { TestClient, anonymous, wait }
-import ../share/cover { day }
 import ../share/pricing { home }
 import ../share/rates { spring_rates }
 import ./main { play }
-import ./office { drafted, office_with, publish_book, review_of }
+import ./office {
+  application, drafted, filled_quote, insure, office_with, opening_day, publish_book, review_of,
+}
 import ./people { agent }
 import ./policies
-import ./policy { Address, HolderName }
 import ./publishing
-
-// Saves a masonry home from the first book. By default, it renews in 15 days.
-pub fn quoting(
-  name: HolderName,
-  address: Address,
-  starts: Str = "2026-03-16",
-) -> calls.ExportCall<Int> {
-  Server.quotes.save(Seen.of(1), Application {
-    holder: Holder { name, address },
-    home: home(2000, :masonry),
-    starts: day(starts),
-  })
-}
-
-pub fn application(name: HolderName, home: Home, starts: Str = "2027-03-01") -> Application {
-  Application { holder: Holder { name, address: "1 Elm St" }, home, starts: day(starts) }
-}
-
-// Saves a policy from the first book, and returns its number.
-pub fn insure(ann: TestClient, name: HolderName, home: Home, starts: Str = "2027-03-01") -> Int {
-  ann.send(Server.quotes.save(Seen.of(1), application(name, home, starts)))
-}
 
 test "a policy is priced by the home's age when its cover starts" with scenarios {
   play(() => {
@@ -75,7 +53,8 @@ test "a quote from a replaced book is refused, even if its price would be the sa
     (ada, ann) = office_with(spring_rates())
     publish_book(ada, "Summer", spring_rates())
     expect insure(ann, "Iris", home(2000, :log)) fails e and e.message.contains("has been replaced")
-    expect ann.send(Server.quotes.save(Seen.of(2), application("Iris", home(2000, :log)))) == 1001
+    quote = application("Iris", home(2000, :log), "1 Elm St", opening_day)
+    expect ann.send(Server.quotes.save(Seen.of(2), quote)) == 1001
   })
 }
 
@@ -83,7 +62,8 @@ test "a quote that races a new book is saved at the quoted price, or not at all"
   play(() => {
     (ada, ann) = office_with(spring_rates())
     review = review_of(ada, drafted(ada, "Summer", Rates { ..spring_rates(), base: 2000 }))
-    saving = Server.quotes.save(Seen.of(1), application("Iris", home(2000, :log)))
+    quote = application("Iris", home(2000, :log), "1 Elm St", opening_day)
+    saving = Server.quotes.save(Seen.of(1), quote)
     simulate(only: [], () => {
       replies = tasks.map_index(2, i => {
         if i == 0 {
@@ -107,7 +87,8 @@ test "a policy is saved once, even if the server crashes or its disk fails" with
   play(() => {
     (_, ann) = office_with(spring_rates())
     same_call = ann.with_header("idempotency-key", "iris")
-    saving = Server.quotes.save(Seen.of(1), application("Iris", home(2000, :log)))
+    quote = application("Iris", home(2000, :log), "1 Elm St", opening_day)
+    saving = Server.quotes.save(Seen.of(1), quote)
     _ = simulate(() => same_call.post_call(saving))
     expect same_call.send(saving) == 1001
     expect insure(ann, "Jon", home(2000, :log)) == 1002
@@ -116,20 +97,11 @@ test "a policy is saved once, even if the server crashes or its disk fails" with
 
 // ## Through the page
 
-fn filled_quote(ann: TestClient) -> BrowserTab {
-  tab = ann.open_tab("/quote")
-  tab.type("Year built", "1985")
-  tab.type("Construction", "Masonry")
-  tab.type("Name", "Iris")
-  tab.type("Address", "1 Elm St")
-  tab
-}
-
 test "an agent sees a premium step by step, and saves it once whatever the network does"
     with scenarios, test_tabs {
   play(() => {
     (_, ann) = office_with(spring_rates())
-    tab = filled_quote(ann)
+    tab = filled_quote(ann, "Iris", home(1985, :masonry))
     expect tab.texts(css(".worksheet li")) == [
       "Base price $1,000.00",
       "Age 42 In the band 30–80 years × 125% $1,250.00",
@@ -148,7 +120,7 @@ test "an agent sees a premium step by step, and saves it once whatever the netwo
 
 test "a quote follows its start date, and says why it can't be saved" with scenarios, test_tabs {
   play(() => {
-    tab = filled_quote(office_with(spring_rates()).1)
+    tab = filled_quote(office_with(spring_rates()).1, "Iris", home(1985, :masonry))
     tab.type("Year built", "1946")
     expect tab.texts(css(".no-price"))
       == ["No price No age band covers a home that's 81 years old."]
@@ -166,7 +138,7 @@ test "an open quote follows a new book, and the agent has to look before saving"
     with scenarios, test_tabs {
   play(() => {
     (ada, ann) = office_with(spring_rates())
-    tab = filled_quote(ann)
+    tab = filled_quote(ann, "Iris", home(1985, :masonry))
     publish_book(ada, "Summer", Rates { ..spring_rates(), base: 2000 })
     wait(2s)
     expect tab.has_text(css(".alert"), "The rate book was replaced")
@@ -183,7 +155,7 @@ test "a slow save that a new book overtakes is refused, and its typing stays"
     with scenarios, test_tabs {
   play(() => {
     (ada, ann) = office_with(spring_rates())
-    tab = filled_quote(ann)
+    tab = filled_quote(ann, "Iris", home(1985, :masonry))
     tab.set_network(:late_request(5s))
     tab.click("Save as a policy")
     publish_book(ada, "Summer", Rates { ..spring_rates(), base: 2000 })
@@ -197,7 +169,7 @@ test "a book that's published while a save looks up its address isn't used unsee
     with scenarios, test_tabs {
   play(() => {
     (ada, ann) = office_with(spring_rates())
-    tab = filled_quote(ann)
+    tab = filled_quote(ann, "Iris", home(1985, :masonry))
     tab.set_network(:late_reply(5s), only: "/_calls/matching/")
     tab.click("Save as a policy")
     publish_book(ada, "Summer", Rates { ..spring_rates(), base: 2000 })

@@ -8,10 +8,9 @@ import ../share/pricing { YearBuilt, home }
 import ../share/rates { Construction, Rates, spring_rates, two_band_rates }
 import ./account { signed_in }
 import ./main { play }
-import ./office { office_with, publish_book }
+import ./office { due_soon, insure, office_with, publish_book }
 import ./people { agent }
 import ./policies
-import ./quotes { insure }
 
 // This costs $1,100 from the spring book.
 const cottage = home(2010, :wood_frame)
@@ -172,7 +171,7 @@ test "an open renewal isn't saved unseen from a new book" with scenarios, test_t
 // Returns Ada, Ann, and Ann's tab on Iris's renewal. Iris pays $1,000 for a masonry home from 2010.
 fn renewing_iris() -> (TestClient, TestClient, BrowserTab) {
   (ada, ann) = office_with(two_band_rates())
-  _ = insure(ann, "Iris", home(2010, :masonry), starts: "2026-03-16")
+  _ = insure(ann, "Iris", home(2010, :masonry), starts: due_soon)
   (ada, ann, ann.open_tab("/policies/1001/renewal"))
 }
 

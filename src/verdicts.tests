@@ -4,10 +4,9 @@ import ../share/money { Usd }
 import ../share/rates { rates_for_imports, two_band_rates }
 import ./imports
 import ./main { play }
-import ./office { office_with, verdicts_on }
+import ./office { due_soon, insure, office_with, verdicts_on }
 import ./people { actuary }
 import ./policies { cancel_as_it_is }
-import ./quotes { quoting }
 import ./sheet { line, sheet_of, sheet_of_three, sheet_with_mistakes }
 
 test "a preview needs a book, and saves nothing" with scenarios {
@@ -49,11 +48,11 @@ test "a row that matches an active policy is refused, and one at its address is 
     with scenarios {
   play(() => {
     (ada, ann) = office_with(rates_for_imports())
-    _ = ann.send(quoting("Holder One", "12 Elm St"))
+    _ = insure(ann, "Holder One", address: "12 Elm St", starts: due_soon)
     text = sheet_of([line("HOLDER ONE", "12 elm st."), line("Holder Two", "12 Elm St")])
     expect verdicts_on(ada, text) == [:refused(:insured(1001)), :ready([:same_address(1001)])]
 
-    _ = ann.send(quoting("Holder Three", "12 Elm St"))
+    _ = insure(ann, "Holder Three", address: "12 Elm St", starts: due_soon)
     cancel_as_it_is(ann, 1001)
     expect verdicts_on(ada, text) == [:ready([:same_address(1002)]), :ready([:same_address(1002)])]
     cancel_as_it_is(ann, 1002)
