@@ -91,7 +91,7 @@ In Chromium, a sheet of 10,000 policies and nearly 5 MB took half a second to pr
 - src/ is the server. state.stet and policy_rules.stet have the rules for saved data, and access.stet says who may do what. preview_proof.stet and privacy_proof.stet are proofs about several calls, and never run.
 - An import goes through src/sheet.stet, verdicts.stet and imports.stet, in that order.
 - site/ is the page, which starts in site/src/app.stet.
-- src/earlier_releases.tests starts a scene on data that an earlier release saved.
+- src/office.tests has the helpers that most scenes use, and src/earlier_releases.tests starts a scene on data that an earlier release saved.
 - Before adding a figure to `Rates`, read the comment on `Book` in src/books.stet.
 - After changing a saved type, run `stet accept` and commit saved/. Commit proofs/ too, when `stet prove` changes it.
 

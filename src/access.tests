@@ -2,6 +2,7 @@ import calls { Edit, Seen }
 import server/access_test { Customer }
 import server/scenarios { TestClient, anonymous }
 import server/two_worlds
+import ../share/cover { day }
 import ../share/impact { Summary }
 import ../share/pricing { home }
 import ../share/rates { Rates, spring_rates }
@@ -10,10 +11,10 @@ import ./imports
 import ./main { play }
 import ./office { application, drafted, office_with, publish_book }
 import ./people { actuary, agent, invited }
-import ./policies { canceling }
+import ./policies { Standing }
 import ./publishing { Review }
 import ./quotes
-import ./renewals { renewing }
+import ./renewals
 import ./state { Contents }
 import ./verdicts { Preview }
 
@@ -77,9 +78,11 @@ fn try_decisions(outsider: TestClient, id: Str) {
   _ = outsider.post_call(Server.imports.confirm(Seen.of(Preview { book: 1, lines: [] })))
 
   quote = application("Iris", home(2000, :log), "1 Elm St", "2026-04-01")
-  _ = outsider.post_call(Server.quotes.save(Seen.of(1), quote))
-  _ = outsider.post_call(renewing(1, "2027-04-01"))
-  _ = outsider.post_call(canceling(1001, "Iris", "2027-04-01"))
+  (book, starts) = (Seen.of(1), day("2027-04-01"))
+  renewed = Standing { number: 1001, holder: quote.holder, starts }
+  _ = outsider.post_call(Server.quotes.save(book, quote))
+  _ = outsider.post_call(Server.renewals.renew(1001, book, starts, home(2010, :wood_frame)))
+  _ = outsider.post_call(Server.policies.cancel(Seen.of(renewed)))
 }
 
 // This is called for each of two agents, on one server.

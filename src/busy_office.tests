@@ -3,17 +3,15 @@ import calls { Seen }
 import random
 import test_tabs { css }
 import server/scenarios { TestClient }
-import ../share/cover { day, renewal_date }
+import ../share/cover { day }
 import ../share/pricing { home }
 import ../share/rates { Construction, Rates, band, plain_rates, row }
 import ./drafts
 import ./main { play }
-import ./office { due_soon, insure, office_with, publish_book, set_rates }
+import ./office { correct_to, due_soon, insure, office_with, publish_book, renew_policy, set_rates }
 import ./people { actuary, agent }
-import ./policies { correct_to }
 import ./policy { Holder }
 import ./quotes { Application }
-import ./renewals
 
 const first_names: List<Text> = [
   "Marisol", "Theodore", "Priya", "Owen", "Grace", "Hassan", "Lucille", "Kenji", "Nora",
@@ -83,9 +81,7 @@ pub fn busy_office() -> (TestClient, TestClient, Text) {
     cap: 8,
   })
 
-  for i, it in customers[..5] {
-    ann.send(Server.renewals.renew(1001 + i, Seen.of(2), renewal_date(it.starts), it.home))
-  }
+  for number in 1001..=1005 { renew_policy(ann, number) }
 
   id = ada.send(Server.drafts.start(2, "Older homes review"))
   set_rates(ada, id, next_rates())

@@ -3,15 +3,15 @@ import calls { Edit }
 import tasks
 import test_tabs { css }
 import server/scenarios { kill, start, wait }
-import ../share/pricing { home }
 import ../share/rates { plain_rates }
 import ./earlier_releases { office_before_any_alphabet }
 import ./main { play }
-import ./office { due_soon, import_sheet, insure, office_with }
+import ./office {
+  cancel_policy, correct_to, due_soon, import_sheet, insure, office_with, renew_policy,
+}
 import ./people { agent }
-import ./policies { cancel_as_it_is, correct_to }
+import ./policies
 import ./policy { Holder }
-import ./renewals { renewing }
 import ./sheet { line, sheet_of }
 
 test "a policy's file lists each correction for good, newest first" with scenarios, test_tabs {
@@ -28,8 +28,8 @@ test "a policy's file lists each correction for good, newest first" with scenari
     ]
     expect ann.open_tab("/policies/1001").texts(css(".corrections li")) == listed
 
-    ann.send(renewing(1, "2027-03-16", now: home(2000, :masonry)))
-    cancel_as_it_is(ann, 1001)
+    renew_policy(ann, 1001)
+    cancel_policy(ann, 1001)
     kill()
     start([])
     for reader in [ann, ada] {

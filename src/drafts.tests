@@ -4,9 +4,8 @@ import ../share/pricing { home }
 import ../share/rates { Rates, plain_rates, spring_rates }
 import ./account { sign_in_by_form }
 import ./main { play }
-import ./office { drafted, insure, office_with, publish_book, set_rates, version_of }
+import ./office { cancel_policy, drafted, insure, office_with, publish_book, set_rates, version_of }
 import ./people { actuary, agent, invited }
-import ./policies { canceling }
 
 test "the actuary starts, edits and deletes drafts" with scenarios {
   play(() => {
@@ -226,7 +225,7 @@ fn edited_draft() -> BrowserTab {
   _ = insure(ann, "Kim", home(2010, :masonry))
   _ = insure(ann, "Lee", home(2010, :log))
   _ = insure(ann, "Max", home(1947, :log))
-  ann.send(canceling(insure(ann, "Ned", home(2010, :log)), "Ned", "2027-03-01"))
+  cancel_policy(ann, insure(ann, "Ned", home(2010, :log)))
 
   tab = ada.open_tab("/drafts/{ada.send(Server.drafts.start(1, "Summer"))}")
   tab.type("Wood frame", "115")

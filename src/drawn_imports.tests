@@ -5,11 +5,12 @@ import server/scenarios { TestClient, move_clock }
 import ../share/cover { day }
 import ../share/rates { rates_for_imports }
 import ./account { signed_in }
-import ./imports { renew_policy }
 import ./main { play }
-import ./office { confirming, insure, office_with, verdicts_on }
+import ./office {
+  cancel_policy, confirming, correct_to, insure, office_with, renew_policy, verdicts_on,
+}
 import ./people { actuary }
-import ./policies { cancel_as_it_is, correct_to }
+import ./policies
 import ./policy { Address, HolderName }
 import ./sheet { line, sheet_of }
 import ./verdicts { Verdict, Warning }
@@ -125,7 +126,7 @@ fn Model.play_out(edit self, event: Event) {
       @policies[i].customer = customer
     }
     :cancel(pick) => if @pick(pick) is some(i) {
-      cancel_as_it_is(ann, 1001 + i)
+      cancel_policy(ann, 1001 + i)
       @policies[i].is_canceled = true
     }
     :renew(pick) => if @pick(pick) is some(i)

@@ -4,9 +4,8 @@ import server/scenarios { wait }
 import ../share/pricing { home }
 import ../share/rates { Rates, rates_for_imports }
 import ./account { signed_in }
-import ./imports { renew_policy }
 import ./main { play }
-import ./office { drafted, import_sheet, office_with, publish_book }
+import ./office { drafted, import_sheet, office_with, publish_book, renew_policy }
 import ./policies
 import ./sheet { line, sheet_of, sheet_of_three }
 

@@ -1,28 +1,17 @@
 // A scene starts on 2027-03-01.
 import tasks
 import server/scenarios { TestClient, anonymous, kill, start }
-import ../share/cover { renewal_date }
 import ../share/money { Usd }
-import ../share/pricing { Home }
 import ../share/rates { rates_for_imports }
-import ./books
 import ./earlier_releases { office_of_first_release }
 import ./main { play }
 import ./office {
-  confirming, due_soon, import_sheet, insure, office_with, publish_book, verdicts_on,
+  cancel_policy, confirming, correct_to, due_soon, import_sheet, insure, office_with, publish_book,
+  renew_policy, verdicts_on,
 }
 import ./people { invited }
-import ./policies { cancel_as_it_is, correct_to }
-import ./renewals
+import ./policies
 import ./sheet { line, sheet_of, sheet_of_three, sheet_with_mistakes }
-
-// Renews from the current book, with the home unchanged by default.
-pub fn renew_policy(ann: TestClient, number: Int, now: Home? = none) {
-  latest = ann.send(Server.policies.one(number)).latest
-  book = Seen.of(ann.send(Server.books.list()).size)
-  home = now else latest.price.rating.home
-  ann.send(Server.renewals.renew(number, book, renewal_date(latest.starts), home))
-}
 
 fn premiums(reader: TestClient) -> List<(Int, Usd)> {
   reader.send(Server.policies.list()).map(it => (it.number, it.price.premium))
@@ -49,7 +38,7 @@ test "a row stays imported whatever happens to its policy, and a canceled one ca
     (ada, ann) = office_with(rates_for_imports())
     import_sheet(ada, sheet_of_three)
     renew_policy(ann, 1001)
-    cancel_as_it_is(ann, 1002)
+    cancel_policy(ann, 1002)
     correct_to(ann, 1003, "Holder Three", "6 Ash St")
     kill()
     start([])
@@ -141,7 +130,7 @@ test "only an actuary can import, and only an agent can then change the policy" 
     expect insure(ada, "Iris", starts: due_soon) fails e and e.kind is :forbidden
     expect renew_policy(ada, 1001) fails e and e.kind is :forbidden
     expect correct_to(ada, 1001, "Iris", "1 Elm St") fails e and e.kind is :forbidden
-    expect cancel_as_it_is(ada, 1001) fails e and e.kind is :forbidden
+    expect cancel_policy(ada, 1001) fails e and e.kind is :forbidden
     expect insure(ann, "Holder Two", address: "9 Oak St", starts: due_soon) fails e
       and e.code == "already-insured"
   })

@@ -8,16 +8,15 @@ import ../share/pricing { home }
 import ../share/rates { Rates, plain_rates, two_band_rates }
 import ./account { signed_in }
 import ./earlier_releases { office_before_any_alphabet, office_of_first_release }
-import ./imports { renew_policy }
 import ./main { play }
 import ./office {
-  application, due_soon, filled_quote, import_sheet, insure, office_with, publish_book, verdicts_on,
+  application, cancel_policy, correct_to, due_soon, filled_quote, import_sheet, insure, office_with,
+  publish_book, renew_policy, verdicts_on,
 }
 import ./people { agent }
-import ./policies { cancel_as_it_is, correct_to }
+import ./policies
 import ./policy { Address, HolderName }
 import ./quotes
-import ./renewals { renewing }
 import ./sheet { line, sheet_of }
 
 // Returns an agent. Policy 1001 pays $1,000 and is due, and the full price is now $1,500.
@@ -40,7 +39,7 @@ test "an insured customer's new quote is refused, with a link to the policy to r
     expect ["Name", "Address", "Year built"].map(field => tab.value(field))
       == ["HOLDER  ONE", "12 elm st.", "2000"]
 
-    ann.send(renewing(2, "2027-03-16", now: home(2000, :masonry)))
+    renew_policy(ann, 1001)
     expect ann.send(Server.policies.one(1001)).latest.price.premium == 1100
   })
 }
@@ -67,7 +66,7 @@ test "a home that may be changing hands is pointed out, and can be saved but not
     expect tab.texts(css("h1")) == ["Holder Two"]
     expect ann.send(Server.policies.one(1002)).corrections.is_empty()
 
-    cancel_as_it_is(ann, 1001)
+    cancel_policy(ann, 1001)
     tab.click("Save")
     expect tab.texts(css("h1")) == ["holder one"]
   })
@@ -177,7 +176,7 @@ test "policies that already matched can still be renewed, corrected and canceled
     (_, ann) = office_of_first_release()
     for number in [1001, 1002] {
       expect ann.send(Server.policies.one(number)).corrections.is_empty()
-      ann.send(Server.renewals.renew(number, Seen.of(1), day("2027-03-16"), home(2000, :masonry)))
+      renew_policy(ann, number, now: home(2000, :masonry), book: 1, starts: "2027-03-16")
       expect ann.send(Server.policies.one(number)).latest.price.premium == 1000
     }
 
@@ -188,7 +187,7 @@ test "policies that already matched can still be renewed, corrected and canceled
         and e.message.starts_with("Policy 1001")
     }
 
-    cancel_as_it_is(ann, 1001)
+    cancel_policy(ann, 1001)
   })
 }
 
@@ -246,7 +245,7 @@ test "a row that an earlier release imported twice keeps both policies, and gets
     third = Server.quotes.save(Seen.of(1), quote)
     expect ann.send(third) fails e and e.code == "already-insured"
     correct_to(ann, 1002, "İpek Yılmaz", "Işık Sokak 4")
-    cancel_as_it_is(ann, each(1001, 1002))
+    cancel_policy(ann, each(1001, 1002))
     expect ann.send(third) fails e and e.code == "already-insured"
   })
 }
@@ -313,7 +312,7 @@ test "quotes and corrections are refused just when they'd insure a customer twic
         }
         :cancel(pick) => if not active.is_empty() {
           number = active[Int(pick) % active.size].number
-          cancel_as_it_is(ann, number)
+          cancel_policy(ann, number)
           model[number - 1001].is_canceled = true
         }
         :wait_a_month => {

@@ -7,9 +7,10 @@ import ./books
 import ./drafts
 import ./earlier_releases { office_before_minimums }
 import ./import_screen { previewed }
-import ./imports { renew_policy }
 import ./main { play }
-import ./office { due_soon, filled_quote, insure, office_with, publish_book, version_of }
+import ./office {
+  due_soon, filled_quote, insure, office_with, publish_book, renew_policy, version_of,
+}
 import ./policies
 import ./sheet { line, sheet_of }
 

@@ -3,7 +3,7 @@
 import calls { Edit, Seen }
 import test_tabs { BrowserTab }
 import server/scenarios { TestClient }
-import ../share/cover { day }
+import ../share/cover { day, renewal_date }
 import ../share/impact
 import ../share/pricing { Home }
 import ../share/rates { Rates }
@@ -11,10 +11,11 @@ import ./books
 import ./drafts { Version }
 import ./imports
 import ./people { actuary, agent }
-import ./policies
+import ./policies { Standing }
 import ./policy { Address, Holder, HolderName }
 import ./publishing { Review }
 import ./quotes { Application }
+import ./renewals
 import ./state { BookName, Contents }
 import ./verdicts { Verdict }
 
@@ -93,6 +94,35 @@ pub fn filled_quote(
   tab.type("Name", name)
   tab.type("Address", address)
   tab
+}
+
+// ## Changing a policy
+
+// By default, this sends what a fresh screen would: the home unchanged, the current book and the
+// policy's next year.
+pub fn renew_policy(
+  ann: TestClient,
+  number: Int,
+  now: Home? = none,
+  book: Int? = none,
+  starts: Str? = none,
+) {
+  latest = ann.send(Server.policies.one(number)).latest
+  priced_from = Seen.of(book else ann.send(Server.books.list()).size)
+  first_day = if starts is some(given) { day(given) } else { renewal_date(latest.starts) }
+  ann.send(Server.renewals.renew(number, priced_from, first_day, now else latest.price.rating.home))
+}
+
+pub fn correct_to(ann: TestClient, number: Int, name: HolderName, address: Address) {
+  seen = ann.send(Server.policies.one(number)).holder
+  _ = ann.send(Server.policies.correct(number, Edit.of(seen, Holder { name, address })))
+}
+
+// To cancel from a screen that's behind, give the start of the latest year that it shows.
+pub fn cancel_policy(ann: TestClient, number: Int, starts: Str? = none) {
+  file = ann.send(Server.policies.one(number))
+  shown = if starts is some(given) { day(given) } else { file.latest.starts }
+  ann.send(Server.policies.cancel(Seen.of(Standing { number, holder: file.holder, starts: shown })))
 }
 
 // ## Importing

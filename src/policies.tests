@@ -1,20 +1,18 @@
 import test_tabs { css }
 import server/scenarios { TestClient, wait }
-import ../share/cover { day }
 import ../share/pricing { home }
 import ../share/rates { Rates, spring_rates }
 import ./account { signed_in }
 import ./main { play }
-import ./office { insure, office_with, publish_book }
+import ./office { cancel_policy, insure, office_with, publish_book, renew_policy }
 import ./people { agent }
-import ./renewals { renewing }
 
 test "a policy shows how each year was priced, and why it changed" with scenarios, test_tabs {
   play(() => {
     (ada, ann) = office_with(spring_rates(), book_name: "Spring")
     _ = insure(ann, "Iris", home(1997, :wood_frame), starts: "2026-04-01")
     publish_book(ada, "Summer", Rates { ..spring_rates(), base: 1200 })
-    ann.send(renewing(2, "2027-04-01", now: home(1997, :wood_frame)))
+    renew_policy(ann, 1001)
     publish_book(ada, "Autumn", Rates { ..spring_rates(), base: 5000, cap: 50 })
 
     tab = ann.open_tab("/policies/1001")
@@ -51,7 +49,7 @@ test "the list has urgent policies first, and its totals leave out lapsed ones"
   play(() => {
     (_, ann) = office_with(spring_rates())
     _ = insure(ann, "Iris", home(1997, :wood_frame), starts: "2026-04-20")
-    ann.send(renewing(1, "2027-04-20", now: home(1997, :wood_frame)))
+    renew_policy(ann, 1001)
     _ = insure(ann, "Jon", home(2010, :log), starts: "2026-03-02")
     _ = insure(ann, "Kim", home(2010, :masonry), starts: "2026-12-01")
     _ = insure(ann, "Lee", home(2020, :log), starts: "2026-05-01")
@@ -98,42 +96,21 @@ test "an agent corrects a policy and cancels it, which takes it out of the total
     tab.click("Cancel policy")
     tab.click("Cancel it")
     expect tab.is_visible("ann canceled this policy on Mar 1, 2027.")
-    expect ann.send(renewing(1, "2027-04-01")) fails e
-      and e.message == "This policy has been canceled."
+    expect renew_policy(ann, 1001) fails e and e.message == "This policy has been canceled."
     tab.click("Policies")
     expect tab.texts(css(".stats dt + dd")) == ["0", "$0.00", "0", "$0.00"]
   })
-}
-
-pub fn canceling(number: Int, name: policy.HolderName, starts: Str) -> calls.ExportCall<()> {
-  Server.policies.cancel(Seen.of(Standing {
-    number,
-    holder: Holder { name, address: "1 Elm St" },
-    starts: day(starts),
-  }))
-}
-
-pub fn cancel_as_it_is(ann: TestClient, number: Int) {
-  file = ann.send(Server.policies.one(number))
-  standing = Standing { number, holder: file.holder, starts: file.latest.starts }
-  ann.send(Server.policies.cancel(Seen.of(standing)))
-}
-
-pub fn correct_to(ann: TestClient, number: Int, name: policy.HolderName, address: policy.Address) {
-  seen = ann.send(Server.policies.one(number)).holder
-  _ = ann.send(Server.policies.correct(number, Edit.of(seen, Holder { name, address })))
 }
 
 test "a policy isn't canceled from a page that's behind, or twice" with scenarios {
   play(() => {
     (_, ann) = office_with(spring_rates())
     _ = insure(ann, "Iris", home(2010, :log), starts: "2026-04-01")
-    ann.send(renewing(1, "2027-04-01"))
-    expect ann.send(canceling(1001, "Iris", "2026-04-01")) fails e
+    renew_policy(ann, 1001)
+    expect cancel_policy(ann, 1001, starts: "2026-04-01") fails e
       and e.message.contains("just renewed")
-    ann.send(canceling(1001, "Iris", "2027-04-01"))
-    expect ann.send(canceling(1001, "Iris", "2027-04-01")) fails e
-      and e.message.contains("already ended")
+    cancel_policy(ann, 1001)
+    expect cancel_policy(ann, 1001) fails e and e.message.contains("already ended")
   })
 }
 
@@ -158,6 +135,6 @@ test "the actuary can read a policy, but not change it" with scenarios, test_tab
     holder = ada.send(Server.policies.one(1001)).holder
     expect ada.send(Server.policies.correct(1001, Edit.of(holder, holder))) fails e
       and e.kind is :forbidden
-    expect ada.send(canceling(1001, "Iris", "2026-04-01")) fails e and e.kind is :forbidden
+    expect cancel_policy(ada, 1001) fails e and e.kind is :forbidden
   })
 }

@@ -11,9 +11,9 @@ import ../share/rates { spring_rates }
 import ./account { signed_in }
 import ./books
 import ./main { play }
-import ./office { drafted, insure, office_with, publish_book }
+import ./office { cancel_policy, drafted, insure, office_with, publish_book }
 import ./people { actuary }
-import ./policies { canceling }
+import ./policies
 
 type DaysAgo = Int where 0 <= it <= 364
 data DrawnPolicy { home: DrawnHome, started: DaysAgo }
@@ -76,7 +76,7 @@ test "a draft is compared with the current book by all that each would bring in"
 
 // This also saves a canceled policy, which no preview may show.
 fn insure_all(ann: TestClient, drawn: [DrawnPolicy]) -> List<Customer> {
-  ann.send(canceling(insure(ann, "Ned", drawn[0].home.home()), "Ned", "2027-03-01"))
+  cancel_policy(ann, insure(ann, "Ned", drawn[0].home.home()))
   List.filled_by(drawn.size, i => {
     home = drawn[i].home.home()
     entered = day("2027-03-01").plus_days(-drawn[i].started) else panic("that's a date")

@@ -8,10 +8,12 @@ import ../share/rates { Rates, band, spring_rates, two_band_rates }
 import ./books
 import ./drafts
 import ./main { play }
-import ./office { drafted, insure, office_with, publish_book, review_of, set_rates, version_of }
+import ./office {
+  cancel_policy, drafted, insure, office_with, publish_book, renew_policy, review_of, set_rates,
+  version_of,
+}
 import ./people { actuary, agent, invited }
-import ./policies { canceling }
-import ./renewals { renewing }
+import ./policies
 import ./state { Contents }
 
 test "a published draft becomes the current book, and only the actuary can publish" with scenarios {
@@ -82,7 +84,7 @@ test "a draft isn't published if it would now raise someone else's premium by th
     (ada, ann) = office_with(spring_rates())
     _ = insure(ann, "Iris", home(2010, :log))
     seen = review_of(ada, drafted(ada, "Summer", Rates { ..spring_rates(), base: 2000 }))
-    ann.send(canceling(1001, "Iris", "2027-03-01"))
+    cancel_policy(ann, 1001)
     _ = insure(ann, "Jon", home(2005, :log))
     expect ada.send(Server.publishing.publish(seen)) fails e
       and e.message.contains("policies have changed")
@@ -206,8 +208,8 @@ fn interrupt(how: Interruption, ada: TestClient, ann: TestClient, id: Str) {
     }
     :book => publish_book(ada, "Hotfix", spring_rates())
     :new_policy => _ = insure(ann, "Jon", home(2010, :log), starts: "2026-04-01")
-    :renewal => ann.send(renewing(1, "2027-04-01", now: home(2010, :log)))
-    :cancellation => ann.send(canceling(1001, "Iris", "2026-04-01"))
+    :renewal => renew_policy(ann, 1001)
+    :cancellation => cancel_policy(ann, 1001)
     :swapped_policy => {
       interrupt(:cancellation, ada, ann, id)
       interrupt(:new_policy, ada, ann, id)

@@ -8,16 +8,12 @@ import ../share/pricing { YearBuilt, home }
 import ../share/rates { Construction, Rates, spring_rates, two_band_rates }
 import ./account { signed_in }
 import ./main { play }
-import ./office { due_soon, insure, office_with, publish_book }
+import ./office { due_soon, insure, office_with, publish_book, renew_policy }
 import ./people { agent }
 import ./policies
 
 // This costs $1,100 from the spring book.
 const cottage = home(2010, :wood_frame)
-
-pub fn renewing(book: Int, starts: Str, now: Home = cottage) -> calls.ExportCall<()> {
-  Server.renewals.renew(1001, Seen.of(book), day(starts), now)
-}
 
 test "two rises between renewals are capped as one, by the current book's cap" with scenarios {
   play(() => {
@@ -26,9 +22,10 @@ test "two rises between renewals are capped as one, by the current book's cap" w
     publish_book(ada, "Summer", Rates { ..spring_rates(), base: 1100 })
     publish_book(ada, "Autumn", Rates { ..spring_rates(), base: 1200, cap: 5 })
 
-    expect ann.send(renewing(2, "2027-04-01")) fails e and e.message.contains("has been replaced")
-    expect ada.send(renewing(3, "2027-04-01")) fails e and e.kind is :forbidden
-    ann.send(renewing(3, "2027-04-01"))
+    expect renew_policy(ann, 1001, book: 2, starts: "2027-04-01") fails e
+      and e.message.contains("has been replaced")
+    expect renew_policy(ada, 1001, book: 3, starts: "2027-04-01") fails e and e.kind is :forbidden
+    renew_policy(ann, 1001, book: 3, starts: "2027-04-01")
 
     file = ann.send(Server.policies.one(1001))
     expect file.earlier.map(year => year.price.premium) == [1100]
@@ -41,10 +38,10 @@ test "a policy can't be renewed early, or again to stack a second rise" with sce
   play(() => {
     (_, ann) = office_with(spring_rates())
     _ = insure(ann, "Iris", cottage, starts: "2026-05-01")
-    expect ann.send(renewing(1, "2027-05-01")) fails e and e.message.contains("isn't due")
+    expect renew_policy(ann, 1001, starts: "2027-05-01") fails e and e.message.contains("isn't due")
     wait(24h)
-    ann.send(renewing(1, "2027-05-01"))
-    expect ann.send(renewing(1, "2028-05-01")) fails e
+    renew_policy(ann, 1001, starts: "2027-05-01")
+    expect renew_policy(ann, 1001, starts: "2028-05-01") fails e
       and e.message == "This policy has already been renewed."
   })
 }
@@ -54,10 +51,10 @@ test "each year is capped and explained from the one just before it" with scenar
     (ada, ann) = office_with(spring_rates())
     _ = insure(ann, "Iris", cottage, starts: "2026-03-02")
     publish_book(ada, "Summer", Rates { ..spring_rates(), base: 1500 })
-    ann.send(renewing(2, "2027-03-02"))
+    renew_policy(ann, 1001, book: 2, starts: "2027-03-02")
     wait(24h * 310)
     later = signed_in("ann")
-    later.send(renewing(2, "2028-03-02"))
+    renew_policy(later, 1001, book: 2, starts: "2028-03-02")
 
     file = later.send(Server.policies.one(1001))
     expect file.earlier.map(year => year.premium_before) == [none, 1100]
@@ -72,7 +69,7 @@ test "a policy lapses 30 days after its renewal date" with scenarios {
   play(() => {
     _ = insure(office_with(spring_rates()).1, "Iris", cottage, starts: "2026-03-02")
     wait(24h * 32)
-    expect signed_in("ann").send(renewing(1, "2027-03-02")) fails e
+    expect renew_policy(signed_in("ann"), 1001, starts: "2027-03-02") fails e
       and e.message.contains("has lapsed")
   })
 }
@@ -81,7 +78,7 @@ test "a home that has aged out of the tables isn't renewed" with scenarios {
   play(() => {
     (_, ann) = office_with(spring_rates())
     _ = insure(ann, "Iris", home(1946, :log), starts: "2026-04-01")
-    expect ann.send(renewing(1, "2027-04-01", now: home(1946, :log))) fails e
+    expect renew_policy(ann, 1001, starts: "2027-04-01") fails e
       and e.message == "This home has no price. No age band covers a home that's 81 years old."
   })
 }
@@ -90,8 +87,9 @@ test "of three agents who renew at once, one does and the others are told" with 
   play(() => {
     agents = [office_with(spring_rates()).1, agent("bo"), agent("cy")]
     _ = insure(agents[0], "Iris", cottage, starts: "2026-04-01")
+    renewing = Server.renewals.renew(1001, Seen.of(1), day("2027-04-01"), cottage)
     simulate(only: [], () => {
-      replies = tasks.map_index(3, i => agents[i].post_call(renewing(1, "2027-04-01")))
+      replies = tasks.map_index(3, i => agents[i].post_call(renewing))
       expect replies.count(reply => reply.contains("already been renewed")) == 2
       expect agents[0].send(Server.policies.one(1001)).earlier.size == 1
     })
@@ -267,7 +265,7 @@ test "a question can't renew a policy that another agent has just renewed"
     (_, ann, tab) = renewing_iris()
     tab.type("Year built", "1950")
     tab.click("Renew for a year")
-    agent("bo").send(renewing(1, "2027-03-16", now: home(2010, :masonry)))
+    renew_policy(agent("bo"), 1001)
     tab.click("Renew it")
     expect tab.has_text(css("main, #notices"), "already been renewed")
     expect renewed_as(ann) == (home(2010, :masonry), 1000)

@@ -4,9 +4,9 @@ import ../share/money { Usd }
 import ../share/rates { rates_for_imports, two_band_rates }
 import ./imports
 import ./main { play }
-import ./office { due_soon, insure, office_with, verdicts_on }
+import ./office { cancel_policy, due_soon, insure, office_with, verdicts_on }
 import ./people { actuary }
-import ./policies { cancel_as_it_is }
+import ./policies
 import ./sheet { line, sheet_of, sheet_of_three, sheet_with_mistakes }
 
 test "a preview needs a book, and saves nothing" with scenarios {
@@ -53,9 +53,9 @@ test "a row that matches an active policy is refused, and one at its address is 
     expect verdicts_on(ada, text) == [:refused(:insured(1001)), :ready([:same_address(1001)])]
 
     _ = insure(ann, "Holder Three", address: "12 Elm St", starts: due_soon)
-    cancel_as_it_is(ann, 1001)
+    cancel_policy(ann, 1001)
     expect verdicts_on(ada, text) == [:ready([:same_address(1002)]), :ready([:same_address(1002)])]
-    cancel_as_it_is(ann, 1002)
+    cancel_policy(ann, 1002)
     expect verdicts_on(ada, text) == [:ready([]), :ready([])]
   })
 }
