@@ -1,7 +1,7 @@
 import test_tabs
 import test_tabs { css }
 import server/scenarios { anonymous }
-import ../share/rates { band, row, spring_rates }
+import ../share/rates { band, row, spring_rates, two_band_rates }
 import ./main { play }
 import ./office { office_with, publish_book }
 import ./people { agent }
@@ -10,6 +10,13 @@ test "a new server has no rate book, and a visitor can't ask" with scenarios, te
   play(() => {
     expect agent("ann").open_tab("/rates").is_visible("No rate book has been published yet.")
     expect anonymous().send(Server.books.list()) fails e and e.kind is :signed_out
+  })
+}
+
+test "an unknown book's address says so" with scenarios, test_tabs {
+  play(() => {
+    tab = office_with(two_band_rates()).1.open_tab("/rates?number=9")
+    expect tab.texts(css(".empty")) == ["There's no such rate book."]
   })
 }
 

@@ -3,7 +3,7 @@ import calls { Edit }
 import tasks
 import test_tabs { css }
 import server/scenarios { kill, start, wait }
-import ../share/rates { plain_rates }
+import ../share/rates { plain_rates, two_band_rates }
 import ./earlier_releases { office_before_any_alphabet }
 import ./main { play }
 import ./office {
@@ -58,6 +58,21 @@ test "a save is one entry, even if it only respells both fields or its reply is 
   })
 }
 
+test "a correction that's too long is refused at its own field" with scenarios, test_tabs {
+  play(() => {
+    ann = office_with(plain_rates()).1
+    tab = ann.open_tab("/policies/{insure(ann, "Iris")}")
+    (label, message) = each(
+      ("Name", "Enter a name of up to 100 characters."),
+      ("Address", "Enter an address of up to 200 characters."),
+    )
+    tab.click("Correct details")
+    tab.type(label, "W".repeat(201))
+    tab.click("Save")
+    expect tab.texts(css(".field-error")) == [message] and tab.is_focused(label)
+  })
+}
+
 test "of two policies that are corrected to one holder at once, only one changes or has an entry"
     with scenarios {
   play(() => {
@@ -104,6 +119,34 @@ test "an imported line break opens as a space, and stays until that field is cha
     expect tab.count(css(".corrections li")) == 1
       and tab.texts(css(".replaced"))
         == ["Address: “Apt {apartment} 12 Oak St” → “Apt {apartment} 12 Oak St, Dover”"]
+  })
+}
+
+test "another agent's correction stops one press of Save, and then both are kept"
+    with scenarios, test_tabs {
+  play(() => {
+    ((ada, ann), bo) = (office_with(two_band_rates()), agent("bo"))
+    import_sheet(ada, sheet_of([line("\"Jo Lee\nSam Lee\"", "\"Apt 4\n12 Oak St\"")]))
+    (first, second) = (ann.open_tab("/policies/1001"), bo.open_tab("/policies/1001"))
+    for tab in [first, second] { tab.click("Correct details") }
+    first.type("Address", "9 Oak St")
+    second.type("Name", "Jo Lee")
+    second.click("Save")
+    wait(2s)
+    expect first.value("Name") == "Jo Lee"
+
+    first.click("Save")
+    expect first.has_text(css("dialog"), "has changed")
+    expect ann.send(Server.policies.one(1001)).holder
+      == Holder { name: "Jo Lee", address: "Apt 4\n12 Oak St" }
+
+    first.click("Save")
+    expect ann.send(Server.policies.one(1001)).holder
+      == Holder { name: "Jo Lee", address: "9 Oak St" }
+    expect first.texts(css(".corrections li")) == [
+      "Address: “Apt 4 12 Oak St” → “9 Oak St” Corrected by ann on Mar 1, 2027, 9:00 AM",
+      "Name: “Jo Lee Sam Lee” → “Jo Lee” Corrected by bo on Mar 1, 2027, 9:00 AM",
+    ]
   })
 }
 

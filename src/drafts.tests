@@ -1,10 +1,13 @@
+import csv
 import test_tabs { BrowserTab, css }
 import server/scenarios { TestClient, anonymous, wait }
 import ../share/pricing { home }
-import ../share/rates { Rates, plain_rates, spring_rates }
+import ../share/rates { Rates, plain_rates, spring_rates, two_band_rates }
 import ./account { sign_in_by_form }
 import ./main { play }
-import ./office { cancel_policy, drafted, insure, office_with, publish_book, set_rates, version_of }
+import ./office {
+  cancel_policy, drafted, due_soon, insure, office_with, publish_book, set_rates, version_of,
+}
 import ./people { actuary, agent, invited }
 
 test "the actuary starts, edits and deletes drafts" with scenarios {
@@ -324,5 +327,24 @@ test "the actuary downloads a draft's effect as a spreadsheet" with scenarios, t
       and lines[0].ends_with("outcome,premium_now,full_price,premium_at_renewal")
     expect lines[2] == "1002,Jon,1 Elm St,Masonry,1998,2028-03-01,Pays more,950.00,1187.50,1045.00"
     expect lines[5] == "1005,Max,1 Elm St,Log,1947,2028-03-01,No price,1750.00,,"
+  })
+}
+
+test "a download keeps accents, quotation marks and commas, and can't run a name as a formula"
+    with scenarios, test_tabs {
+  play(() => {
+    (ada, ann) = office_with(two_band_rates())
+    masonry = home(2010, :masonry)
+    _ = insure(ann, `Renée "Rae" Lee`, masonry, address: "12 Elm St, Dover", starts: due_soon)
+    _ = insure(ann, "=1+1", masonry, starts: due_soon)
+    tab = ada.open_tab("/drafts/{drafted(ada, "Book 2", Rates { ..two_band_rates(), base: 1200 })}")
+    tab.click("Download every row")
+
+    download = tab.downloads()[0].text()
+    expect download.starts_with("\u{feff}")
+    rows = csv.rows(download, ',')[1..]
+    expect rows.map(cells => cells[..3].join("|"))
+      == [`1001|Renée "Rae" Lee|12 Elm St, Dover`, "1002|'=1+1|1 Elm St"]
+    for cells in rows { expect cells[7..] == ["1000.00", "1200.00", "1100.00"] }
   })
 }

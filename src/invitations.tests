@@ -41,6 +41,20 @@ fn gets_no_reset_link(name: Str) -> Bool {
   consistently(20s, () => since.outgoing_calls("MAIL").is_empty())
 }
 
+test "a withdrawn invitation leaves People and its link ends, but another can be sent"
+    with scenarios, test_tabs {
+  play(() => {
+    ada = actuary()
+    code = send_invitation(ada, "cy", :agent)
+    tab = ada.open_tab("/people")
+    tab.click("Change cy@example.com")
+    tab.click("Withdraw the invitation")
+    expect tab.is_visible("ada@example.com") and not tab.is_visible("cy@example.com")
+    expect not lets_in(code)
+    expect lets_in(send_invitation(ada, "cy", :agent))
+  })
+}
+
 test "an actuary who is disabled or demoted loses the invitations that they sent last"
     with scenarios, test_tabs {
   play(() => {

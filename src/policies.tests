@@ -1,10 +1,12 @@
-import test_tabs { css }
+import test_tabs { BrowserTab, css, role }
 import server/scenarios { TestClient, wait }
 import ../share/pricing { home }
-import ../share/rates { Rates, spring_rates }
+import ../share/rates { Rates, spring_rates, two_band_rates }
 import ./account { signed_in }
 import ./main { play }
-import ./office { cancel_policy, insure, office_with, publish_book, renew_policy }
+import ./office {
+  cancel_policy, correct_to, drafted, due_soon, insure, office_with, publish_book, renew_policy,
+}
 import ./people { agent }
 
 test "a policy shows how each year was priced, and why it changed" with scenarios, test_tabs {
@@ -74,6 +76,39 @@ test "the list has urgent policies first, and its totals leave out lapsed ones"
   })
 }
 
+test "filtering by construction narrows the list and a draft's table, but not their totals"
+    with scenarios, test_tabs {
+  play(() => {
+    (ada, ann) = office_with(two_band_rates())
+    _ = insure(ann, "Iris", home(2010, :log), starts: due_soon)
+    _ = insure(ann, "Jon", home(2010, :masonry), starts: due_soon)
+    tab = ada.open_tab("/")
+    filter_by_log(tab)
+    expect tab.texts(css(".row-link")) == ["Iris"]
+    expect tab.texts(css(".stats > div"))[1] == "Yearly premiums $2,400.00"
+
+    tab.visit("/drafts/{drafted(ada, "Book 2", Rates { ..two_band_rates(), base: 1200 })}")
+    filter_by_log(tab)
+    expect tab.texts(css("tbody tr"))
+      == ["Iris Log, turning 17 Pays more Capped $1,400.00 $1,540.00 +$140.00 (+10%)"]
+    expect tab.texts(css(".stats dt + dd")) == ["2", "$2,640.00", "$240.00"]
+  })
+}
+
+fn filter_by_log(tab: BrowserTab) {
+  tab.click("Filter by Construction")
+  tab.click(role(:checkbox, "Log"))
+}
+
+test "an unknown policy's address says so, and leads back to the list" with scenarios, test_tabs {
+  play(() => {
+    tab = office_with(two_band_rates()).1.open_tab("/policies/9999")
+    expect tab.texts(css("h1")) == ["There's no policy with that number."]
+    tab.click("Go to the policies")
+    expect tab.address() == "/" and tab.texts(css("h1")) == ["Policies"]
+  })
+}
+
 test "the list says so if there are no policies" with scenarios, test_tabs {
   play(() => {
     expect office_with(spring_rates()).1.open_tab("/").has_text(css(".empty"), "No policies yet.")
@@ -99,6 +134,22 @@ test "an agent corrects a policy and cancels it, which takes it out of the total
     expect renew_policy(ann, 1001) fails e and e.message == "This policy has been canceled."
     tab.click("Policies")
     expect tab.texts(css(".stats dt + dd")) == ["0", "$0.00", "0", "$0.00"]
+  })
+}
+
+test "a policy's file shows an agent by the name that they have now" with scenarios, test_tabs {
+  play(() => {
+    (_, ann) = office_with(two_band_rates())
+    number = insure(ann, "Iris", home(2010, :masonry), starts: due_soon)
+    correct_to(ann, number, "Iris Vale", "1 Elm St")
+    cancel_policy(ann, number)
+    _ = ann.send(Server.account.rename(Edit.of("ann", "Ann Okafor")))
+
+    expect ann.open_tab("/policies/{number}").texts(css(".alert, .year p, .corrections small")) == [
+      "Ann Okafor canceled this policy on Mar 1, 2027.",
+      "Priced from Book 1, and saved by Ann Okafor on Mar 1, 2027",
+      "Corrected by Ann Okafor on Mar 1, 2027, 9:00 AM",
+    ]
   })
 }
 

@@ -1,11 +1,11 @@
 // A scene starts on 2027-03-01.
 import tasks
 import test_tabs { BrowserTab, css }
-import server/scenarios { TestClient, wait }
+import server/scenarios { TestClient, move_clock, wait }
 import ../share/cover { day }
 import ../share/money { Usd, dollars }
 import ../share/pricing { YearBuilt, home }
-import ../share/rates { Construction, Rates, spring_rates, two_band_rates }
+import ../share/rates { Construction, Rates, row, spring_rates, two_band_rates }
 import ./account { signed_in }
 import ./main { play }
 import ./office { due_soon, insure, office_with, publish_book, renew_policy }
@@ -164,6 +164,27 @@ test "an open renewal isn't saved unseen from a new book" with scenarios, test_t
   })
 }
 
+test "cover from a leap day is due 60 days before February 28, and renews on that day"
+    with scenarios, test_tabs {
+  play(() => {
+    _ = office_with(two_band_rates())
+    move_clock(24h * 366)  // to 2028-03-01
+    _ = insure(signed_in("ann"), "Iris", home(2010, :masonry), starts: "2028-02-29")
+
+    move_clock(24h * 303)  // to 2028-12-29
+    early = signed_in("ann").open_tab("/policies/1001/renewal")
+    expect early.is_visible("The new premium") and not early.is_visible("Renew for a year")
+    early.close()
+
+    move_clock(24h)
+    tab = signed_in("ann").open_tab("/policies/1001/renewal")
+    tab.click("Renew for a year")
+    expect tab.address() == "/policies/1001" and tab.texts(css(".stats dd"))[0] == "$1,000.00"
+    expect tab.texts(css(".year h2"))
+      == ["Feb 28, 2029 to Feb 28, 2030", "Feb 29, 2028 to Feb 28, 2029"]
+  })
+}
+
 // ## Asking before a changed home is renewed
 
 // Returns Ada, Ann, and Ann's tab on Iris's renewal. Iris pays $1,000 for a masonry home from 2010.
@@ -231,6 +252,47 @@ test "a new construction is asked about too, but a home that's put back isn't"
     tab.type("Year built", "2010")
     tab.click("Renew for a year")
     expect renewed_as(ann) == (home(2010, :masonry), 1000)
+  })
+}
+
+test "a home that has lost its price is refused with no question, until it's changed to have one"
+    with scenarios, test_tabs {
+  play(() => {
+    (ada, ann) = office_with(two_band_rates())
+    _ = insure(ann, "Iris", home(2010, :log), starts: due_soon)
+    publish_book(ada, "Book 2", Rates { ..two_band_rates(), constructions: [row(:masonry, 100)] })
+    tab = ann.open_tab("/policies/1001/renewal")
+    for construction in ["Log", "Concrete"] {
+      tab.type("Construction", construction)
+      tab.click("Renew for a year")
+      expect tab.texts(css(".form-error"))
+        == ["This home has no price. {construction} homes have no multiplier."]
+      expect tab.count(css("dialog[open]")) == 0 and renewed_as(ann) is none
+    }
+
+    tab.type("Construction", "Masonry")
+    tab.click("Renew for a year")
+    expect tab.texts(css("dialog p")) == [
+      "It was “Log, built 2010”, and would be “Masonry, built 2010”. The new premium is $1,000.00. This can't be undone.",
+    ]
+    tab.click("Renew it")
+    expect renewed_as(ann) == (home(2010, :masonry), 1000)
+    expect tab.texts(css(".waterfall li")) == [
+      "The year before $1,400.00",
+      "The home has changed Log, built 2010 → Masonry, built 2010 −$400.00",
+      "New premium −$400.00 (−28.57%) $1,000.00",
+    ]
+  })
+}
+
+test "a mistake in a renewal's field is pointed out, and nothing is asked"
+    with scenarios, test_tabs {
+  play(() => {
+    (_, ann, tab) = renewing_iris()
+    tab.type("Year built", "195")
+    tab.click("Renew for a year")
+    expect tab.texts(css(".field-error")) == ["Enter a year of four digits."]
+    expect tab.count(css("dialog[open]")) == 0 and renewed_as(ann) is none
   })
 }
 
