@@ -7,7 +7,8 @@ import ../share/money { Usd }
 import ../share/pricing { Home, YearBuilt }
 import ../share/rates { Construction }
 import ../share/sheet_format { Column, max_bytes, max_policies, too_large }
-import ./policy { Address, Holder, HolderName, Origin, match_key }
+import ./matching { match_key }
+import ./policy { Address, Holder, HolderName, Origin }
 
 pub type Paid = Usd where 1 <= it <= 1_000_000
 
