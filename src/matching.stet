@@ -9,6 +9,15 @@ import ./state { State }
 
 // ## Which spellings match
 
+// Two holders, or two rows of a sheet, with the same key are one customer at one address.
+pub data CustomerKey { name: Text, address: Text }
+
+pub CustomerKey is Ordered  // so that an index can hold it
+
+pub fn CustomerKey.new(name: Str, address: Str) -> CustomerKey {
+  CustomerKey { name: match_key(name), address: match_key(address) }
+}
+
 // Two names, or two addresses, match if they have the same key.
 //
 // The saved policies are indexed by this (`PolicyIndexes`), and the store builds those indexes

@@ -5,7 +5,7 @@ import ../share/cover
 import ../share/money { Usd }
 import ../share/pricing { Home }
 import ../share/renewal { Price }
-import ./matching { match_key }
+import ./matching { CustomerKey, match_key }
 
 pub type HolderName = Text
   where not it.is_blank() and it.char_count() <= 100, "Enter a name of up to 100 characters."
@@ -15,8 +15,7 @@ pub type Address = Text
 
 pub data Holder { name: HolderName, address: Address }
 
-// Two holders with the same key are one customer at one address.
-pub fn Holder.key(self) -> (Text, Text) { (match_key(@name), match_key(@address)) }
+pub fn Holder.key(self) -> CustomerKey { CustomerKey(@name, @address) }
 
 // One year of cover. `book` is the number of the rate book that priced it. An imported year has the
 // book that was current then, and its `agent_id` is the actuary's.
@@ -42,8 +41,8 @@ pub fn Policy.status(self, today: Date) -> cover.Status {
   cover.status(@latest.starts, is_renewal: not @earlier.is_empty(), today)
 }
 
-// Two rows of a sheet with the same origin are the same row. `holder` is a holder's key.
-pub data Origin { holder: (Text, Text), home: Home, starts: Date, premium: Usd }
+// Two rows of a sheet with the same origin are the same row.
+pub data Origin { holder: CustomerKey, home: Home, starts: Date, premium: Usd }
 
 // The row that a policy was imported from, whatever has happened to it since.
 pub fn Policy.origin(self) -> Origin? {
@@ -73,9 +72,9 @@ pub fn Policy.origin(self) -> Origin? {
 // These aren't unique, since ended policies stay on file, and so do any that matched before that
 // was refused.
 pub data PolicyIndexes {
-  holder: store.Index<(Text, Text)>,
+  holder: store.Index<CustomerKey>,
   address: store.Index<Text>,
-  imported_as: store.Index<(Text, Text)>,
+  imported_as: store.Index<CustomerKey>,
 }
 
 pub PolicyIndexes is store.Indexes<Int, Policy> {

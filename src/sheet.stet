@@ -7,7 +7,7 @@ import ../share/money { Usd }
 import ../share/pricing { Home, YearBuilt }
 import ../share/rates { Construction }
 import ../share/sheet_format { Column, max_bytes, max_policies, too_large }
-import ./matching { match_key }
+import ./matching { CustomerKey }
 import ./policy { Address, Holder, HolderName, Origin }
 
 pub type Paid = Usd where 1 <= it <= 1_000_000
@@ -23,11 +23,11 @@ pub fn Entry.origin(self) -> Origin {
 pub data Row { number: Int, cells: Cells }
 pub type Cells = valid(Entry) | invalid(name: Text, address: Text, reason: Text)
 
-// Two rows with the same key are for one customer at one address.
-pub fn Row.key(self) -> (Text, Text) {
+// An invalid row has one too, so that it still stops another row for its customer.
+pub fn Row.key(self) -> CustomerKey {
   match @cells {
     :valid(entry) => entry.holder.key()
-    :invalid(name, address, _) => (match_key(name), match_key(address))
+    :invalid(name, address, _) => CustomerKey(name, address)
   }
 }
 

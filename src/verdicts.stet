@@ -8,6 +8,7 @@ import ../share/pricing { NoPrice }
 import ../share/rates { Rates }
 import ../share/sheet_format { max_policies }
 import ./matching
+import ./matching { CustomerKey }
 import ./policy { Origin }
 import ./sheet { Row }
 import ./state { State }
@@ -58,11 +59,12 @@ pub fn preview(db: State, rows: [Row], today: Date) -> Preview {
   twins = find_twins(keys)
 
   // Each address is looked up once, since thousands of rows may share one, such as "Unknown".
-  addresses = Set.of(keys.map(key => key.1)).keys()
+  addresses = Set.of(keys.map(key => key.address)).keys()
   neighbors = Map.of(addresses, address => (address, matching.newest_at(db, address, today)))
 
   lines = List.filled_by(rows.size, i => {
-    others = Others { twin: twins[i].map(at => rows[at].number), neighbor: neighbors[keys[i].1] }
+    twin = twins[i].map(at => rows[at].number)
+    others = Others { twin, neighbor: neighbors[keys[i].address] }
     Line { row: rows[i], verdict: judge(db, book.contents.rates, today, rows[i], others) }
   })
 
@@ -143,7 +145,7 @@ fn imported_from(db: State, origin: Origin) -> Int? {
 }
 
 // For each key, the position of another that's equal to it.
-fn find_twins(keys: [(Text, Text)]) -> List<Int?> {
+fn find_twins(keys: [CustomerKey]) -> List<Int?> {
   claim result.size == keys.size
   claim every i, twin in result {
     if twin is some(j) {
@@ -153,7 +155,7 @@ fn find_twins(keys: [(Text, Text)]) -> List<Int?> {
     }
   }
 
-  var twins = List<Int?>(), first_at = Map<(Text, Text), Int>()
+  var twins = List<Int?>(), first_at = Map<CustomerKey, Int>()
   for at, key in keys {
     invariant twins.size == at
     invariant every seen, i in first_at { 0 <= i < at and keys[i] == seen }
