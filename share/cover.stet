@@ -8,6 +8,8 @@ pub const days_of_notice = 60
 // How long after its renewal date a policy can still be renewed.
 pub const days_of_grace = 30
 
+pub const too_far_ahead = "Cover can start at most {days_of_notice} days from now."
+
 // Cover that starts on February 29 renews on February 28.
 pub fn renewal_date(starts: Date) -> Date {
   claim result.year == starts.year + 1 and result.month == starts.month
@@ -24,7 +26,7 @@ pub fn start_problem(starts: Date, today: Date) -> Text? {
     == (time.days_between(today, starts) <= 60 and today < renewal_date(starts))
 
   if time.days_between(today, starts) > days_of_notice {
-    "Cover can start at most {days_of_notice} days from now."
+    too_far_ahead
   } else if renewal_date(starts) <= today {
     "That year of cover is already over."
   } else {

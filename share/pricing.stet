@@ -37,6 +37,9 @@ pub fn NoPrice.reason(self) -> Text {
   }
 }
 
+// What the server and the page say when such a home can't be saved.
+pub fn NoPrice.refusal(self) -> Text { "This home has no price. {@reason()}" }
+
 // Looks up a home whose cover starts in `year`.
 pub fn rate(rates: Rates, home: Home, year: time.Year) -> Rating {
   spec age_then = year - home.year_built

@@ -47,6 +47,8 @@ pub data Rates {
   minimum: Minimum? = none,
 }
 
+pub const no_book_yet = "No rate book has been published yet."
+
 pub fn Rates.band_for(self, age: Int) -> AgeBand? { @ages.first_where(band => band.covers(age)) }
 
 pub fn Rates.multiplier_for(self, construction: Construction) -> Multiplier? {

@@ -1,6 +1,8 @@
-// The published rate books, which everyone who is signed in may read.
+// The published rate books, which everyone who is signed in may read, and the rates that cover is
+// priced from.
+import calls { Seen }
 import server/backend { User }
-import ../share/rates { Rates }
+import ../share/rates { Rates, no_book_yet }
 import ./account
 import ./state { State }
 
@@ -38,4 +40,19 @@ fn shown(db: State, number: Int, saved: state.Book) -> Book {
     publisher: account.name_of(db, saved.actuary_id),
     published_at: saved.published_at,
   }
+}
+
+pub fn current_rates(db: State) -> Rates {
+  db.current_book()?.contents.rates else fail calls.invalid(no_book_yet)
+}
+
+// Refuses a quote or a renewal whose book has since been replaced.
+pub fn rates_as_quoted(db: State, quoted_from: Seen<Int>) -> Rates {
+  rates = current_rates(db)
+  quoted_from.check_unchanged(
+    db.books.size(),
+    message: "The rate book has been replaced since this quote was made. Check the new price, and save again.",
+  )
+
+  rates
 }

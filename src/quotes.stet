@@ -4,10 +4,10 @@ import time { Date }
 import server/backend { Tx }
 import ../share/cover
 import ../share/pricing
-import ../share/pricing { Home, NoPrice }
-import ../share/rates { Rates }
+import ../share/pricing { Home }
 import ../share/renewal { Price, first_offer }
 import ./access
+import ./books
 import ./matching
 import ./policy { Holder, Policy, Term }
 import ./roles { Role }
@@ -53,13 +53,16 @@ export mutation save(
       and not matching.is_insured(old db, application.holder, time.date(tx.now)))
 
   access.check_agent(tx.role)
-  rates = current_rates(db, book)
+  rates = books.rates_as_quoted(db, book)
   Application { holder, home, starts } = application
   if cover.start_problem(starts, time.date(tx.now)) is some(problem) {
     fail calls.invalid(problem, field: "starts")
   }
 
-  rating = pricing.rate(rates, home, starts.year) catch no_price { fail refusal(no_price) }
+  rating = pricing.rate(rates, home, starts.year) catch no_price {
+    fail calls.invalid(no_price.refusal())
+  }
+
   matching.check_not_insured(db, holder, time.date(tx.now))
 
   number = db.next_policy_number()
@@ -73,18 +76,4 @@ export mutation save(
 
   db.policies.insert(number, Policy { holder, latest })
   number
-}
-
-pub fn current_rates(db: State, quoted_from: Seen<Int>) -> Rates {
-  book = db.current_book() else fail calls.invalid("No rate book has been published yet.")
-  quoted_from.check_unchanged(
-    db.books.size(),
-    message: "The rate book has been replaced since this quote was made. Check the new price, and save again.",
-  )
-
-  book.contents.rates
-}
-
-pub fn refusal(no_price: NoPrice) -> calls.CallError {
-  calls.invalid("This home has no price. {no_price.reason()}")
 }

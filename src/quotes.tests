@@ -3,7 +3,7 @@ import tasks
 import test_tabs { BrowserTab, css }
 import server/scenarios { TestClient, anonymous, wait }
 import ../share/pricing { home }
-import ../share/rates { spring_rates }
+import ../share/rates { Rates, spring_rates }
 import ./main { play }
 import ./office {
   application, drafted, filled_quote, insure, office_with, opening_day, publish_book, review_of,

@@ -6,8 +6,8 @@ import ../share/pricing { Home }
 import ../share/renewal
 import ../share/renewal { Offer }
 import ./access
+import ./books
 import ./policy { Policy, Term }
-import ./quotes
 import ./roles { Role }
 import ./state { State }
 
@@ -53,9 +53,9 @@ export mutation renew(
     fail calls.invalid(problem)
   }
 
-  rates = quotes.current_rates(db, book)
+  rates = books.rates_as_quoted(db, book)
   price = renewal.renew(rates, policy.latest.price, home, starts.year) catch no_price {
-    fail quotes.refusal(no_price)
+    fail calls.invalid(no_price.refusal())
   }
 
   policy.earlier.push(policy.latest)

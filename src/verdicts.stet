@@ -1,5 +1,4 @@
 // Decides what an import would do with each row of a sheet.
-import calls
 import time { Date }
 import ../share/cover
 import ../share/money { Usd }
@@ -7,6 +6,7 @@ import ../share/pricing
 import ../share/pricing { NoPrice }
 import ../share/rates { Rates }
 import ../share/sheet_format { max_policies }
+import ./books
 import ./matching
 import ./matching { CustomerKey }
 import ./policy { Origin }
@@ -54,7 +54,7 @@ pub fn preview(db: State, rows: [Row], today: Date) -> Preview {
     }
   }
 
-  book = db.current_book() else fail calls.invalid("No rate book has been published yet.")
+  rates = books.current_rates(db)
   keys = rows.map(row => row.key())
   twins = find_twins(keys)
 
@@ -65,7 +65,7 @@ pub fn preview(db: State, rows: [Row], today: Date) -> Preview {
   lines = List.filled_by(rows.size, i => {
     twin = twins[i].map(at => rows[at].number)
     others = Others { twin, neighbor: neighbors[keys[i].address] }
-    Line { row: rows[i], verdict: judge(db, book.contents.rates, today, rows[i], others) }
+    Line { row: rows[i], verdict: judge(db, rates, today, rows[i], others) }
   })
 
   Preview { book: db.books.size(), lines }

@@ -1,6 +1,7 @@
 // The current rate book, or the earlier one that the address names.
 import locale
 import ../../share/money { dollars, percent }
+import ../../share/rates { no_book_yet }
 import ../../src/account
 import ../../src/books { Book }
 import ./differences { Differences }
@@ -35,7 +36,7 @@ pub view NoBookYet() {
   live me = Server.account.me()
 
   <div class="empty">
-    <p>"No rate book has been published yet."</p>
+    <p>{no_book_yet}</p>
     if @me?.role == :actuary {
       <a class="button primary" href="/drafts">"Draft the first one"</a>
     }

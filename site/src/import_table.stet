@@ -3,7 +3,7 @@ import fields
 import locale
 import time { Date }
 import extra/data_table { DataTable, FilterOption }
-import ../../share/cover { days_of_grace, days_of_notice }
+import ../../share/cover { days_of_grace, too_far_ahead }
 import ../../share/money { Usd, dollars }
 import ../../src/verdicts { Line, Refusal, Verdict, Warning }
 
@@ -111,9 +111,9 @@ view Reasons(verdict: Verdict) {
 view WhyRefused(refusal: Refusal) {
   match refusal {
     :invalid(reason) => "{reason}"
-    :too_far_ahead => "Cover can start at most {days_of_notice} days from now."
+    :too_far_ahead => "{too_far_ahead}"
     :lapsed => "This cover has lapsed, since it ended over {days_of_grace} days ago."
-    :no_price(no_price) => "This home has no price. {no_price.reason()}"
+    :no_price(no_price) => "{no_price.refusal()}"
     :insured(number) => {
       <PolicyLink number={number}/>" already insures this customer at this address."
     }

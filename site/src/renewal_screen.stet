@@ -100,7 +100,7 @@ view RenewalForm(file: PolicyFile, book: Book, may_save: Bool) {
 
 fn confirm_change(rates: Rates, last: Price, home: Home, year: time.Year) -> Bool {
   price = renewal.renew(rates, last, home, year) catch no_price {
-    fail calls.invalid("This home has no price. {no_price.reason()}")
+    fail calls.invalid(no_price.refusal())
   }
 
   await dialog.confirm(
