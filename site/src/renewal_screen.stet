@@ -3,14 +3,13 @@ import calls { Seen }
 import editing { Draft }
 import locale
 import router
-import time
+import time { Date }
 import widgets/dialog
 import widgets/toasts
 import ../../share/cover { renewal_date }
 import ../../share/explanation { explain }
 import ../../share/money { dollars }
 import ../../share/pricing { Home }
-import ../../share/rates { Rates }
 import ../../share/renewal
 import ../../share/renewal { Price }
 import ../../src/account
@@ -47,18 +46,34 @@ view RenewalForm(file: PolicyFile, book: Book, may_save: Bool) {
   var draft = Draft<Home>.blank().preset((edit new) => new.set(file.latest.price.rating.home))
   live offer = @draft.value().map(home => renewal.offer(book.rates, @last, home, @starts.year))
 
+  // Either way, the agent has to have seen this book's premium. An unchanged home is renewed with no
+  // question, so `@decision` stops the first press after a new book arrives.
   fn renew(home: Home) {
-    // The year and the book are read before asking, so the server refuses an answer that's stale.
-    first_day = @starts
+    if home == @last.rating.home {
+      await save(@decision.seen, @starts, home)
+    } else {
+      await ask_and_save()
+    }
+  }
+
+  // The question gives the premium itself, so `@decision` would stop a press for nothing. The book
+  // and the year are read before asking, so that the server refuses an answer that has gone stale.
+  fn ask_and_save() {
+    price = match @offer else panic("a home that the form accepts has an offer") {
+      :priced(priced) => priced
+      :unpriced(no_price) => fail calls.invalid(no_price.refusal())
+    }
 
     // allow(unchecked-edit): The question gives this book's premium, so they can't miss it.
-    asked_from = Seen.of(book.number)
+    (asked_from, first_day) = (Seen.of(book.number), @starts)
 
-    is_changed = home != @last.rating.home
-    if is_changed and not await confirm_change(book.rates, @last, home, first_day.year) { return }
+    if await confirm_change(@last.rating.home, price) {
+      await save(asked_from, first_day, price.rating.home)
+    }
+  }
 
-    seen = if is_changed { asked_from } else { @decision.seen }
-    await Server.renewals.renew(file.number, seen, first_day, home)
+  fn save(priced_from: Seen<Int>, first_day: Date, home: Home) {
+    await Server.renewals.renew(file.number, priced_from, first_day, home)
     toasts.show("Policy {file.number} has been renewed.", kind: :success)
     router.push("/policies/{file.number}")
   }
@@ -98,14 +113,10 @@ view RenewalForm(file: PolicyFile, book: Book, may_save: Bool) {
   </form>
 }
 
-fn confirm_change(rates: Rates, last: Price, home: Home, year: time.Year) -> Bool {
-  price = renewal.renew(rates, last, home, year) catch no_price {
-    fail calls.invalid(no_price.refusal())
-  }
-
+fn confirm_change(was: Home, price: Price) -> Bool {
   await dialog.confirm(
     "Renew with the changed home?",
-    detail: "It was “{last.rating.home.label()}”, and would be “{home.label()}”. The new premium is {dollars(price.premium)}. This can't be undone.",
+    detail: "It was “{was.label()}”, and would be “{price.rating.home.label()}”. The new premium is {dollars(price.premium)}. This can't be undone.",
     accept: "Renew it",
     decline: "Not yet",
     is_destructive: true,
