@@ -56,21 +56,19 @@ view HolderEditor(file: PolicyFile, on.close) {
       }
     >
       <h2>"Correct the details"</h2>
-      <Field
+      <OneLineField
         label="Name"
-        value={on_one_line(@draft.name.text())}
-        on.input={editing.enter(edit @draft.name, saved_or_typed(file.holder.name, value))}
+        saved={file.holder.name}
+        text={@draft.name.text()}
+        on.retype={editing.enter(edit @draft.name, value)}
         form-part={edit @draft.name}
-        required
-        autocomplete="off"
       />
-      <Field
+      <OneLineField
         label="Address"
-        value={on_one_line(@draft.address.text())}
-        on.input={editing.enter(edit @draft.address, saved_or_typed(file.holder.address, value))}
+        saved={file.holder.address}
+        text={@draft.address.text()}
+        on.retype={editing.enter(edit @draft.address, value)}
         form-part={edit @draft.address}
-        required
-        autocomplete="off"
       />
       <p class="muted">"This doesn't change the premium. A different home needs a new quote."</p>
       <footer>
@@ -81,7 +79,19 @@ view HolderEditor(file: PolicyFile, on.close) {
   </dialog.Dialog>
 }
 
-// Imported text may have line breaks, which a field would drop. So it shows each as a space.
+// Imported text may have line breaks, which a field would drop, so this shows each as a space. If
+// what's typed reads as the saved text did, it gives that, which then isn't listed as corrected.
+view OneLineField(label: Str, saved: Str, text: Str, on.retype: Text, ...input) {
+  <Field
+    label={label}
+    value={on_one_line(text)}
+    on.input={on.retype(if value == on_one_line(saved) { saved } else { value })}
+    required
+    autocomplete="off"
+    ...
+  />
+}
+
 fn on_one_line(text: Str) -> Text {
   var line = ""
   for character in text.replace("\r\n", "\n").chars {
@@ -90,9 +100,4 @@ fn on_one_line(text: Str) -> Text {
   }
 
   line
-}
-
-// A field that reads as it did keeps its line breaks, and so isn't listed as corrected.
-fn saved_or_typed(saved: Str, typed: Str) -> Text {
-  if typed == on_one_line(saved) { saved } else { typed }
 }

@@ -46,8 +46,8 @@ view RenewalForm(file: PolicyFile, book: Book, may_save: Bool) {
   var draft = Draft<Home>.blank().preset((edit new) => new.set(file.latest.price.rating.home))
   live offer = @draft.value().map(home => renewal.offer(book.rates, @last, home, @starts.year))
 
-  // Either way, the agent has to have seen this book's premium. An unchanged home is renewed with no
-  // question, so `@decision` stops the first press after a new book arrives.
+  // Either way, the agent has to have seen this book's premium. An unchanged home is renewed with
+  // no question, so `@decision` stops the first press after a new book arrives.
   fn renew(home: Home) {
     if home == @last.rating.home {
       await save(@decision.seen, @starts, home)
