@@ -1,11 +1,10 @@
 // The current rate book, or the earlier one that the address names.
 import locale
 import ../../share/money { dollars, percent }
-import ../../share/rates { no_book_yet }
-import ../../src/account
 import ../../src/books { Book }
 import ./differences { Differences }
 import ./layout { Shell }
+import ./no_price { NoBookYet }
 import ./price_grid { PriceGrid }
 
 view BooksScreen(number: Int? = none) at "/rates" in Shell {
@@ -30,17 +29,6 @@ view BooksScreen(number: Int? = none) at "/rates" in Shell {
   } else {
     <p class="empty">"There's no such rate book."</p>
   }
-}
-
-pub view NoBookYet() {
-  live me = Server.account.me()
-
-  <div class="empty">
-    <p>{no_book_yet}</p>
-    if @me?.role == :actuary {
-      <a class="button primary" href="/drafts">"Draft the first one"</a>
-    }
-  </div>
 }
 
 view BookTables(book: Book, is_current: Bool) {

@@ -8,8 +8,8 @@ import ../../src/books { Book }
 import ../../src/drafts { Version }
 import ../../src/publishing { Review }
 import ./differences { Differences }
+import ./form_parts { DialogHeading }
 import ./impact_totals { Comparison, UnpricedWarning }
-import ./layout { DialogHeading }
 import ./ledgers { Change }
 
 pub view DeleteButton(version: Version) {

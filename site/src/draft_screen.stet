@@ -12,7 +12,8 @@ import ../../src/policies
 import ../../src/publishing { Review }
 import ./draft_actions { DeleteButton, PublishButton }
 import ./draft_preview { DraftPreview }
-import ./layout { Field, Shell }
+import ./form_parts { Field }
+import ./layout { Shell }
 import ./rate_fields { RateFields }
 
 view DraftScreen(id: Text) at "/drafts/{id}" in Shell {

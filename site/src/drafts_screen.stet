@@ -7,8 +7,9 @@ import ../../share/money { dollars, percent }
 import ../../src/books { Book }
 import ../../src/drafts { ShownDraft }
 import ../../src/policies
+import ./form_parts { Field }
 import ./impact_totals { Comparison, Totals, UnpricedWarning }
-import ./layout { Field, Shell }
+import ./layout { Shell }
 
 view DraftsScreen() at "/drafts" in Shell {
   live all = await Server.drafts.list()

@@ -9,11 +9,11 @@ import ../../share/explanation { explain }
 import ../../share/impact { Effect, Outcome }
 import ../../share/money { Usd, dollars }
 import ../../share/rates { Construction, Rates }
+import ./form_parts { DialogHeading }
 import ./impact_sheet { sheet }
-import ./layout { DialogHeading }
 import ./ledgers { Change, Waterfall }
-import ./policies_screen { construction_options }
-import ./quote_parts { NoPriceNotice }
+import ./no_price { NoPriceNotice }
+import ./policy_parts { construction_options }
 
 data EffectRow {
   number: Int,

@@ -12,9 +12,9 @@ import ../../src/account
 import ../../src/books
 import ../../src/imports
 import ../../src/verdicts { Preview }
-import ./books_screen { NoBookYet }
 import ./import_table { ImportTable }
 import ./layout { Shell }
+import ./no_price { NoBookYet }
 
 // A sheet's text is kept, so that what's looked at again is what was chosen.
 data Sheet { id: Int, name: Text, text: Text }

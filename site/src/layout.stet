@@ -1,4 +1,5 @@
-// The frames that go around the screens.
+// The frames that go around the screens: one for all of them, one with the navigation, and one for
+// visitors.
 import avatar { Avatar }
 import drafts { UnsavedDrafts }
 import icons { Icon }
@@ -79,11 +80,3 @@ pub view Porch(children: view()) {
     <div class="stack sign-in">children()</div>
   </main>
 }
-
-// An input and its label. If what's typed is refused, Stet puts the reason after the label, inside
-// the div.
-pub view Field(label: Str, ...input) {<div><label>{label} <input .../></label></div>}
-
-// Begins a dialog whose controls are at its end. A dialog opens scrolled to whatever has the focus,
-// which would otherwise be the first of those.
-pub view DialogHeading(children: view()) { <h2 tabindex="-1" autofocus>children()</h2> }

@@ -1,4 +1,5 @@
-// The two sums that the app shows: how a premium is worked out, and why it has changed.
+// The ledgers for a premium: how it's worked out, what was imported, and why it has changed. A
+// draft's totals, table and chart use the same wording and colors for a rise or a fall.
 import ../../share/explanation { Step }
 import ../../share/money
 import ../../share/money { Usd, dollars, percent, signed_dollars }

@@ -10,9 +10,9 @@ import ../../share/rates { Construction }
 import ../../src/account
 import ../../src/books
 import ../../src/policies
-import ./books_screen { NoBookYet }
 import ./layout { Shell }
-import ./policy_screen { StatusBadge }
+import ./no_price { NoBookYet }
+import ./policy_parts { StatusBadge, construction_options }
 
 data PolicyRow {
   number: Text,
@@ -38,10 +38,6 @@ fn PolicyRow.new(policy: Insured) -> PolicyRow {
     renews_on: if policy.status.is_active() { policy.renews_on } else { none },
     premium: policy.price.premium,
   }
-}
-
-pub fn construction_options() -> List<FilterOption> {
-  Construction.all.map(kind => FilterOption { value: kind.name, label: kind.label })
 }
 
 fn columns() -> List<data_table.Column> {

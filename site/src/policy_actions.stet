@@ -4,7 +4,7 @@ import editing
 import editing { Draft }
 import widgets/dialog
 import ../../src/policies { PolicyFile, Standing }
-import ./layout { Field }
+import ./form_parts { Field }
 
 pub view PolicyActions(file: PolicyFile) {
   live decision = calls.deciding_on(Standing {

@@ -1,12 +1,13 @@
 // One policy, with how each year's premium was worked out.
 import locale
-import ../../share/cover { Status, renewal_date }
+import ../../share/cover { renewal_date }
 import ../../share/money { dollars }
 import ../../src/account
 import ../../src/policies { Corrected, PolicyFile, Year }
 import ./layout { Shell }
 import ./ledgers { Imported, Waterfall, Worksheet }
 import ./policy_actions { PolicyActions }
+import ./policy_parts { StatusBadge }
 
 view PolicyScreen(number: Int) at "/policies/{number}" in Shell {
   live me = await Server.account.me()
@@ -34,16 +35,6 @@ view PolicyScreen(number: Int) at "/policies/{number}" in Shell {
   <YearOfCover year={@file.latest}/>
   for year in @file.earlier.reversed() { <YearOfCover year={year}/> }
   if not @file.corrections.is_empty() { <Corrections entries={@file.corrections}/> }
-}
-
-pub view StatusBadge(status: Status) { <span class="badge {tone(status)}">{status.label}</span> }
-
-table tone(status: Status) -> Literal {
-  :overdue              => "danger"
-  :due                  => "warning"
-  :in_force             => "success"
-  :renewed or :upcoming => "primary"
-  :lapsed or :canceled  => "muted"
 }
 
 view Facts(file: PolicyFile) {

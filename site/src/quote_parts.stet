@@ -1,10 +1,9 @@
-// What a new quote and a renewal share.
+// The home's fields and the name of the book, which the quote and renewal screens share.
 import editing { Draft }
-import icons { Icon }
 import ../../share/pricing { Home }
 import ../../share/rates { Construction }
 import ../../src/books { Book }
-import ./layout { Field }
+import ./form_parts { Field }
 
 pub view HomeFields(edit home: Draft<Home>) {
   <div class="pair">
@@ -32,12 +31,4 @@ pub view PricedFrom(book: Book) {
       "The rate book was replaced while you were working, so check the price again."
     </p>
   }
-}
-
-pub view NoPriceNotice(reason: Str) {
-  <div class="empty no-price" role="status">
-    <Icon name={icons.ban}/>
-    <strong>"No price"</strong>
-    <p>{reason}</p>
-  </div>
 }

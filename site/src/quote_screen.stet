@@ -10,10 +10,11 @@ import ../../src/account
 import ../../src/books { Book }
 import ../../src/matching { AddressMatch }
 import ../../src/quotes { Application }
-import ./books_screen { NoBookYet }
-import ./layout { Field, Shell }
+import ./form_parts { Field }
+import ./layout { Shell }
 import ./ledgers { Worksheet }
-import ./quote_parts { HomeFields, NoPriceNotice, PricedFrom }
+import ./no_price { NoBookYet, NoPriceNotice }
+import ./quote_parts { HomeFields, PricedFrom }
 
 view QuoteScreen() at "/quote" in Shell {
   live me = await Server.account.me()

@@ -18,7 +18,8 @@ import ../../src/policies { PolicyFile }
 import ../../src/renewals
 import ./layout { Shell }
 import ./ledgers { Waterfall, Worksheet }
-import ./quote_parts { HomeFields, NoPriceNotice, PricedFrom }
+import ./no_price { NoPriceNotice }
+import ./quote_parts { HomeFields, PricedFrom }
 
 view RenewalScreen(number: Int) at "/policies/{number}/renewal" in Shell {
   live me = await Server.account.me()
