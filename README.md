@@ -92,7 +92,7 @@ In Chromium, a sheet of 10,000 policies and nearly 5 MB took half a second to pr
 - An import goes through src/sheet.stet, verdicts.stet and imports.stet, in that order.
 - site/ is the page, which starts in site/src/app.stet.
 - src/office.tests has the helpers that most scenes use, and src/earlier_releases.tests starts a scene on data that an earlier release saved.
-- Before adding a figure to `Rates`, read the comment on `Book` in src/books.stet.
+- Before adding a figure to `Rates`, read the comment on `ShownBook` in src/books.stet.
 - After changing a saved type, run `stet accept` and commit saved/. Commit proofs/ too, when `stet prove` changes it.
 
 The page uses Stet's look, data tables, dialogs, menus, tabs, toasts, tooltips, icons, and the file button and drop zone from uploads. It leaves out these parts:

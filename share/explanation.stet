@@ -40,12 +40,12 @@ pub fn explain(rates: Rates, last: Price, next: Price) -> List<Step> {
 
   claim every i in 1..result.size { Int(result[i - 1].cause) < Int(result[i].cause) }
 
-  change = Change(rates, last, next)
+  transition = Transition(rates, last, next)
   var steps = List<Step>(), so_far: Usd = last.premium
   for done, cause in Cause.all {
     invariant steps.sum(step => step.amount) == so_far - last.premium
     invariant so_far
-      == if done == 0 { last.premium } else { change.price_after(Cause.all[done - 1]) }
+      == if done == 0 { last.premium } else { transition.price_after(Cause.all[done - 1]) }
     invariant every step in steps {
       Int(step.cause) < done
         and step.amount != 0
@@ -60,10 +60,10 @@ pub fn explain(rates: Rates, last: Price, next: Price) -> List<Step> {
 
     invariant every i in 1..steps.size { Int(steps[i - 1].cause) < Int(steps[i].cause) }
 
-    price = change.price_after(cause)
+    price = transition.price_after(cause)
     prove (price - so_far).units == share(rates, last, next, cause) by { cases cause }
     if price != so_far {
-      steps.push(Step { cause, detail: change.detail(cause), amount: price - so_far })
+      steps.push(Step { cause, detail: transition.detail(cause), amount: price - so_far })
     }
 
     so_far = price
@@ -72,8 +72,8 @@ pub fn explain(rates: Rates, last: Price, next: Price) -> List<Step> {
   steps
 }
 
-// What a cause adds, in cents, once those before it have been applied. This mustn't use `Change`,
-// which it checks.
+// What a cause adds, in cents, once those before it have been applied. This mustn't use
+// `Transition`, which it checks.
 spec fn share(rates: Rates, last: Price, next: Price, cause: Cause) -> Int {
   was = last.rating
   rebased = Rating { ..was, base: next.rating.base }
@@ -173,8 +173,9 @@ pub proof fn no_minimum_plays_no_part(rates: Rates, last: Price, home: Home, yea
   }
 }
 
-// The multipliers are the new book's, for the home as it was.
-type Change {
+// The figures on the way from last year's price to this year's. The multipliers are the new book's,
+// for the home as it was.
+type Transition {
   was: Rating,
   now: Rating,
   held_back_before: Usd,
@@ -187,10 +188,10 @@ type Change {
 
 // Where the new book has no multiplier, the one before stands, and a later step takes the whole
 // difference.
-fn Change.new(rates: Rates, last: Price, next: Price) -> Change {
+fn Transition.new(rates: Rates, last: Price, next: Price) -> Transition {
   was = last.rating
   same_age = rates.band_for(was.age)?.multiplier else was.band.multiplier
-  Change {
+  Transition {
     was,
     now: next.rating,
     held_back_before: last.held_back(),
@@ -203,7 +204,7 @@ fn Change.new(rates: Rates, last: Price, next: Price) -> Change {
 }
 
 // The price once this cause and all those before it have been applied.
-fn Change.price_after(self, cause: Cause) -> Usd {
+fn Transition.price_after(self, cause: Cause) -> Usd {
   match cause {
     :onto_book => @was.full_price() - @held_back_before
     :earlier_cap => @was.full_price()
@@ -218,7 +219,7 @@ fn Change.price_after(self, cause: Cause) -> Usd {
   }
 }
 
-fn Change.detail(self, cause: Cause) -> Text {
+fn Transition.detail(self, cause: Cause) -> Text {
   match cause {
     :onto_book => "The imported year's full price was {dollars(@was.full_price())}"
     :earlier_cap => "The full price was {dollars(@was.full_price())}"

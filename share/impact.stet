@@ -54,9 +54,9 @@ pub fn try_rates(rates: Rates, policies: [Insured]) -> List<Effect> {
 
 // A policy's number, its renewal date, its premium now and its premium then. Publishing sends one
 // for every policy, so it's a tuple, which takes half as many bytes as a record.
-pub type Line = (Int, Date, Usd, Usd?)
+pub type RenewalFigures = (Int, Date, Usd, Usd?)
 
-pub fn Effect.line(self) -> Line {
+pub fn Effect.figures(self) -> RenewalFigures {
   (@policy.number, @policy.renews_on, @policy.price.premium, @price()?.premium)
 }
 

@@ -11,7 +11,7 @@ import ./imports
 import ./main { play }
 import ./office { application, drafted, office_with, publish_book }
 import ./people { actuary, agent, invited }
-import ./policies { Standing }
+import ./policies { PolicyAsSeen }
 import ./publishing { Review }
 import ./quotes
 import ./renewals
@@ -79,7 +79,7 @@ fn try_decisions(outsider: TestClient, id: Str) {
 
   quote = application("Iris", home(2000, :log), "1 Elm St", "2026-04-01")
   (book, starts) = (Seen.of(1), day("2027-04-01"))
-  renewed = Standing { number: 1001, holder: quote.holder, starts }
+  renewed = PolicyAsSeen { number: 1001, holder: quote.holder, starts }
   _ = outsider.post_call(Server.quotes.save(book, quote))
   _ = outsider.post_call(Server.renewals.renew(1001, book, starts, home(2010, :wood_frame)))
   _ = outsider.post_call(Server.policies.cancel(Seen.of(renewed)))

@@ -9,7 +9,7 @@ import ./state { State }
 // A page works out prices from this, and one that was opened before an upgrade skips any figure
 // that it doesn't know. So when `Rates` gains one, rename a field here, and such a page asks for a
 // reload instead. `publisher` was `published_by` until there were minimums.
-pub data Book {
+pub data ShownBook {
   key number: Int,
   name: Text,
   note: Text,
@@ -19,11 +19,11 @@ pub data Book {
 }
 
 // Gives the newest first, which is the current one.
-export query list(_user: User, db: State) -> List<Book> {
+export query list(_user: User, db: State) -> List<ShownBook> {
   db.books.all().reversed().map(row => shown(db, row.key(), row.value()))
 }
 
-export query current(_user: User, db: State) -> Book? {
+export query current(_user: User, db: State) -> ShownBook? {
   // A screen prices from these rates, and names this number when it saves.
   claim succeeds and result?.rates == db.books.row(db.books.size())?.contents.rates
   claim if succeeds and result is some(book) { book.number == db.books.size() }
@@ -31,8 +31,8 @@ export query current(_user: User, db: State) -> Book? {
   shown(db, db.books.size(), try db.current_book())
 }
 
-fn shown(db: State, number: Int, saved: state.Book) -> Book {
-  Book {
+fn shown(db: State, number: Int, saved: state.Book) -> ShownBook {
+  ShownBook {
     number,
     name: saved.contents.name,
     note: saved.contents.note,

@@ -139,7 +139,7 @@ type Step =
   | restart
 
 type Steps = List<Step> where 8 <= it.size <= 16
-type Standing = outside | invited_by(Sender) | joined
+type GuestState = outside | invited_by(Sender) | joined
 
 test "a link works, and its guest is listed, just until its sender is disabled or demoted" (
   steps: Steps,
@@ -147,25 +147,26 @@ test "a link works, and its guest is listed, just until its sender is disabled o
   set_time_limit(5m)
   play(() => {
     (ada, ids) = (actuary(), Sender.all.map(sender => invited(sender.name, :actuary).1))
-    var standings = Guest.all.map(_ => Standing.outside), codes = Guest.all.map(_ => Text("none"))
+    var guest_states = Guest.all.map(_ => GuestState.outside)
+    var codes = Guest.all.map(_ => Text("none"))
     var oustings = List<(Sender, Ousting)>()
     for step in steps {
       match step {
         :invite(sender, guest, role) => {
-          if oustings.any(it => it.0 == sender) or standings[Int(guest)] is :joined { continue }
+          if oustings.any(it => it.0 == sender) or guest_states[Int(guest)] is :joined { continue }
           codes[Int(guest)] = send_invitation(signed_in(sender.name), guest.name, role)
-          standings[Int(guest)] = :invited_by(sender)
+          guest_states[Int(guest)] = :invited_by(sender)
         }
         :use_link(guest) => {
-          is_invited = standings[Int(guest)] is :invited_by(_)
+          is_invited = guest_states[Int(guest)] is :invited_by(_)
           expect lets_in(codes[Int(guest)]) == is_invited
-          if is_invited { standings[Int(guest)] = :joined }
+          if is_invited { guest_states[Int(guest)] = :joined }
         }
         :oust(sender, how) => {
           ada.send(how.of(ids[Int(sender)]))
           oustings.push((sender, how))
-          for edit standing in standings {
-            if standing == :invited_by(sender) { standing = :outside }
+          for edit guest_state in guest_states {
+            if guest_state == :invited_by(sender) { guest_state = :outside }
           }
         }
         :restore(sender, how) => {
@@ -180,9 +181,9 @@ test "a link works, and its guest is listed, just until its sender is disabled o
 
       listed = ada.send(Server.people.list()).map(person => person.email)
       expect Guest.all.map(guest => listed.has("{guest.name}@example.com"))
-        == standings.map(standing => standing is not :outside)
+        == guest_states.map(guest_state => guest_state is not :outside)
     }
 
-    expect codes.map(code => lets_in(code)) == standings.map(it => it is :invited_by(_))
+    expect codes.map(code => lets_in(code)) == guest_states.map(it => it is :invited_by(_))
   })
 }

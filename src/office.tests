@@ -11,7 +11,7 @@ import ./books
 import ./drafts { Version }
 import ./imports
 import ./people { actuary, agent }
-import ./policies { Standing }
+import ./policies { PolicyAsSeen }
 import ./policy { Address, Holder, HolderName }
 import ./publishing { Review }
 import ./quotes { Application }
@@ -46,7 +46,7 @@ pub fn review_of(ada: TestClient, id: Str) -> Seen<Review> {
   version = version_of(ada, id)
   effects = impact.try_rates(version.contents.rates, ada.send(Server.policies.list()))
   replaces = ada.send(Server.books.list()).size
-  lines = effects.map(effect => effect.line())
+  lines = effects.map(effect => effect.figures())
   Seen.of(Review { version, replaces, summary: impact.summarize(effects), lines })
 }
 
@@ -122,7 +122,11 @@ pub fn correct_to(ann: TestClient, number: Int, name: HolderName, address: Addre
 pub fn cancel_policy(ann: TestClient, number: Int, starts: Str? = none) {
   file = ann.send(Server.policies.one(number))
   shown = if starts is some(given) { day(given) } else { file.latest.starts }
-  ann.send(Server.policies.cancel(Seen.of(Standing { number, holder: file.holder, starts: shown })))
+  ann.send(Server.policies.cancel(Seen.of(PolicyAsSeen {
+    number,
+    holder: file.holder,
+    starts: shown,
+  })))
 }
 
 // ## Importing

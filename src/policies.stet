@@ -46,7 +46,7 @@ pub data Canceled { agent: Text, at: Moment }
 pub data Corrected { was: Holder, now: Holder, agent: Text, at: Moment }
 
 // A policy as an agent saw it when they chose to cancel it. `starts` is its latest year's.
-pub data Standing { number: Int, holder: Holder, starts: Date }
+pub data PolicyAsSeen { number: Int, holder: Holder, starts: Date }
 
 export query list(_user: User, db: State, now: Now) -> List<Insured> {
   claim succeeds and result == all(db, time.date(now))
@@ -179,7 +179,7 @@ export mutation correct(edit db: State, edit tx: Tx, number: Int, change: Edit<H
   holder
 }
 
-export mutation cancel(edit db: State, edit tx: Tx, seen: Seen<Standing>) {
+export mutation cancel(edit db: State, edit tx: Tx, seen: Seen<PolicyAsSeen>) {
   // Only this policy is canceled, and not if it has been renewed or corrected since it was seen.
   claim db.policies.differs_only_at(old db.policies, seen.value.number)
   claim if succeeds {
@@ -197,7 +197,7 @@ export mutation cancel(edit db: State, edit tx: Tx, seen: Seen<Standing>) {
   }
 
   seen.check_unchanged(
-    Standing { number, holder: saved.holder, starts: saved.latest.starts },
+    PolicyAsSeen { number, holder: saved.holder, starts: saved.latest.starts },
     message: "Someone has just renewed or corrected this policy. Check it before you cancel it.",
   )
 

@@ -87,15 +87,15 @@ fn insure_all(ann: TestClient, drawn: [DrawnPolicy]) -> List<Customer> {
   })
 }
 
-// Returns each policy's number and premium at renewal, from the spreadsheet that the page makes.
+// Returns each policy's number and premium at renewal, from the draft's download.
 fn preview_and_publish(book: DrawnBook) -> List<(Int, Int?)> {
   ada = actuary()
   tab = ada.open_tab("/drafts/{drafted(ada, "Next", book.rates())}")
   var shown = List<(Int, Int?)>()
   if tab.is_visible("Download every row") {
     tab.click("Download every row")
-    sheet = tab.downloads().last()?.text() else panic("nothing was downloaded")
-    for line in sheet.lines()[1..] {
+    download = tab.downloads().last()?.text() else panic("nothing was downloaded")
+    for line in download.lines()[1..] {
       number = line.cut(',').0.to_int() else panic("a line begins with a policy's number")
       shown.push((number, Usd.read(line.cut_last(',').1 else "")?.units))
     }

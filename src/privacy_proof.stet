@@ -86,7 +86,7 @@ pub type Mutation =
   | insure(Seen<Int>, quotes.Application)
   | renew(Int, Seen<Int>, Date, Home)
   | correct(Int, Edit<Holder>)
-  | cancel(Seen<policies.Standing>)
+  | cancel(Seen<policies.PolicyAsSeen>)
 
 // So does each mutation. It also saves the same rows, so no later call can tell either.
 pub fn no_mutation_tells(

@@ -3,7 +3,7 @@ import calls { Seen }
 import time
 import server/backend { Tx, User }
 import ../share/impact
-import ../share/impact { Line, Summary }
+import ../share/impact { RenewalFigures, Summary }
 import ./access
 import ./drafts { Version }
 import ./policies
@@ -11,7 +11,7 @@ import ./roles { Role }
 import ./state { State }
 
 // All that a decision to publish rests on. `replaces` is the current book's number, or 0.
-pub data Review { version: Version, replaces: Int, summary: Summary, lines: List<Line> }
+pub data Review { version: Version, replaces: Int, summary: Summary, lines: List<RenewalFigures> }
 
 // Returns the new book's number.
 export mutation publish(user: User, edit db: State, edit tx: Tx, seen: Seen<Review>) -> Int {
@@ -26,7 +26,7 @@ export mutation publish(user: User, edit db: State, edit tx: Tx, seen: Seen<Revi
       and draft.contents == reviewed.version.contents
       and old db.books.size() == reviewed.replaces
       and impact.summarize(preview) == reviewed.summary
-      and preview.map(effect => effect.line()) == reviewed.lines)
+      and preview.map(effect => effect.figures()) == reviewed.lines)
 
   // What was reviewed becomes the current book, and stops being a draft.
   claim if succeeds {
@@ -47,7 +47,7 @@ export mutation publish(user: User, edit db: State, edit tx: Tx, seen: Seen<Revi
     version: Version { id, contents },
     replaces: db.books.size(),
     summary: impact.summarize(effects),
-    lines: effects.map(effect => effect.line()),
+    lines: effects.map(effect => effect.figures()),
   }
 
   seen.check_unchanged(review, message: what_changed(seen.value, review))

@@ -14,12 +14,12 @@ import ./sheet { Row }
 import ./state { State }
 
 // All that a decision to import rests on. `book` is the current one's number.
-pub data Preview { book: Int, lines: Lines }
+pub data Preview { book: Int, lines: JudgedRows }
 
 // These are in the sheet's order.
-pub type Lines = List<Line> where it.size <= max_policies
+pub type JudgedRows = List<JudgedRow> where it.size <= max_policies
 
-pub data Line { row: Row, verdict: Verdict }
+pub data JudgedRow { row: Row, verdict: Verdict }
 
 pub type Verdict = already_imported(policy: Int) | refused(Refusal) | ready(List<Warning>)
 
@@ -65,7 +65,7 @@ pub fn preview(db: State, rows: [Row], today: Date) -> Preview {
   lines = List.filled_by(rows.size, i => {
     twin = twins[i].map(at => rows[at].number)
     others = Others { twin, neighbor: neighbors[keys[i].address] }
-    Line { row: rows[i], verdict: judge(db, rates, today, rows[i], others) }
+    JudgedRow { row: rows[i], verdict: judge(db, rates, today, rows[i], others) }
   })
 
   Preview { book: db.books.size(), lines }

@@ -90,7 +90,7 @@ test "a premium under half or over double that year's full price is warned of" w
 }
 
 // The line for a masonry home from 2010, given how its header and its row end.
-fn line_ending(ada: TestClient, header_end: Str, row_end: Str) -> Line {
+fn line_ending(ada: TestClient, header_end: Str, row_end: Str) -> JudgedRow {
   header = "policyholder,address,construction,year_built,starts,{header_end}"
   ada.send(Server.imports.preview("{header}\n{line("Iris", premium: row_end)}\n")).lines[0]
 }
@@ -122,7 +122,7 @@ test "a premium that a comma may have split is refused, whatever columns follow 
     ]
 
     for (row_end, premium, warned) in whole {
-      Line { row, verdict } = line_ending(ada, "premium,notes", row_end)
+      JudgedRow { row, verdict } = line_ending(ada, "premium,notes", row_end)
       expect verdict == :ready(warned) and row.cells is :valid(entry) and entry.premium == premium
     }
   })

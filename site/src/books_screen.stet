@@ -1,7 +1,7 @@
 // The current rate book, or the earlier one that the address names.
 import locale
 import ../../share/money { dollars, percent }
-import ../../src/books { Book }
+import ../../src/books { ShownBook }
 import ./differences { Differences }
 import ./layout { Shell }
 import ./no_price { NoBookYet }
@@ -31,7 +31,7 @@ view BooksScreen(number: Int? = none) at "/rates" in Shell {
   }
 }
 
-view BookTables(book: Book, is_current: Bool) {
+view BookTables(book: ShownBook, is_current: Bool) {
   <header>
     <hgroup>
       <h1>{book.name}</h1>
@@ -73,7 +73,7 @@ view BookTables(book: Book, is_current: Bool) {
   </section>
 }
 
-view History(published: [Book], shown: Int) {
+view History(published: [ShownBook], shown: Int) {
   <section>
     <h2>"All rate books"</h2>
     <ul class="list history">

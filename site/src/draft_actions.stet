@@ -4,13 +4,13 @@ import router
 import widgets/dialog
 import widgets/toasts
 import ../../share/insured { Insured }
-import ../../src/books { Book }
+import ../../src/books { ShownBook }
 import ../../src/drafts { Version }
 import ../../src/publishing { Review }
 import ./differences { Differences }
 import ./form_parts { DialogHeading }
 import ./impact_totals { Comparison, UnpricedWarning }
-import ./ledgers { Change }
+import ./ledgers { RiseOrFall }
 
 pub view DeleteButton(version: Version) {
   live decision = calls.deciding_on(version)
@@ -33,7 +33,7 @@ pub view DeleteButton(version: Version) {
 }
 
 // Only what has been saved can be published, so this is off while there are edits.
-pub view PublishButton(review: Review, current: Book?, insured: [Insured], is_edited: Bool) {
+pub view PublishButton(review: Review, current: ShownBook?, insured: [Insured], is_edited: Bool) {
   var is_reviewing = false
 
   // In the dialog, this would miss a change from just before that opened.
@@ -52,7 +52,7 @@ pub view PublishButton(review: Review, current: Book?, insured: [Insured], is_ed
   }
 }
 
-view PublishDialog(seen: Seen<Review>, current: Book?, insured: [Insured], on.close) {
+view PublishDialog(seen: Seen<Review>, current: ShownBook?, insured: [Insured], on.close) {
   live name = seen.value.version.contents.name
   live summary = seen.value.summary
 
@@ -75,7 +75,7 @@ view PublishDialog(seen: Seen<Review>, current: Book?, insured: [Insured], on.cl
         </div>
         <p class="verdict">
           "At renewal, {@summary.rising} would pay more, {@summary.falling} less and {@summary.staying} the same. In all: "
-          <Change before={@summary.before} after={@summary.after}/>
+          <RiseOrFall before={@summary.before} after={@summary.after}/>
         </p>
         <Comparison summary={@summary} current={book} insured={insured}/>
       }

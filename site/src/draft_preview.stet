@@ -3,10 +3,10 @@ import widgets/tabs
 import ../../share/impact
 import ../../share/insured { Insured }
 import ../../share/rates { Rates }
-import ../../src/books { Book }
+import ../../src/books { ShownBook }
 import ./differences { Differences }
 import ./impact_table { ImpactTable }
-import ./impact_totals { Comparison, Totals, UnpricedWarning }
+import ./impact_totals { Comparison, ImpactTotals, UnpricedWarning }
 import ./price_grid { PriceGrid }
 import ./spread_chart { SpreadChart }
 
@@ -16,7 +16,7 @@ table Pane | label: Str {
   changes  | "Changes"
 }
 
-pub view DraftPreview(rates: Rates, current: Book?, insured: [Insured]) {
+pub view DraftPreview(rates: Rates, current: ShownBook?, insured: [Insured]) {
   var pane = Pane.policies
 
   <tabs.Tabs
@@ -43,14 +43,14 @@ pub view DraftPreview(rates: Rates, current: Book?, insured: [Insured]) {
   </tabs.Panel>
 }
 
-view Impact(rates: Rates, current: Book, insured: [Insured]) {
+view Impact(rates: Rates, current: ShownBook, insured: [Insured]) {
   live effects = impact.try_rates(rates, insured)
   live summary = impact.summarize(@effects)
 
   if @effects.is_empty() {
     <p class="empty">"There are no active policies to try these rates on."</p>
   } else {
-    <Totals summary={@summary}/>
+    <ImpactTotals summary={@summary}/>
     <Comparison summary={@summary} current={current} insured={insured}/>
     <UnpricedWarning summary={@summary}/>
     <SpreadChart effects={@effects}/>

@@ -25,7 +25,7 @@ view DraftScreen(id: Text) at "/drafts/{id}" in Shell {
     version: @saved.version,
     replaces: @current?.number else 0,
     summary: impact.summarize(@effects),
-    lines: @effects.map(effect => effect.line()),
+    lines: @effects.map(effect => effect.figures()),
   }
 
   var draft = Draft.of(@saved.version.contents)

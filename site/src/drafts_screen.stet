@@ -4,11 +4,11 @@ import widgets/relative_time { RelativeTime }
 import ../../share/impact
 import ../../share/insured { Insured }
 import ../../share/money { dollars, percent }
-import ../../src/books { Book }
+import ../../src/books { ShownBook }
 import ../../src/drafts { ShownDraft }
 import ../../src/policies
 import ./form_parts { Field }
-import ./impact_totals { Comparison, Totals, UnpricedWarning }
+import ./impact_totals { Comparison, ImpactTotals, UnpricedWarning }
 import ./layout { Shell }
 
 view DraftsScreen() at "/drafts" in Shell {
@@ -36,7 +36,7 @@ view DraftsScreen() at "/drafts" in Shell {
 }
 
 // Each card has the draft's totals, so that alternatives can be compared.
-view DraftCard(draft: ShownDraft, current: Book?, insured: [Insured]) {
+view DraftCard(draft: ShownDraft, current: ShownBook?, insured: [Insured]) {
   live contents = draft.version.contents
   live effects = impact.try_rates(@contents.rates, insured)
   live summary = impact.summarize(@effects)
@@ -50,14 +50,14 @@ view DraftCard(draft: ShownDraft, current: Book?, insured: [Insured]) {
       </p>
     </hgroup>
     if not @effects.is_empty() and current is some(book) {
-      <Totals summary={@summary}/>
+      <ImpactTotals summary={@summary}/>
       <Comparison summary={@summary} current={book} insured={insured}/>
     }
     <UnpricedWarning summary={@summary}/>
   </article>
 }
 
-view NewDraftForm(published: [Book]) {
+view NewDraftForm(published: [ShownBook]) {
   <form
     class="card"
     on.submit={

@@ -10,8 +10,8 @@ import ../../share/impact { Effect, Outcome }
 import ../../share/money { Usd, dollars }
 import ../../share/rates { Construction, Rates }
 import ./form_parts { DialogHeading }
-import ./impact_sheet { sheet }
-import ./ledgers { Change, Waterfall }
+import ./impact_download { as_csv }
+import ./ledgers { RiseOrFall, Waterfall }
 import ./no_price { NoPriceNotice }
 import ./policy_parts { construction_options }
 
@@ -75,7 +75,7 @@ pub view ImpactTable(rates: Rates, effects: [Effect]) {
         class="icon"
         aria-label="Download every row"
         data-tip="Download every row"
-        on.click={Files.download(File([sheet(effects)], "renewals.csv"))}
+        on.click={Files.download(File([as_csv(effects)], "renewals.csv"))}
       >
         <Icon name={icons.download}/>
       </button>
@@ -99,7 +99,7 @@ view EffectCell(row: EffectRow, field: Str, on.open) {
     }
     "before" => "{dollars(row.before)}"
     "after" => if row.after is some(after) { "{dollars(after)}" }
-    else => if row.after is some(after) { <Change before={row.before} after={after}/> }
+    else => if row.after is some(after) { <RiseOrFall before={row.before} after={after}/> }
   }
 }
 

@@ -3,10 +3,10 @@ import ../../share/impact
 import ../../share/impact { Summary }
 import ../../share/insured { Insured }
 import ../../share/money { Usd, dollars }
-import ../../src/books { Book }
-import ./ledgers { Change }
+import ../../src/books { ShownBook }
+import ./ledgers { RiseOrFall }
 
-pub view Totals(summary: Summary) {
+pub view ImpactTotals(summary: Summary) {
   <dl class="stats">
     <div>
       <dt>"Pay more"</dt>
@@ -16,7 +16,7 @@ pub view Totals(summary: Summary) {
     <div>
       <dt>"Premiums at renewal"</dt>
       <dd>{dollars(summary.after)}</dd>
-      <dd><Change before={summary.before} after={summary.after}/></dd>
+      <dd><RiseOrFall before={summary.before} after={summary.after}/></dd>
     </div>
     <div>
       <dt>"Held back by the cap"</dt>
@@ -28,7 +28,7 @@ pub view Totals(summary: Summary) {
 
 // Homes age and old caps run out under any book, so this shows how much is the draft's own doing.
 // It compares whole totals, and not rises, since the two books may price different policies.
-pub view Comparison(summary: Summary, current: Book, insured: [Insured]) {
+pub view Comparison(summary: Summary, current: ShownBook, insured: [Insured]) {
   live anyway = impact.summarize(impact.try_rates(current.rates, insured))
 
   <p class="anyway">

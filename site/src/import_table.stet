@@ -5,7 +5,7 @@ import time { Date }
 import extra/data_table { DataTable, FilterOption }
 import ../../share/cover { days_of_grace, too_far_ahead }
 import ../../share/money { Usd, dollars }
-import ../../src/verdicts { Line, Refusal, Verdict, Warning }
+import ../../src/verdicts { JudgedRow, Refusal, Verdict, Warning }
 
 // These are in the order that they're listed.
 table Kind         | label: Str              | tone: Literal {
@@ -37,7 +37,7 @@ data SheetRow {
 
 SheetRow is fields.Fields
 
-fn SheetRow.new(at: Int, line: Line) -> SheetRow {
+fn SheetRow.new(at: Int, line: JudgedRow) -> SheetRow {
   (number, kind) = (line.row.number, Kind.of(line.verdict))
   match line.row.cells {
     :valid(entry) => SheetRow {
@@ -73,7 +73,7 @@ fn columns() -> List<data_table.Column> {
   ]
 }
 
-pub view ImportTable(lines: [Line]) {
+pub view ImportTable(lines: [JudgedRow]) {
   live rows = List.filled_by(lines.size, at => SheetRow(at, lines[at]))
   live table = data_table.table(@rows, row => "{row.number}", columns(), default_sort: "kind")
 

@@ -68,7 +68,7 @@ pub view Waterfall(before: Usd, steps: [Step], after: Usd) {
       </li>
     }
     <li class="total">
-      <div>"New premium"<small><Change before={before} after={after}/></small></div>
+      <div>"New premium"<small><RiseOrFall before={before} after={after}/></small></div>
       <span>{dollars(after)}</span>
     </li>
   </ol>
@@ -82,7 +82,7 @@ fn bar_edges(steps: [Step]) -> List<Int> {
   totals.map(total => (total - least) * 100 / max(1, most - least))
 }
 
-pub view Change(before: Usd, after: Usd) {
+pub view RiseOrFall(before: Usd, after: Usd) {
   if after == before {
     <span class="muted">"No change"</span>
   } else {

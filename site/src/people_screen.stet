@@ -27,7 +27,7 @@ view PeopleScreen() at "/people" in Shell {
     <data_table.DataTable table={@table} label="People">
       view cell(person, field) {
         match field {
-          "role" => <Standing person={person}/>
+          "role" => <RoleWithBadges person={person}/>
           "actions" => if person.may_change { <PersonMenu person={person}/> }
           else => "{@table.cell_text(person, field)}"
         }
@@ -37,7 +37,7 @@ view PeopleScreen() at "/people" in Shell {
   </div>
 }
 
-view Standing(person: Person) {
+view RoleWithBadges(person: Person) {
   "{person.role.label} "
   if person.is_invited { <span class="badge">"Invited"</span> }
   if person.is_disabled { <span class="badge danger">"Disabled"</span> }

@@ -95,12 +95,12 @@ view PoliciesScreen(
   } else if @all.is_empty() {
     <p class="empty">"No policies yet. Each quote that an agent saves will be listed here."</p>
   } else {
-    <Totals active={@all.filter(policy => policy.status.is_active())}/>
+    <PolicyTotals active={@all.filter(policy => policy.status.is_active())}/>
     <DataTable table={@table} label="Policies" cell={PolicyCell}/>
   }
 }
 
-view Totals(active: [Insured]) {
+view PolicyTotals(active: [Insured]) {
   live overdue = active.count(policy => policy.status is :overdue)
   live capped = active.count(policy => policy.price.held_back() > 0)
 

@@ -3,11 +3,11 @@ import calls
 import editing
 import editing { Draft }
 import widgets/dialog
-import ../../src/policies { PolicyFile, Standing }
+import ../../src/policies { PolicyAsSeen, PolicyFile }
 import ./form_parts { Field }
 
 pub view PolicyActions(file: PolicyFile) {
-  live decision = calls.deciding_on(Standing {
+  live decision = calls.deciding_on(PolicyAsSeen {
     number: file.number,
     holder: file.holder,
     starts: file.latest.starts,

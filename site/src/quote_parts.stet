@@ -2,7 +2,7 @@
 import editing { Draft }
 import ../../share/pricing { Home }
 import ../../share/rates { Construction }
-import ../../src/books { Book }
+import ../../src/books { ShownBook }
 import ./form_parts { Field }
 
 pub view HomeFields(edit home: Draft<Home>) {
@@ -22,7 +22,7 @@ pub view HomeFields(edit home: Draft<Home>) {
 
 // Names the book that a price is from. The price follows a newly published book at once, so this
 // also warns an agent who may have just read out the old one.
-pub view PricedFrom(book: Book) {
+pub view PricedFrom(book: ShownBook) {
   var first_number = book.number
 
   <p class="muted">"Priced from " <a href="/rates">{book.name}</a></p>

@@ -7,7 +7,7 @@ import time
 import widgets/toasts
 import ../../share/renewal { first_offer }
 import ../../src/account
-import ../../src/books { Book }
+import ../../src/books { ShownBook }
 import ../../src/matching { AddressMatch }
 import ../../src/quotes { Application }
 import ./form_parts { Field }
@@ -29,7 +29,7 @@ view QuoteScreen() at "/quote" in Shell {
   }
 }
 
-view QuoteForm(book: Book, may_save: Bool) {
+view QuoteForm(book: ShownBook, may_save: Bool) {
   var today = locale.local_date(Clock.now()) else time.date(Clock.now())
   var draft = Draft<Application>.blank().preset((edit new) => new.starts.set(@today))
   live decision = calls.deciding_on(book.number)

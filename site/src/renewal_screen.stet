@@ -13,7 +13,7 @@ import ../../share/pricing { Home }
 import ../../share/renewal
 import ../../share/renewal { Price }
 import ../../src/account
-import ../../src/books { Book }
+import ../../src/books { ShownBook }
 import ../../src/policies { PolicyFile }
 import ../../src/renewals
 import ./layout { Shell }
@@ -40,7 +40,7 @@ view RenewalScreen(number: Int) at "/policies/{number}/renewal" in Shell {
 }
 
 // Before a policy is due, this shows what it would cost at today's rates.
-view RenewalForm(file: PolicyFile, book: Book, may_save: Bool) {
+view RenewalForm(file: PolicyFile, book: ShownBook, may_save: Bool) {
   live last = file.latest.price
   live starts = renewal_date(file.latest.starts)
   live decision = calls.deciding_on(book.number)

@@ -1,10 +1,10 @@
-// A draft's effect on each policy, as a spreadsheet.
+// A draft's effect on each policy, as a CSV for the actuary to download.
 import csv
 import time { Date }
 import ../../share/impact { Effect }
 import ../../share/money { Usd }
 
-data Line {
+data DownloadRow {
   policy: Int,
   policyholder: Text,
   address: Text,
@@ -17,20 +17,20 @@ data Line {
   premium_at_renewal: Usd?,
 }
 
-Line is csv.Csv
+DownloadRow is csv.Csv
 
-pub fn sheet(effects: [Effect]) -> Text {
+pub fn as_csv(effects: [Effect]) -> Text {
   var writer = csv.Writer.for_people(',')
-  writer.write_header<Line>()
-  for effect in effects { writer.write_record(Line(effect)) }
+  writer.write_header<DownloadRow>()
+  for effect in effects { writer.write_record(DownloadRow(effect)) }
 
   // Excel needs the byte-order mark to read accents.
   "\u{feff}{writer.take_text()}"
 }
 
-fn Line.new(effect: Effect) -> Line {
+fn DownloadRow.new(effect: Effect) -> DownloadRow {
   (policy, next) = (effect.policy, effect.price())
-  Line {
+  DownloadRow {
     policy: policy.number,
     policyholder: policy.name,
     address: policy.address,
