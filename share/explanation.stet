@@ -178,7 +178,7 @@ pub proof fn no_minimum_plays_no_part(rates: Rates, last: Price, home: Home, yea
 type Transition {
   was: Rating,
   now: Rating,
-  held_back_before: Usd,
+  on_book: Usd,
   same_age: Multiplier,
   same_construction: Multiplier,
   year_older: Multiplier,
@@ -191,10 +191,15 @@ type Transition {
 fn Transition.new(rates: Rates, last: Price, next: Price) -> Transition {
   was = last.rating
   same_age = rates.band_for(was.age)?.multiplier else was.band.multiplier
+
+  // An imported premium moves onto its year's full price. Any other was priced from a book already,
+  // so it stays where it is, and the next step ends its cap.
+  on_book = if last.is_imported { was.full_price() } else { last.premium }
+
   Transition {
     was,
     now: next.rating,
-    held_back_before: last.held_back(),
+    on_book,
     same_age,
     same_construction: rates.multiplier_for(was.home.construction) else was.construction_multiplier,
     year_older: rates.band_for(was.age + 1)?.multiplier else same_age,
@@ -206,7 +211,7 @@ fn Transition.new(rates: Rates, last: Price, next: Price) -> Transition {
 // The price once this cause and all those before it have been applied.
 fn Transition.price_after(self, cause: Cause) -> Usd {
   match cause {
-    :onto_book => @was.full_price() - @held_back_before
+    :onto_book => @on_book
     :earlier_cap => @was.full_price()
     :base_price =>
       price_of(@now.base, @was.band.multiplier, @was.construction_multiplier, @was.minimum)
