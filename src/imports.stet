@@ -1,6 +1,6 @@
 // Puts existing policies on file at what they really pay. That sets prices, so it's for actuaries.
 import calls { Seen }
-import time
+import time { Date }
 import server/backend { Now, Staff, Tx }
 import ../share/pricing
 import ../share/renewal { Price }
@@ -20,16 +20,13 @@ export query preview(_: Staff, db: State, now: Now, text: Text) -> Preview {
 
 // Saves the ready rows, and returns the first one's policy number. The rest follow it.
 export mutation confirm(_: Staff, edit db: State, edit tx: Tx, seen: Seen<Preview>) -> Int {
+  spec shown_rows = seen.value.lines.map(line => line.row)
   spec shown_ready = seen.value.lines.filter(line => line.verdict is :ready(_))
 
   // It's saved exactly when the book and every verdict and warning are still as they were shown.
   claim succeeds
     == (tx.role >= Role.actuary.rank
-      and verdicts.preview(
-        old db,
-        seen.value.lines.map(line => line.row),
-        time.date(tx.now),
-      ) returns now
+      and verdicts.preview(old db, shown_rows, time.date(tx.now)) returns now
       and now == seen.value
       and not shown_ready.is_empty())
 
@@ -48,24 +45,17 @@ export mutation confirm(_: Staff, edit db: State, edit tx: Tx, seen: Seen<Previe
       or identical(db.policies.row(number), old db.policies.row(number))
   }
 
-  // The proofs of `State.rules` need these two, which rest on the claims of `add_policies`.
+  // No new policy insures a customer twice, or comes from a row that another came from.
   claim every number: Int {
-    if old db.policies.row(number) is none
-        and db.policies.row(number) is some(added)
-        and policy_rules.has_no_double(db, number, added, time.date(tx.now)) returns is_single {
-      is_single
-    }
+    if old db.policies.row(number) is none { is_insured_once(db, number, time.date(tx.now)) }
   }
 
   claim every number: Int {
-    if old db.policies.row(number) is none
-        and db.policies.row(number) is some(added)
-        and added.origin() returns some(origin)
-        and policy_rules.is_only_import(db, number, origin) returns is_only {
-      is_only
-    }
+    if old db.policies.row(number) is none { is_imported_once(db, number) }
   }
 
+  // `Staff` turns agents away before this runs. But `State.rules` goes by the transaction's role,
+  // so its proof needs that one checked too.
   access.check_importer(tx.role)
   current = verdicts.preview(db, seen.value.lines.map(line => line.row), time.date(tx.now))
   seen.check_unchanged(current, message: what_changed(seen.value, current))
@@ -73,6 +63,25 @@ export mutation confirm(_: Staff, edit db: State, edit tx: Tx, seen: Seen<Previe
   if ready.is_empty() { fail calls.invalid("No row is ready to import.") }
 
   add_policies(edit db, tx, ready.map(line => line.row))
+}
+
+// These two say that a policy, if there is one, passes a check of `State.rules`. The proofs of
+// those rules need that from `confirm`. `if f() returns passes { passes }` means "f() is true,
+// unless it panics". A plain `f()` would also claim that it never does, which the prover can't
+// show.
+spec fn is_insured_once(db: State, number: Int, today: Date) -> Bool {
+  if db.policies.row(number) is some(added)
+      and policy_rules.has_no_double(db, number, added, today) returns passes {
+    passes
+  }
+}
+
+spec fn is_imported_once(db: State, number: Int) -> Bool {
+  if db.policies.row(number) is some(added)
+      and added.origin() returns some(origin)
+      and policy_rules.is_only_import(db, number, origin) returns passes {
+    passes
+  }
 }
 
 spec fn is_saved_as(row: Row, saved: Policy, tx: Tx) -> Bool {
