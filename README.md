@@ -24,7 +24,7 @@ This makes you the first actuary, and saves everything in the folder data/. With
    | Held back by the cap | −$140.00 |
    | New premium | $1,540.00 |
 
-If you save and publish Summer, that's what Iris pays when Ann renews her policy, unless her home has changed. NOTES.md has the rules in full.
+If you save and publish Summer, that's what Iris pays when Ann renews her policy, unless her home has changed. NOTES.md has the rules that must always hold, and the details that this page leaves out.
 
 ## What's proved
 The command `stet prove` shows that the rules below hold for every input, and not just for those that a test tries. The proofs share these limits:
@@ -87,7 +87,7 @@ Everything else is only tested, including accounts and all that the page shows. 
 - **Matching gets some spellings wrong.** "Street" doesn't match "St", a curly apostrophe doesn't match a straight one, and a zero-width space defeats a match. Since spaces are ignored, "1 23rd St" matches "12 3rd St".
 - **Undoing a slip is charged outside the cap.** If a log home is renewed as masonry by mistake, putting that right the next year counts as a change to the home.
 - **Canceling loses the cap,** even if it was a mistake, since a new quote pays the full price.
-- **A cap of 0% never lets a premium reach a minimum** that it's under.
+- **A cap of 0% never lets an unchanged home reach a minimum** that it's under.
 - **A correction can move a policy to another customer,** who then gets its price. An agent can also take a colleague's name, and the policy's file then shows that name.
 - **Two bare ditto marks can hide a sheet's row.** A cell that's just `"` opens a quotation, and the next such cell closes it, so the second one's row, and any between them, are read as part of that one cell.
 - **Two customers at one address get no warning if they're in the same sheet.**
